@@ -1,0 +1,31 @@
+// Serves the social network's backend, which may act for any person.
+import codec
+import json
+import server/listener
+import ./protocol { BackendRequest, Credentials, Enroll, Reply }
+import ./state
+
+pub fn serve(edit connection: listener.Connection) {
+  connection.idle_timeout = forever  // TCP keepalive drops a dead one.
+  connection.send(protocol.line(Reply.ok))
+  loop {
+    connection.mark_idle()
+    request = json.decode_strict<BackendRequest>(connection.read_line(protocol.max_line_size))
+    reply = respond(request) catch refusal {
+      if refusal.ends_connection { fail refusal }
+      protocol.refused(refusal)
+    }
+
+    connection.send(protocol.line(reply))
+  }
+}
+
+fn respond(request: BackendRequest) -> Reply {
+  match request {
+    :enroll(Enroll { person, device, privacy }) => {
+      token = codec.hex(Random.bytes(16))
+      state.save((saved, _) => saved.devices.enroll(person, device, privacy, token))
+      :enrolled(Credentials { token })
+    }
+  }
+}

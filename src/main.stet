@@ -1,0 +1,43 @@
+// ring-one --listen HOST:PORT [--data FOLDER]
+//
+// A notification broker that copies a message to all of a person's devices, and tells one of them
+// to ring. BACKEND_TOKENS holds the tokens that the backend signs in with, as `name:token,…`.
+
+import cli
+import net
+import system
+import tasks
+import server/config
+import server/listener
+import server/saved_state
+import ./state { database }
+import ./talk
+
+data Options is cli.Cli {
+  listen: net.Address,  // where the backend and the devices connect
+  data: cli.File?,      // the folder for devices and unread messages (data by default)
+}
+
+fn serve(address: net.Address, backend_tokens: config.Tokens) {
+  has_listened = listener.serve(
+    address.host,
+    address.port,
+    talk.options,
+    port => Console.line("listening on {address.line_with_port(port)}"),
+    connection => talk.handle_connection(edit connection, backend_tokens),
+    talk.send_goodbye,
+  )
+  if not has_listened { tasks.quit(1) }
+}
+
+// The exit code is 2 for a bad setting, 3 if the data is in use, 4 if it's damaged, and 1 for any
+// other failure.
+fn main() {
+  system.private_file_modes()  // so that this machine's other users can't read the messages
+  options = cli.read<Options>("ring-one")
+  backend_tokens = config.tokens_from_env("BACKEND_TOKENS")
+  folder: Path = options.data?.path() else "data"
+  with saved_state.Store = database.open_in(folder) {
+    database.upkeep().run(() => serve(options.listen, backend_tokens))
+  }
+}

@@ -1,0 +1,7 @@
+// Why a request was refused. The client is sent the case's name.
+pub table Refusal  | ends_connection: Bool {
+  bad_request      | true  // The client may be speaking some other protocol.
+  bad_token        | true
+  too_many_devices | false
+  unavailable      | true  // The broker is full, is stopping or couldn't save a change.
+}

@@ -2,7 +2,7 @@
 import codec
 import json
 import server/listener
-import ./protocol { BackendRequest, Credentials, Enroll, Reply }
+import ./protocol { BackendRequest, Credentials, Enroll, Reply, Revoke }
 import ./state
 
 pub fn serve(edit connection: listener.Connection) {
@@ -11,12 +11,7 @@ pub fn serve(edit connection: listener.Connection) {
   loop {
     connection.mark_idle()
     request = json.decode_strict<BackendRequest>(connection.read_line(protocol.max_line_size))
-    reply = respond(request) catch refusal {
-      if refusal.ends_connection { fail refusal }
-      protocol.refused(refusal)
-    }
-
-    connection.send(protocol.line(reply))
+    connection.send(protocol.line(protocol.reply_or_refusal(() => respond(request))))
   }
 }
 
@@ -26,6 +21,14 @@ fn respond(request: BackendRequest) -> Reply {
       token = codec.hex(Random.bytes(16))
       state.save((saved, _) => saved.devices.enroll(person, device, privacy, token))
       :enrolled(Credentials { token })
+    }
+    :revoke(Revoke { person, device }) => {
+      state.save((saved, tx) => {
+        tx.allow_when_full()
+        saved.devices.revoke(person, device)
+      })
+
+      :ok
     }
   }
 }

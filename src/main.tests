@@ -50,6 +50,18 @@ fn enroll(person: Str, device: Str, setting: Str = "open") -> Text {
   json.parse(send("backend", enroll_request(person, device, setting))).at("token").text()
 }
 
+fn sign_in_device(connection: Str, token: Str) -> Text {
+  send(connection, request("device", [("token", token)]))
+}
+
+fn set_privacy(device: Str, setting: Str) -> Text {
+  send(device, request("set_privacy", [("privacy", setting)]))
+}
+
+fn revoke(person: Str, device: Str) {
+  expect send("backend", request("revoke", [("person", person), ("device", device)])) == ok
+}
+
 // ## Enrolling and signing in
 
 test "nothing is done for a backend with a wrong token, or with none" {
@@ -94,5 +106,39 @@ test "a change that can't be saved isn't confirmed" {
   with_broker(() => {
     set_disk_fault(:full)
     expect send("backend", enroll_request("ann", "phone", "open")) == refusal("unavailable")
+  })
+}
+
+test "a device signs in with its token, and its privacy setting is saved" {
+  with_broker(() => {
+    token = enroll("ann", "phone", "open")
+    expect sign_in_device("phone", token)
+      == `{"type":"welcome","person":"ann","device":"phone","privacy":"open"}`
+    expect set_privacy("phone", "discreet") == ok
+
+    restart()
+    expect sign_in_device("phone again", token).contains(`"privacy":"discreet"`)
+  })
+}
+
+test "a device can't act as the backend, and the backend's token isn't a device's" {
+  with_broker(() => {
+    token = enroll("ann", "phone")
+    expect send("a", request("backend", [("token", token)])) == refusal("bad_token")
+    expect sign_in_device("b", backend_token) == refusal("bad_token")
+
+    _ = sign_in_device("phone", token)
+    expect send("phone", enroll_request("bob", "spy", "open")).contains("bad_request")
+  })
+}
+
+test "a token stops working once it's revoked or replaced, even on an open connection" {
+  with_broker(() => {
+    token = enroll("ann", "phone")
+    _ = sign_in_device("phone", token)
+    if each(true, false) { revoke("ann", "phone") } else { _ = enroll("ann", "phone") }
+
+    expect set_privacy("phone", "open") == refusal("revoked")
+    expect sign_in_device("thief", token) == refusal("bad_token")
   })
 }

@@ -7,21 +7,35 @@ import ./refusal { Refusal }
 pub const max_line_size = 32 << 10
 
 // The first line on a connection.
-pub type SignIn = backend(Credentials)
+pub type SignIn = backend(Credentials) | device(Credentials)
 pub data Credentials { token: Text }
 
-pub type BackendRequest = enroll(Enroll)
+pub type BackendRequest = enroll(Enroll) | revoke(Revoke)
 pub data Enroll { person: Name, device: Name, privacy: Privacy }
+pub data Revoke { person: Name, device: Name }
 
-pub type Reply = ok | enrolled(Credentials) | error(Problem)
+pub type DeviceRequest = set_privacy(SetPrivacy)
+pub data SetPrivacy { privacy: Privacy }
+
+pub type Reply = ok | enrolled(Credentials) | welcome(Welcome) | error(Problem)
+pub data Welcome { person: Text, device: Text, privacy: Privacy }
 pub data Problem { reason: Text, detail: Text? = none }
 
 pub SignIn is Json { tag = :member("type") }
 pub BackendRequest is Json { tag = :member("type") }
+pub DeviceRequest is Json { tag = :member("type") }
 pub Reply is Json { tag = :member("type") }
 
 pub fn refused(refusal: Refusal, detail: Text? = none) -> Reply {
   :error(Problem { reason: refusal.name, detail })
+}
+
+// Turns a refusal into a reply, unless it ends the connection.
+pub fn reply_or_refusal(respond: fn() -> Reply fails Refusal) -> Reply {
+  respond() catch refusal {
+    if refusal.ends_connection { fail refusal }
+    refused(refusal)
+  }
 }
 
 pub fn line<T: Json>(value: T) -> Text { json.encode(value) + "\n" }

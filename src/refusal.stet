@@ -2,6 +2,7 @@
 pub table Refusal  | ends_connection: Bool {
   bad_request      | true  // The client may be speaking some other protocol.
   bad_token        | true
+  revoked          | true  // The token was revoked or replaced after the device signed in.
   too_many_devices | false
   unavailable      | true  // The broker is full, is stopping or couldn't save a change.
 }

@@ -8,6 +8,8 @@ import server/listener
 import ./backend
 import ./protocol { Reply, SignIn }
 import ./refusal { Refusal }
+import ./session
+import ./state { database }
 
 pub const options: listener.Options = listener.Options {
   idle_timeout: 10s,  // This is the time to sign in.
@@ -39,6 +41,13 @@ fn sign_in_and_serve(edit connection: listener.Connection, backend_tokens: confi
         auth_throttle.verify_token_text(connection.socket, credentials.token, backend_tokens)
       )
       backend.serve(edit connection)
+    }
+    :device(credentials) => {
+      source = auth_throttle.from_conn(connection.socket).unless_long_token_text(credentials.token)
+      caller = accepted(
+        auth_throttle.attempt(source, () => database.state().devices.sign_in(credentials.token))
+      )
+      session.serve(edit connection, caller)
     }
   }
 }

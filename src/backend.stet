@@ -2,7 +2,9 @@
 import codec
 import json
 import server/listener
-import ./protocol { BackendRequest, Credentials, Enroll, Reply, Revoke }
+import ./names { MessageId }
+import ./privacy { Message }
+import ./protocol { BackendRequest, Credentials, Enroll, Post, Reply, Revoke }
 import ./state
 
 pub fn serve(edit connection: listener.Connection) {
@@ -28,6 +30,11 @@ fn respond(request: BackendRequest) -> Reply {
         saved.devices.revoke(person, device)
       })
 
+      :ok
+    }
+    :post(Post { person, conversation, number, sender, text }) => {
+      id = MessageId { conversation, number }
+      _ = state.save((saved, tx) => saved.inboxes.post(person, id, Message(sender, text, tx.now)))
       :ok
     }
   }

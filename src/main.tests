@@ -62,6 +62,26 @@ fn revoke(person: Str, device: Str) {
   expect send("backend", request("revoke", [("person", person), ("device", device)])) == ok
 }
 
+// Writes a line of the protocol that's about one message.
+fn about(kind: Str, conversation: Str, number: Int) -> Text {
+  json.object().put("type", kind).put("conversation", conversation).put("number", number).finish()
+}
+
+fn post_request(person: Str, conversation: Str, number: Int, text: Str = "hello") -> Text {
+  json.object()
+    .put("type", "post")
+    .put("person", person)
+    .put("conversation", conversation)
+    .put("number", number)
+    .put("sender", "Bob")
+    .put("text", text)
+    .finish()
+}
+
+fn post(person: Str, conversation: Str, number: Int, text: Str = "hello") {
+  expect send("backend", post_request(person, conversation, number, text)) == ok
+}
+
 // ## Enrolling and signing in
 
 test "nothing is done for a backend with a wrong token, or with none" {
@@ -81,6 +101,9 @@ test "a malformed request says what's wrong, and ends the connection" {
       enroll_request("ann", "my phone", "open"),
       enroll_request("ann", "phone", "secret"),
       request("enroll", [("person", "ann"), ("device", "phone")]),
+      post_request("ann", "chat", 0),
+      post_request("ann", "chat", 1 << 53),
+      post_request("ann", "chat", 1, "x".repeat(4097)),
       "x".repeat(40_000),
     )
     reply = write_bytes("backend", "{line}\n", 1s)
@@ -140,5 +163,18 @@ test "a token stops working once it's revoked or replaced, even on an open conne
 
     expect set_privacy("phone", "open") == refusal("revoked")
     expect sign_in_device("thief", token) == refusal("bad_token")
+  })
+}
+
+// ## Posting and reading
+
+test "a device can read only what was posted to its own person" {
+  with_broker(() => {
+    _ = sign_in_device("phone", enroll("ann", "phone"))
+    post("bob", "chat", 1)
+    expect send("phone", about("read", "chat", 1)) == refusal("not_posted")
+
+    post("ann", "chat", 1)
+    expect send("phone", about("read", "chat", 1)) == ok
   })
 }

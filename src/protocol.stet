@@ -1,7 +1,7 @@
 // The requests and their replies. Each is one line of JSON, and README.md describes them.
 import json { Json }
-import ./names { Name }
-import ./privacy { Privacy }
+import ./names { MessageId, Name, Number }
+import ./privacy { Body, Privacy, Sender }
 import ./refusal { Refusal }
 
 pub const max_line_size = 32 << 10
@@ -10,11 +10,12 @@ pub const max_line_size = 32 << 10
 pub type SignIn = backend(Credentials) | device(Credentials)
 pub data Credentials { token: Text }
 
-pub type BackendRequest = enroll(Enroll) | revoke(Revoke)
+pub type BackendRequest = enroll(Enroll) | revoke(Revoke) | post(Post)
 pub data Enroll { person: Name, device: Name, privacy: Privacy }
 pub data Revoke { person: Name, device: Name }
+pub data Post { person: Name, conversation: Name, number: Number, sender: Sender, text: Body }
 
-pub type DeviceRequest = set_privacy(SetPrivacy)
+pub type DeviceRequest = read(MessageId) | set_privacy(SetPrivacy)
 pub data SetPrivacy { privacy: Privacy }
 
 pub type Reply = ok | enrolled(Credentials) | welcome(Welcome) | error(Problem)

@@ -4,5 +4,6 @@ pub table Refusal  | ends_connection: Bool {
   bad_token        | true
   revoked          | true  // The token was revoked or replaced after the device signed in.
   too_many_devices | false
-  unavailable      | true  // The broker is full, is stopping or couldn't save a change.
+  not_posted       | false  // A device read a message that's later than any in its conversation.
+  unavailable      | true   // The broker is full, is stopping or couldn't save a change.
 }

@@ -21,6 +21,10 @@ pub fn serve(edit connection: listener.Connection, caller: Caller) {
 
 fn respond(caller: Caller, request: DeviceRequest) -> Reply {
   match request {
+    :read(id) => state.save((saved, _) => {
+      saved.devices.check_enrolled(caller)
+      saved.inboxes.mark_read(caller.person, id)
+    })
     :set_privacy(SetPrivacy { privacy }) =>
       state.save((saved, _) => saved.devices.set_privacy(caller, privacy))
   }

@@ -4,21 +4,30 @@ import server/rules
 import server/saved_state
 import server/store
 import ./devices { Devices }
+import ./inboxes { Inboxes }
 import ./refusal { Refusal }
 
-pub type State { pub devices: Devices = Devices() }
+pub type State { pub devices: Devices = Devices(), pub inboxes: Inboxes = Inboxes() }
 
 pub State is store.Tables
 
 pub State is saved_state.Stored {
-  fn rules(_before: State, _after: State, edit _tx: saved_state.Tx) {}
+  fn rules(before: State, after: State, edit tx: saved_state.Tx) {
+    marks_rise = after.inboxes.marks_only_rise(before.inboxes)
+    kept_marks_rise = tx.keeps_rule("what has been read stays read", marks_rise)
+    proved require kept_marks_rise
+
+    follow_marks = after.inboxes.messages_follow_marks(before.inboxes)
+    kept_follow_marks = tx.keeps_rule("no message is revived or lost", follow_marks)
+    proved require kept_follow_marks
+  }
 }
 
 pub const database = saved_state.Database<State>.new()
 
 // Makes one change, and returns once it's on disk. If it fails with `unavailable`, it may still
 // have been saved. Any other refusal leaves the state as it was.
-pub fn save<T: Copy + Owned>(
+pub inline fn save<T: Copy + Owned>(
   change: pure fn(edit State, edit saved_state.Tx) -> T fails Refusal uses nothing,
 ) -> T fails Refusal {
   database.change(

@@ -1,0 +1,95 @@
+// Each person's unread messages. The backend numbers the messages in a conversation, and a mark
+// says how far the conversation has been cleared. The mark outlives the messages, so one that's
+// posted again, or late, can't become unread.
+import server/store
+import ./names { MessageId }
+import ./privacy { Message }
+import ./refusal { Refusal }
+
+type ConversationKey = (Text, Text)  // The person and the conversation.
+type MessageKey = (Text, Text, Int)  // The same, and then the message's number.
+
+data Marks { latest_posted: Int = 0, cleared_through: Int = 0 }
+
+pub type Inboxes {
+  marks: store.Table<ConversationKey, Marks> = store.Table(),
+  unread: store.Table<MessageKey, Message> = store.Table(),
+}
+
+pub Inboxes is store.Tables
+
+pub fn Inboxes.new() -> Inboxes { Inboxes {} }
+
+// This and the next are rules, which State.rules applies to every change.
+pub fn Inboxes.marks_only_rise(self, before: Inboxes) -> Bool {
+  @marks.all_changes(before.marks, (_, was, now) => {
+    (now?.cleared_through else 0) >= (was?.cleared_through else 0)
+  })
+}
+
+// A message is added only above its conversation's mark, and removed only once the mark reaches it.
+pub fn Inboxes.messages_follow_marks(self, before: Inboxes) -> Bool {
+  @unread.all_changes(before.unread, ((person, conversation, number), _, now) => {
+    (now is none) == (number <= @marks_of(person, conversation).cleared_through)
+  })
+}
+
+fn Inboxes.marks_of(self, person: Str, conversation: Str) -> Marks {
+  @marks.get((person, conversation)) else Marks {}
+}
+
+// The messages are in order of conversation, and then of number.
+pub fn Inboxes.unread_ids(self, person: Str) -> List<MessageId> {
+  @unread.all()
+    .under(person)
+    .keys()
+    .map(((_, conversation, number)) => { MessageId { conversation, number } })
+}
+
+pub fn Inboxes.unread_message(self, person: Str, id: MessageId) -> Message? {
+  @unread.get((person, id.conversation, id.number))
+}
+
+// Returns whether the message is new. If it has been posted or read before, nothing changes.
+pub fn Inboxes.post(edit self, person: Str, id: MessageId, take message: Message) -> Bool {
+  key: MessageKey = (person, id.conversation, id.number)
+  marks = @marks_of(person, id.conversation)
+  if id.number <= marks.cleared_through or @unread.has(key) { return false }
+
+  latest_posted = max(marks.latest_posted, id.number)
+  @marks.put((person, id.conversation), Marks { ..marks, latest_posted })
+  @unread.insert(key, message)
+  true
+}
+
+spec fn covers(person: Str, id: MessageId, key: MessageKey) -> Bool {
+  key.0 == person and key.1 == id.conversation and key.2 <= id.number
+}
+
+// Clears this message, and the earlier ones in its conversation.
+pub fn Inboxes.mark_read(edit self, person: Str, id: MessageId) {
+  // Whatever has been posted can be read, which removes exactly the messages that it covers.
+  claim succeeds == (id.number <= (old self).marks_of(person, id.conversation).latest_posted)
+  claim every key: MessageKey {
+    if succeeds and covers(person, id, key) {
+      @unread.row(key) is none
+    } else {
+      identical(@unread.row(key), (old @unread).row(key))
+    }
+  }
+
+  // One wrong number from a device would otherwise hide the conversation's future messages.
+  marks = @marks_of(person, id.conversation)
+  if id.number > marks.latest_posted { fail Refusal.not_posted }
+
+  cleared_through = max(marks.cleared_through, id.number)
+  @marks.put((person, id.conversation), Marks { ..marks, cleared_through })
+  for key in @unread.keys_in(:under((person, id.conversation))) {
+    invariant every other: MessageKey {
+      identical(@unread.row(other), (old @unread).row(other))
+        or (@unread.row(other) is none and covers(person, id, other))
+    }
+
+    if key.2 <= id.number { @unread.remove(key) }
+  }
+}

@@ -1,0 +1,51 @@
+import ./names { Number }
+import ./privacy { Message }
+
+fn id(number: Number) -> MessageId { MessageId { conversation: "chat", number } }
+
+fn inbox_of_size(size: Int) -> Inboxes {
+  var inboxes = Inboxes()
+  for number in 1..=size {
+    expect inboxes.post("ann", id(number), Message("Bob", "hello", Moment.epoch()))
+  }
+
+  inboxes
+}
+
+// Describes each notice in the next batch for a private device.
+fn Tray.next(edit self, inboxes: Inboxes, screen: Screen) -> List<Text> {
+  @update_copies(inboxes, "ann", :private, screen).notices.map(notice => match notice {
+    :show(shown) => "show {shown.number} {shown.text else "-"}"
+    :clear(cleared) => "clear {cleared.number}"
+  })
+}
+
+test "a message is shown once, and cleared once" {
+  var tray = Tray(), inboxes = inbox_of_size(2)
+  expect tray.next(inboxes, :unlocked) == ["show 1 hello", "show 2 hello"]
+  expect tray.next(inboxes, :unlocked) == []
+
+  inboxes.mark_read("ann", id(1))
+  expect tray.next(inboxes, :unlocked) == ["clear 1"]
+  expect tray.next(inboxes, :unlocked) == []
+}
+
+test "unlocking adds the text to a copy, and locking takes it away" {
+  var tray = Tray()
+  inboxes = inbox_of_size(1)
+  expect tray.next(inboxes, :locked) == ["show 1 -"]
+  expect tray.next(inboxes, :off) == []
+  expect tray.next(inboxes, :unlocked) == ["show 1 hello"]
+  expect tray.next(inboxes, :off) == ["show 1 -"]
+}
+
+test "a backlog comes in batches, and a lock between them applies to the rest" {
+  var tray = Tray()
+  inboxes = inbox_of_size(20)
+  first = tray.update_copies(inboxes, "ann", :private, :unlocked)
+  expect first.notices.size == 16 and first.has_more
+
+  rest = tray.next(inboxes, :locked) + tray.next(inboxes, :locked)
+  expect rest == List.filled_by(20, i => "show {i + 1} -")
+  expect not tray.update_copies(inboxes, "ann", :private, :locked).has_more
+}

@@ -2,6 +2,7 @@
 import codec
 import json
 import server/listener
+import ./live
 import ./names { MessageId }
 import ./privacy { Message }
 import ./protocol { BackendRequest, Credentials, Enroll, Post, Reply, Revoke }
@@ -22,6 +23,7 @@ fn respond(request: BackendRequest) -> Reply {
     :enroll(Enroll { person, device, privacy }) => {
       token = codec.hex(Random.bytes(16))
       state.save((saved, _) => saved.devices.enroll(person, device, privacy, token))
+      live.wake_devices(person)
       :enrolled(Credentials { token })
     }
     :revoke(Revoke { person, device }) => {
@@ -30,11 +32,13 @@ fn respond(request: BackendRequest) -> Reply {
         saved.devices.revoke(person, device)
       })
 
+      live.wake_devices(person)
       :ok
     }
     :post(Post { person, conversation, number, sender, text }) => {
       id = MessageId { conversation, number }
       _ = state.save((saved, tx) => saved.inboxes.post(person, id, Message(sender, text, tx.now)))
+      live.wake_devices(person)
       :ok
     }
   }

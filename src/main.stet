@@ -10,6 +10,7 @@ import tasks
 import server/config
 import server/listener
 import server/saved_state
+import ./live { Live }
 import ./state { database }
 import ./talk
 
@@ -37,7 +38,7 @@ fn main() {
   options = cli.read<Options>("ring-one")
   backend_tokens = config.tokens_from_env("BACKEND_TOKENS")
   folder: Path = options.data?.path() else "data"
-  with saved_state.Store = database.open_in(folder) {
+  with saved_state.Store = database.open_in(folder), Live = live.new() {
     database.upkeep().run(() => serve(options.listen, backend_tokens))
   }
 }

@@ -1,6 +1,6 @@
 // These tests run the real main on a simulated network, disk and clock.
 import json
-import server/scenarios { power_loss, set_disk_fault, start, write_bytes }
+import server/scenarios { power_loss, set_disk_fault, start, wait, write_bytes }
 
 with scenarios
 
@@ -82,6 +82,43 @@ fn post(person: Str, conversation: Str, number: Int, text: Str = "hello") {
   expect send("backend", post_request(person, conversation, number, text)) == ok
 }
 
+fn report_request(screen: Str) -> Text { request("report", [("screen", screen)]) }
+
+// Shortens each line to a few words, such as "show chat 1 Bob hello", and joins them with commas.
+fn summarize(lines: Str) -> Text {
+  lines.lines()
+    .map(line => {
+      parsed = json.parse(line)
+      var words = parsed.at("type").text()
+      if parsed.at("conversation").opt_text() is some(conversation) {
+        words.add(" {conversation} {parsed.at("number").int()}")
+      }
+
+      for field in ["reason", "sender", "text"] {
+        if parsed.at(field).opt_text() is some(value) { words.add(" {value}") }
+      }
+
+      words
+    })
+    .join(", ")
+}
+
+// Sends a device's request, and summarizes the reply and any notices.
+fn ask(device: Str, line: Str) -> Text { summarize(send(device, line)) }
+
+// Summarizes what a device has been sent since it last looked.
+fn heard(device: Str) -> Text {
+  summarize(write_bytes(device, "", 100ms).bytes().utf8_lossy())
+}
+
+// Enrolls and connects one of Ann's devices, which has no notices waiting. Returns its token.
+fn add_device(device: Str, setting: Str, screen: Str) -> Text {
+  token = enroll("ann", device, setting)
+  _ = sign_in_device(device, token)
+  expect send(device, report_request(screen)) == ok
+  token
+}
+
 // ## Enrolling and signing in
 
 test "nothing is done for a backend with a wrong token, or with none" {
@@ -161,7 +198,8 @@ test "a token stops working once it's revoked or replaced, even on an open conne
     _ = sign_in_device("phone", token)
     if each(true, false) { revoke("ann", "phone") } else { _ = enroll("ann", "phone") }
 
-    expect set_privacy("phone", "open") == refusal("revoked")
+    goodbye = write_bytes("phone", "", 1s)
+    expect goodbye.bytes() == "{refusal("revoked")}\n" and goodbye.is_closed()
     expect sign_in_device("thief", token) == refusal("bad_token")
   })
 }
@@ -176,5 +214,148 @@ test "a device can read only what was posted to its own person" {
 
     post("ann", "chat", 1)
     expect send("phone", about("read", "chat", 1)) == ok
+  })
+}
+
+test "reading a message anywhere clears it everywhere" {
+  with_broker(() => {
+    for device in ["phone", "laptop"] { _ = add_device(device, "open", "locked") }
+    post("ann", "chat", 1)
+    post("bob", "chat", 2)
+    for device in ["phone", "laptop"] { expect heard(device) == "show chat 1 Bob hello" }
+
+    expect ask("laptop", about("read", "chat", 1)) == "ok, clear chat 1"
+    expect heard("phone") == "clear chat 1"
+
+    post("ann", "chat", 1)
+    expect heard("phone") == ""
+  })
+}
+
+test "a device that was away gets what's still unread, even after a power failure" {
+  with_broker(() => {
+    token = enroll("ann", "tablet")
+    for number in 1..=40 { post("ann", "chat", number) }
+    _ = sign_in_device("phone", enroll("ann", "phone"))
+    expect ask("phone", about("read", "chat", 2)) == "ok"
+
+    restart()
+    post("ann", "chat", 2)
+    expect summarize(sign_in_device("tablet", token)) == "welcome"
+    expected = List.filled_by(38, i => "show chat {i + 3} Bob hello").join(", ")
+    expect ask("tablet", report_request("locked")) == "ok, {expected}"
+  })
+}
+
+// ## Privacy
+
+test "each device's copy suits its setting and its screen" {
+  with_broker(() => {
+    (setting, screen, expected) = each(
+      ("open", "off", "show chat 1 Bob hello"),
+      ("open", "locked", "show chat 1 Bob hello"),
+      ("private", "off", "show chat 1 Bob"),
+      ("private", "locked", "show chat 1 Bob"),
+      ("private", "unlocked", "show chat 1 Bob hello"),
+      ("discreet", "locked", "show chat 1"),
+      ("discreet", "unlocked", "show chat 1 Bob"),
+    )
+    _ = add_device("phone", setting, screen)
+    post("ann", "chat", 1)
+    expect heard("phone") == expected
+  })
+}
+
+test "a copy is replaced when the screen or the setting changes" {
+  with_broker(() => {
+    _ = add_device("phone", "private", "locked")
+    post("ann", "chat", 1)
+    _ = heard("phone")
+    expect ask("phone", report_request("unlocked")) == "ok, show chat 1 Bob hello"
+    expect ask("phone", report_request("locked")) == "ok, show chat 1 Bob"
+    expect summarize(set_privacy("phone", "discreet")) == "ok, show chat 1"
+  })
+}
+
+test "no text is sent when an unlock and a lock arrive together" {
+  with_broker(() => {
+    _ = add_device("phone", "private", "locked")
+    post("ann", "chat", 1)
+    _ = heard("phone")
+    expect ask("phone", "{report_request("unlocked")}\n{report_request("locked")}") == "ok, ok"
+  })
+}
+
+test "no text is sent when a lock arrives while the broker is busy saving" {
+  with_broker(() => {
+    _ = add_device("phone", "discreet", "unlocked")
+    post("ann", "chat", 1)
+    _ = heard("phone")
+
+    set_disk_fault(:slow(2s))
+    _ = write_bytes("phone", request("set_privacy", [("privacy", "private")]) + "\n", 100ms)
+    _ = write_bytes("phone", report_request("locked") + "\n", 100ms)
+    wait(10s)
+    expect heard("phone") == "ok, ok"
+  })
+}
+
+test "a message's text can't pass for another line" {
+  with_broker(() => {
+    _ = add_device("phone", "open", "locked")
+    text = "é\n{about("clear", "other", 1)}\r\n"
+    post("ann", "chat", 1, text)
+    expect heard("phone") == "show chat 1 Bob {text}"
+  })
+}
+
+// ## Connections
+
+test "a device's new connection replaces its old one, and starts with no screen" {
+  with_broker(() => {
+    token = add_device("phone", "private", "unlocked")
+    _ = sign_in_device("phone again", token)
+    expect heard("phone") == "error replaced"
+
+    post("ann", "chat", 1)
+    expect heard("phone again") == ""
+    expect ask("phone again", report_request("locked")) == "ok, show chat 1 Bob"
+  })
+}
+
+test "a device is disconnected after a minute's silence" {
+  with_broker(() => {
+    _ = add_device("phone", "private", "unlocked")
+    for _ in 0..2 {
+      wait(55s)
+      expect ask("phone", report_request("unlocked")) == "ok"
+    }
+
+    wait(61s)
+    post("ann", "chat", 1)
+    expect heard("phone") == "error silent"
+  })
+}
+
+test "half of a request doesn't hold up notices, and an endless one is refused" {
+  with_broker(() => {
+    _ = add_device("phone", "open", "locked")
+    line = report_request("off")
+    _ = write_bytes("phone", line[..9], 100ms)
+    post("ann", "chat", 1)
+    expect heard("phone") == "show chat 1 Bob hello"
+    expect ask("phone", line[9..]) == "ok"
+
+    expect write_bytes("phone", "x".repeat(40_000), 1s).contains("too long")
+  })
+}
+
+test "a shutdown doesn't wait for connected devices" {
+  with_broker(() => {
+    _ = add_device("phone", "open", "locked")
+    since = scenarios.checkpoint()
+    scenarios.send_sigterm()
+    expect since.exit_codes() == [0] and scenarios.checkpoint().at - since.at < 1000
+    expect heard("phone") == "error unavailable"
   })
 }

@@ -1,7 +1,7 @@
 // The requests and their replies. Each is one line of JSON, and README.md describes them.
 import json { Json }
 import ./names { MessageId, Name, Number }
-import ./privacy { Body, Privacy, Sender }
+import ./privacy { Body, Privacy, Screen, Sender }
 import ./refusal { Refusal }
 
 pub const max_line_size = 32 << 10
@@ -15,7 +15,8 @@ pub data Enroll { person: Name, device: Name, privacy: Privacy }
 pub data Revoke { person: Name, device: Name }
 pub data Post { person: Name, conversation: Name, number: Number, sender: Sender, text: Body }
 
-pub type DeviceRequest = read(MessageId) | set_privacy(SetPrivacy)
+pub type DeviceRequest = report(Report) | read(MessageId) | set_privacy(SetPrivacy)
+pub data Report { screen: Screen }
 pub data SetPrivacy { privacy: Privacy }
 
 pub type Reply = ok | enrolled(Credentials) | welcome(Welcome) | error(Problem)

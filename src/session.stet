@@ -1,33 +1,94 @@
 // Serves one device, for as long as it stays connected.
 import json
+import net
 import server/listener
 import ./devices { Caller }
+import ./live { Link }
+import ./privacy { Screen }
 import ./protocol { DeviceRequest, Reply, SetPrivacy, Welcome }
+import ./refusal { Refusal }
 import ./state { database }
+import ./tray { Tray }
 
+// A silent device is disconnected, since its last report can't be trusted for ever.
 const max_silence = 60s
+
+unique type Session {
+  caller: Caller,
+  link: Link,
+  last_heard: MonotonicTime,
+  screen: Screen? = none,  // The device is sent no notices until it has reported this.
+  tray: Tray = Tray(),
+}
 
 pub fn serve(edit connection: listener.Connection, caller: Caller) {
   connection.idle_timeout = max_silence
+  link = live.connect(caller.person, caller.device)
+  var session = Session { caller, link, last_heard: Clock.monotonic() }
+
   privacy = database.state().devices.privacy_of(caller)
   welcome = Welcome { person: caller.person, device: caller.device, privacy }
   connection.send(protocol.line(Reply.welcome(welcome)))
   loop {
-    connection.mark_idle()
-    request = json.decode_strict<DeviceRequest>(connection.read_line(protocol.max_line_size))
-    connection.send(protocol.line(protocol.reply_or_refusal(() => respond(caller, request))))
+    // Requests go first, because one that has arrived may say that the screen is now locked.
+    while arrived_line(edit connection) is some(line) {
+      request = json.decode_strict<DeviceRequest>(line)
+      connection.send(protocol.line(protocol.reply_or_refusal(() => session.respond(request))))
+      session.last_heard = Clock.monotonic()
+    }
+
+    if Clock.monotonic() - session.last_heard >= max_silence { fail Refusal.silent }
+    session.send_notices_and_wait(edit connection)
   }
 }
 
-fn respond(caller: Caller, request: DeviceRequest) -> Reply {
+// Returns the next line if all of it has arrived, and doesn't wait if it hasn't.
+fn arrived_line(edit connection: listener.Connection) -> List<u8>? {
+  connection.mark_idle()
+  loop {
+    // The line may end in CR LF. If it's too long even so, read_line fails.
+    if connection.buffered().has('\n') or connection.buffered_size() > protocol.max_line_size + 1 {
+      return connection.read_line(protocol.max_line_size)
+    }
+
+    if Net.peek(connection.socket) is :quiet { return none }
+    connection.fill_buffer()
+  }
+}
+
+fn Session.respond(edit self, request: DeviceRequest) -> Reply {
+  database.state().devices.check_enrolled(@caller)
   match request {
-    :read(id) => state.save((saved, _) => {
-      saved.devices.check_enrolled(caller)
-      saved.inboxes.mark_read(caller.person, id)
-    })
+    :report(report) => @screen = report.screen
+    :read(id) => {
+      state.save((saved, _) => {
+        saved.devices.check_enrolled(@caller)
+        saved.inboxes.mark_read(@caller.person, id)
+      })
+
+      live.wake_devices(@caller.person)
+    }
     :set_privacy(SetPrivacy { privacy }) =>
-      state.save((saved, _) => saved.devices.set_privacy(caller, privacy))
+      state.save((saved, _) => saved.devices.set_privacy(@caller, privacy))
   }
 
   :ok
+}
+
+fn Session.send_notices_and_wait(edit self, edit connection: listener.Connection) {
+  // Nothing waits between here and the send, so the notices are true as they leave.
+  privacy = database.state().devices.privacy_of(@caller)
+  version = @link.look()
+  if @screen is some(screen) {
+    batch = @tray.update_copies(database.state().inboxes, @caller.person, privacy, screen)
+    connection.send(batch.notices.map(notice => protocol.line(notice)).join(""))
+    connection.flush()
+    if batch.has_more { return }
+  }
+
+  connection.mark_idle()
+  timeout = @last_heard + max_silence - Clock.monotonic()
+  _ = connection.wait_for_more_input_or(@link.wake_key(), timeout, () => {
+    @link.has_news_since(version)
+  })
 }

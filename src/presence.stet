@@ -1,0 +1,44 @@
+// What a device last said about itself, and which device a person is likeliest to notice.
+import ./privacy { Screen }
+
+// An unlocked device is in use until it has been left alone for this long.
+const in_use_time = 2m
+
+pub data Presence { screen: Screen, last_active: MonotonicTime, on_display: Text? = none }
+
+// A conversation that's open behind a lock screen isn't being viewed.
+pub fn Presence.is_viewing(self, conversation: Str) -> Bool {
+  claim result == (@screen is :unlocked and @on_display is some(shown) and shown == conversation)
+
+  @screen is :unlocked and @on_display == conversation
+}
+
+// A device that's in use comes first, then the one that was touched last, and then the one whose
+// screen is most awake.
+fn Presence.likelihood(self, now: MonotonicTime) -> (Bool, MonotonicTime, Int) {
+  is_in_use = @screen is :unlocked and now - @last_active < in_use_time
+  (is_in_use, @last_active, wakefulness(@screen))
+}
+
+table wakefulness(screen: Screen) -> Int {
+  :off      => 0
+  :locked   => 1
+  :unlocked => 2
+}
+
+pub fn Presence.is_likelier_than(self, other: Presence, now: MonotonicTime) -> Bool {
+  @likelihood(now) > other.likelihood(now)
+}
+
+// Chooses among the devices that aren't in `excluded`.
+pub fn likeliest(devices: Map<Text, Presence>, excluded: [Text], now: MonotonicTime) -> Text? {
+  claim if result is some(chosen) { devices.has(chosen) and not excluded.has(chosen) }
+  claim every name, other in devices {
+    excluded.has(name)
+      or (result is some(chosen) and not other.is_likelier_than(devices[chosen], now))
+  }
+
+  devices.keys()
+    .filter(name => not excluded.has(name))
+    .max_by(name => devices[name].likelihood(now))
+}

@@ -1,0 +1,99 @@
+import ./privacy { Screen }
+
+const message = MessageId { conversation: "chat", number: 1 }
+const device_names = ["laptop", "phone", "tablet"]
+
+fn at(time: Duration) -> MonotonicTime { MonotonicTime.distant_past() + 24h + time }
+
+fn Ringer.touch(
+  edit self,
+  device: Str,
+  time: Duration,
+  screen: Screen = :locked,
+  on_display: Text? = none,
+) {
+  @report(device, Presence { screen, last_active: at(time), on_display })
+}
+
+// Advances to a time, and returns the names of the devices that are ringing.
+fn Ringer.ringing_at(edit self, time: Duration) -> Text {
+  _ = @advance(at(time))
+  device_names.filter(device => @rings_on(device, at(time)).has(message)).join(" ")
+}
+
+// The phone was touched last, and the tablet before it.
+fn three_devices() -> Ringer {
+  var ringer = Ringer()
+  ringer.touch("laptop", -3m)
+  ringer.touch("phone", -1m)
+  ringer.touch("tablet", -2m)
+  ringer
+}
+
+fn phone_ringing() -> Ringer {
+  var ringer = three_devices()
+  ringer.announce(message, at(0s))
+  expect ringer.ringing_at(0s) == "phone"
+  ringer
+}
+
+test "the ring visits each device once, with a pause between them" {
+  var ringer = phone_ringing()
+  for (time, ringing, next_change) in [
+    (9999ms, "phone", 10s),
+    (10s, "", 11s),
+    (11s, "tablet", 21s),
+    (22s, "laptop", 32s),
+  ] {
+    expect ringer.ringing_at(time) == ringing
+    expect ringer.next_change(at(time)) == at(next_change)
+  }
+
+  expect ringer.ringing_at(33s) == "" and ringer.next_change(at(33s)) is none
+}
+
+test "the next device is chosen by the latest reports, but never cuts a turn short" {
+  var ringer = phone_ringing()
+  ringer.touch("laptop", 1s, :unlocked)
+  expect ringer.ringing_at(1s) == "phone"
+  expect ringer.ringing_at(11s) == "laptop"
+}
+
+test "a device that disconnects keeps its turn to the end, and misses one that hasn't begun" {
+  var ringer = phone_ringing()
+  for device in ["phone", "tablet"] { ringer.forget_device(device) }
+  expect ringer.ringing_at(9s) == "phone"
+  expect ringer.ringing_at(11s) == "laptop"
+}
+
+test "a message that arrives while its conversation is viewed never rings" {
+  var ringer = three_devices()
+  ringer.touch("laptop", -3m, :unlocked, "chat")
+  ringer.announce(message, at(0s))
+  expect ringer.ringing_at(0s) == ""
+
+  ringer.touch("laptop", 1s, :unlocked)
+  expect ringer.ringing_at(1s) == ""
+}
+
+test "opening the conversation stops the ring, but not behind a lock screen" {
+  var ringer = phone_ringing()
+  ringer.touch("laptop", 1s, each(Screen.off, :locked), "chat")
+  ringer.touch("tablet", 1s, :unlocked, "another")
+  expect ringer.ringing_at(1s) == "phone"
+
+  ringer.touch("laptop", 2s, :unlocked, "chat")
+  expect ringer.ringing_at(2s) == "" and ringer.ringing_at(11s) == ""
+}
+
+test "a device that connects late rings only within five minutes of the message" {
+  (connects, ringing) = each((299s, "phone"), (300s, ""))
+  var ringer = Ringer()
+  ringer.announce(message, at(0s))
+  expect ringer.ringing_at(0s) == ""
+
+  ringer.touch("phone", 0s)
+  expect ringer.ringing_at(connects) == ringing
+  expect ringer.ringing_at(connects + 9s) == ringing
+  expect ringer.ringing_at(connects + 11s) == "" and ringer.messages() == []
+}

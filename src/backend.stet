@@ -6,7 +6,7 @@ import ./live
 import ./names { MessageId }
 import ./privacy { Message }
 import ./protocol { BackendRequest, Credentials, Enroll, Post, Reply, Revoke }
-import ./state
+import ./state { database }
 
 pub fn serve(edit connection: listener.Connection) {
   connection.idle_timeout = forever  // TCP keepalive drops a dead one.
@@ -37,8 +37,9 @@ fn respond(request: BackendRequest) -> Reply {
     }
     :post(Post { person, conversation, number, sender, text }) => {
       id = MessageId { conversation, number }
-      _ = state.save((saved, tx) => saved.inboxes.post(person, id, Message(sender, text, tx.now)))
-      live.wake_devices(person)
+      is_new =
+        state.save((saved, tx) => saved.inboxes.post(person, id, Message(sender, text, tx.now)))
+      if is_new { live.announce(database.state().inboxes, person, id) }
       :ok
     }
   }

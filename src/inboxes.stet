@@ -46,6 +46,10 @@ pub fn Inboxes.unread_ids(self, person: Str) -> List<MessageId> {
     .map(((_, conversation, number)) => { MessageId { conversation, number } })
 }
 
+pub fn Inboxes.is_unread(self, person: Str, id: MessageId) -> Bool {
+  @unread.has((person, id.conversation, id.number))
+}
+
 pub fn Inboxes.unread_message(self, person: Str, id: MessageId) -> Message? {
   @unread.get((person, id.conversation, id.number))
 }

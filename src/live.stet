@@ -1,8 +1,13 @@
-// What's known about each person only while the broker runs: which devices are connected. A
-// device's own task is the only one that writes to its socket, so other tasks just wake it.
+// What's known about each person only while the broker runs: which devices are connected, what they
+// last reported and which is ringing. A device's own task is the only one that writes to its
+// socket, so other tasks just wake it.
 import shared_state { SharedState, Table, Tx, Visitor }
 import tasks
+import ./inboxes { Inboxes }
+import ./names { MessageId }
+import ./presence { Presence }
 import ./refusal { Refusal }
+import ./ringer { Ringer }
 
 const has_news = tasks.Notify.new()
 
@@ -12,26 +17,63 @@ pub type People { rows: Table<Text, Person> = Table(), connections_made: Int = 0
 
 type Person {
   connections: Map<Text, Int> = Map(),  // The number of each device's current connection.
-  version: Int = 0,                     // This goes up whenever the devices should look again.
+  ringer: Ringer = Ringer(),
+  version: Int = 0,  // This goes up whenever the devices should look again.
 }
 
 fn People.visit_tables(edit self, edit visitor: Visitor) { @rows.visit(edit visitor) }
 
 pub fn new() -> SharedState<People> { shared_state.new(People {}, People.visit_tables) }
 
+fn Person.wake_devices(edit self, edit tx: Tx, name: Str) {
+  @version += 1
+  tx.wake_all(has_news.derive_from_text(name))
+}
+
+// A row stays while a message may still ring, so that a device that reconnects finds its turn.
+fn Person.is_needed(self, now: MonotonicTime) -> Bool {
+  not @connections.is_empty() or not @ringer.is_finished(now)
+}
+
+// The store says what has been read, so a read can't be missed here.
+fn Person.silence_cleared(edit self, inboxes: Inboxes, name: Str) {
+  for id in @ringer.messages() {
+    if not inboxes.is_unread(name, id) { @ringer.silence(id) }
+  }
+}
+
 // Edits a person's row, and wakes their devices.
 fn People.update(edit self, edit tx: Tx, name: Str, make_edit: fn(edit Person)) {
   edit person = @rows.get_or_insert(name, Person {})
   make_edit(edit person)
-  person.version += 1
-  tx.wake_all(has_news.derive_from_text(name))
-  if person.connections.is_empty() { @rows.remove(name) }
+  person.wake_devices(edit tx, name)
 }
 
 // Call this after saving a change that a person's devices may need to hear about.
-pub fn wake_devices(person: Str) {
-  shared_state.change(Live, (people, tx) => people.update(edit tx, person, _ => {}))
+pub fn wake_devices(name: Str) {
+  shared_state.change(Live, (people, tx) => people.update(edit tx, name, _ => {}))
 }
+
+// Call this after saving a new message.
+pub fn announce(inboxes: Inboxes, name: Str, id: MessageId) {
+  shared_state.change(Live, (people, tx) => people.update(edit tx, name, person => {
+    person.silence_cleared(inboxes, name)
+    person.ringer.announce(id, Clock.monotonic())
+  }))
+}
+
+// Runs until it's canceled.
+pub fn remove_unneeded_rows() {
+  while tasks.sleep(1m) is :woke {
+    now = Clock.monotonic()
+    shared_state.change(
+      Live,
+      (people, _) => people.rows.retain((_, person) => person.is_needed(now)),
+    )
+  }
+}
+
+// ## One device's connection
 
 // A device's place among those that are connected. It's given up however the connection ends.
 pub unique type Link { person: Text, device: Text, number: Int }
@@ -43,7 +85,11 @@ pub fn connect(name: Str, device: Str) -> Link {
   number = shared_state.change(Live, (people, tx) => {
     people.connections_made += 1
     made = people.connections_made
-    people.update(edit tx, name, person => person.connections[device] = made)
+    people.update(edit tx, name, person => {
+      person.connections[device] = made
+      person.ringer.forget_device(device)
+    })
+
     made
   })
 
@@ -52,7 +98,10 @@ pub fn connect(name: Str, device: Str) -> Link {
 
 fn disconnect(name: Str, device: Str, number: Int) {
   shared_state.change(Live, (people, tx) => people.update(edit tx, name, person => {
-    if person.connections.get(device) == number { person.connections.swap_remove(device) }
+    if person.connections.get(device) == number {
+      person.connections.swap_remove(device)
+      person.ringer.forget_device(device)
+    }
   }))
 }
 
@@ -60,11 +109,31 @@ fn People.check_current(self, link: Link) {
   if @rows.get(link.person)?.connections.get(link.device) != link.number { fail Refusal.replaced }
 }
 
-// Returns the version to pass to `has_news_since`.
-pub fn Link.look(self) -> Int {
-  shared_state.read(Live, people => {
+// A late report from a connection that has been replaced is refused.
+pub fn Link.report(self, latest: Presence) {
+  shared_state.change(Live, (people, tx) => {
     people.check_current(self)
-    people.rows.at(@person).version
+    people.update(edit tx, @person, person => person.ringer.report(@device, latest))
+  })
+}
+
+// What a device should be ringing for, which holds until `next_change` or a new version.
+pub data Outlook { rings: Map<MessageId, MonotonicTime>, next_change: MonotonicTime?, version: Int }
+
+// No timer moves a ring. Each connected device looks again at `next_change`, and the first to do so
+// moves it for them all, so one that's stuck in a write holds up no other.
+pub fn Link.look(self, inboxes: Inboxes, now: MonotonicTime) -> Outlook {
+  shared_state.change(Live, (people, tx) => {
+    people.check_current(self)
+    edit person = people.rows.at_to_edit(@person)
+    person.silence_cleared(inboxes, @person)
+    if person.ringer.advance(now) { person.wake_devices(edit tx, @person) }
+
+    Outlook {
+      rings: person.ringer.rings_on(@device, now),
+      next_change: person.ringer.next_change(now),
+      version: person.version,
+    }
   })
 }
 

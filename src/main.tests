@@ -82,7 +82,12 @@ fn post(person: Str, conversation: Str, number: Int, text: Str = "hello") {
   expect send("backend", post_request(person, conversation, number, text)) == ok
 }
 
-fn report_request(screen: Str) -> Text { request("report", [("screen", screen)]) }
+fn report_request(screen: Str, idle_seconds: Int = 0, viewing: Str? = none) -> Text {
+  var report =
+    json.object().put("type", "report").put("screen", screen).put("idle_seconds", idle_seconds)
+  if viewing is some(conversation) { report = report.put("viewing", conversation) }
+  report.finish()
+}
 
 // Shortens each line to a few words, such as "show chat 1 Bob hello", and joins them with commas.
 fn summarize(lines: Str) -> Text {
@@ -112,10 +117,10 @@ fn heard(device: Str) -> Text {
 }
 
 // Enrolls and connects one of Ann's devices, which has no notices waiting. Returns its token.
-fn add_device(device: Str, setting: Str, screen: Str) -> Text {
+fn add_device(device: Str, setting: Str, screen: Str, idle_seconds: Int = 0) -> Text {
   token = enroll("ann", device, setting)
   _ = sign_in_device(device, token)
-  expect send(device, report_request(screen)) == ok
+  expect send(device, report_request(screen, idle_seconds)) == ok
   token
 }
 
@@ -219,16 +224,19 @@ test "a device can read only what was posted to its own person" {
 
 test "reading a message anywhere clears it everywhere" {
   with_broker(() => {
-    for device in ["phone", "laptop"] { _ = add_device(device, "open", "locked") }
+    _ = add_device("phone", "open", "locked")
+    _ = add_device("laptop", "open", "locked", idle_seconds: 60)
     post("ann", "chat", 1)
     post("bob", "chat", 2)
-    for device in ["phone", "laptop"] { expect heard(device) == "show chat 1 Bob hello" }
+    expect heard("phone") == "show chat 1 Bob hello, ring chat 1"
+    expect heard("laptop") == "show chat 1 Bob hello"
 
     expect ask("laptop", about("read", "chat", 1)) == "ok, clear chat 1"
-    expect heard("phone") == "clear chat 1"
+    expect heard("phone") == "clear chat 1, hush chat 1"
 
     post("ann", "chat", 1)
-    expect heard("phone") == ""
+    wait(30s)
+    expect heard("phone") == "" and heard("laptop") == ""
   })
 }
 
@@ -262,7 +270,7 @@ test "each device's copy suits its setting and its screen" {
     )
     _ = add_device("phone", setting, screen)
     post("ann", "chat", 1)
-    expect heard("phone") == expected
+    expect heard("phone") == "{expected}, ring chat 1"
   })
 }
 
@@ -296,7 +304,7 @@ test "no text is sent when a lock arrives while the broker is busy saving" {
     _ = write_bytes("phone", request("set_privacy", [("privacy", "private")]) + "\n", 100ms)
     _ = write_bytes("phone", report_request("locked") + "\n", 100ms)
     wait(10s)
-    expect heard("phone") == "ok, ok"
+    expect heard("phone") == "ok, ok, hush chat 1"
   })
 }
 
@@ -305,7 +313,116 @@ test "a message's text can't pass for another line" {
     _ = add_device("phone", "open", "locked")
     text = "é\n{about("clear", "other", 1)}\r\n"
     post("ann", "chat", 1, text)
-    expect heard("phone") == "show chat 1 Bob {text}"
+    expect heard("phone") == "show chat 1 Bob {text}, ring chat 1"
+  })
+}
+
+// ## Ringing
+
+// Connects Ann's phone and laptop, and posts a message that rings on the phone. Returns its token.
+fn ring_phone() -> Text {
+  _ = add_device("laptop", "open", "unlocked", idle_seconds: 600)
+  token = add_device("phone", "private", "locked", idle_seconds: 30)
+  post("ann", "chat", 1)
+  expect heard("phone") == "show chat 1 Bob, ring chat 1"
+  expect heard("laptop") == "show chat 1 Bob hello"
+  token
+}
+
+test "if nobody responds, the ring moves on, and stops when every device has had it" {
+  with_broker(() => {
+    _ = ring_phone()
+    wait(9s)
+    expect heard("phone") == "" and heard("laptop") == ""
+    wait(500ms)
+    expect heard("phone") == "hush chat 1" and heard("laptop") == ""
+    wait(1s)
+    expect write_bytes("laptop", "", 100ms).bytes()
+      == `{"type":"ring","conversation":"chat","number":1,"for_ms":10000}` + "\n"
+
+    wait(30s)
+    expect heard("phone") == "" and heard("laptop") == "hush chat 1"
+  })
+}
+
+test "nothing rings for a conversation that's being viewed, though another does" {
+  with_broker(() => {
+    _ = add_device("phone", "open", "unlocked")
+    _ = add_device("laptop", "open", "locked")
+    expect send("laptop", report_request("unlocked", 60, viewing: "chat")) == ok
+    post("ann", "chat", 1)
+    post("ann", "work", 1)
+    wait(30s)
+    shown = "show chat 1 Bob hello, show work 1 Bob hello"
+    for device in ["phone", "laptop"] {
+      expect heard(device) == "{shown}, ring work 1, hush work 1"
+    }
+  })
+}
+
+test "opening the conversation on one device hushes another" {
+  with_broker(() => {
+    _ = ring_phone()
+    expect ask("laptop", report_request("unlocked", viewing: "chat")) == "ok"
+    expect heard("phone") == "hush chat 1"
+
+    expect ask("laptop", report_request("unlocked")) == "ok"
+    wait(30s)
+    expect heard("phone") == "" and heard("laptop") == ""
+  })
+}
+
+test "a viewer that has disconnected no longer keeps the others quiet" {
+  with_broker(() => {
+    for device in ["phone", "laptop"] { _ = add_device(device, "open", "locked") }
+    expect send("laptop", report_request("unlocked", viewing: "chat")) == ok
+    scenarios.close("laptop")
+    wait(1s)
+    post("ann", "chat", 1)
+    expect heard("phone") == "show chat 1 Bob hello, ring chat 1"
+  })
+}
+
+test "a device that drops out may still be ringing, so the next waits for its turn to end" {
+  with_broker(() => {
+    _ = ring_phone()
+    scenarios.close("phone")
+    wait(9s)
+    expect heard("laptop") == ""
+    wait(2s)
+    expect heard("laptop") == "ring chat 1"
+  })
+}
+
+test "a device that reconnects in its turn rings for just the rest of it" {
+  with_broker(() => {
+    token = ring_phone()
+    scenarios.close("phone")
+    wait(5s)
+    _ = sign_in_device("phone", token)
+    [_, _, ring] = send("phone", report_request("locked")).lines() else panic("no ring")
+    expect 4000 < json.parse(ring).at("for_ms").int() < 5000
+  })
+}
+
+test "a device that has stopped reading doesn't keep the ring from the next" {
+  with_broker(() => {
+    _ = add_device("laptop", "discreet", "locked", idle_seconds: 60)
+    _ = add_device("stuck", "open", "unlocked")
+    for number in 1..=30 { post("ann", "chat", number, "x".repeat(4096)) }
+    wait(12s)
+    expect heard("laptop").count("ring") == 30
+  })
+}
+
+test "a message rings on a device that connects a few minutes later, but no later than that" {
+  with_broker(() => {
+    (delay, ring) = each((4m, ", ring chat 1"), (6m, ""))
+    token = enroll("ann", "phone")
+    post("ann", "chat", 1)
+    wait(delay)
+    _ = sign_in_device("phone", token)
+    expect ask("phone", report_request("locked")) == "ok, show chat 1 Bob hello{ring}"
   })
 }
 
@@ -319,7 +436,7 @@ test "a device's new connection replaces its old one, and starts with no screen"
 
     post("ann", "chat", 1)
     expect heard("phone again") == ""
-    expect ask("phone again", report_request("locked")) == "ok, show chat 1 Bob"
+    expect ask("phone again", report_request("locked")) == "ok, show chat 1 Bob, ring chat 1"
   })
 }
 
@@ -343,7 +460,7 @@ test "half of a request doesn't hold up notices, and an endless one is refused" 
     line = report_request("off")
     _ = write_bytes("phone", line[..9], 100ms)
     post("ann", "chat", 1)
-    expect heard("phone") == "show chat 1 Bob hello"
+    expect heard("phone") == "show chat 1 Bob hello, ring chat 1"
     expect ask("phone", line[9..]) == "ok"
 
     expect write_bytes("phone", "x".repeat(40_000), 1s).contains("too long")

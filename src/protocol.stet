@@ -16,7 +16,7 @@ pub data Revoke { person: Name, device: Name }
 pub data Post { person: Name, conversation: Name, number: Number, sender: Sender, text: Body }
 
 pub type DeviceRequest = report(Report) | read(MessageId) | set_privacy(SetPrivacy)
-pub data Report { screen: Screen }
+pub data Report { screen: Screen, idle_seconds: u32, viewing: Name? = none }
 pub data SetPrivacy { privacy: Privacy }
 
 pub type Reply = ok | enrolled(Credentials) | welcome(Welcome) | error(Problem)

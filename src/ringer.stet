@@ -57,6 +57,10 @@ pub fn Ringer.new() -> Ringer { Ringer {} }
 // The messages that are ringing or still may.
 pub fn Ringer.messages(self) -> List<MessageId> { @alerts.keys() }
 
+pub fn Ringer.is_finished(self, now: MonotonicTime) -> Bool {
+  @alerts.all((_, alert) => alert.is_over(now))
+}
+
 // Call this once for each message, when it's first posted.
 pub fn Ringer.announce(edit self, id: MessageId, now: MonotonicTime) {
   if is_viewed(@devices, id.conversation) or @alerts.has(id) { return }

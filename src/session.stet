@@ -4,8 +4,9 @@ import net
 import server/listener
 import ./devices { Caller }
 import ./live { Link }
+import ./presence { Presence }
 import ./privacy { Screen }
-import ./protocol { DeviceRequest, Reply, SetPrivacy, Welcome }
+import ./protocol { DeviceRequest, Reply, Report, SetPrivacy, Welcome }
 import ./refusal { Refusal }
 import ./state { database }
 import ./tray { Tray }
@@ -59,7 +60,11 @@ fn arrived_line(edit connection: listener.Connection) -> List<u8>? {
 fn Session.respond(edit self, request: DeviceRequest) -> Reply {
   database.state().devices.check_enrolled(@caller)
   match request {
-    :report(report) => @screen = report.screen
+    :report(Report { screen, idle_seconds, viewing }) => {
+      last_active = Clock.monotonic() - Duration.from_seconds(idle_seconds)
+      @link.report(Presence { screen, last_active, on_display: viewing })
+      @screen = screen
+    }
     :read(id) => {
       state.save((saved, _) => {
         saved.devices.check_enrolled(@caller)
@@ -77,18 +82,20 @@ fn Session.respond(edit self, request: DeviceRequest) -> Reply {
 
 fn Session.send_notices_and_wait(edit self, edit connection: listener.Connection) {
   // Nothing waits between here and the send, so the notices are true as they leave.
+  now = Clock.monotonic()
   privacy = database.state().devices.privacy_of(@caller)
-  version = @link.look()
+  outlook = @link.look(database.state().inboxes, now)
   if @screen is some(screen) {
-    batch = @tray.update_copies(database.state().inboxes, @caller.person, privacy, screen)
-    connection.send(batch.notices.map(notice => protocol.line(notice)).join(""))
+    copies = @tray.update_copies(database.state().inboxes, @caller.person, privacy, screen)
+    notices = copies.notices + @tray.update_rings(outlook.rings, now)
+    connection.send(notices.map(notice => protocol.line(notice)).join(""))
     connection.flush()
-    if batch.has_more { return }
+    if copies.has_more { return }
   }
 
   connection.mark_idle()
-  timeout = @last_heard + max_silence - Clock.monotonic()
-  _ = connection.wait_for_more_input_or(@link.wake_key(), timeout, () => {
-    @link.has_news_since(version)
+  deadline = min(@last_heard + max_silence, outlook.next_change else MonotonicTime.distant_future())
+  _ = connection.wait_for_more_input_or(@link.wake_key(), deadline - Clock.monotonic(), () => {
+    @link.has_news_since(outlook.version)
   })
 }

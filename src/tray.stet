@@ -3,19 +3,20 @@
 // been locked, or for a message that has since been read.
 import json { Json }
 import ./inboxes { Inboxes }
-import ./names { MessageId }
+import ./names { MessageId, Name, Number }
 import ./privacy { Detail, MessageCopy, Privacy, Screen }
 
 // A backlog goes out in batches, so that a report of a locked screen is noticed partway through.
 const max_copies_per_batch = 16
 
-pub type Notice = show(MessageCopy) | clear(MessageId)
+pub type Notice = show(MessageCopy) | clear(MessageId) | ring(Ring) | hush(MessageId)
+pub data Ring { conversation: Name, number: Number, for_ms: Int }
 
 pub Notice is Json { tag = :member("type") }
 
 pub data Batch { notices: List<Notice> = [], has_more: Bool = false }
 
-pub type Tray { shown: Map<MessageId, Detail> = Map() }
+pub type Tray { shown: Map<MessageId, Detail> = Map(), ringing: Set<MessageId> = Set() }
 
 pub fn Tray.new() -> Tray { Tray {} }
 
@@ -59,4 +60,37 @@ pub fn Tray.update_copies(
 
   batch.has_more = outdated.size > max_copies_per_batch
   batch
+}
+
+// Returns the notices that start and stop the device's rings. `rings` has the end of each.
+pub fn Tray.update_rings(
+  edit self,
+  rings: Map<MessageId, MonotonicTime>,
+  now: MonotonicTime,
+) -> List<Notice> {
+  // A device is told to ring only in its turn, and never past the end of it.
+  claim every notice in result {
+    notice is :hush(_)
+      or (notice is :ring(ring)
+        and rings.get(MessageId { conversation: ring.conversation, number: ring.number })
+          is some(ends)
+        and ring.for_ms == (ends - now).ms())
+  }
+
+  var notices = List<Notice>()
+  for id in @ringing {
+    if not rings.has(id) { notices.push(:hush(id)) }
+  }
+
+  @ringing.retain(id => rings.has(id))
+
+  // A ring waits for its copy, so that there's something to look at.
+  for id, ends in rings {
+    if @shown.has(id) and @ringing.add(id) {
+      for_ms = (ends - now).ms()
+      notices.push(:ring(Ring { conversation: id.conversation, number: id.number, for_ms }))
+    }
+  }
+
+  notices
 }

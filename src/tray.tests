@@ -17,6 +17,7 @@ fn Tray.next(edit self, inboxes: Inboxes, screen: Screen) -> List<Text> {
   @update_copies(inboxes, "ann", :private, screen).notices.map(notice => match notice {
     :show(shown) => "show {shown.number} {shown.text else "-"}"
     :clear(cleared) => "clear {cleared.number}"
+    :ring(_) | :hush(_) => panic("copies don't ring")
   })
 }
 
@@ -48,4 +49,18 @@ test "a backlog comes in batches, and a lock between them applies to the rest" {
   rest = tray.next(inboxes, :locked) + tray.next(inboxes, :locked)
   expect rest == List.filled_by(20, i => "show {i + 1} -")
   expect not tray.update_copies(inboxes, "ann", :private, :locked).has_more
+}
+
+test "a ring is sent once, after its copy, for the time that's left" {
+  var tray = Tray()
+  now = Clock.monotonic()
+  rings = Map.of_pairs([(id(1), now + 10s)])
+  expect tray.update_rings(rings, now) == []
+
+  _ = tray.next(inbox_of_size(1), :locked)
+  expect tray.update_rings(rings, now + 3s)
+    == [:ring(Ring { conversation: "chat", number: 1, for_ms: 7000 })]
+  expect tray.update_rings(rings, now + 4s) == []
+  expect tray.update_rings(Map(), now + 5s) == [:hush(id(1))]
+  expect tray.update_rings(Map(), now + 6s) == []
 }

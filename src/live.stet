@@ -117,6 +117,13 @@ pub fn Link.report(self, latest: Presence) {
   })
 }
 
+// Stops a message from ringing on any device, and leaves it unread.
+pub fn Link.dismiss(self, id: MessageId) {
+  shared_state.change(Live, (people, tx) => {
+    people.update(edit tx, @person, person => person.ringer.silence(id))
+  })
+}
+
 // What a device should be ringing for, which holds until `next_change` or a new version.
 pub data Outlook { rings: Map<MessageId, MonotonicTime>, next_change: MonotonicTime?, version: Int }
 

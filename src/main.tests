@@ -372,6 +372,16 @@ test "opening the conversation on one device hushes another" {
   })
 }
 
+test "dismissing a ring on any device ends it, and leaves the message unread" {
+  with_broker(() => {
+    _ = ring_phone()
+    expect ask("laptop", about("dismiss", "chat", 1)) == "ok"
+    post("ann", "chat", 1)
+    wait(30s)
+    expect heard("phone") == "hush chat 1" and heard("laptop") == ""
+  })
+}
+
 test "a viewer that has disconnected no longer keeps the others quiet" {
   with_broker(() => {
     for device in ["phone", "laptop"] { _ = add_device(device, "open", "locked") }

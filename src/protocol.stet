@@ -15,7 +15,12 @@ pub data Enroll { person: Name, device: Name, privacy: Privacy }
 pub data Revoke { person: Name, device: Name }
 pub data Post { person: Name, conversation: Name, number: Number, sender: Sender, text: Body }
 
-pub type DeviceRequest = report(Report) | read(MessageId) | set_privacy(SetPrivacy)
+pub type DeviceRequest =
+  | report(Report)
+  | read(MessageId)
+  | dismiss(MessageId)
+  | set_privacy(SetPrivacy)
+
 pub data Report { screen: Screen, idle_seconds: u32, viewing: Name? = none }
 pub data SetPrivacy { privacy: Privacy }
 

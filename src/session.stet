@@ -73,6 +73,7 @@ fn Session.respond(edit self, request: DeviceRequest) -> Reply {
 
       live.wake_devices(@caller.person)
     }
+    :dismiss(id) => @link.dismiss(id)
     :set_privacy(SetPrivacy { privacy }) =>
       state.save((saved, _) => saved.devices.set_privacy(@caller, privacy))
   }

@@ -6,6 +6,8 @@ import ./names { MessageId }
 import ./privacy { Message }
 import ./refusal { Refusal }
 
+const max_unread_per_person = 500
+
 type ConversationKey = (Text, Text)  // The person and the conversation.
 type MessageKey = (Text, Text, Int)  // The same, and then the message's number.
 
@@ -54,23 +56,37 @@ pub fn Inboxes.unread_message(self, person: Str, id: MessageId) -> Message? {
   @unread.get((person, id.conversation, id.number))
 }
 
-// Returns whether the message is new. If it has been posted or read before, nothing changes.
+// Returns whether the message is new. If it has been posted or read before, nothing changes. If the
+// inbox is full, an old message makes way, so that a flood can't stop a person from being notified.
 pub fn Inboxes.post(edit self, person: Str, id: MessageId, take message: Message) -> Bool {
+  claim @messages_follow_marks(old self)
+
   key: MessageKey = (person, id.conversation, id.number)
   marks = @marks_of(person, id.conversation)
   if id.number <= marks.cleared_through or @unread.has(key) { return false }
 
+  is_full = @unread.count_under(person) >= max_unread_per_person
+  displaced = if is_full { @least_missed(person) } else { none }
   latest_posted = max(marks.latest_posted, id.number)
   @marks.put((person, id.conversation), Marks { ..marks, latest_posted })
   @unread.insert(key, message)
+  if displaced is some(oldest) { @clear_through(person, oldest) }
   true
 }
 
-spec fn covers(person: Str, id: MessageId, key: MessageKey) -> Bool {
-  key.0 == person and key.1 == id.conversation and key.2 <= id.number
+// The first message of the conversation that has the most, so that a busy group doesn't push out a
+// friend's only message. Among equals, it's the one that was posted first.
+fn Inboxes.least_missed(self, person: Str) -> MessageId? {
+  ids = @unread_ids(person)
+  conversations = ids.chunks_by(id => id.conversation).map(chunk => (chunk[0], chunk.size))
+  (first, _) = try conversations.min_by(((id, count)) => {
+    message = @unread_message(person, id) else panic("an unread id has a message")
+    (-count, message.posted_at)
+  })
+
+  first
 }
 
-// Clears this message, and the earlier ones in its conversation.
 pub fn Inboxes.mark_read(edit self, person: Str, id: MessageId) {
   // Whatever has been posted can be read, which removes exactly the messages that it covers.
   claim succeeds == (id.number <= (old self).marks_of(person, id.conversation).latest_posted)
@@ -83,9 +99,25 @@ pub fn Inboxes.mark_read(edit self, person: Str, id: MessageId) {
   }
 
   // One wrong number from a device would otherwise hide the conversation's future messages.
-  marks = @marks_of(person, id.conversation)
-  if id.number > marks.latest_posted { fail Refusal.not_posted }
+  if id.number > @marks_of(person, id.conversation).latest_posted { fail Refusal.not_posted }
+  @clear_through(person, id)
+}
 
+spec fn covers(person: Str, id: MessageId, key: MessageKey) -> Bool {
+  key.0 == person and key.1 == id.conversation and key.2 <= id.number
+}
+
+// Clears this message, and the earlier ones in its conversation.
+fn Inboxes.clear_through(edit self, person: Str, id: MessageId) {
+  claim every key: MessageKey {
+    if covers(person, id, key) {
+      @unread.row(key) is none
+    } else {
+      identical(@unread.row(key), (old @unread).row(key))
+    }
+  }
+
+  marks = @marks_of(person, id.conversation)
   cleared_through = max(marks.cleared_through, id.number)
   @marks.put((person, id.conversation), Marks { ..marks, cleared_through })
   for key in @unread.keys_in(:under((person, id.conversation))) {

@@ -40,6 +40,27 @@ test "a device can't read ahead of what has been posted" {
   expect inboxes.post("ann", id("a", 2), hello()) and inboxes.post("ann", id("b", 1), hello())
 }
 
+test "a full inbox drops the first message of its busiest conversation, for good" {
+  var inboxes = inbox_with([id("friend", 1)] + List.filled_by(499, i => id("group", i + 1)))
+  expect inboxes.unread_ids("ann").size == 500
+  expect inboxes.post("bob", id("group", 1), hello())
+  expect inboxes.is_unread("ann", id("group", 1))
+
+  expect inboxes.post("ann", id("work", 1), hello())
+  expect not inboxes.post("ann", id("group", 1), hello())
+  expect inboxes.unread_ids("ann")
+    == [id("friend", 1)] + List.filled_by(498, i => id("group", i + 2)) + [id("work", 1)]
+}
+
+test "if no conversation is busiest, a full inbox drops its oldest message" {
+  var inboxes = Inboxes()
+  for i in 0..=500 {
+    expect inboxes.post("ann", id("chat-{999 - i}", 1), Message("Bob", "hello", Moment.from_ms(i)))
+  }
+
+  expect inboxes.unread_ids("ann") == List.filled_by(500, i => id("chat-{499 + i}", 1))
+}
+
 // Returns whether the rules allow this edit, after message 1 has been read and 2 hasn't.
 fn is_allowed(make_edit: fn(edit Inboxes) fails Refusal) -> Bool {
   var before = inbox_with([id("a", 1), id("a", 2)])

@@ -1,5 +1,7 @@
 // These tests run the real main on a simulated network, disk and clock.
 import json
+import random
+import tasks
 import server/scenarios { power_loss, set_disk_fault, start, wait, write_bytes }
 
 with scenarios
@@ -484,5 +486,239 @@ test "a shutdown doesn't wait for connected devices" {
     scenarios.send_sigterm()
     expect since.exit_codes() == [0] and scenarios.checkpoint().at - since.at < 1000
     expect heard("phone") == "error unavailable"
+  })
+}
+
+// ## Races and failures
+
+// Connects three devices of Ann's, and returns their names and tokens.
+fn three_devices() -> List<(Text, Text)> {
+  ["phone", "tablet", "laptop"].map(device => (device, add_device(device, "open", "locked")))
+}
+
+test "when backends post one message at once, it's shown once and rings once" {
+  with_broker(() => {
+    devices = three_devices()
+    for i in 0..3 { sign_in_backend("backend-{i}") }
+    replies = simulate(only: [], () => {
+      tasks.map_index(3, i => send("backend-{i}", post_request("ann", "chat", 1)))
+    })
+
+    expect replies.all(reply => reply == ok)
+    shown = "show chat 1 Bob hello"
+    expect devices.map(((device, _)) => heard(device)).sorted()
+      == [shown, shown, "{shown}, ring chat 1"]
+  })
+}
+
+test "when two reads and a repeated post race, the later read wins everywhere" {
+  with_broker(() => {
+    devices = three_devices()
+    for number in 1..=3 { post("ann", "chat", number) }
+    for (device, _) in devices { _ = heard(device) }
+
+    (phone, tablet, _) = simulate(
+      only: [],
+      () => tasks.all(
+        () => ask("phone", about("read", "chat", 2)),
+        () => ask("tablet", about("read", "chat", 1)),
+        () => post("ann", "chat", 2),
+      ),
+    )
+
+    for told in [phone + heard("phone"), tablet + heard("tablet"), heard("laptop")] {
+      expect told.count("clear chat 1") == 1 and told.count("clear chat 2") == 1
+      expect not told.contains("show") and not told.contains("chat 3")
+    }
+  })
+}
+
+test "whatever fails, a confirmed post is kept and a confirmed read stays read" {
+  with_broker(() => {
+    token = enroll("ann", "phone")
+    _ = sign_in_device("phone", token)
+    post("ann", "old", 1)
+    (post_reply, read_reply) = simulate(() => {
+      (send("backend", post_request("ann", "new", 1)), send("phone", about("read", "old", 1)))
+    })
+
+    restart()
+    post("ann", "old", 1)
+    _ = sign_in_device("phone again", token)
+    told = ask("phone again", report_request("locked"))
+    expect post_reply != ok or told.contains("show new 1")
+    expect read_reply != ok or not told.contains("show old 1")
+    expect not told.contains("ring")
+  })
+}
+
+// ## A day in Ann's life
+// Random steps are played against the broker. The devices do as they're told, and after each step
+// they're compared with what the spec's rules say, using none of the broker's code.
+
+table Gadget | setting: Str {
+  phone      | "private"
+  tablet     | "discreet"
+  laptop     | "open"
+}
+
+type Topic = family | work
+type Light = off | locked | unlocked
+data Note { topic: Topic, number: Int }
+
+// What one device knows.
+type Client {
+  token: Text,
+  light: Light? = none,  // This is none while it's disconnected.
+  viewing: Topic? = none,
+  copies: Map<Note, Text> = Map(),
+  rings_until: Map<Note, Int> = Map(),
+}
+
+type World {
+  clients: List<Client>,
+  posted: Set<Note> = Set(),
+  was_read: Set<Note> = Set(),
+  must_not_ring: Set<Note> = Set(),
+}
+
+fn now_ms() -> Int { scenarios.checkpoint().at }
+
+fn Client.obey(edit self, gadget: Gadget, lines: Str) {
+  for line in lines.lines() {
+    notice = json.parse(line)
+    kind = notice.at("type").text()
+    if kind == "welcome" {
+      @copies.clear()
+      @rings_until.clear()
+    }
+
+    conversation = notice.at("conversation").opt_text() else continue
+    topic = Topic.from_name(conversation) else panic("no such topic")
+    note = Note { topic, number: notice.at("number").int() }
+    match kind {
+      "show" => @copies[note] =
+        "{notice.at("sender").opt_text() else "-"} {notice.at("text").opt_text() else "-"}"
+      "clear" => expect @copies.swap_remove(note) is not none
+      "ring" => @rings_until[note] = now_ms() + notice.at("for_ms").int()
+      "hush" => expect @rings_until.swap_remove(note) is not none
+      else => panic("no such notice")
+    }
+
+    if gadget is not :laptop and @light != :unlocked { expect not line.contains("hello") }
+  }
+}
+
+fn World.tell(edit self, gadget: Gadget, line: Str) {
+  @clients[Int(gadget)].obey(gadget, send(gadget.name, line))
+}
+
+fn World.is_viewed(self, topic: Topic) -> Bool {
+  @clients.any(client => client.light == :unlocked and client.viewing == topic)
+}
+
+fn World.ringing_for(self, note: Note) -> Int {
+  now = now_ms()
+  @clients.count(client => client.rings_until.get(note) is some(until) and now < until)
+}
+
+fn World.listen_and_check(edit self) {
+  for gadget in Gadget.all {
+    edit client = @clients[Int(gadget)]
+    light = client.light else continue
+    client.obey(gadget, write_bytes(gadget.name, "", 10ms).bytes().utf8_lossy())
+
+    expected = match (gadget, light) {
+      (:laptop, _) | (:phone, :unlocked) => "Bob hello"
+      (:phone, _) | (:tablet, :unlocked) => "Bob -"
+      (:tablet, _) => "- -"
+    }
+
+    expect Set.of(client.copies.keys()) == @posted.difference(@was_read)
+    expect client.copies.all((_, shown) => shown == expected)
+    expect client.rings_until.all(
+      (note, _) => not @must_not_ring.has(note) and client.copies.has(note)
+    )
+  }
+
+  expect @posted.all(note => @ringing_for(note) <= 1)
+}
+
+fn World.report(edit self, gadget: Gadget, light: Light, idle_seconds: Int, viewing: Topic?) {
+  if @clients[Int(gadget)].light is none {
+    @tell(gadget, request("device", [("token", @clients[Int(gadget)].token)]))
+  }
+
+  @clients[Int(gadget)].light = light
+  @clients[Int(gadget)].viewing = viewing
+  @tell(gadget, report_request(light.name, idle_seconds, viewing?.name))
+  @must_not_ring.extend(@posted.filter(note => @is_viewed(note.topic)).keys())
+}
+
+fn World.disconnect(edit self, gadget: Gadget) {
+  if @clients[Int(gadget)].light is not none { scenarios.close(gadget.name) }
+  @clients[Int(gadget)].light = none
+}
+
+fn World.post(edit self, note: Note) {
+  post("ann", note.topic.name, note.number)
+  if @was_read.has(note) or not @posted.add(note) { return }
+  if @is_viewed(note.topic) { @must_not_ring.add(note) }
+
+  @listen_and_check()
+  should_ring = not @is_viewed(note.topic) and @clients.any(client => client.light is not none)
+  expect @ringing_for(note) == if should_ring { 1 } else { 0 }
+}
+
+fn World.take_step(edit self, edit rng: random.Rng) {
+  gadget = Gadget.all[rng.below(3)]
+  note = Note { topic: Topic.all[rng.below(2)], number: 1 + rng.below(8) }
+  can_respond = @clients[Int(gadget)].light is not none and @posted.has(note)
+  match rng.below(20) {
+    0..=4 => @post(note)
+    5..=9 => {
+      viewing: Topic? = if rng.below(3) == 0 { note.topic } else { none }
+      @report(gadget, Light.all[rng.below(3)], rng.below(200), viewing)
+    }
+    10..=12 => if can_respond {
+      @tell(gadget, about("read", note.topic.name, note.number))
+      for number in 1..=note.number { @was_read.add(Note { ..note, number }) }
+    }
+    13 => if can_respond {
+      @tell(gadget, about("dismiss", note.topic.name, note.number))
+      @must_not_ring.add(note)
+    }
+    14 | 15 => @disconnect(gadget)
+    16 => {
+      for each_gadget in Gadget.all { @disconnect(each_gadget) }
+      restart()
+      @must_not_ring.add_all(@posted)
+    }
+    else => @pass_time()
+  }
+}
+
+// About five seconds pass, and then each connected device reports, so that it stays connected.
+fn World.pass_time(edit self) {
+  for _ in 0..10 {
+    wait(500ms)
+    @listen_and_check()
+  }
+
+  for gadget in Gadget.all {
+    client = @clients[Int(gadget)]
+    if client.light is some(light) { @report(gadget, light, 60, client.viewing) }
+  }
+}
+
+test "whatever Ann and the backend do, her devices keep the rules" (seed: u64) {
+  set_time_limit(120s)
+  with_broker(() => {
+    clients = Gadget.all.map(gadget => Client { token: enroll("ann", gadget.name, gadget.setting) })
+    var world = World { clients }, rng = random.new(seed)
+    for _ in 0..40 {
+      world.take_step(edit rng)
+      world.listen_and_check()
+    }
   })
 }

@@ -4,9 +4,12 @@ import json
 import os
 import socket
 import subprocess
+import time
+from concurrent.futures import ThreadPoolExecutor
 
 PORT = int(os.environ["PORT"])
 BACKEND_TOKEN = os.urandom(16).hex()
+OK = {"type": "ok"}
 
 
 class Client:
@@ -26,6 +29,24 @@ class Client:
         self.send(kind, **fields)
         return self.next()
 
+    def next_of(self, kind):
+        while (line := self.next())["type"] != kind:
+            assert line["type"] != "error", line
+        return line
+
+    def enroll(self, person, device, privacy="open"):
+        return self.ask("enroll", person=person, device=device, privacy=privacy)["token"]
+
+    def post(self, person, conversation, number, sender="Bob", text="hello"):
+        fields = dict(conversation=conversation, number=number, sender=sender, text=text)
+        assert self.ask("post", person=person, **fields) == OK
+
+
+def connect_device(token, screen="locked", idle_seconds=0):
+    device = Client("device", token)
+    assert device.ask("report", screen=screen, idle_seconds=idle_seconds) == OK
+    return device
+
 
 def start_broker():
     broker = subprocess.Popen(
@@ -37,12 +58,80 @@ def start_broker():
     return broker
 
 
+def check_ring_moves(backend):
+    phone = connect_device(backend.enroll("ann", "phone", "private"), idle_seconds=5)
+    laptop = connect_device(backend.enroll("ann", "laptop"), idle_seconds=2**32 - 1)
+    posted = time.monotonic()
+    backend.post("ann", "chat", 1)
+    assert "text" not in phone.next_of("show")
+    assert laptop.next_of("show")["text"] == "hello"
+    assert phone.next()["type"] == "ring"
+
+    assert laptop.next()["type"] == "ring"
+    assert time.monotonic() - posted >= 11
+    assert phone.next()["type"] == "hush"
+    assert laptop.ask("read", conversation="chat", number=1) == OK
+    assert phone.next()["type"] == "clear"
+
+
+def check_largest_inbox(backend):
+    """Overfills an inbox with the longest messages, and sends it to the most devices."""
+    person, sender, text, number = "p" * 64, "\x01" * 256, "\x01" * 4096, 2**53 - 1
+    for i in range(520):
+        backend.post(person, f"{i:064}", number, sender, text)
+
+    def receive_backlog(token):
+        device = connect_device(token)
+        copies = [device.next_of("show") for _ in range(500)]
+        assert [int(copy["conversation"]) for copy in copies] == list(range(20, 520))
+        assert all((copy["sender"], copy["text"]) == (sender, text) for copy in copies)
+        return device
+
+    tokens = [backend.enroll(person, f"{i:064}") for i in range(16)]
+    with ThreadPoolExecutor(16) as pool:
+        devices = list(pool.map(receive_backlog, tokens))
+
+    devices[0].send("read", conversation=f"{519:064}", number=number)
+    for device in devices:
+        assert int(device.next_of("clear")["conversation"]) == 519
+
+
+def check_many_people(backend):
+    people = [f"person-{i}" for i in range(200)]
+    phones = [connect_device(backend.enroll(person, "phone"), "unlocked") for person in people]
+    tablets = [connect_device(backend.enroll(person, "tablet")) for person in people]
+
+    def post_own_name(person):
+        Client("backend", BACKEND_TOKEN).post(person, "chat", 1, text=person)
+
+    with ThreadPoolExecutor(16) as pool:
+        list(pool.map(post_own_name, people))
+
+    for person, phone, tablet in zip(people, phones, tablets):
+        assert phone.next()["text"] == tablet.next()["text"] == person
+        assert phone.next()["type"] == "ring"
+
+
 broker = start_broker()
 try:
     backend = Client("backend", BACKEND_TOKEN)
-    assert backend.ask("enroll", person="ann", device="phone", privacy="open")["type"] == "enrolled"
+    for check in [check_ring_moves, check_largest_inbox, check_many_people]:
+        began = time.monotonic()
+        check(backend)
+        print(f"{check.__name__}: {time.monotonic() - began:.1f} s")
+
+    # After a kill, the message that was read stays read, and the one that wasn't is delivered.
+    token = backend.enroll("ann", "tablet")
+    backend.post("ann", "chat", 2)
+    broker.kill()
+    broker.wait()
+    broker = start_broker()
+    Client("backend", BACKEND_TOKEN).post("ann", "chat", 1)
+    tablet = connect_device(token)
+    assert tablet.next()["number"] == 2
 
     broker.terminate()
+    assert tablet.next() == {"type": "error", "reason": "unavailable"}
     assert broker.wait(timeout=30) == 0
 finally:
     broker.kill()

@@ -109,6 +109,10 @@ fn People.check_current(self, link: Link) {
   if @rows.get(link.person)?.connections.get(link.device) != link.number { fail Refusal.replaced }
 }
 
+pub fn Link.check_current(self) {
+  shared_state.read(Live, people => people.check_current(self))
+}
+
 // A late report from a connection that has been replaced is refused.
 pub fn Link.report(self, latest: Presence) {
   shared_state.change(Live, (people, tx) => {

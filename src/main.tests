@@ -452,6 +452,31 @@ test "a device's new connection replaces its old one, and starts with no screen"
   })
 }
 
+test "a late request on a replaced connection can't undo what the new one has said" {
+  with_broker(() => {
+    token = add_device("phone", "private", "locked")
+    post("ann", "chat", 1)
+    _ = heard("phone")
+
+    // The late request waits behind a slow one, while the device reconnects.
+    set_disk_fault(:slow(2s))
+    late = each(
+      request("set_privacy", [("privacy", "open")]),
+      report_request("unlocked", viewing: "work"),
+    )
+    _ = write_bytes("phone", "{about("read", "chat", 1)}\n{late}\n", 100ms)
+    _ = sign_in_device("phone again", token)
+    _ = send("phone again", report_request("locked"))
+    wait(10s)
+    expect heard("phone") == "ok, error replaced"
+
+    set_disk_fault(:ok)
+    _ = heard("phone again")
+    post("ann", "work", 1)
+    expect heard("phone again") == "show work 1 Bob, ring work 1"
+  })
+}
+
 test "a device is disconnected after a minute's silence" {
   with_broker(() => {
     _ = add_device("phone", "private", "unlocked")

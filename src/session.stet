@@ -74,8 +74,11 @@ fn Session.respond(edit self, request: DeviceRequest) -> Reply {
       live.wake_devices(@caller.person)
     }
     :dismiss(id) => @link.dismiss(id)
-    :set_privacy(SetPrivacy { privacy }) =>
+    :set_privacy(SetPrivacy { privacy }) => {
+      @link.check_current()
       state.save((saved, _) => saved.devices.set_privacy(@caller, privacy))
+      live.wake_devices(@caller.person)  // The device may have reconnected during the save.
+    }
   }
 
   :ok

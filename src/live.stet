@@ -62,14 +62,18 @@ pub fn announce(inboxes: Inboxes, name: Str, id: MessageId) {
   }))
 }
 
-// Runs until it's canceled.
-pub fn remove_unneeded_rows() {
+fn People.remove_unneeded_rows(edit self, now: MonotonicTime) {
+  @rows.retain((_, person) => person.is_needed(now))
+}
+
+// Runs until it's canceled. A change panics if memory is short, which mustn't end the broker.
+pub fn tidy_up() {
   while tasks.sleep(1m) is :woke {
-    now = Clock.monotonic()
-    shared_state.change(
-      Live,
-      (people, _) => people.rows.retain((_, person) => person.is_needed(now)),
-    )
+    tasks.isolated(() => {
+      shared_state.change(Live, (people, _) => people.remove_unneeded_rows(Clock.monotonic()))
+    }) catch why {
+      Log.line("can't tidy up: {why}")
+    }
   }
 }
 

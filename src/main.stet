@@ -27,7 +27,7 @@ fn serve(address: net.Address, backend_tokens: config.Tokens) {
     port => Console.line("listening on {address.line_with_port(port)}"),
     connection => talk.handle_connection(edit connection, backend_tokens),
     talk.send_goodbye,
-    background: live.remove_unneeded_rows,
+    background: live.tidy_up,
   )
   if not has_listened { tasks.quit(1) }
 }

@@ -38,6 +38,15 @@ fn Alert.begin_next_turn(edit self, devices: Map<Text, Presence>, now: Monotonic
   claim result == ((old self).is_between_turns(now) and is_waiting)
   claim result or @turns == old @turns
 
+  // It goes to a connected device, and no device that's still waiting is likelier.
+  claim if result {
+    @turns.last() is some(begun)
+      and devices.get(begun.device) is some(chosen)
+      and every name, other in devices {
+        (old @turns).any(turn => turn.device == name) or not other.is_likelier_than(chosen, now)
+      }
+  }
+
   if not @is_between_turns(now) { return false }
   device = presence.likeliest(devices, @turns.map(turn => turn.device), now) else return false
   @turns.push(Turn { device, starts: now, ends: now + ring_time })
@@ -120,6 +129,13 @@ pub fn Ringer.rings_on(self, device: Str, now: MonotonicTime) -> Map<MessageId, 
       and alert.turns.last() is some(turn)
       and turn.device == device
       and now < ends == turn.ends
+  }
+
+  // No turn is left out.
+  claim every id, alert in @alerts {
+    if alert.turns.last() is some(turn) and turn.device == device and now < turn.ends {
+      result.has(id)
+    }
   }
 
   // Nothing rings for a conversation that's open on an unlocked screen.

@@ -16,3 +16,17 @@ SPEC.md is a short brief. These are the answers that the program gives for now.
 5. Each of my devices gets a copy of each unread message, even if it was offline or the broker crashed.
 6. The device that I'm likeliest to notice rings first, and if I don't respond, the next one does.
 7. Only my own enrolled devices get my messages, or can mark them as read.
+
+## Other rules
+- When a person has 500 unread messages, a new one displaces the first in their busiest conversation, or the oldest if several are as busy. That one is cleared as if it had been read. This is the only exception to rule 5.
+- A post is confirmed and ignored if its number is already unread, or is no higher than one that has been cleared in that conversation. So a post can't edit a message.
+- A message is kept for a person who has no devices yet.
+- A `read` of a number higher than any that has been posted in that conversation is refused with `not_posted`.
+- No turn begins once a message is five minutes old. Until then, a device that connects can have one.
+- A device that disconnects in its turn keeps it to the end. If it reconnects in time, it rings for the rest.
+- Each message rings by itself, so two devices may ring at once for different messages.
+- A device that sends nothing for 60 seconds is disconnected with `silent`, and its last report counts until then.
+- A device's new connection replaces its old one, whose later reports and privacy changes are refused.
+- When a screen or a setting changes what a copy may hold, the device's unread messages are shown again in the new form.
+- A backlog is sent in order of conversation id, and then of number.
+- A request with an unknown field is refused.

@@ -1,3 +1,90 @@
 # Ring One Device First
 
-A notification broker that copies a message to all of a person's devices, and tells one of them to ring.
+A notification broker for a social network. It copies each message to all of a person's devices, in the form that each one's privacy setting allows, and tells just the likeliest one to ring. If nobody responds, the ring moves to the next device. Reading the message anywhere clears it everywhere.
+
+## Try it
+    stet build
+    BACKEND_TOKENS=app:demo-token-change-me tmp/main --listen 127.0.0.1:7070 --data data
+
+In a second terminal, play the network's backend with `nc 127.0.0.1 7070`. Each `enroll` is answered with a token for that device.
+
+    {"type":"backend","token":"demo-token-change-me"}
+    {"type":"enroll","person":"ann","device":"phone","privacy":"private"}
+    {"type":"enroll","person":"ann","device":"laptop","privacy":"open"}
+    {"type":"post","person":"ann","conversation":"lunch","number":1,"sender":"Bob","text":"Noon?"}
+
+Then play each device in a terminal of its own, with its token:
+
+    {"type":"device","token":"TOKEN"}
+    {"type":"report","screen":"locked","idle_seconds":20}
+
+The first to connect rings, and 11 seconds later the ring moves to the other. The phone's copy has no text until it reports `unlocked`. Send this from either, and both are told to clear it:
+
+    {"type":"read","conversation":"lunch","number":1}
+
+The broker doesn't encrypt its connections, so outside one machine, put it behind a TLS proxy and use a random token. `BACKEND_TOKENS` may hold several, separated by commas.
+
+## Who rings
+- A device that's in use comes first, which means unlocked and touched in the last two minutes. Next is the one that was touched most recently. In a tie, unlocked comes before locked, and locked before off.
+- Each connected device gets one turn of 10 seconds, with a second between turns. The next device is chosen when its turn is due.
+- A message stops ringing for good once any device reads it, dismisses it or has its conversation open on an unlocked screen. If that's open when the message arrives, it never rings.
+
+## What a copy holds
+| `privacy` | Unlocked | Locked or off |
+|-|-|-|
+| `open` | sender and text | sender and text |
+| `private` | sender and text | sender |
+| `discreet` | sender | neither |
+
+Every copy has the conversation's id, so don't use ids that reveal anything.
+
+## The protocol
+Each line is a JSON object with a `type`. The first signs in, within 10 seconds. Every request gets one reply, in order, which is `ok` unless it's given below.
+
+| The backend sends | With | Meaning |
+|-|-|-|
+| `backend` | `token` | Signs in. |
+| `enroll` | `person`, `device`, `privacy` | The reply is `enrolled`, with the device's `token`. Enrolling it again replaces the token. |
+| `revoke` | `person`, `device` | Disconnects and forgets the device. |
+| `post` | `person`, `conversation`, `number`, `sender`, `text` | Saves a message for one recipient. Later messages in a conversation need higher numbers. It's safe to send again. |
+
+| A device sends | With | Meaning |
+|-|-|-|
+| `device` | `token` | Signs in. The reply is `welcome`, with `person`, `device` and `privacy`. Drop all copies and rings then: what's still unread follows the first report. |
+| `report` | `screen`, `idle_seconds`, optionally `viewing` | `screen` is `off`, `locked` or `unlocked`, and `viewing` is the conversation on display. Send it after signing in, at each change, and every 30 seconds. |
+| `read` | `conversation`, `number` | Reads that message and the earlier ones in its conversation. Send it again if it got no reply. |
+| `dismiss` | `conversation`, `number` | Ends the ring, and leaves the message unread. |
+| `set_privacy` | `privacy` | Saves a new setting. |
+
+Between replies, a device is sent notices. Each has a `conversation` and a `number`.
+
+| Notice | Also has | Meaning |
+|-|-|-|
+| `show` | `posted_at`, perhaps `sender` and `text` | Show this silently, in place of any earlier copy. |
+| `clear` | | Remove the copy. |
+| `ring` | `for_ms` | Make a sound, and stop after that long even if the connection is lost. |
+| `hush` | | Stop the sound. |
+
+A refusal is an `error` with a `reason`. The connection stays open after `too_many_devices` and `not_posted`. It's closed after `bad_request` (which has a `detail`), `bad_token`, `revoked`, `replaced`, `silent` and `unavailable`. After `unavailable`, the change may or may not have been saved.
+
+An id is 1 to 64 printable ASCII characters with no spaces, and a number is from 1 to 2^53 − 1. A sender may have 256 bytes, a text 4,096 and a line 32 KB. A person may have 16 devices and 500 unread messages. NOTES.md has the finer rules.
+
+## What's proved
+- **One ring at a time.** The devices' turns at a message never overlap, no device gets two, and a `ring` is made only for the rest of that device's turn. A turn goes to the connected device that ranks highest among those that haven't had one.
+- **No ring for a conversation that's being viewed,** going by the reports that the broker has taken in.
+- **Read stays read.** A `read` that's accepted removes exactly the messages that it covers, and no change that the broker saves can bring one back.
+- **No text for a locked private screen.** A copy holds just what the table above says, for the setting and the screen that it's made for, and is made only from that person's unread messages.
+
+## What's only tested
+The proofs are about those decisions. The code around them is only tested: signing in and revoking, passing those decisions the latest report, setting and time, starting each message's ring just once, the ranking itself, that copies, rings, hushes and clears do go out, dropping a message from a full inbox, and surviving a crash. The tests run the whole broker on a simulated network and disk, with races, failures and random days in a person's life. test/run.py drives the built program with the largest inbox.
+
+The broker can't know what's still on the wire. A copy that was sent just before a lock report arrived may have text, so a private device should hide any text that comes between its report and the `ok`. Likewise, a `ring` that the network delays by over a second may overlap the next device's until its `hush` arrives.
+
+## The code
+| In src/ | Job |
+|-|-|
+| main, talk, protocol, refusal, names | Starting up, signing in and the lines of the protocol |
+| backend, session | One connection from the backend, or from a device |
+| state, devices, inboxes | What's saved on disk |
+| live, ringer, presence | Who is connected, and who rings |
+| tray, privacy | What each device is told |

@@ -6,6 +6,7 @@ SPEC.md is a short brief. These are the answers that the program gives for now.
 - **Does viewing a conversation read its messages?** No. It stops them from ringing, for good, and the device says `read` once it has shown them.
 - **Is reading about one message or a conversation?** Reading a message also reads the earlier ones in its conversation, as in most chat apps.
 - **Should a message ring after the broker restarts?** No. Its copies are still delivered, but the broker can't know which device was ringing, so it stays quiet.
+- **What if a full inbox gets a late post that would be first in its busiest conversation?** That post is the one that's displaced, so it's never shown. Displacing the next one would clear them both, as reading it would.
 - **Who vouches for a device?** The social network's backend, which enrolls it and passes it a token.
 
 ## Rules that must always hold

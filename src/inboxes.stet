@@ -73,12 +73,19 @@ pub fn Inboxes.post(edit self, person: Str, id: MessageId, take message: Message
   if id.number <= marks.cleared_through or @unread.has(key) { return false }
 
   is_full = @unread.count_under(person) >= max_unread_per_person
-  displaced = if is_full { @least_missed(person) } else { none }
+  displaced = if is_full { @displaced_by(person, id) } else { none }
   latest_posted = max(marks.latest_posted, id.number)
   @marks.put((person, id.conversation), Marks { ..marks, latest_posted })
   @unread.insert(key, message)
   if displaced is some(oldest) { @clear_through(person, oldest) }
   true
+}
+
+// Which message a full inbox gives up for a new one. Clearing a message also clears those before
+// it, so a latecomer that would be first in the busiest conversation has to be the one to go.
+fn Inboxes.displaced_by(self, person: Str, new: MessageId) -> MessageId? {
+  first = try @least_missed(person)
+  if new.conversation == first.conversation and new.number < first.number { new } else { first }
 }
 
 // The first message of the conversation that has the most, so that a busy group doesn't push out a

@@ -52,6 +52,16 @@ test "a full inbox drops the first message of its busiest conversation, for good
     == [id("friend", 1)] + List.filled_by(498, i => id("group", i + 2)) + [id("work", 1)]
 }
 
+test "a full inbox drops just one message for a post that's out of order" {
+  (late, first_kept) = each((1, 2), (3, 3))
+  later = List.filled_by(499, i => id("group", i + 4))
+  var inboxes = inbox_with([id("group", 2)] + later)
+
+  expect inboxes.post("ann", id("group", late), hello())
+  expect inboxes.unread_ids("ann") == [id("group", first_kept)] + later
+  expect not inboxes.post("ann", id("group", first_kept - 1), hello())
+}
+
 test "if no conversation is busiest, a full inbox drops its oldest message" {
   var inboxes = Inboxes()
   for i in 0..=500 {

@@ -42,10 +42,28 @@ fn Inboxes.marks_of(self, person: Str, conversation: Str) -> Marks {
 
 // The messages are in order of conversation, and then of number.
 pub fn Inboxes.unread_ids(self, person: Str) -> List<MessageId> {
+  claim every id: MessageId { result.has(id) == @is_unread(person, id) }
+  claim result.size == @unread.count_under(person)
+  claim is_in_order(result)
+  claim every key: MessageKey {
+    if key.0 == person and @unread.row(key) is not none {
+      any id in result { key == key_of(person, id) }
+    }
+  }
+
   @unread.all()
     .under(person)
     .keys()
     .map(((_, conversation, number)) => { MessageId { conversation, number } })
+}
+
+spec fn is_in_order(ids: [MessageId]) -> Bool {
+  every later in 0..ids.size {
+    every earlier in 0..later {
+      (ids[earlier].conversation, ids[earlier].number)
+        < (ids[later].conversation, ids[later].number)
+    }
+  }
 }
 
 pub fn Inboxes.is_unread(self, person: Str, id: MessageId) -> Bool {
@@ -68,6 +86,37 @@ pub fn Inboxes.post(edit self, person: Str, id: MessageId, take message: Message
     @unread_message(person, id) == some(old message)
   }
 
+  claim result or identical(self, old self)
+
+  // It's kept and every other message stays, apart from the one that a full inbox gives up.
+  // The limit is NOTES.md's, written out so that a slip in the constant can't change it too.
+  spec was_full = (old @unread).count_under(person) >= 500
+  claim every key: MessageKey {
+    if result
+        and was_full
+        and (old self).displaced_by(person, id) is some(lost)
+        and key == key_of(person, lost) {
+      @unread.row(key) is none
+    } else if result and key == key_of(person, id) {
+      identical(@unread.row(key), some(old message))
+    } else {
+      identical(@unread.row(key), (old @unread).row(key))
+    }
+  }
+
+  // Even a full inbox keeps a new message, unless a later one in its conversation got there first.
+  claim if result and not @is_unread(person, id) {
+    any later: MessageId {
+      (old self).is_unread(person, later)
+        and later.conversation == id.conversation
+        and later.number > id.number
+    }
+  }
+
+  // A post never leaves a person with fewer messages, or takes them past the limit.
+  claim @unread.count_under(person)
+    == (old @unread).count_under(person) + if result and not was_full { 1 } else { 0 }
+
   key: MessageKey = (person, id.conversation, id.number)
   marks = @marks_of(person, id.conversation)
   if id.number <= marks.cleared_through or @unread.has(key) { return false }
@@ -84,6 +133,10 @@ pub fn Inboxes.post(edit self, person: Str, id: MessageId, take message: Message
 // Which message a full inbox gives up for a new one. Clearing a message also clears those before
 // it, so a latecomer that would be first in the busiest conversation has to be the one to go.
 fn Inboxes.displaced_by(self, person: Str, new: MessageId) -> MessageId? {
+  claim if result is some(lost) {
+    is_in_busiest(@unread_ids(person), lost) and @has_none_before(person, lost)
+  }
+
   first = try @least_missed(person)
   if new.conversation == first.conversation and new.number < first.number { new } else { first }
 }
@@ -91,14 +144,89 @@ fn Inboxes.displaced_by(self, person: Str, new: MessageId) -> MessageId? {
 // The first message of the conversation that has the most, so that a busy group doesn't push out a
 // friend's only message. Among equals, it's the one that was posted first.
 fn Inboxes.least_missed(self, person: Str) -> MessageId? {
+  claim (result is none) == (@unread.count_under(person) == 0)
+  claim if result is some(first) {
+    @is_unread(person, first) and @has_none_before(person, first)
+  }
+
+  claim if result is some(first) { is_in_busiest(@unread_ids(person), first) }
+
   ids = @unread_ids(person)
+  proof runs_are_conversations(ids)
   conversations = ids.chunks_by(id => id.conversation).map(chunk => (chunk[0], chunk.size))
   (first, _) = try conversations.min_by(((id, count)) => {
     message = @unread_message(person, id) else panic("an unread id has a message")
     (-count, message.posted_at)
   })
 
+  spec runs = ids.chunks_by(id => id.conversation)
+  prove any run in runs {
+    run[0] == first and every other in runs { other.size <= run.size }
+  }
+
+  prove every run in runs { count_beside(ids, run[0]) <= count_beside(ids, first) }
+  prove every id in ids { count_beside(ids, id) <= count_beside(ids, first) } by {
+    prove every run in runs {
+      if run[0].conversation == id.conversation {
+        count_beside(ids, id) == count_beside(ids, run[0])
+      }
+    }
+  }
+
+  prove every id in ids {
+    if id.conversation == first.conversation { first.number <= id.number }
+  }
+
   first
+}
+
+spec fn Inboxes.has_none_before(self, person: Str, id: MessageId) -> Bool {
+  every key: MessageKey {
+    if covers(person, id, key) and key.2 < id.number { @unread.row(key) is none }
+  }
+}
+
+spec fn is_in_busiest(ids: [MessageId], id: MessageId) -> Bool {
+  every other in ids { count_beside(ids, other) <= count_beside(ids, id) }
+}
+
+// How many of these messages are in the same conversation as `id`.
+spec fn count_beside(ids: [MessageId], id: MessageId) -> Int {
+  ids.count(other => other.conversation == id.conversation)
+}
+
+// In a list that's in order, each conversation is one run, which begins with its lowest number.
+proof fn runs_are_conversations(ids: [MessageId]) {
+  require is_in_order(ids)
+  decreases ids.size
+
+  spec runs = ids.chunks_by(id => id.conversation)
+  claim every run in runs { ids.has(run[0]) and run.size == count_beside(ids, run[0]) }
+  claim every run in runs {
+    every id in ids {
+      if id.conversation == run[0].conversation { run[0].number <= id.number }
+    }
+  }
+
+  claim every id in ids {
+    any run in runs { run[0].conversation == id.conversation }
+  }
+
+  if ids.size > 0 {
+    end = runs[0].size
+    rest = ids[end..]
+    runs_are_conversations(rest)
+    prove identical(runs, [ids[..end]] + rest.chunks_by(id => id.conversation))
+    prove every id in ids[..end] { id.conversation == ids[0].conversation }
+    prove end == ids.size or ids[end].conversation != ids[0].conversation
+    prove every id in rest { id.conversation != ids[0].conversation }
+    prove every id: MessageId {
+      count_beside(ids, id) == count_beside(ids[..end], id) + count_beside(rest, id)
+    }
+
+    prove count_beside(ids, ids[0]) == end
+    prove every id in rest { count_beside(ids, id) == count_beside(rest, id) }
+  }
 }
 
 pub fn Inboxes.mark_read(edit self, person: Str, id: MessageId) {
@@ -117,6 +245,8 @@ pub fn Inboxes.mark_read(edit self, person: Str, id: MessageId) {
   @clear_through(person, id)
 }
 
+spec fn key_of(person: Str, id: MessageId) -> MessageKey { (person, id.conversation, id.number) }
+
 spec fn covers(person: Str, id: MessageId, key: MessageKey) -> Bool {
   key.0 == person and key.1 == id.conversation and key.2 <= id.number
 }
@@ -129,6 +259,10 @@ fn Inboxes.clear_through(edit self, person: Str, id: MessageId) {
     } else {
       identical(@unread.row(key), (old @unread).row(key))
     }
+  }
+
+  claim if (old self).has_none_before(person, id) {
+    @unread.differs_only_at(old @unread, key_of(person, id))
   }
 
   marks = @marks_of(person, id.conversation)

@@ -36,6 +36,18 @@ pub fn Inboxes.messages_follow_marks(self, before: Inboxes) -> Bool {
   })
 }
 
+// Every unread message is above what has been cleared, and within what a device may read.
+pub spec fn Inboxes.is_valid(self) -> Bool {
+  every key: MessageKey {
+    if @unread.row(key) is not none {
+      @marks.row((key.0, key.1)) is some(marks)
+        and marks.cleared_through < key.2 <= marks.latest_posted
+    }
+  }
+}
+
+pub proof fn new_inboxes_are_valid() { claim Inboxes().is_valid() }
+
 fn Inboxes.marks_of(self, person: Str, conversation: Str) -> Marks {
   @marks.get((person, conversation)) else Marks {}
 }
@@ -111,6 +123,14 @@ pub fn Inboxes.post(edit self, person: Str, id: MessageId, take message: Message
         and later.conversation == id.conversation
         and later.number > id.number
     }
+  }
+
+  // No mark rises except to the message that's given up, or later posts would be taken for read.
+  claim every key: ConversationKey {
+    @marks_of(key.0, key.1).cleared_through == (old self).marks_of(key.0, key.1).cleared_through
+      or (was_full
+        and (old self).displaced_by(person, id) is some(lost)
+        and (key.0, key.1, @marks_of(key.0, key.1).cleared_through) == key_of(person, lost))
   }
 
   // A post never leaves a person with fewer messages, or takes them past the limit.
@@ -238,6 +258,18 @@ pub fn Inboxes.mark_read(edit self, person: Str, id: MessageId) {
     } else {
       identical(@unread.row(key), (old @unread).row(key))
     }
+  }
+
+  claim if (old self).is_valid() and (old self).is_unread(person, id) { succeeds }
+  claim if fails { identical(self, old self) }
+
+  // The mark reaches that number, so no post revives the message, and goes no further, so the next
+  // one isn't lost. No other mark moves.
+  spec was = (old self).marks_of(person, id.conversation)
+  claim if succeeds {
+    @marks_of(person, id.conversation)
+        == Marks { ..was, cleared_through: max(was.cleared_through, id.number) }
+      and @marks.differs_only_at(old @marks, (person, id.conversation))
   }
 
   // One wrong number from a device would otherwise hide the conversation's future messages.

@@ -28,6 +28,12 @@ test "a late read, a late post or a repeated post doesn't bring a message back" 
   expect inboxes.unread_ids("ann") == []
 }
 
+test "a post that's out of order doesn't stop a later message from being read" {
+  var inboxes = inbox_with([id("a", 3), id("a", 1)])
+  inboxes.mark_read("ann", id("a", 3))
+  expect inboxes.unread_ids("ann") == [] and inboxes.post("ann", id("a", 4), hello())
+}
+
 test "a repeated post keeps the first text" {
   var inboxes = inbox_with([id("a", 1)])
   expect not inboxes.post("ann", id("a", 1), Message("Eve", "goodbye", Moment.epoch()))

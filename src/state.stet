@@ -20,6 +20,9 @@ pub State is saved_state.Stored {
     follow_marks = after.inboxes.messages_follow_marks(before.inboxes)
     kept_follow_marks = tx.keeps_rule("no message is revived or lost", follow_marks)
     proved require kept_follow_marks
+
+    // This one is only proved, since testing it would read every message.
+    proved require if before.inboxes.is_valid() { after.inboxes.is_valid() }
   }
 }
 

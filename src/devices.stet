@@ -30,8 +30,22 @@ pub type Caller { pub readonly person: Text, pub readonly device: Text, token_ha
 
 pub fn Devices.new() -> Devices { Devices {} }
 
+// The caller's device is enrolled, and still has the token that it signed in with.
+pub spec fn Devices.accepts(self, caller: Caller) -> Bool {
+  @rows.row((caller.person, caller.device)) is some(row) and row.token_hash == caller.token_hash
+}
+
 // If the person already has a device of this name, this replaces it, and its token stops working.
 pub fn Devices.enroll(edit self, person: Name, device: Name, privacy: Privacy, token: Str) {
+  claim succeeds == ((old @rows).has((person, device)) or (old @rows).count_under(person) < 16)
+  claim if fails { identical(self, old self) }
+
+  // The device now has this token and this setting, and no other device changes.
+  claim if succeeds {
+    @rows.row((person, device)) == Device { token_hash: sha256.sha256(token), privacy }
+      and @rows.differs_only_at(old @rows, (person, device))
+  }
+
   if not @rows.has((person, device)) and @rows.count_under(person) >= max_devices_per_person {
     fail Refusal.too_many_devices
   }
@@ -39,9 +53,26 @@ pub fn Devices.enroll(edit self, person: Name, device: Name, privacy: Privacy, t
   @rows.put((person, device), Device { token_hash: sha256.sha256(token), privacy })
 }
 
-pub fn Devices.revoke(edit self, person: Name, device: Name) { @rows.remove((person, device)) }
+pub fn Devices.revoke(edit self, person: Name, device: Name) {
+  // The device is shut out, whichever token it signed in with, and no other device changes.
+  claim every caller: Caller {
+    if caller.person == person and caller.device == device { not @accepts(caller) }
+  }
+
+  claim @rows.differs_only_at(old @rows, (person, device))
+
+  @rows.remove((person, device))
+}
 
 pub fn Devices.sign_in(self, token: Str) -> Caller? {
+  // A token signs in only as the device that it's enrolled for, and is refused only if there's
+  // none.
+  claim if result is some(caller) {
+    @accepts(caller) and caller.token_hash == sha256.sha256(token)
+  } else {
+    every key: DeviceKey { @rows.row(key)?.token_hash != sha256.sha256(token) }
+  }
+
   token_hash = sha256.sha256(token)
   ((person, device), _) = try @rows.find(it => it.token_hash, token_hash)
   Caller { person, device, token_hash }
@@ -49,17 +80,61 @@ pub fn Devices.sign_in(self, token: Str) -> Caller? {
 
 // Fails if the caller's token has been revoked or replaced.
 pub fn Devices.check_enrolled(self, caller: Caller) {
+  claim if @accepts(caller) { succeeds } else { fails :revoked }
+
   if @rows.get((caller.person, caller.device))?.token_hash != caller.token_hash {
     fail Refusal.revoked
   }
 }
 
 pub fn Devices.privacy_of(self, caller: Caller) -> Privacy {
+  claim succeeds == @accepts(caller)
+  claim if succeeds { @rows.row((caller.person, caller.device))?.privacy == result }
+
   @check_enrolled(caller)
   @rows.get((caller.person, caller.device))?.privacy else panic("the device is enrolled")
 }
 
 pub fn Devices.set_privacy(edit self, caller: Caller, privacy: Privacy) {
+  claim succeeds == (old self).accepts(caller)
+  claim if fails { identical(self, old self) }
+  claim if succeeds {
+    @privacy_of(caller) == privacy
+      and @rows.differs_only_at(old @rows, (caller.person, caller.device))
+  }
+
+  // A late change can't bring back a token that has been revoked or replaced.
+  claim every other: Caller { @accepts(other) == (old self).accepts(other) }
+
   @check_enrolled(caller)
   @rows.put((caller.person, caller.device), Device { token_hash: caller.token_hash, privacy })
+}
+
+// ## Proofs about a token's life
+// Nothing calls these.
+
+// Once a device has been revoked or given a different token, its old one can't sign in as it, and a
+// connection that's already open is refused.
+pub fn old_token_stops_working(
+  edit devices: Devices,
+  person: Name,
+  device: Name,
+  token: Str,
+  replacement: Text?,
+  privacy: Privacy,
+) -> Bool {
+  claim succeeds and result
+
+  caller = devices.sign_in(token) else return true
+  if caller.person != person or caller.device != device { return true }
+
+  if replacement is some(new_token) {
+    if sha256.sha256(new_token) == sha256.sha256(token) { return true }
+    devices.enroll(person, device, privacy, new_token)
+  } else {
+    devices.revoke(person, device)
+  }
+
+  devices.check_enrolled(caller) catch :revoked { return devices.sign_in(token) is none }
+  false
 }

@@ -23,7 +23,7 @@ fn respond(request: BackendRequest) -> Reply {
     :enroll(Enroll { person, device, privacy }) => {
       token = codec.hex(Random.bytes(16))
       state.save((saved, _) => saved.devices.enroll(person, device, privacy, token))
-      live.wake_devices(person)
+      live.forget_device(person, device)
       :enrolled(Credentials { token })
     }
     :revoke(Revoke { person, device }) => {
@@ -32,7 +32,7 @@ fn respond(request: BackendRequest) -> Reply {
         saved.devices.revoke(person, device)
       })
 
-      live.wake_devices(person)
+      live.forget_device(person, device)
       :ok
     }
     :post(Post { person, conversation, number, sender, text }) => {

@@ -54,6 +54,14 @@ pub fn wake_devices(name: Str) {
   shared_state.change(Live, (people, tx) => people.update(edit tx, name, _ => {}))
 }
 
+// Call this after revoking or replacing a device's token. Its own task may be stuck in a write, and
+// its last report mustn't decide who rings meanwhile.
+pub fn forget_device(name: Str, device: Str) {
+  shared_state.change(Live, (people, tx) => {
+    people.update(edit tx, name, person => person.ringer.forget_device(device))
+  })
+}
+
 // Call this after saving a new message.
 pub fn announce(inboxes: Inboxes, name: Str, id: MessageId) {
   shared_state.change(Live, (people, tx) => people.update(edit tx, name, person => {

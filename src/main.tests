@@ -491,6 +491,25 @@ test "a device is disconnected after a minute's silence" {
   })
 }
 
+// Has the laptop view a conversation, and then sends it so much that the broker waits to write.
+fn jam_viewer(after: Duration) {
+  _ = add_device("laptop", "open", "unlocked")
+  expect send("laptop", report_request("unlocked", viewing: "chat")) == ok
+  wait(after)
+  _ = add_device("phone", "discreet", "locked")
+  for number in 1..=30 { post("ann", "chat", number, "x".repeat(4096)) }
+  expect not heard("phone").contains("ring")
+}
+
+test "a revoked device can't keep the others quiet by not reading" {
+  with_broker(() => {
+    jam_viewer(after: 0s)
+    if each(true, false) { revoke("ann", "laptop") } else { _ = enroll("ann", "laptop") }
+    post("ann", "chat", 31)
+    expect heard("phone") == "show chat 31, ring chat 31"
+  })
+}
+
 test "half of a request doesn't hold up notices, and an endless one is refused" {
   with_broker(() => {
     _ = add_device("phone", "open", "locked")

@@ -510,6 +510,18 @@ test "a revoked device can't keep the others quiet by not reading" {
   })
 }
 
+test "a silent device that isn't reading keeps the others quiet for just its minute" {
+  with_broker(() => {
+    jam_viewer(after: 50s)
+    wait(5s)
+    post("ann", "chat", 31)
+    expect heard("phone") == "show chat 31"
+    wait(2s)
+    post("ann", "chat", 32)
+    expect heard("phone") == "show chat 32, ring chat 32"
+  })
+}
+
 test "half of a request doesn't hold up notices, and an endless one is refused" {
   with_broker(() => {
     _ = add_device("phone", "open", "locked")

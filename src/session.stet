@@ -92,8 +92,12 @@ fn Session.send_notices_and_wait(edit self, edit connection: listener.Connection
   if @screen is some(screen) {
     copies = @tray.update_copies(database.state().inboxes, @caller.person, privacy, screen)
     notices = copies.notices + @tray.update_rings(outlook.rings, now)
+
+    // A silent device mustn't outstay its time just because a write to it is stuck.
+    connection.write_timeout = @last_heard + max_silence - now
     connection.send(notices.map(notice => protocol.line(notice)).join(""))
     connection.flush()
+    connection.write_timeout = none
     if copies.has_more { return }
   }
 

@@ -27,6 +27,18 @@ table wakefulness(screen: Screen) -> Int {
 }
 
 pub fn Presence.is_likelier_than(self, other: Presence, now: MonotonicTime) -> Bool {
+  // This is the ranking in README.md.
+  spec is_in_use = @screen is :unlocked and now - @last_active < 2m
+  spec is_other_in_use = other.screen is :unlocked and now - other.last_active < 2m
+  claim result
+    == if is_in_use != is_other_in_use {
+      is_in_use
+    } else if @last_active != other.last_active {
+      @last_active > other.last_active
+    } else {
+      (@screen, other.screen) is (:unlocked, :locked | :off) | (:locked, :off)
+    }
+
   @likelihood(now) > other.likelihood(now)
 }
 

@@ -66,6 +66,18 @@ pub fn Message.copy_for(self, id: MessageId, privacy: Privacy, screen: Screen) -
   }
 }
 
+// A device needs a new copy only when the detail that it's allowed changes.
+pub proof fn copy_depends_on_detail(
+  message: Message,
+  id: MessageId,
+  first: (Privacy, Screen),
+  second: (Privacy, Screen),
+) {
+  require allowed_detail(first.0, first.1) == allowed_detail(second.0, second.1)
+
+  claim message.copy_for(id, first.0, first.1) == message.copy_for(id, second.0, second.1)
+}
+
 // A locked private screen learns nothing about the text from any field, not even its length.
 pub proof fn locked_copy_ignores_text(
   first: Message,

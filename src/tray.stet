@@ -16,6 +16,16 @@ pub Notice is Json { tag = :member("type") }
 
 pub data Batch { notices: List<Notice> = [], has_more: Bool = false }
 
+spec fn Batch.shows(self, id: MessageId) -> Bool {
+  any notice in @notices { notice is :show(shown) and shown.id() == id }
+}
+
+spec fn has_ring(notices: [Notice], id: MessageId) -> Bool {
+  any notice in notices {
+    notice is :ring(ring) and ring.conversation == id.conversation and ring.number == id.number
+  }
+}
+
 pub type Tray { shown: Map<MessageId, Detail> = Map(), ringing: Set<MessageId> = Set() }
 
 pub fn Tray.new() -> Tray { Tray {} }
@@ -41,10 +51,52 @@ pub fn Tray.update_copies(
     if notice is :show(shown) { inboxes.unread_message(person, shown.id()) is not none }
   }
 
+  // Each copy is the one for this setting and screen, and nothing else is sent but clears.
+  claim every notice in result.notices {
+    notice is :clear(_)
+      or (notice is :show(shown)
+        and inboxes.unread_message(person, shown.id()) is some(message)
+        and shown == message.copy_for(shown.id(), setting, screen))
+  }
+
+  // A copy is cleared exactly when the device has it and it's no longer unread.
+  claim every id: MessageId {
+    result.notices.has(:clear(id)) == ((old @shown).has(id) and not inboxes.is_unread(person, id))
+  }
+
+  // The tray records just what the device is told.
+  spec allowed = privacy.allowed_detail(setting, screen)
+  claim every id: MessageId {
+    if result.shows(id) {
+      @shown.get(id) == allowed
+    } else if inboxes.is_unread(person, id) {
+      @shown.get(id) == (old @shown).get(id)
+    } else {
+      not @shown.has(id)
+    }
+  }
+
+  claim identical(@ringing, old @ringing)
+
+  // After the last batch the device has every unread message, and each earlier one gets it closer.
+  claim if result.has_more {
+    any id: MessageId { result.shows(id) and (old @shown).get(id) != allowed }
+  } else {
+    every id: MessageId {
+      if inboxes.is_unread(person, id) { @shown.get(id) == allowed }
+    }
+  }
+
   var batch = Batch {}
   unread = inboxes.unread_ids(person)
   still_unread = Set.of(unread)
-  for id in @shown.keys() {
+  for done, id in @shown.keys() {
+    invariant every notice in batch.notices { notice is :clear(_) }
+    invariant every other: MessageId {
+      batch.notices.has(:clear(other))
+        == (@shown.keys()[..done].has(other) and not still_unread.has(other))
+    }
+
     if not still_unread.has(id) { batch.notices.push(:clear(id)) }
   }
 
@@ -52,13 +104,28 @@ pub fn Tray.update_copies(
 
   detail = privacy.allowed_detail(setting, screen)
   outdated = unread.filter(id => @shown.get(id) != detail)
-  for id in outdated.first_items(max_copies_per_batch) {
+  spec clears = batch.notices
+  spec kept = @shown
+  for done, id in outdated.first_items(max_copies_per_batch) {
+    invariant every other: MessageId {
+      batch.notices.has(:clear(other)) == clears.has(:clear(other))
+    }
+
+    invariant every other: MessageId { batch.shows(other) == outdated[..done].has(other) }
+    invariant every other: MessageId {
+      @shown.get(other) == if outdated[..done].has(other) { some(detail) } else { kept.get(other) }
+    }
+
     message = inboxes.unread_message(person, id) else panic("an unread id has a message")
     batch.notices.push(:show(message.copy_for(id, setting, screen)))
     @shown[id] = detail
   }
 
   batch.has_more = outdated.size > max_copies_per_batch
+  prove if batch.has_more {
+    batch.shows(outdated[0]) and (old @shown).get(outdated[0]) != detail
+  }
+
   batch
 }
 
@@ -77,8 +144,25 @@ pub fn Tray.update_rings(
         and ring.for_ms == (ends - now).ms())
   }
 
+  // It's told of each turn as soon as it has the copy, and is hushed when the turn is over.
+  claim every id: MessageId {
+    has_ring(result, id) == (rings.has(id) and @shown.has(id) and not (old @ringing).has(id))
+  }
+
+  claim every id: MessageId {
+    result.has(:hush(id)) == ((old @ringing).has(id) and not rings.has(id))
+  }
+
+  claim every id: MessageId {
+    @ringing.has(id) == (rings.has(id) and (@shown.has(id) or (old @ringing).has(id)))
+  }
+
+  claim identical(@shown, old @shown)
+
   var notices = List<Notice>()
   for id in @ringing {
+    invariant every notice in notices { notice is :hush(_) }
+
     if not rings.has(id) { notices.push(:hush(id)) }
   }
 
@@ -86,6 +170,16 @@ pub fn Tray.update_rings(
 
   // A ring waits for its copy, so that there's something to look at.
   for id, ends in rings {
+    invariant every other: MessageId {
+      has_ring(notices, other) == (@ringing.has(other) and not (old @ringing).has(other))
+    }
+
+    invariant every other: MessageId {
+      @ringing.has(other)
+        == (rings.has(other)
+          and ((old @ringing).has(other) or (@shown.has(other) and not _rest.has(other))))
+    }
+
     if @shown.has(id) and @ringing.add(id) {
       for_ms = (ends - now).ms()
       notices.push(:ring(Ring { conversation: id.conversation, number: id.number, for_ms }))

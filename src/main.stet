@@ -10,9 +10,19 @@ import tasks
 import server/config
 import server/listener
 import server/saved_state
+import ./inboxes
 import ./live { Live }
+import ./privacy
+import ./session
 import ./state { database }
 import ./talk
+import ./tray
+
+// These are the only ways to mark a message as read, or to make a copy of one, so their claims
+// cover the whole broker.
+claim never uses inboxes.Inboxes.mark_read except [state.State.mark_read]
+claim never uses privacy.Message.copy_for except [tray.Tray.update_copies]
+claim never uses tray.Tray.update_copies except [session.Session.send_notices_and_wait]
 
 data Options is cli.Cli {
   listen: net.Address,  // where the backend and the devices connect

@@ -211,6 +211,29 @@ test "a token stops working once it's revoked or replaced, even on an open conne
   })
 }
 
+test "a request that's saved just after a revocation is refused" {
+  with_broker(() => {
+    token = enroll("ann", "phone", "private")
+    _ = sign_in_device("phone", token)
+    post("ann", "chat", 1)
+
+    set_disk_fault(:slow(2s))
+    removal = each(
+      request("revoke", [("person", "ann"), ("device", "phone")]),
+      enroll_request("ann", "phone", "private"),
+    )
+    late = each(about("read", "chat", 1), request("set_privacy", [("privacy", "open")]))
+    _ = write_bytes("backend", "{removal}\n", 100ms)
+    expect send("phone", late) == refusal("revoked")
+
+    set_disk_fault(:ok)
+    _ = heard("backend")
+    expect sign_in_device("thief", token) == refusal("bad_token")
+    _ = sign_in_device("laptop", enroll("ann", "laptop"))
+    expect ask("laptop", report_request("locked")) == "ok, show chat 1 Bob hello, ring chat 1"
+  })
+}
+
 // ## Posting and reading
 
 test "a device can read only what was posted to its own person" {

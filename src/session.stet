@@ -2,13 +2,13 @@
 import json
 import net
 import server/listener
-import ./devices { Caller }
+import ./devices { Caller, Devices }
 import ./live { Link }
 import ./presence { Presence }
 import ./privacy { Screen }
 import ./protocol { DeviceRequest, Reply, Report, SetPrivacy, Welcome }
 import ./refusal { Refusal }
-import ./state { database }
+import ./state { State, database }
 import ./tray { Tray }
 
 // A silent device is disconnected, since its last report can't be trusted for ever.
@@ -58,6 +58,27 @@ fn arrived_line(edit connection: listener.Connection) -> List<u8>? {
 }
 
 fn Session.respond(edit self, request: DeviceRequest) -> Reply {
+  // The session keeps the screen of the latest report that it accepted.
+  claim @screen
+    == if succeeds and request is :report(report) { some(report.screen) } else { old @screen }
+  claim identical(@caller, old @caller)
+
+  // A request is passed on as it was made, and only once the device's token has been checked again.
+  claim before Link.report(_, latest) {
+    Devices.check_enrolled(_, old @caller) returned _
+      and request is :report(report)
+      and latest.screen == report.screen
+      and latest.on_display == report.viewing
+  }
+
+  claim before Link.dismiss(_, id) {
+    Devices.check_enrolled(_, old @caller) returned _ and request == :dismiss(id)
+  }
+
+  claim before State.mark_read(_, reader, id) {
+    identical(reader, old @caller) and request == :read(id)
+  }
+
   database.state().devices.check_enrolled(@caller)
   match request {
     :report(Report { screen, idle_seconds, viewing }) => {
@@ -66,11 +87,7 @@ fn Session.respond(edit self, request: DeviceRequest) -> Reply {
       @screen = screen
     }
     :read(id) => {
-      state.save((saved, _) => {
-        saved.devices.check_enrolled(@caller)
-        saved.inboxes.mark_read(@caller.person, id)
-      })
-
+      state.save((saved, _) => saved.mark_read(@caller, id))
       live.wake_devices(@caller.person)
     }
     :dismiss(id) => @link.dismiss(id)
@@ -85,6 +102,23 @@ fn Session.respond(edit self, request: DeviceRequest) -> Reply {
 }
 
 fn Session.send_notices_and_wait(edit self, edit connection: listener.Connection) {
+  // Copies are made from the caller's own inbox, for its latest screen, and for a setting that has
+  // just been looked up, which also checks its token.
+  claim before Tray.update_copies(_, _, person, setting, screen) {
+    person == (old @caller).person
+      and (old @screen) == screen
+      and last Devices.privacy_of(_, asker) returned saved
+      and identical(asker, old @caller)
+      and saved == setting
+  }
+
+  // Rings are made from the turns that it has just looked up.
+  claim before Tray.update_rings(_, rings, at) {
+    last Link.look(_, _, looked_at) returned seen
+      and identical(seen.rings, rings)
+      and looked_at == at
+  }
+
   // Nothing waits between here and the send, so the notices are true as they leave.
   now = Clock.monotonic()
   privacy = database.state().devices.privacy_of(@caller)

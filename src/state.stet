@@ -3,8 +3,9 @@ import error
 import server/rules
 import server/saved_state
 import server/store
-import ./devices { Devices }
+import ./devices { Caller, Devices }
 import ./inboxes { Inboxes }
+import ./names { MessageId }
 import ./refusal { Refusal }
 
 pub type State { pub devices: Devices = Devices(), pub inboxes: Inboxes = Inboxes() }
@@ -24,6 +25,16 @@ pub State is saved_state.Stored {
     // This one is only proved, since testing it would read every message.
     proved require if before.inboxes.is_valid() { after.inboxes.is_valid() }
   }
+}
+
+// The token is checked in the same change, since a revocation may be saved just ahead of it.
+pub fn State.mark_read(edit self, caller: Caller, id: MessageId) {
+  claim if not (old @devices).accepts(caller) { fails :revoked and identical(self, old self) }
+  claim if succeeds { not @inboxes.is_unread(caller.person, id) }
+  claim before Inboxes.mark_read(_, person, read_id) { person == caller.person and read_id == id }
+
+  @devices.check_enrolled(caller)
+  @inboxes.mark_read(caller.person, id)
 }
 
 pub const database = saved_state.Database<State>.new()

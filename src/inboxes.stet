@@ -1,6 +1,8 @@
 // Each person's unread messages. The backend numbers the messages in a conversation, and a mark
 // says how far the conversation has been cleared. The mark outlives the messages, so one that's
 // posted again, or late, can't become unread.
+part proofs/inboxes
+
 import server/store
 import ./names { MessageId }
 import ./privacy { Message }
@@ -133,6 +135,8 @@ pub fn Inboxes.post(edit self, person: Str, id: MessageId, take message: Message
         and (key.0, key.1, @marks_of(key.0, key.1).cleared_through) == key_of(person, lost))
   }
 
+  claim every key: ConversationKey { key.0 == person or @marks.row(key) == (old @marks).row(key) }
+
   // A post never leaves a person with fewer messages, or takes them past the limit.
   claim @unread.count_under(person)
     == (old @unread).count_under(person) + if result and not was_full { 1 } else { 0 }
@@ -215,40 +219,6 @@ spec fn count_beside(ids: [MessageId], id: MessageId) -> Int {
   ids.count(other => other.conversation == id.conversation)
 }
 
-// In a list that's in order, each conversation is one run, which begins with its lowest number.
-proof fn runs_are_conversations(ids: [MessageId]) {
-  require is_in_order(ids)
-  decreases ids.size
-
-  spec runs = ids.chunks_by(id => id.conversation)
-  claim every run in runs { ids.has(run[0]) and run.size == count_beside(ids, run[0]) }
-  claim every run in runs {
-    every id in ids {
-      if id.conversation == run[0].conversation { run[0].number <= id.number }
-    }
-  }
-
-  claim every id in ids {
-    any run in runs { run[0].conversation == id.conversation }
-  }
-
-  if ids.size > 0 {
-    end = runs[0].size
-    rest = ids[end..]
-    runs_are_conversations(rest)
-    prove identical(runs, [ids[..end]] + rest.chunks_by(id => id.conversation))
-    prove every id in ids[..end] { id.conversation == ids[0].conversation }
-    prove end == ids.size or ids[end].conversation != ids[0].conversation
-    prove every id in rest { id.conversation != ids[0].conversation }
-    prove every id: MessageId {
-      count_beside(ids, id) == count_beside(ids[..end], id) + count_beside(rest, id)
-    }
-
-    prove count_beside(ids, ids[0]) == end
-    prove every id in rest { count_beside(ids, id) == count_beside(rest, id) }
-  }
-}
-
 pub fn Inboxes.mark_read(edit self, person: Str, id: MessageId) {
   // Whatever has been posted can be read, which removes exactly the messages that it covers.
   claim succeeds == (id.number <= (old self).marks_of(person, id.conversation).latest_posted)
@@ -261,7 +231,7 @@ pub fn Inboxes.mark_read(edit self, person: Str, id: MessageId) {
   }
 
   claim if (old self).is_valid() and (old self).is_unread(person, id) { succeeds }
-  claim if fails { identical(self, old self) }
+  claim if fails { fails :not_posted and identical(self, old self) }
 
   // The mark reaches that number, so no post revives the message, and goes no further, so the next
   // one isn't lost. No other mark moves.

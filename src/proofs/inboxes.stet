@@ -1,0 +1,77 @@
+// Proofs about inboxes. The broker never runs this code.
+part of inboxes
+
+// In a list that's in order, each conversation is one run, which begins with its lowest number.
+proof fn runs_are_conversations(ids: [MessageId]) {
+  require is_in_order(ids)
+  decreases ids.size
+
+  spec runs = ids.chunks_by(id => id.conversation)
+  claim every run in runs { ids.has(run[0]) and run.size == count_beside(ids, run[0]) }
+  claim every run in runs {
+    every id in ids {
+      if id.conversation == run[0].conversation { run[0].number <= id.number }
+    }
+  }
+
+  claim every id in ids {
+    any run in runs { run[0].conversation == id.conversation }
+  }
+
+  if ids.size > 0 {
+    end = runs[0].size
+    rest = ids[end..]
+    runs_are_conversations(rest)
+    prove identical(runs, [ids[..end]] + rest.chunks_by(id => id.conversation))
+    prove every id in ids[..end] { id.conversation == ids[0].conversation }
+    prove end == ids.size or ids[end].conversation != ids[0].conversation
+    prove every id in rest { id.conversation != ids[0].conversation }
+    prove every id: MessageId {
+      count_beside(ids, id) == count_beside(ids[..end], id) + count_beside(rest, id)
+    }
+
+    prove count_beside(ids, ids[0]) == end
+    prove every id in rest { count_beside(ids, id) == count_beside(rest, id) }
+  }
+}
+
+// All that a device can learn from the inboxes about one message.
+data Sight { unread: List<MessageId>, message: Message?, refusal_to_read: Refusal? }
+
+fn Inboxes.sight(self, person: Str, id: MessageId) -> Sight {
+  var scratch = copy self, refusal_to_read: Refusal? = none
+
+  // allow(lost-edit): only the refusal matters here.
+  scratch.mark_read(person, id) catch refusal { refusal_to_read = refusal }
+  Sight { unread: @unread_ids(person), message: @unread_message(person, id), refusal_to_read }
+}
+
+// What's posted to someone else, or read by them, makes no difference to a person's messages, or to
+// which of their reads are refused.
+pub fn others_make_no_difference(
+  edit inboxes: Inboxes,
+  person: Str,
+  asked: MessageId,
+  other: Str,
+  id: MessageId,
+  posted: Message?,
+) -> Bool fails nothing {
+  claim result
+
+  if other == person { return true }
+  before = inboxes.sight(person, asked)
+  if posted is some(message) {
+    _ = inboxes.post(other, id, message)
+  } else {
+    inboxes.mark_read(other, id) catch _ {}
+  }
+
+  after = inboxes.sight(person, asked)
+  prove every each: MessageId { before.unread.has(each) == after.unread.has(each) }
+  proof same_members_sorted(
+    before.unread,
+    after.unread,
+    (a, b) => (a.conversation, a.number) < (b.conversation, b.number),
+  )
+  before == after
+}

@@ -568,6 +568,73 @@ test "a shutdown doesn't wait for connected devices" {
   })
 }
 
+// ## Two people
+
+// Connects a private phone and an open laptop, on connections with names such as "ann's phone".
+// Returns the phone's token.
+fn add_person(person: Str) -> Text {
+  token = enroll(person, "phone", "private")
+  _ = sign_in_device("{person}'s phone", token)
+  _ = sign_in_device("{person}'s laptop", enroll(person, "laptop", "open"))
+  expect send("{person}'s phone", report_request("locked", 30)) == ok
+  expect send("{person}'s laptop", report_request("locked", 600)) == ok
+  token
+}
+
+test "nothing that Ann does changes what Anna is sent, though their ids are the same" {
+  with_broker(() => {
+    (annas_token, anns_token) = (add_person("anna"), add_person("ann"))
+    post("anna", "chat", 1)
+    for number in 1..=2 { post("ann", "chat", number, "secret") }
+    expect heard("anna's phone") == "show chat 1 Bob, ring chat 1"
+    expect heard("anna's laptop") == "show chat 1 Bob hello"
+    expect heard("ann's phone") == "show chat 1 Bob, ring chat 1, show chat 2 Bob, ring chat 2"
+    expect heard("ann's laptop") == "show chat 1 Bob secret, show chat 2 Bob secret"
+
+    hushes = "hush chat 1, hush chat 2"
+    match each("nothing", "view", "read", "dismiss", "set", "reconnect", "revoke", "enroll") {
+      "view" => {
+        expect ask("ann's laptop", report_request("unlocked", viewing: "chat")) == "ok"
+        expect heard("ann's phone") == hushes
+      }
+      "read" => expect ask("ann's phone", about("read", "chat", 2))
+        == "ok, clear chat 1, clear chat 2, {hushes}"
+      "dismiss" => expect ask("ann's phone", about("dismiss", "chat", 1)) == "ok, hush chat 1"
+      "set" => expect set_privacy("ann's phone", "open").count("secret") == 2
+      "reconnect" => expect summarize(sign_in_device("ann's phone again", anns_token)) == "welcome"
+      "revoke" => revoke("ann", "phone")
+      "enroll" => _ = enroll("ann", "phone", "open")
+      else => {}
+    }
+
+    expect heard("anna's phone") == "" and heard("anna's laptop") == ""
+    expect send("anna's phone", about("read", "chat", 2)) == refusal("not_posted")
+
+    post("anna", "chat", 2)
+    wait(12s)
+    expect heard("anna's phone") == "show chat 2 Bob, ring chat 2, {hushes}"
+    expect heard("anna's laptop") == "show chat 2 Bob hello, ring chat 1, ring chat 2"
+    expect sign_in_device("anna's phone again", annas_token)
+      == `{"type":"welcome","person":"anna","device":"phone","privacy":"private"}`
+  })
+}
+
+test "no token is saved or logged, and no text is logged, even if a request fails" {
+  with_broker(() => {
+    since = scenarios.checkpoint()
+    text = "meet me at the old mill"
+    token = add_device("phone", "open", "locked")
+    post("ann", "chat", 1, text)
+    expect send("stranger", request("backend", [("token", token)])) == refusal("bad_token")
+    set_disk_fault(:full)
+    expect send("backend", post_request("ann", "chat", 2, text)) == refusal("unavailable")
+
+    for secret in [token, backend_token, text] { expect since.places_reached(secret) == [] }
+    for secret in [token, backend_token] { expect scenarios.count_writes_containing(secret) == 0 }
+    expect scenarios.count_writes_containing(text) > 0 and since.was_logged("can't save")
+  })
+}
+
 // ## Races and failures
 
 // Connects three devices of Ann's, and returns their names and tokens.

@@ -6,7 +6,7 @@ import ./live
 import ./names { MessageId }
 import ./privacy { Message }
 import ./protocol { BackendRequest, Credentials, Enroll, Post, Reply, Revoke }
-import ./state { database }
+import ./state
 
 pub fn serve(edit connection: listener.Connection) {
   connection.idle_timeout = forever  // TCP keepalive drops a dead one.
@@ -37,9 +37,8 @@ fn respond(request: BackendRequest) -> Reply {
     }
     :post(Post { person, conversation, number, sender, text }) => {
       id = MessageId { conversation, number }
-      is_new =
-        state.save((saved, tx) => saved.inboxes.post(person, id, Message(sender, text, tx.now)))
-      if is_new { live.announce(database.state().inboxes, person, id) }
+      _arrival = live.begin_post(person, id)
+      _ = state.save((saved, tx) => saved.inboxes.post(person, id, Message(sender, text, tx.now)))
       :ok
     }
   }

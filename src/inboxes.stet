@@ -93,7 +93,7 @@ pub fn Inboxes.unread_message(self, person: Str, id: MessageId) -> Message? {
 pub fn Inboxes.post(edit self, person: Str, id: MessageId, take message: Message) -> Bool {
   claim @messages_follow_marks(old self)
 
-  // A message counts as new, and so rings, only if it's neither unread nor cleared.
+  // A message counts as new only if it's neither unread nor cleared.
   spec is_cleared = id.number <= (old self).marks_of(person, id.conversation).cleared_through
   claim result == not (is_cleared or (old self).is_unread(person, id))
   claim if result and (old @unread).count_under(person) < max_unread_per_person {

@@ -3,17 +3,26 @@
 // socket, so other tasks just wake it.
 import shared_state { SharedState, Table, Tx, Visitor }
 import tasks
+import server/config
 import ./inboxes { Inboxes }
 import ./names { MessageId }
 import ./presence { Presence }
 import ./refusal { Refusal }
 import ./ringer { Ringer }
+import ./state { database }
 
 const has_news = tasks.Notify.new()
 
 pub shared port Live = SharedState<People>
 
-pub type People { rows: Table<Text, Person> = Table(), connections_made: Int = 0 }
+pub type People {
+  rows: Table<Text, Person> = Table(),
+  // Each person's messages that are being saved, by the number of each post. They're kept apart
+  // from `rows`, since a change copies each row that it edits.
+  arriving: Table<Text, Map<Int, MessageId>> = Table(),
+  connections_made: Int = 0,
+  posts_begun: Int = 0,
+}
 
 type Person {
   connections: Map<Text, Int> = Map(),  // The number of each device's current connection.
@@ -21,7 +30,10 @@ type Person {
   version: Int = 0,  // This goes up whenever the devices should look again.
 }
 
-fn People.visit_tables(edit self, edit visitor: Visitor) { @rows.visit(edit visitor) }
+fn People.visit_tables(edit self, edit visitor: Visitor) {
+  @rows.visit(edit visitor)
+  @arriving.visit(edit visitor)
+}
 
 pub fn new() -> SharedState<People> { shared_state.new(People {}, People.visit_tables) }
 
@@ -42,32 +54,36 @@ fn Person.silence_cleared(edit self, inboxes: Inboxes, name: Str) {
   }
 }
 
-// Edits a person's row, and wakes their devices.
-fn People.update(edit self, edit tx: Tx, name: Str, make_edit: fn(edit Person)) {
+// Edits a person's row, and wakes their devices. A device can respond to a saved message before the
+// task that posted it runs again, so whichever of them gets here first announces it.
+fn People.update(edit self, edit tx: Tx, inboxes: Inboxes, name: Str, make_edit: fn(edit Person)) {
   edit person = @rows.get_or_insert(name, Person {})
+  if edit @arriving.get_to_edit(name) is some(posts) {
+    for _, id in posts {
+      if inboxes.is_unread(name, id) { person.ringer.announce(id, Clock.monotonic()) }
+    }
+
+    posts.retain((_, id) => not inboxes.is_unread(name, id))
+  }
+
   make_edit(edit person)
   person.wake_devices(edit tx, name)
 }
 
+fn update(name: Str, make_edit: pure fn(edit Person) uses nothing) {
+  saved = database.state()
+  shared_state.change(Live, (people, tx) => people.update(edit tx, saved.inboxes, name, make_edit))
+}
+
 // Call this after saving a change that a person's devices may need to hear about.
 pub fn wake_devices(name: Str) {
-  shared_state.change(Live, (people, tx) => people.update(edit tx, name, _ => {}))
+  update(name, _ => {})
 }
 
 // Call this after revoking or replacing a device's token. Its own task may be stuck in a write, and
 // its last report mustn't decide who rings meanwhile.
 pub fn forget_device(name: Str, device: Str) {
-  shared_state.change(Live, (people, tx) => {
-    people.update(edit tx, name, person => person.ringer.forget_device(device))
-  })
-}
-
-// Call this after saving a new message.
-pub fn announce(inboxes: Inboxes, name: Str, id: MessageId) {
-  shared_state.change(Live, (people, tx) => people.update(edit tx, name, person => {
-    person.silence_cleared(inboxes, name)
-    person.ringer.announce(id, Clock.monotonic())
-  }))
+  update(name, person => person.ringer.forget_device(device))
 }
 
 fn People.remove_unneeded_rows(edit self, now: MonotonicTime) {
@@ -85,6 +101,41 @@ pub fn tidy_up() {
   }
 }
 
+// ## One post
+
+// A post that's being saved. If it's saved, its message is announced by the time this is dropped.
+pub unique type Arrival { person: Text, number: Int } cleanup end_post(person, number)
+
+// Call this before saving a post. Returns none if the message is already unread, since it mustn't
+// ring again.
+pub fn begin_post(name: Str, id: MessageId) -> Arrival? {
+  if database.state().inboxes.is_unread(name, id) { return none }
+  if not config.has_memory_for_growth() { fail Refusal.unavailable }
+
+  number = shared_state.change(Live, (people, _) => {
+    people.posts_begun += 1
+    people.arriving.get_or_insert(name, Map())[people.posts_begun] = id
+    people.posts_begun
+  })
+
+  Arrival { person: name, number }
+}
+
+fn end_post(name: Str, number: Int) {
+  saved = database.state()
+  shared_state.change(Live, (people, tx) => {
+    people.update(
+      edit tx,
+      saved.inboxes,
+      name,
+      person => person.silence_cleared(saved.inboxes, name),
+    )
+    edit posts = people.arriving.get_to_edit(name) else return
+    posts.swap_remove(number)
+    if posts.is_empty() { people.arriving.remove(name) }
+  })
+}
+
 // ## One device's connection
 
 // A device's place among those that are connected. It's given up however the connection ends.
@@ -94,27 +145,26 @@ pub unique type Link { person: Text, device: Text, number: Int }
 // This replaces any earlier connection from the same device, which may be dead without the broker
 // knowing.
 pub fn connect(name: Str, device: Str) -> Link {
-  number = shared_state.change(Live, (people, tx) => {
+  number = shared_state.change(Live, (people, _) => {
     people.connections_made += 1
-    made = people.connections_made
-    people.update(edit tx, name, person => {
-      person.connections[device] = made
-      person.ringer.forget_device(device)
-    })
+    people.connections_made
+  })
 
-    made
+  update(name, person => {
+    person.connections[device] = number
+    person.ringer.forget_device(device)
   })
 
   Link { person: name, device, number }
 }
 
 fn disconnect(name: Str, device: Str, number: Int) {
-  shared_state.change(Live, (people, tx) => people.update(edit tx, name, person => {
+  update(name, person => {
     if person.connections.get(device) == number {
       person.connections.swap_remove(device)
       person.ringer.forget_device(device)
     }
-  }))
+  })
 }
 
 fn People.check_current(self, link: Link) {
@@ -127,18 +177,12 @@ pub fn Link.check_current(self) {
 
 // A late report from a connection that has been replaced is refused.
 pub fn Link.report(self, latest: Presence) {
-  shared_state.change(Live, (people, tx) => {
-    people.check_current(self)
-    people.update(edit tx, @person, person => person.ringer.report(@device, latest))
-  })
+  @check_current()
+  update(@person, person => person.ringer.report(@device, latest))
 }
 
 // Stops a message from ringing on any device, and leaves it unread.
-pub fn Link.dismiss(self, id: MessageId) {
-  shared_state.change(Live, (people, tx) => {
-    people.update(edit tx, @person, person => person.ringer.silence(id))
-  })
-}
+pub fn Link.dismiss(self, id: MessageId) { update(@person, person => person.ringer.silence(id)) }
 
 // What a device should be ringing for, which holds until `next_change` or a new version.
 pub data Outlook { rings: Map<MessageId, MonotonicTime>, next_change: MonotonicTime?, version: Int }

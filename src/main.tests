@@ -679,6 +679,107 @@ test "when two reads and a repeated post race, the later read wins everywhere" {
   })
 }
 
+// Posts Ann's first message in "chat", numbered 2, while `act` runs. Returns what `act` did.
+fn race_with_post(act: concurrent fn() -> Text) -> Text {
+  simulate(only: [], () => tasks.all(() => post("ann", "chat", 2), act)).1
+}
+
+// Reading number 1 leaves that message unread, and is refused until it has been saved. So the reply
+// tells whether `line` is sure to have come after the post.
+fn probe_then(line: Str) -> Text { "{about("read", "chat", 1)}\n{line}" }
+
+// Whether a device that was told this should be ringing now.
+fn is_ringing(told: Str) -> Bool { told.count("ring") > told.count("hush") }
+
+test "a dismissal that comes just after its message is saved ends the ring" {
+  with_broker(() => {
+    _ = add_device("phone", "open", "locked")
+    _ = add_device("laptop", "open", "locked", idle_seconds: 60)
+    reply = race_with_post(() => ask("laptop", probe_then(about("dismiss", "chat", 2))))
+    phone = heard("phone")
+    wait(30s)
+    laptop = reply + heard("laptop")
+
+    expect phone.count("show chat 2") == 1 and laptop.count("show chat 2") == 1
+    expect reply.contains("not_posted") or not is_ringing(phone)
+    expect laptop.contains("ring") == is_ringing(phone)
+  })
+}
+
+test "a message that's saved just before its conversation is closed never rings" {
+  with_broker(() => {
+    _ = add_device("phone", "open", "unlocked")
+    _ = add_device("laptop", "open", "locked")
+    expect send("laptop", report_request("unlocked", viewing: "chat")) == ok
+    reply = race_with_post(() => ask("laptop", probe_then(report_request("locked"))))
+    wait(30s)
+
+    told = reply + heard("laptop") + heard("phone")
+    expect told.count("show chat 2") == 2
+    expect reply.contains("not_posted") or not told.contains("ring")
+  })
+}
+
+test "when opening a conversation races with a post, nothing is left ringing" {
+  with_broker(() => {
+    _ = add_device("phone", "open", "unlocked")
+    _ = add_device("laptop", "open", "locked")
+    reply = race_with_post(() => ask("laptop", report_request("unlocked", 60, viewing: "chat")))
+    phone = heard("phone")
+    expect phone.count("show chat 2") == 1 and not is_ringing(phone)
+
+    laptop = reply + ask("laptop", report_request("locked"))
+    expect laptop.count("show chat 2") == 1 and not laptop.contains("ring")
+    wait(30s)
+    expect heard("phone") == "" and heard("laptop") == ""
+  })
+}
+
+test "when a reconnection races with a post, each device has one turn, and they don't overlap" {
+  with_broker(() => {
+    token = add_device("phone", "private", "locked")
+    _ = add_device("laptop", "private", "locked", idle_seconds: 60)
+    if each(true, false) { scenarios.close("phone") }
+    greeting = "{request("device", [("token", token)])}\n{report_request("locked")}"
+    reply = race_with_post(() => ask("phone again", greeting))
+
+    (phone, laptop) = (reply + heard("phone again"), heard("laptop"))
+    expect phone.count("show chat 2") == 1 and laptop.count("show chat 2") == 1
+    expect (phone + laptop).count("ring") == 1 and not (phone + laptop).contains("hello")
+
+    (first, second) = if is_ringing(phone) {
+      ("phone again", "laptop")
+    } else {
+      ("laptop", "phone again")
+    }
+
+    expect summarize(write_bytes(first, "", 15s).bytes().utf8_lossy()) == "hush chat 2"
+    expect heard(second) == ""
+    wait(30s)
+    expect heard(first) == "" and heard(second) == "ring chat 2, hush chat 2"
+  })
+}
+
+test "a post rings even if its backend hangs up, or had to send it again" {
+  with_broker(() => {
+    _ = add_device("phone", "open", "locked")
+    is_saved = each(true, false)
+    set_disk_fault(if is_saved { :slow(2s) } else { :full })
+    _ = write_bytes("backend", post_request("ann", "chat", 1) + "\n", 100ms)
+    scenarios.close("backend")
+    expect ask("phone", report_request("locked")) == "ok"
+
+    set_disk_fault(:ok)
+    wait(5s)
+    if not is_saved {
+      sign_in_backend("backend")
+      post("ann", "chat", 1)
+    }
+
+    expect heard("phone") == "show chat 1 Bob hello, ring chat 1"
+  })
+}
+
 test "whatever fails, a confirmed post is kept and a confirmed read stays read" {
   with_broker(() => {
     token = enroll("ann", "phone")

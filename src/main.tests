@@ -803,41 +803,63 @@ test "whatever fails, a confirmed post is kept and a confirmed read stays read" 
 // Random steps are played against the broker. The devices do as they're told, and after each step
 // they're compared with what the spec's rules say, using none of the broker's code.
 
-table Gadget | setting: Str {
-  phone      | "private"
-  tablet     | "discreet"
-  laptop     | "open"
-}
+// Steps are this far apart. No turn then begins or ends by itself in the 750 ms after a step, while
+// the devices are listened to, and no two devices tie. So it's known exactly which should ring.
+const step_ms = 3371
 
+type Gadget = phone | tablet | laptop
+type Setting = private | discreet | open
 type Topic = family | work
 type Light = off | locked | unlocked
 data Note { topic: Topic, number: Int }
 
 // What one device knows.
 type Client {
-  token: Text,
+  token: Text?,  // This is none once it's revoked.
+  setting: Setting,
+  connection: Text = "",
   light: Light? = none,  // This is none while it's disconnected.
   viewing: Topic? = none,
+  touched_at: Int = 0,
+  spoke_at: Int = 0,
   copies: Map<Note, Text> = Map(),
   rings_until: Map<Note, Int> = Map(),
 }
 
+// The turns that README.md says a message gets.
+data Round { posted_at: Int, turns: List<Turn> = [] }
+data Turn { gadget: Gadget, starts: Int }
+
 type World {
   clients: List<Client>,
+  now: Int,  // When this step began.
   posted: Set<Note> = Set(),
   was_read: Set<Note> = Set(),
   must_not_ring: Set<Note> = Set(),
+  rounds: Map<Note, Round> = Map(),
+  dead_tokens: List<Text> = [],
 }
 
 fn now_ms() -> Int { scenarios.checkpoint().at }
 
-fn Client.obey(edit self, gadget: Gadget, lines: Str) {
+fn Client.is_connected(self, at: Int) -> Bool { @light is not none and at < @spoke_at + 60_000 }
+
+fn Client.rank(self, at: Int) -> (Bool, Int) {
+  (@light == :unlocked and at - @touched_at < 120_000, @touched_at)
+}
+
+fn Client.obey(edit self, lines: Str) {
   for line in lines.lines() {
     notice = json.parse(line)
     kind = notice.at("type").text()
     if kind == "welcome" {
       @copies.clear()
       @rings_until.clear()
+    }
+
+    if kind == "error" {
+      expect line == refusal("silent") and not @is_connected(now_ms())
+      @light = none
     }
 
     conversation = notice.at("conversation").opt_text() else continue
@@ -852,12 +874,14 @@ fn Client.obey(edit self, gadget: Gadget, lines: Str) {
       else => panic("no such notice")
     }
 
-    if gadget is not :laptop and @light != :unlocked { expect not line.contains("hello") }
+    if @setting is not :open and @light != :unlocked { expect not line.contains("hello") }
   }
 }
 
 fn World.tell(edit self, gadget: Gadget, line: Str) {
-  @clients[Int(gadget)].obey(gadget, send(gadget.name, line))
+  edit client = @clients[Int(gadget)]
+  client.spoke_at = @now
+  client.obey(send(client.connection, line))
 }
 
 fn World.is_viewed(self, topic: Topic) -> Bool {
@@ -870,15 +894,14 @@ fn World.ringing_for(self, note: Note) -> Int {
 }
 
 fn World.listen_and_check(edit self) {
-  for gadget in Gadget.all {
-    edit client = @clients[Int(gadget)]
+  for edit client in @clients {
     light = client.light else continue
-    client.obey(gadget, write_bytes(gadget.name, "", 10ms).bytes().utf8_lossy())
+    client.obey(write_bytes(client.connection, "", 10ms).bytes().utf8_lossy())
 
-    expected = match (gadget, light) {
-      (:laptop, _) | (:phone, :unlocked) => "Bob hello"
-      (:phone, _) | (:tablet, :unlocked) => "Bob -"
-      (:tablet, _) => "- -"
+    expected = match (client.setting, light) {
+      (:open, _) | (:private, :unlocked) => "Bob hello"
+      (:private, _) | (:discreet, :unlocked) => "Bob -"
+      (:discreet, _) => "- -"
     }
 
     expect Set.of(client.copies.keys()) == @posted.difference(@was_read)
@@ -891,26 +914,86 @@ fn World.listen_and_check(edit self) {
   expect @posted.all(note => @ringing_for(note) <= 1)
 }
 
+// Gives out each turn that's due now, or before the next step.
+fn World.plan_turns(edit self) {
+  @rounds.retain((note, _) => not @was_read.has(note) and not @must_not_ring.has(note))
+  for _, edit round in @rounds {
+    starts = if round.turns.last() is some(turn) { max(turn.starts + 11_000, @now) } else { @now }
+    if starts >= @now + step_ms or starts >= round.posted_at + 300_000 { continue }
+
+    waiting = Gadget.all.filter(gadget => {
+      @clients[Int(gadget)].is_connected(starts) and round.turns.all(turn => turn.gadget != gadget)
+    })
+
+    if waiting.max_by(gadget => @clients[Int(gadget)].rank(starts)) is some(gadget) {
+      round.turns.push(Turn { gadget, starts })
+    }
+  }
+}
+
+fn World.check_who_rings(self) {
+  for gadget in Gadget.all {
+    client = @clients[Int(gadget)]
+    if client.light is none { continue }
+    expect client.is_connected(@now)
+
+    expected = @rounds.filter((_, round) => {
+      round.turns.any(turn => turn.gadget == gadget and 0 <= @now - turn.starts < 10_000)
+    })
+
+    expect Set.of(client.rings_until.keys()) == Set.of(expected.keys())
+  }
+}
+
+// A device that isn't connected signs in first, unless it has been revoked.
 fn World.report(edit self, gadget: Gadget, light: Light, idle_seconds: Int, viewing: Topic?) {
-  if @clients[Int(gadget)].light is none {
-    @tell(gadget, request("device", [("token", @clients[Int(gadget)].token)]))
+  edit client = @clients[Int(gadget)]
+  token = client.token else return
+  var lines = report_request(light.name, idle_seconds, viewing?.name)
+  if client.light is none {
+    client.connection = "{gadget} at {@now}"
+    lines = "{request("device", [("token", token)])}\n{lines}"
   }
 
-  @clients[Int(gadget)].light = light
-  @clients[Int(gadget)].viewing = viewing
-  @tell(gadget, report_request(light.name, idle_seconds, viewing?.name))
+  client.light = light
+  client.viewing = viewing
+  client.touched_at = @now - idle_seconds * 1000
+  @tell(gadget, lines)
   @must_not_ring.extend(@posted.filter(note => @is_viewed(note.topic)).keys())
 }
 
+// Stops using a device's connection, if it has one, and returns its name.
+fn World.abandon(edit self, gadget: Gadget) -> Text? {
+  edit client = @clients[Int(gadget)]
+  _ = try client.light.take()
+  client.connection
+}
+
+// What an abandoned connection was sent, apart from hushes for turns that ended before this step.
+fn last_words(connection: Str) -> List<Text> {
+  var words = List<Text>()
+  for notice in heard(connection).split_text(", ") {
+    if not notice.starts_with("hush") { words.push(notice) }
+  }
+
+  words
+}
+
 fn World.disconnect(edit self, gadget: Gadget) {
-  if @clients[Int(gadget)].light is not none { scenarios.close(gadget.name) }
-  @clients[Int(gadget)].light = none
+  if @abandon(gadget) is some(connection) { scenarios.close(connection) }
+}
+
+// Call this once the backend has revoked a device, or has given it a new token.
+fn World.change_token(edit self, gadget: Gadget, token: Text?) {
+  if replace(edit @clients[Int(gadget)].token, token) is some(dead) { @dead_tokens.push(dead) }
+  if @abandon(gadget) is some(connection) { expect last_words(connection) == ["error revoked"] }
 }
 
 fn World.post(edit self, note: Note) {
   post("ann", note.topic.name, note.number)
   if @was_read.has(note) or not @posted.add(note) { return }
   if @is_viewed(note.topic) { @must_not_ring.add(note) }
+  @rounds[note] = Round { posted_at: @now }
 
   @listen_and_check()
   should_ring = not @is_viewed(note.topic) and @clients.any(client => client.light is not none)
@@ -918,54 +1001,77 @@ fn World.post(edit self, note: Note) {
 }
 
 fn World.take_step(edit self, edit rng: random.Rng) {
-  gadget = Gadget.all[rng.below(3)]
-  note = Note { topic: Topic.all[rng.below(2)], number: 1 + rng.below(8) }
-  can_respond = @clients[Int(gadget)].light is not none and @posted.has(note)
-  match rng.below(20) {
-    0..=4 => @post(note)
-    5..=9 => {
-      viewing: Topic? = if rng.below(3) == 0 { note.topic } else { none }
-      @report(gadget, Light.all[rng.below(3)], rng.below(200), viewing)
-    }
-    10..=12 => if can_respond {
+  (gadget, topic) = (Gadget.all[rng.below(3)], Topic.all[rng.below(2)])
+  (setting, light) = (Setting.all[rng.below(3)], Light.all[rng.below(3)])
+  viewing: Topic? = if rng.below(3) == 0 { topic } else { none }
+  is_connected = @clients[Int(gadget)].light is not none
+  recent = copy rng.choice(@posted.keys().last_items(6))
+  match rng.below(40) {
+    0..=9 => @post(Note { topic, number: 1 + @posted.size + rng.below(8) })
+    10..=19 => @report(gadget, light, rng.below(200), viewing)
+    20..=22 => if is_connected and recent is some(note) {
       @tell(gadget, about("read", note.topic.name, note.number))
       for number in 1..=note.number { @was_read.add(Note { ..note, number }) }
     }
-    13 => if can_respond {
+    23 | 24 => if is_connected and recent is some(note) {
       @tell(gadget, about("dismiss", note.topic.name, note.number))
       @must_not_ring.add(note)
     }
-    14 | 15 => @disconnect(gadget)
-    16 => {
+    25 | 26 => if recent is some(note) { @post(note) }
+    27..=29 => if is_connected {
+      @clients[Int(gadget)].setting = setting
+      @tell(gadget, request("set_privacy", [("privacy", setting.name)]))
+    }
+    30 | 31 => if @abandon(gadget) is some(replaced) {
+      @report(gadget, light, rng.below(200), viewing)
+      expect last_words(replaced) == ["error replaced"]
+    }
+    32 => {
+      revoke("ann", gadget.name)
+      @change_token(gadget, none)
+    }
+    33 | 34 => {
+      @clients[Int(gadget)].setting = setting
+      @change_token(gadget, enroll("ann", gadget.name, setting.name))
+    }
+    35 | 36 => @disconnect(gadget)
+    37 => {
       for each_gadget in Gadget.all { @disconnect(each_gadget) }
       restart()
       @must_not_ring.add_all(@posted)
     }
-    else => @pass_time()
+    else => {}
   }
 }
 
-// About five seconds pass, and then each connected device reports, so that it stays connected.
-fn World.pass_time(edit self) {
-  for _ in 0..10 {
-    wait(500ms)
+fn World.wait_for_next_step(edit self) {
+  for ms in 800..=2800 by 500 {
+    wait(Duration.from_ms(@now + ms - now_ms()))
     @listen_and_check()
   }
 
-  for gadget in Gadget.all {
-    client = @clients[Int(gadget)]
-    if client.light is some(light) { @report(gadget, light, 60, client.viewing) }
-  }
+  @now += step_ms
+  wait(Duration.from_ms(@now - now_ms()))
+  expect now_ms() == @now
 }
 
 test "whatever Ann and the backend do, her devices keep the rules" (seed: u64) {
   set_time_limit(120s)
   with_broker(() => {
-    clients = Gadget.all.map(gadget => Client { token: enroll("ann", gadget.name, gadget.setting) })
-    var world = World { clients }, rng = random.new(seed)
-    for _ in 0..40 {
+    clients = Gadget.all.map(gadget => {
+      setting = Setting.all[Int(gadget)]
+      Client { token: enroll("ann", gadget.name, setting.name), setting }
+    })
+
+    var world = World { clients, now: now_ms() }, rng = random.new(seed)
+    for _ in 0..100 {
       world.take_step(edit rng)
       world.listen_and_check()
+      world.plan_turns()
+      world.check_who_rings()
+      world.wait_for_next_step()
     }
+
+    for token in world.dead_tokens { expect sign_in_device(token, token) == refusal("bad_token") }
   })
 }

@@ -48,10 +48,10 @@ def connect_device(token, screen="locked", idle_seconds=0):
     return device
 
 
-def start_broker():
+def start_broker(data="data", **settings):
     broker = subprocess.Popen(
-        [os.environ["PROGRAM"], "--listen", f"127.0.0.1:{PORT}"],
-        env={**os.environ, "BACKEND_TOKENS": f"app:{BACKEND_TOKEN}"},
+        [os.environ["PROGRAM"], "--listen", f"127.0.0.1:{PORT}", "--data", data],
+        env={**os.environ, "BACKEND_TOKENS": f"app:{BACKEND_TOKEN}", **settings},
         stdout=subprocess.PIPE,
     )
     assert broker.stdout.readline().startswith(b"listening on")
@@ -112,6 +112,21 @@ def check_many_people(backend):
         assert phone.next()["type"] == "ring"
 
 
+def check_full_memory(backend):
+    """Posts until there's no room. That's refused in words, and a device can still read."""
+    token = backend.enroll("person-0", "phone")
+    fields = dict(conversation="chat", number=1, sender="Bob", text="x" * 4096)
+    for i in range(30_000):
+        if (reply := backend.ask("post", person=f"person-{i}", **fields)) != OK:
+            break
+    assert reply == {"type": "error", "reason": "unavailable"}
+
+    phone = connect_device(token)
+    assert phone.next()["text"] == fields["text"]
+    phone.send("read", conversation="chat", number=1)
+    assert phone.next_of("clear")["number"] == 1
+
+
 broker = start_broker()
 try:
     backend = Client("backend", BACKEND_TOKEN)
@@ -133,5 +148,8 @@ try:
     broker.terminate()
     assert tablet.next() == {"type": "error", "reason": "unavailable"}
     assert broker.wait(timeout=30) == 0
+
+    broker = start_broker("small", STET_MEMORY="96M")
+    check_full_memory(Client("backend", BACKEND_TOKEN))
 finally:
     broker.kill()

@@ -123,17 +123,14 @@ pub fn begin_post(name: Str, id: MessageId) -> Arrival? {
 
 fn end_post(name: Str, number: Int) {
   saved = database.state()
-  shared_state.change(Live, (people, tx) => {
-    people.update(
-      edit tx,
-      saved.inboxes,
-      name,
-      person => person.silence_cleared(saved.inboxes, name),
-    )
-    edit posts = people.arriving.get_to_edit(name) else return
-    posts.swap_remove(number)
-    if posts.is_empty() { people.arriving.remove(name) }
-  })
+  shared_state.change(Live, (people, tx) => people.end_post(edit tx, saved.inboxes, name, number))
+}
+
+fn People.end_post(edit self, edit tx: Tx, inboxes: Inboxes, name: Str, number: Int) {
+  @update(edit tx, inboxes, name, person => person.silence_cleared(inboxes, name))
+  edit posts = @arriving.get_to_edit(name) else return
+  posts.swap_remove(number)
+  if posts.is_empty() { @arriving.remove(name) }
 }
 
 // ## One device's connection

@@ -30,3 +30,18 @@ test "a message is announced once, when it's saved, and ahead of the next edit" 
   people.update(edit tx, inboxes, "ann", _ => {})
   expect people.rows.at("ann").ringer.messages() == []
 }
+
+test "a post that isn't saved is forgotten, and doesn't stop another of that message" {
+  var people = People {}, tx = Tx.for_test(), inboxes = Inboxes()
+  people.arriving.put("ann", Map.of_pairs([(1, message), (2, message)]))
+  people.end_post(edit tx, inboxes, "ann", 1)
+
+  is_second_saved = each(true, false)
+  if is_second_saved {
+    expect inboxes.post("ann", message, Message("Bob", "hello", Moment.epoch()))
+  }
+
+  people.end_post(edit tx, inboxes, "ann", 2)
+  expect people.rows.at("ann").ringer.messages().has(message) == is_second_saved
+  expect people.arriving.is_empty()
+}

@@ -475,6 +475,33 @@ test "a device's new connection replaces its old one, and starts with no screen"
   })
 }
 
+test "a replaced connection's report no longer keeps the others quiet, or wins a turn" {
+  with_broker(() => {
+    _ = add_device("laptop", "open", "locked", idle_seconds: 60)
+    token = add_device("phone", "open", "unlocked")
+    expect send("phone", report_request("unlocked", viewing: each("chat", "work"))) == ok
+    _ = sign_in_device("phone again", token)
+
+    post("ann", "chat", 1)
+    expect heard("laptop") == "show chat 1 Bob hello, ring chat 1"
+  })
+}
+
+test "a setting that's saved while its device reconnects applies to the new connection" {
+  with_broker(() => {
+    token = add_device("phone", "open", "locked")
+    post("ann", "chat", 1)
+    _ = ask("phone", about("dismiss", "chat", 1))
+
+    set_disk_fault(:slow(2s))
+    _ = write_bytes("phone", request("set_privacy", [("privacy", "private")]) + "\n", 100ms)
+    _ = sign_in_device("phone again", token)
+    expect ask("phone again", report_request("locked")) == "ok, show chat 1 Bob hello"
+    wait(10s)
+    expect heard("phone again") == "show chat 1 Bob"
+  })
+}
+
 test "a late request on a replaced connection can't undo what the new one has said" {
   with_broker(() => {
     token = add_device("phone", "private", "locked")

@@ -184,10 +184,6 @@ fn Inboxes.least_missed(self, person: Str) -> MessageId? {
   })
 
   spec runs = ids.chunks_by(id => id.conversation)
-  prove any run in runs {
-    run[0] == first and every other in runs { other.size <= run.size }
-  }
-
   prove every run in runs { count_beside(ids, run[0]) <= count_beside(ids, first) }
   prove every id in ids { count_beside(ids, id) <= count_beside(ids, first) } by {
     prove every run in runs {

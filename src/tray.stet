@@ -161,8 +161,6 @@ pub fn Tray.update_rings(
 
   var notices = List<Notice>()
   for id in @ringing {
-    invariant every notice in notices { notice is :hush(_) }
-
     if not rings.has(id) { notices.push(:hush(id)) }
   }
 

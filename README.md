@@ -78,10 +78,14 @@ The numbers are those of the rules in NOTES.md. The proofs take the word of Stet
 4. **No text for a locked private screen.** A copy holds just what the table above says. It's made for the screen of the connection's latest accepted report, and for a setting that has just been looked up. Taking in waiting reports before sending is only tested.
 5. **Every device gets a copy.** A new message is kept and every other stays, except that a full inbox gives up exactly one: the first in a busiest conversation. That's the new one only if a later one in its conversation got there first. Each batch brings a device closer to having every unread message in the right form, and the last completes that. Choosing among conversations that are as busy, and surviving a crash, are only tested.
 6. **The likeliest rings first, and then the next.** Devices rank as "Who rings" says. Whenever the broker looks at a person's rings, each turn that's due begins, on the connected device that ranks highest among those that haven't had one. Its `ring` is made once it has the copy. The time that's set for looking again is no later than the end of any turn or pause. Waking up then is only tested.
-7. **Only your own devices.** A token signs in just as the device that it's enrolled for. Once it's revoked or replaced, it can't sign in, and an open connection is refused when it next asks for something or is due a batch. A device is shown, and can read, only its own person's messages, and what's posted to or read by someone else makes no difference to those. Enrolling, revoking or setting one device changes no other's token or setting. The backend's sign-in, and keeping two people's reports and rings apart, are only tested.
+7. **Only your own devices.** A token signs in just as the device that it's enrolled for. Once it's revoked or replaced, it can't sign in, and a connection that's still open can't report, read, dismiss or change its setting, or have a copy made for it. A device is shown, and can read, only its own person's messages, and what's posted to or read by someone else makes no difference to those. Enrolling, revoking or setting one device changes no other's token or setting. The backend's sign-in, and keeping two people's reports and rings apart, are only tested.
 
 ## What's only tested
-Besides what's named above, the proofs stop where requests are parsed and where notices are written. Waking a connection, replacing one, dropping a silent one, passing reports and the time to the right person's ringer, and keeping tokens and texts out of the log are only tested.
+Besides what's named above, the proofs stop where requests are parsed and where notices are written. These are only tested too:
+- Passing the backend's requests to the store.
+- Passing reports, dismissals, reads and the time to the right person's ringer, and its turns to the right device.
+- Waking a connection, replacing one and dropping a silent one.
+- Keeping tokens off the disk, and tokens and texts out of the log.
 
 The tests run the whole broker on a simulated network and disk, with races and failures. They also play random days in a person's life, and compare each device's copies and rings with a model after every step. test/run.py drives the built program with the largest inbox, and until its memory is full.
 

@@ -595,6 +595,43 @@ test "a shutdown doesn't wait for connected devices" {
   })
 }
 
+// ## Slow links
+
+// A device's connection that's read only when the test says so.
+unique type SlowLink { socket: net.Conn }
+
+// Signs in, and reports an unlocked screen that has just been touched.
+fn SlowLink.new(token: Str) -> SlowLink {
+  link = SlowLink { socket: net.connect("127.0.0.1", 8090) }
+  link.say("{request("device", [("token", token)])}\n{report_request("unlocked")}")
+  link
+}
+
+fn SlowLink.say(self, line: Str) {
+  expect Net.write(@socket, "{line}\n") is :sent
+  wait(100ms)
+}
+
+// Posts 24 messages to a person's "chat". JSON takes six bytes for each byte of their texts.
+fn post_backlog(person: Str, text_size: Int = 4096) {
+  text = "\u{1}".repeat(text_size)
+  posts = List.filled_by(24, i => post_request(person, "chat", i + 1, text))
+  expect send("backend", posts.join("\n")).count(ok) == 24
+}
+
+test "a device that's behind with its notices can still say that it's viewing" {
+  with_broker(() => {
+    laptop = SlowLink(enroll("ann", "laptop"))
+    _ = add_device("phone", "discreet", "unlocked")
+    post_backlog("ann")
+    _ = heard("phone")
+
+    laptop.say(report_request("unlocked", 600, viewing: "work"))
+    post("ann", "work", 1)
+    expect heard("phone") == "show work 1 Bob"
+  })
+}
+
 // ## Two people
 
 // Connects a private phone and an open laptop, on connections with names such as "ann's phone".

@@ -112,6 +112,19 @@ def check_many_people(backend):
         assert phone.next()["type"] == "ring"
 
 
+def check_abandoned_connections(backend):
+    """One device connects more times than the broker has room for, and never reads its backlog."""
+    for number in range(1, 501):
+        backend.post("eve", "chat", number, text="\x01" * 4096)
+    token = backend.enroll("eve", "phone")
+    abandoned = [connect_device(token) for _ in range(500)]
+
+    phone = connect_device(backend.enroll("bob", "phone"))
+    backend.post("bob", "chat", 1)
+    assert phone.next()["text"] == "hello"
+    assert [abandoned[-1].next_of("show")["number"] for _ in range(500)] == list(range(1, 501))
+
+
 def check_full_memory(backend):
     """Posts until there's no room. That's refused in words, and a device can still read."""
     token = backend.enroll("person-0", "phone")
@@ -150,6 +163,7 @@ try:
     assert broker.wait(timeout=30) == 0
 
     broker = start_broker("small", STET_MEMORY="96M")
+    check_abandoned_connections(Client("backend", BACKEND_TOKEN))
     check_full_memory(Client("backend", BACKEND_TOKEN))
 finally:
     broker.kill()

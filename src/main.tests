@@ -597,6 +597,8 @@ test "a shutdown doesn't wait for connected devices" {
 
 // ## Slow links
 
+const in_flight = 64 << 10  // The simulated network holds this many bytes that haven't been read.
+
 // A device's connection that's read only when the test says so.
 unique type SlowLink { socket: net.Conn }
 
@@ -610,6 +612,15 @@ fn SlowLink.new(token: Str) -> SlowLink {
 fn SlowLink.say(self, line: Str) {
   expect Net.write(@socket, "{line}\n") is :sent
   wait(100ms)
+}
+
+// Reads until the broker has no more to send. Also returns whether it has closed the connection.
+fn SlowLink.catch_up(self) -> (Text, Bool) {
+  var bytes = List<u8>()
+  loop {
+    outcome = tasks.limit_waits(100ms, () => Net.read(@socket, edit bytes, in_flight))
+    if outcome is not :ok(_) { return (bytes.utf8_lossy(), outcome is :closed | :malformed) }
+  }
 }
 
 // Posts 24 messages to a person's "chat". JSON takes six bytes for each byte of their texts.
@@ -629,6 +640,46 @@ test "a device that's behind with its notices can still say that it's viewing" {
     laptop.say(report_request("unlocked", 600, viewing: "work"))
     post("ann", "work", 1)
     expect heard("phone") == "show work 1 Bob"
+  })
+}
+
+type Deed = view | lock | read | dismiss | reconnect | revoke | enroll
+type LongTextSize = Int where 512 <= it <= 4096  // A backlog of these is more than `in_flight`.
+
+// A laptop is sent a backlog, and then says something or is shut out. Returns what the person's
+// phone is told because of that, and whether the laptop's connection is closed.
+fn effects_of(deed: Deed, person: Str, text_size: Int) -> (Text, Bool) {
+  token = enroll(person, "laptop")
+  laptop = SlowLink(token)
+  laptop.say(report_request("unlocked", 60, viewing: "family"))
+  _ = sign_in_device(person, enroll(person, "phone", "discreet"))
+  expect send(person, report_request("unlocked")) == ok
+  post_backlog(person, text_size)
+  _ = heard(person)
+
+  match deed {
+    :view => laptop.say(report_request("unlocked", 60, viewing: "chat"))
+    :lock => laptop.say(report_request("locked"))
+    :read | :dismiss => laptop.say(about(deed.name, "chat", 2))
+    :reconnect => _ = sign_in_device("{person} again", token)
+    :revoke => revoke(person, "laptop")
+    :enroll => _ = enroll(person, "laptop")
+  }
+
+  post(person, "family", 1)
+  told = heard(person)
+  (received, is_closed) = laptop.catch_up()
+  expect not is_closed or received.size <= in_flight  // The broker kept nothing back for it.
+  (told, is_closed)
+}
+
+test "a device's requests and its removal take effect however far behind it is" (
+  text_size: LongTextSize,
+) {
+  set_time_limit(120s)
+  with_broker(() => {
+    deed = each(Deed.all)
+    expect effects_of(deed, "behind", text_size) == effects_of(deed, "level", 1)
   })
 }
 

@@ -80,7 +80,7 @@ pub fn wake_devices(name: Str) {
   update(name, _ => {})
 }
 
-// Call this after revoking or replacing a device's token. Its own task may be stuck in a write, and
+// Call this after revoking or replacing a device's token. Its own task may be waiting to save, and
 // its last report mustn't decide who rings meanwhile.
 pub fn forget_device(name: Str, device: Str) {
   update(name, person => person.ringer.forget_device(device))
@@ -185,7 +185,7 @@ pub fn Link.dismiss(self, id: MessageId) { update(@person, person => person.ring
 pub data Outlook { rings: Map<MessageId, MonotonicTime>, next_change: MonotonicTime?, version: Int }
 
 // No timer moves a ring. Each connected device looks again at `next_change`, and the first to do so
-// moves it for them all, so one that's stuck in a write holds up no other.
+// moves it for them all, so one that's waiting to save holds up no other.
 pub fn Link.look(self, inboxes: Inboxes, now: MonotonicTime) -> Outlook {
   shared_state.change(Live, (people, tx) => {
     people.check_current(self)

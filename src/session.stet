@@ -1,9 +1,11 @@
 // Serves one device, for as long as it stays connected.
 import json
 import net
+import tasks
 import server/listener
 import ./devices { Caller, Devices }
 import ./live { Link }
+import ./output { Output }
 import ./presence { Presence }
 import ./privacy { Screen }
 import ./protocol { DeviceRequest, Reply, Report, SetPrivacy, Welcome }
@@ -17,6 +19,7 @@ const max_silence = 60s
 unique type Session {
   caller: Caller,
   link: Link,
+  output: Output,
   last_heard: MonotonicTime,
   screen: Screen? = none,  // The device is sent no notices until it has reported this.
   tray: Tray = Tray(),
@@ -24,23 +27,44 @@ unique type Session {
 
 pub fn serve(edit connection: listener.Connection, caller: Caller) {
   connection.idle_timeout = max_silence
+  connection.write_timeout = 1s  // Only the goodbye waits to be written.
   link = live.connect(caller.person, caller.device)
-  var session = Session { caller, link, last_heard: Clock.monotonic() }
+  output = Output(connection.socket)
+  var session = Session { caller, link, output, last_heard: Clock.monotonic() }
+  session.run(edit connection) catch e {
+    // A goodbye could land in the middle of a line, and would hold a slot until it was read.
+    if session.output.is_far_behind() { fail listener.EndReason.aborted }
+    fail e
+  }
+}
 
-  privacy = database.state().devices.privacy_of(caller)
-  welcome = Welcome { person: caller.person, device: caller.device, privacy }
-  connection.send(protocol.line(Reply.welcome(welcome)))
+fn Session.run(edit self, edit connection: listener.Connection) {
+  // These wait for the device to read, and nothing would be heard from it meanwhile.
+  claim never uses listener.Connection.send
+  claim never uses listener.Connection.send_while_reading
+
+  privacy = database.state().devices.privacy_of(@caller)
+  welcome = Welcome { person: @caller.person, device: @caller.device, privacy }
+  @output.send(protocol.line(Reply.welcome(welcome)))
   loop {
+    @output.write_what_fits()
+
     // Requests go first, because one that has arrived may say that the screen is now locked.
-    while arrived_line(edit connection) is some(line) {
+    while @output.has_room() and arrived_line(edit connection) is some(line) {
       request = json.decode_strict<DeviceRequest>(line)
-      connection.send(protocol.line(protocol.reply_or_refusal(() => session.respond(request))))
-      session.last_heard = Clock.monotonic()
+      reply = protocol.reply_or_refusal(() => @respond(request))
+      @output.send(protocol.line(reply))
+      @last_heard = Clock.monotonic()
     }
 
-    if Clock.monotonic() - session.last_heard >= max_silence { fail Refusal.silent }
-    session.send_notices_and_wait(edit connection)
+    if Clock.monotonic() >= @cutoff() { fail Refusal.silent }
+    @send_notices_and_wait(edit connection)
   }
+}
+
+// When the device will have gone too long without speaking, or without reading.
+fn Session.cutoff(self) -> MonotonicTime {
+  min(@last_heard, @output.blocked_since else @last_heard) + max_silence
 }
 
 // Returns the next line if all of it has arrived, and doesn't wait if it hasn't.
@@ -123,21 +147,21 @@ fn Session.send_notices_and_wait(edit self, edit connection: listener.Connection
   now = Clock.monotonic()
   privacy = database.state().devices.privacy_of(@caller)
   outlook = @link.look(database.state().inboxes, now)
-  if @screen is some(screen) {
+  if @screen is some(screen) and not @output.is_blocked() {
     copies = @tray.update_copies(database.state().inboxes, @caller.person, privacy, screen)
     notices = copies.notices + @tray.update_rings(outlook.rings, now)
-
-    // A silent device mustn't outstay its time just because a write to it is stuck.
-    connection.write_timeout = @last_heard + max_silence - now
-    connection.send(notices.map(notice => protocol.line(notice)).join(""))
-    connection.flush()
-    connection.write_timeout = none
-    if copies.has_more { return }
+    @output.send(notices.map(notice => protocol.line(notice)).join(""))
+    if copies.has_more and tasks.yield_now() { return }
   }
 
   connection.mark_idle()
-  deadline = min(@last_heard + max_silence, outlook.next_change else MonotonicTime.distant_future())
-  _ = connection.wait_for_more_input_or(@link.wake_key(), deadline - Clock.monotonic(), () => {
-    @link.has_news_since(outlook.version)
-  })
+  deadline = min(@cutoff(), outlook.next_change else MonotonicTime.distant_future())
+  (key, timeout) = (@link.wake_key(), deadline - Clock.monotonic())
+  if @output.is_blocked() {
+    @output.wait_for_socket_or(() => {
+      _ = key.wait_until(timeout, () => @link.has_news_since(outlook.version))
+    })
+  } else {
+    _ = connection.wait_for_more_input_or(key, timeout, () => @link.has_news_since(outlook.version))
+  }
 }

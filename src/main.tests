@@ -683,6 +683,30 @@ test "a device's requests and its removal take effect however far behind it is" 
   })
 }
 
+// The lines that the broker hadn't begun to write when a link first filled up.
+fn written_late(received: Str) -> Text { received[in_flight..].cut('\n').1 else "" }
+
+test "a private device that locks partway through its backlog is sent no more text" {
+  with_broker(() => {
+    post_backlog("ann")
+    phone = SlowLink(enroll("ann", "phone", "private"))
+    phone.say(report_request("locked"))
+    expect written_late(phone.catch_up().0).count(`"text"`) == 0
+  })
+}
+
+test "a device that catches up in another's turn isn't told to ring" {
+  with_broker(() => {
+    post_backlog("ann")
+    phone = SlowLink(enroll("ann", "phone"))
+    _ = sign_in_device("laptop", enroll("ann", "laptop", "discreet"))
+    _ = send("laptop", report_request("locked"))
+    wait(12s)
+    expect heard("laptop").count("ring") == 24
+    expect written_late(phone.catch_up().0).count(`"ring"`) == 0
+  })
+}
+
 // ## Two people
 
 // Connects a private phone and an open laptop, on connections with names such as "ann's phone".

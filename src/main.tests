@@ -707,6 +707,59 @@ test "a device that catches up in another's turn isn't told to ring" {
   })
 }
 
+test "whatever changes while a device is behind, the rest of what it's sent is up to date" (
+  text_size: LongTextSize,
+) {
+  set_time_limit(120s)
+  with_broker(() => {
+    post_backlog("ann", text_size)
+    phone = SlowLink(enroll("ann", "phone", "private"))
+    _ = sign_in_device("laptop", enroll("ann", "laptop", "discreet"))
+
+    change = each("nothing", "lock", "set", "read", "view", "time")
+    match change {
+      "lock" => phone.say(report_request("locked"))
+      "set" => phone.say(request("set_privacy", [("privacy", "discreet")]))
+      "read" => _ = send("laptop", about("read", "chat", 20))
+      "view" => _ = send("laptop", report_request("unlocked", viewing: "chat"))
+      "time" => wait(12s)
+      else => {}
+    }
+
+    unread =
+      Set.of(List.filled_by(24, i => i + 1).filter(number => change != "read" or number > 20))
+    due: Set<Int> = if change is "view" | "time" { Set() } else { unread }
+    has_text = change is not "lock" | "set"
+
+    (received, _) = phone.catch_up()
+    lines = received.lines()
+    first_late = lines.size - written_late(received).lines().size
+    var copies = Map<Int, Bool>(), ringing = Set<Int>()
+    for at, line in lines {
+      notice = json.parse(line)
+      if notice.at("conversation").opt_text() is none { continue }
+      number = notice.at("number").int()
+      match notice.at("type").text() {
+        "show" => {
+          copies[number] = notice.at("text").opt_text() is not none
+          expect at < first_late or (unread.has(number) and copies[number] == has_text)
+        }
+        "ring" => {
+          expect copies.has(number) and ringing.add(number)
+          expect at < first_late or due.has(number)
+        }
+        "clear" => expect copies.swap_remove(number) is not none
+        "hush" => expect ringing.swap_remove(number)
+        else => panic("no such notice")
+      }
+    }
+
+    // Nothing that it's owed was dropped on the way.
+    expect Set.of(copies.keys()) == unread and copies.all((_, is_whole) => is_whole == has_text)
+    expect ringing == due
+  })
+}
+
 // ## Two people
 
 // Connects a private phone and an open laptop, on connections with names such as "ann's phone".

@@ -98,5 +98,5 @@ The broker can't know what's still on the wire. A copy that was sent just before
 | backend, session | One connection from the backend, or from a device |
 | state, devices, inboxes | What's saved on disk |
 | live, ringer, presence | Who is connected, and who rings |
-| tray, privacy | What each device is told |
+| tray, privacy, output | What each device is told, and writing it without waiting |
 | proofs/inboxes | The longer proofs about inboxes |

@@ -760,6 +760,61 @@ test "whatever changes while a device is behind, the rest of what it's sent is u
   })
 }
 
+test "a device on a slow link rings without waiting for the end of its backlog" {
+  with_broker(() => {
+    post_backlog("ann")
+    phone = SlowLink(enroll("ann", "phone"))
+    var received = List<u8>()
+    for _ in 0..20 {
+      expect Net.read(phone.socket, edit received, 8000) is :ok(_)
+      wait(100ms)
+    }
+
+    expect received.contains(`"ring"`)
+  })
+}
+
+test "a device that talks but doesn't read gets every reply, or is cut off after a minute" {
+  with_broker(() => {
+    post_backlog("ann")
+    phone = SlowLink(enroll("ann", "phone"))
+    for _ in 0..3 {
+      phone.say(List.filled(500, about("read", "work", 1)).join("\n"))
+    }
+
+    is_too_late = each(false, true)
+    wait(if is_too_late { 60s } else { 55s })
+
+    (received, is_closed) = phone.catch_up()
+    expect is_closed == is_too_late
+    expect received.count(refusal("not_posted")) == if is_too_late { 0 } else { 1500 }
+  })
+}
+
+test "reports don't keep a device that never reads, but do keep one that has caught up" {
+  with_broker(() => {
+    post_backlog("ann")
+    phone = SlowLink(enroll("ann", "phone"))
+    has_caught_up = each(false, true)
+    wait(40s)
+    if has_caught_up { _ = phone.catch_up() }
+    phone.say(report_request("unlocked"))
+    wait(21s)
+    expect phone.catch_up().1 == not has_caught_up
+  })
+}
+
+test "a shutdown ends on time if a device is behind, and doesn't break into its line" {
+  with_broker(() => {
+    post_backlog("ann")
+    phone = SlowLink(enroll("ann", "phone"))
+    since = scenarios.checkpoint()
+    scenarios.send_sigterm()
+    expect since.exit_codes() == [0] and scenarios.checkpoint().at - since.at < 4000
+    expect phone.catch_up().0.size <= in_flight
+  })
+}
+
 // ## Two people
 
 // Connects a private phone and an open laptop, on connections with names such as "ann's phone".

@@ -11,7 +11,7 @@ import ./privacy { Screen }
 import ./protocol { DeviceRequest, Reply, Report, SetPrivacy, Welcome }
 import ./refusal { Refusal }
 import ./state { State, database }
-import ./tray { Tray }
+import ./tray { Notice, Tray }
 
 // A silent device is disconnected, since its last report can't be trusted for ever.
 const max_silence = 60s
@@ -23,6 +23,7 @@ unique type Session {
   last_heard: MonotonicTime,
   screen: Screen? = none,  // The device is sent no notices until it has reported this.
   tray: Tray = Tray(),
+  was_cut_short: Bool = false,  // Some of the last batch didn't fit in the socket.
 }
 
 pub fn serve(edit connection: listener.Connection, caller: Caller) {
@@ -148,9 +149,12 @@ fn Session.send_notices_and_wait(edit self, edit connection: listener.Connection
   privacy = database.state().devices.privacy_of(@caller)
   outlook = @link.look(database.state().inboxes, now)
   if @screen is some(screen) and not @output.is_blocked() {
+    before = @tray
+
+    // A slow link may never have room for the end of a batch, so there the rings go first too.
+    overdue: List<Notice> = if @was_cut_short { @tray.update_rings(outlook.rings, now) } else { [] }
     copies = @tray.update_copies(database.state().inboxes, @caller.person, privacy, screen)
-    notices = copies.notices + @tray.update_rings(outlook.rings, now)
-    @output.send(notices.map(notice => protocol.line(notice)).join(""))
+    @send_what_fits(overdue + copies.notices + @tray.update_rings(outlook.rings, now), before)
     if copies.has_more and tasks.yield_now() { return }
   }
 
@@ -163,5 +167,14 @@ fn Session.send_notices_and_wait(edit self, edit connection: listener.Connection
     })
   } else {
     _ = connection.wait_for_more_input_or(key, timeout, () => @link.has_news_since(outlook.version))
+  }
+}
+
+// A notice that can't be begun at once isn't kept, since it may be false by the time there's room.
+fn Session.send_what_fits(edit self, batch: [Notice], before: Tray) {
+  @was_cut_short = false
+  for notice in batch {
+    @was_cut_short = @was_cut_short or not @output.offer(protocol.line(notice))
+    if @was_cut_short { @tray.take_back(notice, before) }
   }
 }

@@ -14,6 +14,8 @@ pub data Ring { conversation: Name, number: Number, for_ms: Int }
 
 pub Notice is Json { tag = :member("type") }
 
+fn Ring.id(self) -> MessageId { MessageId { conversation: @conversation, number: @number } }
+
 pub data Batch { notices: List<Notice> = [], has_more: Bool = false }
 
 spec fn Batch.shows(self, id: MessageId) -> Bool {
@@ -185,4 +187,33 @@ pub fn Tray.update_rings(
   }
 
   notices
+}
+
+// Forgets a notice that wasn't sent, so that it's made again if it's still owed. `before` is the
+// tray as it was before that notice's batch.
+pub fn Tray.take_back(edit self, notice: Notice, before: Tray) {
+  // What the notice was about is as it was, and nothing else changes.
+  claim every id: MessageId {
+    if notice == :clear(id) or (notice is :show(shown) and shown.id() == id) {
+      @shown.get(id) == before.shown.get(id)
+    } else {
+      @shown.get(id) == (old @shown).get(id)
+    }
+  }
+
+  claim every id: MessageId {
+    @ringing.has(id)
+      == (notice == :hush(id) or ((old @ringing).has(id) and not has_ring([notice], id)))
+  }
+
+  match notice {
+    :show(shown) => @restore_copy(shown.id(), before)
+    :clear(id) => @restore_copy(id, before)
+    :ring(ring) => _ = @ringing.swap_remove(ring.id())
+    :hush(id) => _ = @ringing.add(id)
+  }
+}
+
+fn Tray.restore_copy(edit self, id: MessageId, before: Tray) {
+  if before.shown.get(id) is some(detail) { @shown[id] = detail } else { @shown.swap_remove(id) }
 }

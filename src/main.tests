@@ -527,6 +527,21 @@ test "a late request on a replaced connection can't undo what the new one has sa
   })
 }
 
+test "a replaced connection can't stay open by sending reads" {
+  with_broker(() => {
+    token = add_device("phone", "open", "locked")
+    for number in 1..=20 { post("ann", "chat", number) }
+    _ = heard("phone")
+
+    set_disk_fault(:slow(2s))
+    reads = List.filled_by(20, i => about("read", "chat", i + 1) + "\n")
+    _ = write_bytes("phone", reads.join(""), 100ms)
+    _ = sign_in_device("phone again", token)
+    wait(10s)
+    expect heard("phone") == "ok, error replaced"
+  })
+}
+
 test "a device is disconnected after a minute's silence" {
   with_broker(() => {
     _ = add_device("phone", "private", "unlocked")

@@ -88,6 +88,9 @@ fn Session.respond(edit self, request: DeviceRequest) -> Reply {
     == if succeeds and request is :report(report) { some(report.screen) } else { old @screen }
   claim identical(@caller, old @caller)
 
+  // A connection that has been replaced gets no further, whatever it asks.
+  claim if succeeds or fails :not_posted { Link.check_current returned _ }
+
   // A request is passed on as it was made, and only once the device's token has been checked again.
   claim before Link.report(_, latest) {
     Devices.check_enrolled(_, old @caller) returned _

@@ -30,7 +30,7 @@ SPEC.md is a short brief. These are the answers that the program gives for now.
 - Each message rings by itself, so two devices may ring at once for different messages.
 - A device that sends nothing for 60 seconds is disconnected with `silent`, and its last report counts until then.
 - A device that's behind with its notices is still heard, until 64 KB is waiting to be written to it. It's cut off if it stays stuck for 60 seconds. If its connection ends while it's far behind, it gets no goodbye.
-- A device's new connection replaces its old one, whose later reports and privacy changes are refused.
+- A device's new connection replaces its old one, whose waiting requests are refused.
 - When a screen or a setting changes what a copy may hold, the device's unread messages are shown again in the new form.
 - A backlog is sent in order of conversation id, and then of number.
 - A request with an unknown field is refused.

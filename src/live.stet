@@ -172,9 +172,7 @@ pub fn Link.check_current(self) {
   shared_state.read(Live, people => people.check_current(self))
 }
 
-// A late report from a connection that has been replaced is refused.
 pub fn Link.report(self, latest: Presence) {
-  @check_current()
   update(@person, person => person.ringer.report(@device, latest))
 }
 

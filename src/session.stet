@@ -90,6 +90,7 @@ fn Session.respond(edit self, request: DeviceRequest) -> Reply {
 
   // A connection that has been replaced gets no further, whatever it asks.
   claim if succeeds or fails :not_posted { Link.check_current returned _ }
+  claim before Link.report(_, _) { Link.check_current returned _ }
 
   // A request is passed on as it was made, and only once the device's token has been checked again.
   claim before Link.report(_, latest) {
@@ -108,6 +109,7 @@ fn Session.respond(edit self, request: DeviceRequest) -> Reply {
   }
 
   database.state().devices.check_enrolled(@caller)
+  @link.check_current()
   match request {
     :report(Report { screen, idle_seconds, viewing }) => {
       last_active = Clock.monotonic() - Duration.from_seconds(idle_seconds)
@@ -120,7 +122,6 @@ fn Session.respond(edit self, request: DeviceRequest) -> Reply {
     }
     :dismiss(id) => @link.dismiss(id)
     :set_privacy(SetPrivacy { privacy }) => {
-      @link.check_current()
       state.save((saved, _) => saved.devices.set_privacy(@caller, privacy))
       live.wake_devices(@caller.person)  // The device may have reconnected during the save.
     }

@@ -138,6 +138,17 @@ test "nothing is done for a backend with a wrong token, or with none" {
   })
 }
 
+test "a stranger has ten seconds to sign in, however it spaces its bytes" {
+  with_broker(() => {
+    (pause, is_in_time) = each((4500ms, true), (5500ms, false))
+    _ = write_bytes("stranger", each("", " "), 100ms)
+    wait(pause)
+    _ = write_bytes("stranger", " ", 100ms)
+    wait(pause)
+    expect write_bytes("stranger", "", 100ms).is_closed() == not is_in_time
+  })
+}
+
 test "a malformed request says what's wrong, and ends the connection" {
   with_broker(() => {
     line = each(

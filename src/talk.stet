@@ -11,8 +11,9 @@ import ./refusal { Refusal }
 import ./session
 import ./state { database }
 
+const sign_in_time = 10s
+
 pub const options: listener.Options = listener.Options {
-  idle_timeout: 10s,  // This is the time to sign in.
   read_timeout: 30s,
   request_read_timeout: 30s,
   shutdown_timeout: 4s,
@@ -35,7 +36,8 @@ pub fn handle_connection(edit connection: listener.Connection, backend_tokens: c
 
 fn sign_in_and_serve(edit connection: listener.Connection, backend_tokens: config.Tokens) {
   connection.mark_idle()
-  match json.decode_strict<SignIn>(connection.read_line(protocol.max_line_size)) {
+  line = tasks.limit_waits(sign_in_time, () => connection.read_line(protocol.max_line_size))
+  match json.decode_strict<SignIn>(line) {
     :backend(credentials) => {
       _ = accepted(
         auth_throttle.verify_token_text(connection.socket, credentials.token, backend_tokens)

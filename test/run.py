@@ -10,6 +10,7 @@ from concurrent.futures import ThreadPoolExecutor
 PORT = int(os.environ["PORT"])
 BACKEND_TOKEN = os.urandom(16).hex()
 OK = {"type": "ok"}
+UNAVAILABLE = {"type": "error", "reason": "unavailable"}
 
 
 class Client:
@@ -126,13 +127,20 @@ def check_abandoned_connections(backend):
 
 
 def check_full_memory(backend):
-    """Posts until there's no room. That's refused in words, and a device can still read."""
+    """Fills the broker's memory. That's refused in words, and a device can still read."""
     token = backend.enroll("person-0", "phone")
     fields = dict(conversation="chat", number=1, sender="Bob", text="x" * 4096)
     for i in range(30_000):
         if (reply := backend.ask("post", person=f"person-{i}", **fields)) != OK:
             break
-    assert reply == {"type": "error", "reason": "unavailable"}
+    assert reply == UNAVAILABLE
+
+    backend = Client("backend", BACKEND_TOKEN)
+    for i in range(30_000):
+        reply = backend.ask("enroll", person=f"{i:064}", device="d" * 64, privacy="open")
+        if reply["type"] != "enrolled":
+            break
+    assert reply == UNAVAILABLE
 
     phone = connect_device(token)
     assert phone.next()["text"] == fields["text"]

@@ -126,24 +126,28 @@ def check_abandoned_connections(backend):
     assert [abandoned[-1].next_of("show")["number"] for _ in range(500)] == list(range(1, 501))
 
 
-def check_full_memory(backend):
-    """Fills the broker's memory. That's refused in words, and a device can still read."""
-    token = backend.enroll("person-0", "phone")
-    fields = dict(conversation="chat", number=1, sender="Bob", text="x" * 4096)
-    for i in range(30_000):
-        if (reply := backend.ask("post", person=f"person-{i}", **fields)) != OK:
-            break
-    assert reply == UNAVAILABLE
-
+def ask_for_many_people(kind, **fields):
+    """Repeats a request for different people until it's refused, and returns the last reply."""
     backend = Client("backend", BACKEND_TOKEN)
-    for i in range(30_000):
-        reply = backend.ask("enroll", person=f"{i:064}", device="d" * 64, privacy="open")
-        if reply["type"] != "enrolled":
+    for i in range(20_000):
+        reply = backend.ask(kind, person=f"{kind}-{i:056}", **fields)
+        if reply["type"] == "error":
             break
-    assert reply == UNAVAILABLE
+    return reply
+
+
+def check_full_memory(token):
+    """Nothing that the backend asks can use up the room that a device needs to sign in and read."""
+    message = dict(conversation="chat", number=1, sender="Bob", text="x" * 4096)
+    assert ask_for_many_people("post", **message) == UNAVAILABLE
+    assert ask_for_many_people("enroll", device="d" * 64, privacy="open") == UNAVAILABLE
+    assert ask_for_many_people("revoke", device="phone") == OK
+
+    # A token that has leaked can still be replaced.
+    Client("backend", BACKEND_TOKEN).enroll("zoe", "tablet")
 
     phone = connect_device(token)
-    assert phone.next()["text"] == fields["text"]
+    assert phone.next()["text"] == "hello"
     phone.send("read", conversation="chat", number=1)
     assert phone.next_of("clear")["number"] == 1
 
@@ -170,8 +174,16 @@ try:
     assert tablet.next() == {"type": "error", "reason": "unavailable"}
     assert broker.wait(timeout=30) == 0
 
+    # After the restart, the broker has only what it saved about Zoe, so she needs room to sign in.
+    broker = start_broker("small")
+    backend = Client("backend", BACKEND_TOKEN)
+    token = backend.enroll("zoe", "phone")
+    backend.enroll("zoe", "tablet")
+    backend.post("zoe", "chat", 1)
+    broker.kill()
+    broker.wait()
     broker = start_broker("small", STET_MEMORY="96M")
     check_abandoned_connections(Client("backend", BACKEND_TOKEN))
-    check_full_memory(Client("backend", BACKEND_TOKEN))
+    check_full_memory(token)
 finally:
     broker.kill()

@@ -21,7 +21,7 @@ SPEC.md is a short brief. These are the answers that the program gives for now.
 ## Other rules
 - When a person has 500 unread messages, a new one displaces the first in their busiest conversation, or the oldest if several are as busy. That one is cleared as if it had been read. This is the only exception to rule 5.
 - A post is confirmed and ignored if its number is already unread, or is no higher than one that has been cleared in that conversation. So a post can't edit a message.
-- Once the broker's memory is 70% full, a post is refused with `unavailable`, unless it's already unread.
+- Once the broker's memory is 70% full, a post is refused with `unavailable`, unless it's already unread. So is the enrollment of a new device. Revoking one, or replacing its token, still works.
 - A message is kept for a person who has no devices yet.
 - A `read` of a number higher than any that has been posted in that conversation is refused with `not_posted`.
 - A message arrives when it's saved. A dismissal that comes before then does nothing.

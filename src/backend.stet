@@ -1,12 +1,14 @@
 // Serves the social network's backend, which may act for any person.
 import codec
 import json
+import server/config
 import server/listener
 import ./live
 import ./names { MessageId }
 import ./privacy { Message }
 import ./protocol { BackendRequest, Credentials, Enroll, Post, Reply, Revoke }
-import ./state
+import ./refusal { Refusal }
+import ./state { database }
 
 pub fn serve(edit connection: listener.Connection) {
   connection.idle_timeout = forever  // TCP keepalive drops a dead one.
@@ -21,6 +23,10 @@ pub fn serve(edit connection: listener.Connection) {
 fn respond(request: BackendRequest) -> Reply {
   match request {
     :enroll(Enroll { person, device, privacy }) => {
+      // Replacing a token takes no more room, and has to work if the old one has leaked.
+      is_new = not database.state().devices.has(person, device)
+      if is_new and not config.has_memory_for_growth() { fail Refusal.unavailable }
+
       token = codec.hex(Random.bytes(16))
       state.save((saved, _) => saved.devices.enroll(person, device, privacy, token))
       live.forget_device(person, device)

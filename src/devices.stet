@@ -30,6 +30,8 @@ pub type Caller { pub readonly person: Text, pub readonly device: Text, token_ha
 
 pub fn Devices.new() -> Devices { Devices {} }
 
+pub fn Devices.has(self, person: Name, device: Name) -> Bool { @rows.has((person, device)) }
+
 // The caller's device is enrolled, and still has the token that it signed in with.
 pub spec fn Devices.accepts(self, caller: Caller) -> Bool {
   @rows.row((caller.person, caller.device)) is some(row) and row.token_hash == caller.token_hash

@@ -83,6 +83,7 @@ pub fn wake_devices(name: Str) {
 // Call this after revoking or replacing a device's token. Its own task may be waiting to save, and
 // its last report mustn't decide who rings meanwhile.
 pub fn forget_device(name: Str, device: Str) {
+  if not shared_state.read(Live, people => people.rows.has(name)) { return }
   update(name, person => person.ringer.forget_device(device))
 }
 

@@ -1,4 +1,6 @@
-import ./privacy { Message }
+import system { FakeDisk }
+import server/saved_state
+import ./privacy { Message, Screen }
 
 const message = MessageId { conversation: "chat", number: 1 }
 
@@ -44,4 +46,37 @@ test "a post that isn't saved is forgotten, and doesn't stop another of that mes
   people.end_post(edit tx, inboxes, "ann", 2)
   expect people.rows.at("ann").ringer.messages().has(message) == is_second_saved
   expect people.arriving.is_empty()
+}
+
+// ## Lost cleanups
+
+with Fs, Disk, FileInfo, FileControl = FakeDisk.new()
+
+fn connect_and_report(device: Str, screen: Screen, on_display: Text? = none) -> Link {
+  link = connect("ann", device)
+  link.report(Presence { screen, last_active: Clock.monotonic(), on_display })
+  link
+}
+
+// A connection's cleanup is stopped if memory is short, and then the connection ends like this.
+fn vanish(take link: Link) { link.cancel_cleanup() }
+
+fn post_message() {
+  _arrival = begin_post("ann", message)
+  _ = state.save((saved, tx) => saved.inboxes.post("ann", message, Message("Bob", "hello", tx.now)))
+}
+
+fn Link.is_ringing(self) -> Bool {
+  @look(database.state().inboxes, Clock.monotonic()).rings.has(message)
+}
+
+test "a viewer that has vanished keeps the others quiet for just its minute" {
+  with saved_state.Store = database.open_in("data"), Live = new() {
+    (delay, rings) = each((59s, false), (60s, true))
+    vanish(connect_and_report("laptop", :unlocked, "chat"))
+    _ = tasks.sleep(delay)
+    phone = connect_and_report("phone", :locked)
+    post_message()
+    expect phone.is_ringing() == rings
+  }
 }

@@ -80,3 +80,33 @@ test "a viewer that has vanished keeps the others quiet for just its minute" {
     expect phone.is_ringing() == rings
   }
 }
+
+test "whatever a vanished device reported, it has no effect after a minute" {
+  with saved_state.Store = database.open_in("data"), Live = new() {
+    vanish(connect_and_report("laptop", each(Screen.all), each("chat", "work")))
+    _ = tasks.sleep(each(60s, 1h))
+    post_message()
+
+    phone = connect("ann", "phone")
+    phone.report(Presence { screen: :off, last_active: Clock.monotonic() - 1h })
+    expect phone.is_ringing()
+
+    vanish(phone)
+    _ = tasks.within(7m, tidy_up)
+    expect shared_state.read(Live, people => people.rows.is_empty())
+  }
+}
+
+test "a vanished device gets no turn that comes due after its minute" {
+  with saved_state.Store = database.open_in("data"), Live = new() {
+    vanish(connect_and_report("laptop", :unlocked))
+    _ = tasks.sleep(55s)
+    phone = connect_and_report("phone", :unlocked)
+    tablet = connect_and_report("tablet", :locked)
+    post_message()
+    expect phone.is_ringing()
+
+    _ = tasks.sleep(11s)
+    expect tablet.is_ringing()
+  }
+}

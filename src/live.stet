@@ -11,6 +11,9 @@ import ./refusal { Refusal }
 import ./ringer { Ringer }
 import ./state { database }
 
+// A device's last report can't be trusted for ever.
+pub const max_silence = 60s
+
 const has_news = tasks.Notify.new()
 
 pub shared port Live = SharedState<People>
@@ -24,8 +27,12 @@ pub type People {
   posts_begun: Int = 0,
 }
 
+data Connection { number: Int, last_heard: MonotonicTime }
+
+fn Connection.is_silent(self, now: MonotonicTime) -> Bool { now - @last_heard >= max_silence }
+
 type Person {
-  connections: Map<Text, Int> = Map(),  // The number of each device's current connection.
+  connections: Map<Text, Connection> = Map(),  // Each device's current one.
   ringer: Ringer = Ringer(),
   version: Int = 0,  // This goes up whenever the devices should look again.
 }
@@ -44,7 +51,14 @@ fn Person.wake_devices(edit self, edit tx: Tx, name: Str) {
 
 // A row stays while a message may still ring, so that a device that reconnects finds its turn.
 fn Person.is_needed(self, now: MonotonicTime) -> Bool {
-  not @connections.is_empty() or not @ringer.is_finished(now)
+  @connections.any((_, connection) => not connection.is_silent(now)) or not @ringer.is_finished(now)
+}
+
+// This can't be left to a connection's cleanup, which is stopped if memory is short.
+fn Person.forget_silent_devices(edit self, now: MonotonicTime) {
+  for device, connection in @connections {
+    if connection.is_silent(now) { @ringer.forget_device(device) }
+  }
 }
 
 // The store says what has been read, so a read can't be missed here.
@@ -58,6 +72,7 @@ fn Person.silence_cleared(edit self, inboxes: Inboxes, name: Str) {
 // task that posted it runs again, so whichever of them gets here first announces it.
 fn People.update(edit self, edit tx: Tx, inboxes: Inboxes, name: Str, make_edit: fn(edit Person)) {
   edit person = @rows.get_or_insert(name, Person {})
+  person.forget_silent_devices(Clock.monotonic())
   if edit @arriving.get_to_edit(name) is some(posts) {
     for _, id in posts {
       if inboxes.is_unread(name, id) { person.ringer.announce(id, Clock.monotonic()) }
@@ -136,7 +151,7 @@ fn People.end_post(edit self, edit tx: Tx, inboxes: Inboxes, name: Str, number: 
 
 // ## One device's connection
 
-// A device's place among those that are connected. It's given up however the connection ends.
+// A device's place among those that are connected. It's given up when the connection ends.
 pub unique type Link { person: Text, device: Text, number: Int }
   cleanup disconnect(person, device, number)
 
@@ -148,8 +163,9 @@ pub fn connect(name: Str, device: Str) -> Link {
     people.connections_made
   })
 
+  connection = Connection { number, last_heard: Clock.monotonic() }
   update(name, person => {
-    person.connections[device] = number
+    person.connections[device] = connection
     person.ringer.forget_device(device)
   })
 
@@ -158,7 +174,7 @@ pub fn connect(name: Str, device: Str) -> Link {
 
 fn disconnect(name: Str, device: Str, number: Int) {
   update(name, person => {
-    if person.connections.get(device) == number {
+    if person.connections.get(device)?.number == number {
       person.connections.swap_remove(device)
       person.ringer.forget_device(device)
     }
@@ -166,11 +182,17 @@ fn disconnect(name: Str, device: Str, number: Int) {
 }
 
 fn People.check_current(self, link: Link) {
-  if @rows.get(link.person)?.connections.get(link.device) != link.number { fail Refusal.replaced }
+  // The row may have been tidied away while a save held the connection up.
+  person = @rows.get(link.person) else fail Refusal.unavailable
+  if person.connections.get(link.device)?.number != link.number { fail Refusal.replaced }
 }
 
-pub fn Link.check_current(self) {
-  shared_state.read(Live, people => people.check_current(self))
+// Notes that the device has just been heard from. Fails if this connection has been replaced.
+pub fn Link.check_in(self) {
+  shared_state.change(Live, (people, _) => {
+    people.check_current(self)
+    people.rows.at_to_edit(@person).connections[@device].last_heard = Clock.monotonic()
+  })
 }
 
 pub fn Link.report(self, latest: Presence) {
@@ -189,6 +211,7 @@ pub fn Link.look(self, inboxes: Inboxes, now: MonotonicTime) -> Outlook {
   shared_state.change(Live, (people, tx) => {
     people.check_current(self)
     edit person = people.rows.at_to_edit(@person)
+    person.forget_silent_devices(now)
     person.silence_cleared(inboxes, @person)
     if person.ringer.advance(now) { person.wake_devices(edit tx, @person) }
 

@@ -7,7 +7,8 @@ const message = MessageId { conversation: "chat", number: 1 }
 test "a person is forgotten once no device is connected and nothing can ring" {
   var people = People {}, tx = Tx.for_test()
   now = Clock.monotonic()
-  people.update(edit tx, Inboxes(), "connected", person => person.connections["phone"] = 1)
+  phone = Connection { number: 1, last_heard: now + 5m }
+  people.update(edit tx, Inboxes(), "connected", person => person.connections["phone"] = phone)
   people.update(edit tx, Inboxes(), "wanted", person => person.ringer.announce(message, now))
   people.update(edit tx, Inboxes(), "gone", _ => {})
 

@@ -567,6 +567,17 @@ test "a device is disconnected after a minute's silence" {
   })
 }
 
+test "any request keeps a device's last report in force" {
+  with_broker(() => {
+    _ = add_device("phone", "open", "locked")
+    wait(55s)
+    expect send("phone", about("read", "chat", 1)) == refusal("not_posted")
+    wait(55s)
+    post("ann", "chat", 1)
+    expect heard("phone") == "show chat 1 Bob hello, ring chat 1"
+  })
+}
+
 // Has the laptop view a conversation, and then sends it so much that the broker waits to write.
 fn jam_viewer(after: Duration) {
   _ = add_device("laptop", "open", "unlocked")

@@ -4,7 +4,7 @@ import net
 import tasks
 import server/listener
 import ./devices { Caller, Devices }
-import ./live { Link }
+import ./live { Link, max_silence }
 import ./output { Output }
 import ./presence { Presence }
 import ./privacy { Screen }
@@ -12,9 +12,6 @@ import ./protocol { DeviceRequest, Reply, Report, SetPrivacy, Welcome }
 import ./refusal { Refusal }
 import ./state { State, database }
 import ./tray { Notice, Tray }
-
-// A silent device is disconnected, since its last report can't be trusted for ever.
-const max_silence = 60s
 
 unique type Session {
   caller: Caller,
@@ -89,8 +86,8 @@ fn Session.respond(edit self, request: DeviceRequest) -> Reply {
   claim identical(@caller, old @caller)
 
   // A connection that has been replaced gets no further, whatever it asks.
-  claim if succeeds or fails :not_posted { Link.check_current returned _ }
-  claim before Link.report(_, _) { Link.check_current returned _ }
+  claim if succeeds or fails :not_posted { Link.check_in returned _ }
+  claim before Link.report(_, _) { Link.check_in returned _ }
 
   // A request is passed on as it was made, and only once the device's token has been checked again.
   claim before Link.report(_, latest) {
@@ -109,7 +106,7 @@ fn Session.respond(edit self, request: DeviceRequest) -> Reply {
   }
 
   database.state().devices.check_enrolled(@caller)
-  @link.check_current()
+  @link.check_in()
   match request {
     :report(Report { screen, idle_seconds, viewing }) => {
       last_active = Clock.monotonic() - Duration.from_seconds(idle_seconds)

@@ -32,6 +32,9 @@ pub type Message { sender: Sender, text: Body, pub readonly posted_at: Moment }
 pub Message is store.Row
 
 pub fn Message.new(sender: Sender, text: Body, posted_at: Moment) -> Message {
+  // The claims about copies go by these fields, so text that got into `sender` would pass them.
+  claim result.sender == sender and result.text == text
+
   Message { sender, text, posted_at }
 }
 

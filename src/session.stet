@@ -105,6 +105,20 @@ fn Session.respond(edit self, request: DeviceRequest) -> Reply {
     identical(reader, old @caller) and request == :read(id)
   }
 
+  claim before Devices.set_privacy(_, setter, setting) {
+    identical(setter, old @caller) and request == :set_privacy(SetPrivacy { privacy: setting })
+  }
+
+  // None is confirmed unless it has been carried out.
+  claim if succeeds {
+    match request {
+      :report(_) => Link.report returned _
+      :read(_) => State.mark_read returned _
+      :dismiss(_) => Link.dismiss returned _
+      :set_privacy(_) => Devices.set_privacy returned _
+    }
+  }
+
   database.state().devices.check_enrolled(@caller)
   @link.check_in()
   match request {

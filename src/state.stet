@@ -30,6 +30,12 @@ pub State is saved_state.Stored {
 // The token is checked in the same change, since a revocation may be saved just ahead of it.
 pub fn State.mark_read(edit self, caller: Caller, id: MessageId) {
   claim if not (old @devices).accepts(caller) { fails :revoked and identical(self, old self) }
+  claim if (old @devices).accepts(caller)
+      and (old @inboxes).is_valid()
+      and (old @inboxes).is_unread(caller.person, id) {
+    succeeds
+  }
+
   claim if succeeds { not @inboxes.is_unread(caller.person, id) }
   claim before Inboxes.mark_read(_, person, read_id) { person == caller.person and read_id == id }
 

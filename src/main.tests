@@ -797,6 +797,43 @@ test "whatever changes while a device is behind, the rest of what it's sent is u
   })
 }
 
+test "a copy that finds the link exactly full is made afresh when there's room" {
+  with_broker(() => {
+    phone = SlowLink(enroll("ann", "phone", "private"))
+    phone.say(report_request("unlocked", viewing: "chat"))
+    _ = phone.catch_up()
+    post("ann", "chat", 10, "")
+    text = "x".repeat(in_flight / 16 - phone.catch_up().0.size)
+    for number in 11..=27 { post("ann", "chat", number, text) }
+
+    locks = each(true, false)
+    if locks { phone.say(report_request("locked")) }
+    (received, _) = phone.catch_up()
+    expect received[in_flight - 1] == '\n'
+    rest = summarize(received[in_flight..])
+    expect rest.count("show chat 27") == 1 and rest.contains(text) == not locks
+  })
+}
+
+test "a device's requests wait once its unread replies have piled up" {
+  with_broker(() => {
+    _ = add_device("laptop", "discreet", "locked")
+    phone = SlowLink(enroll("ann", "phone"))
+    post_backlog("ann")
+    _ = heard("laptop")
+    for _ in 0..4 {
+      phone.say(List.filled(450, about("read", "work", 1)).join("\n"))
+    }
+
+    phone.say(about("read", "chat", 1))
+    wait(5s)
+    expect heard("laptop") == ""
+
+    expect phone.catch_up().0.count(refusal("not_posted")) == 1800
+    expect heard("laptop") == "clear chat 1"
+  })
+}
+
 test "a device on a slow link rings without waiting for the end of its backlog" {
   with_broker(() => {
     post_backlog("ann")

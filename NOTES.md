@@ -3,6 +3,13 @@
 ## Open questions
 SPEC.md is a short brief. These are the answers that the program gives for now.
 
+- **Is it enough that a device hides text that was already on the wire?** For now, yes. On a slow link, a whole backlog can be in the network's buffers when the screen locks, so README.md asks the device to hide text until its `ok`. Having devices confirm each batch would cut that to 16 copies, but nothing can cut it to none.
+- **Should a ring say when it ends, and not how long it lasts?** It says how long, so one that the network delays by over a second can overlap the next device's until its `hush` arrives. An end time would prevent that, but needs the devices' clocks to be right.
+- **May a report overtake the same device's earlier `read` or `set_privacy`?** No, requests take effect in order. So while a slow disk holds up that save, the device is neither heard nor sent anything, and others may ring for a conversation that it has opened. The alternatives are to let reports go ahead, or to hold back a person's rings during a save.
+- **Should a person's requests be rationed?** They aren't. Sixteen devices with a full inbox, each locking or unlocking ten times a second, keep the broker's core busy, and slow everyone's posts from thousands a second to about 350. A limit would also delay reports of a locked screen.
+- **May old messages and read marks expire?** They never do. So people who never read, and a mark for every conversation, will fill the memory in the end, and then everyone's posts are refused. If marks expired, a very late post could bring back a read message.
+- **Can a device read a message before the backend has posted it here?** No, it's refused with `not_posted`, and the message rings when it comes. Accepting it would let one wrong number hide a conversation's future messages.
+- **Is a device that's enrolled again under its old name the same device?** Yes. If that happens in its turn, the new one rings for the rest of it, and the old one is told `revoked` but not `hush`. So give different hardware a different name.
 - **Does viewing a conversation read its messages?** No. It stops them from ringing, for good, and the device says `read` once it has shown them.
 - **Is reading about one message or a conversation?** Reading a message also reads the earlier ones in its conversation, as in most chat apps.
 - **Should a message ring after the broker restarts?** No. Its copies are still delivered, but the broker can't know which device was ringing, so it stays quiet.
@@ -22,15 +29,16 @@ SPEC.md is a short brief. These are the answers that the program gives for now.
 - When a person has 500 unread messages, a new one displaces the first in their busiest conversation, or the oldest if several are as busy. That one is cleared as if it had been read. This is the only exception to rule 5.
 - A post is confirmed and ignored if its number is already unread, or is no higher than one that has been cleared in that conversation. So a post can't edit a message.
 - Once the broker's memory is 70% full, a post is refused with `unavailable`, unless it's already unread. So is the enrollment of a new device. Revoking one, or replacing its token, still works.
+- Rings take memory too. If they push it past 75%, connections are reset, and devices may be unable to sign in until those rings are over.
 - A message is kept for a person who has no devices yet.
 - A `read` of a number higher than any that has been posted in that conversation is refused with `not_posted`.
 - A message arrives when it's saved. A dismissal that comes before then does nothing.
 - No turn begins once a message is five minutes old. Until then, a device that connects can have one.
 - A device that disconnects in its turn keeps it to the end. If it reconnects in time, it rings for the rest.
 - Each message rings by itself, so two devices may ring at once for different messages.
-- A device that sends nothing for 60 seconds is disconnected with `silent`, and its last report counts until then.
+- A device that sends nothing for 60 seconds is disconnected with `silent`, and its last report counts until then. If a device disconnects while memory is short, its report may count for that long too.
 - A device that's behind with its notices is still heard, until 64 KB is waiting to be written to it. It's cut off if it stays stuck for 60 seconds. If its connection ends while it's far behind, it gets no goodbye.
 - A device's new connection replaces its old one, whose waiting requests are refused.
 - When a screen or a setting changes what a copy may hold, the device's unread messages are shown again in the new form.
 - A backlog is sent in order of conversation id, and then of number.
-- A request with an unknown field is refused.
+- A request with an unknown field is refused. A connection is closed if a line takes over 30 seconds to arrive.

@@ -291,6 +291,149 @@ test "a device that was away gets what's still unread, even after a power failur
   })
 }
 
+// ## Reads that come before their posts
+
+// Connects Ann's two devices, both locked, and returns their tokens. The phone was touched last.
+fn phone_and_laptop() -> (Text, Text) {
+  (add_device("phone", "open", "locked"), add_device("laptop", "open", "locked", idle_seconds: 60))
+}
+
+// Has both devices report until `time` after `began_ms`. Neither may be sent a notice meanwhile.
+fn keep_reporting(began_ms: Int, time: Duration) {
+  until = began_ms + time.ms()
+  while until - now_ms() > 45_000 {
+    wait(30s)
+    expect send("phone", report_request("locked")) == ok
+    expect send("laptop", report_request("locked", 60)) == ok
+  }
+
+  wait(Duration.from_ms(until - now_ms()))
+}
+
+fn expect_no_notices() { expect heard("phone") == "" and heard("laptop") == "" }
+
+fn expect_shown_and_rung(message: Str) {
+  expect heard("phone") == "show {message} Bob hello, ring {message}"
+  expect heard("laptop") == "show {message} Bob hello"
+}
+
+// Leaves reads waiting in c1 to c100, so that an early read in any other conversation is refused.
+fn use_up_waits(device: Str) {
+  reads = List.filled_by(100, i => about("read", "c{i + 1}", 1))
+  expect send(device, reads.join("\n")) == List.filled(100, ok).join("\n")
+}
+
+test "a message that's read before it's posted never shows or rings, but the next one does" {
+  with_broker(() => {
+    _ = phone_and_laptop()
+    expect ask("laptop", about("read", "lunch", 3)) == "ok"
+    for number in 1..=3 { post("ann", "lunch", number) }
+    expect_no_notices()
+
+    post("ann", "lunch", 4)
+    expect_shown_and_rung("lunch 4")
+  })
+}
+
+test "a wrong number clears what's unread for good, and hides new posts for just five minutes" {
+  with_broker(() => {
+    _ = phone_and_laptop()
+    for number in 1..=2 {
+      post("ann", "lunch", number)
+      expect_shown_and_rung("lunch {number}")
+    }
+
+    began = now_ms()
+    expect ask("laptop", about("read", "lunch", 900)) == "ok, clear lunch 1, clear lunch 2"
+    expect heard("phone") == "clear lunch 1, clear lunch 2, hush lunch 1, hush lunch 2"
+    keep_reporting(began, 4m)
+    expect ask("laptop", about("read", "lunch", 900)) == "ok"
+
+    keep_reporting(began, 299s)
+    post("ann", "lunch", 3)
+    expect_no_notices()
+    keep_reporting(began, 5m)
+    post("ann", "lunch", 4)
+    expect_shown_and_rung("lunch 4")
+
+    for number in 1..=3 { post("ann", "lunch", number) }
+    expect_no_notices()
+  })
+}
+
+test "an early read lasts for good once a higher number is posted" {
+  with_broker(() => {
+    _ = phone_and_laptop()
+    began = now_ms()
+    expect ask("laptop", about("read", "lunch", 7)) == "ok"
+    expect ask("phone", about("read", "lunch", 5)) == "ok"
+    keep_reporting(began, 1m)
+    post("ann", "lunch", 8)
+    expect_shown_and_rung("lunch 8")
+    expect ask("phone", about("dismiss", "lunch", 8)) == "ok, hush lunch 8"
+    expect send("laptop", report_request("locked", 60)) == ok
+
+    keep_reporting(began, 10m)
+    for number in 6..=7 { post("ann", "lunch", number) }
+    expect_no_notices()
+  })
+}
+
+test "a higher early read waits afresh, across a restart, and only for its own person" {
+  with_broker(() => {
+    (phone, laptop) = phone_and_laptop()
+    began = now_ms()
+    expect ask("laptop", about("read", "lunch", 1)) == "ok"
+    keep_reporting(began, 4m)
+    expect ask("laptop", about("read", "lunch", 2)) == "ok"
+
+    restart()
+    for (device, token) in [("phone", phone), ("laptop", laptop)] {
+      scenarios.close(device)
+      _ = sign_in_device(device, token)
+    }
+
+    keep_reporting(began, 8m)
+    _ = sign_in_device("bob's phone", enroll("bob", "phone", "discreet"))
+    expect send("bob's phone", report_request("locked")) == ok
+    for number in 1..=2 {
+      for person in ["ann", "bob"] { post(person, "lunch", number) }
+      expect_no_notices()
+      expect heard("bob's phone") == "show lunch {number}, ring lunch {number}"
+    }
+  })
+}
+
+test "a person may have reads waiting in 100 conversations" {
+  with_broker(() => {
+    _ = phone_and_laptop()
+    use_up_waits("laptop")
+    expect ask("laptop", about("read", "c101", 1)) == "error not_posted"
+    expect ask("laptop", about("read", "c1", 2)) == "ok"
+
+    post("ann", "c2", 1)
+    expect_no_notices()
+    expect ask("laptop", about("read", "c101", 1)) == "ok"
+  })
+}
+
+test "a post that has already been read displaces nothing from a full inbox" {
+  set_time_limit(120s)
+  with_broker(() => {
+    for number in 1..=500 { post("ann", "group", number) }
+    restart()  // This ends the rings.
+    for device in ["phone", "laptop"] {
+      _ = sign_in_device(device, enroll("ann", device, "discreet"))
+      expect ask(device, report_request("locked")).count("show group") == 500
+    }
+
+    expect ask("laptop", about("read", "lunch", 1)) == "ok"
+    post("ann", "lunch", 1)
+    expect_no_notices()
+    expect ask("phone", report_request("unlocked")).count("show group") == 500
+  })
+}
+
 // ## Privacy
 
 test "each device's copy suits its setting and its screen" {

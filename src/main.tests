@@ -1294,17 +1294,21 @@ type Client {
 data Round { posted_at: Int, turns: List<Turn> = [] }
 data Turn { gadget: Gadget, starts: Int }
 
+data EarlyRead { number: Int, date: Int }
+
 type World {
   clients: List<Client>,
-  now: Int,  // When this step began.
+  now: Int,              // When this step began.
+  clock_ahead: Int = 0,  // How far the date has been moved on, which ages only the early reads.
   posted: Set<Note> = Set(),
   was_read: Set<Note> = Set(),
+  waiting: Map<Topic, EarlyRead> = Map(),
   must_not_ring: Set<Note> = Set(),
   rounds: Map<Note, Round> = Map(),
   dead_tokens: List<Text> = [],
 }
 
-fn now_ms() -> Int { scenarios.checkpoint().at }
+fn now_ms() -> Int { (Clock.monotonic() - MonotonicTime.distant_past()).ms() }
 
 fn Client.is_connected(self, at: Int) -> Bool { @light is not none and at < @spoke_at + 60_000 }
 
@@ -1453,9 +1457,30 @@ fn World.change_token(edit self, gadget: Gadget, token: Text?) {
   if @abandon(gadget) is some(connection) { expect last_words(connection) == ["error revoked"] }
 }
 
+fn World.date(self) -> Int { @now + @clock_ahead }
+
+fn World.read_through(edit self, topic: Topic, last: Int) {
+  for number in 1..=last { @was_read.add(Note { topic, number }) }
+}
+
+fn World.read(edit self, gadget: Gadget, note: Note) {
+  @tell(gadget, about("read", note.topic.name, note.number))
+  in_topic = @posted.keys().filter(other => other.topic == note.topic)
+  highest = in_topic.map(other => other.number).max() else 0
+  @read_through(note.topic, min(note.number, highest))
+  if note.number > highest and note.number > (@waiting.get(note.topic)?.number else 0) {
+    @waiting[note.topic] = EarlyRead { number: note.number, date: @date() }
+  }
+}
+
 fn World.post(edit self, note: Note) {
   post("ann", note.topic.name, note.number)
-  if @was_read.has(note) or not @posted.add(note) { return }
+  if @waiting.get(note.topic) is some(early) {
+    @read_through(note.topic, min(note.number, early.number))
+    if note.number >= early.number { @waiting.swap_remove(note.topic) }
+  }
+
+  if not @posted.add(note) or @was_read.has(note) { return }
   if @is_viewed(note.topic) { @must_not_ring.add(note) }
   @rounds[note] = Round { posted_at: @now }
 
@@ -1470,13 +1495,12 @@ fn World.take_step(edit self, edit rng: random.Rng) {
   viewing: Topic? = if rng.below(3) == 0 { topic } else { none }
   is_connected = @clients[Int(gadget)].light is not none
   recent = copy rng.choice(@posted.keys().last_items(6))
-  match rng.below(40) {
+  date = @date()
+  @waiting.retain((_, early) => date - early.date < 300_000)
+  match rng.below(45) {
     0..=9 => @post(Note { topic, number: 1 + @posted.size + rng.below(8) })
     10..=19 => @report(gadget, light, rng.below(200), viewing)
-    20..=22 => if is_connected and recent is some(note) {
-      @tell(gadget, about("read", note.topic.name, note.number))
-      for number in 1..=note.number { @was_read.add(Note { ..note, number }) }
-    }
+    20..=22 => if is_connected and recent is some(note) { @read(gadget, note) }
     23 | 24 => if is_connected and recent is some(note) {
       @tell(gadget, about("dismiss", note.topic.name, note.number))
       @must_not_ring.add(note)
@@ -1504,6 +1528,14 @@ fn World.take_step(edit self, edit rng: random.Rng) {
       restart()
       @must_not_ring.add_all(@posted)
     }
+    38..=40 => if is_connected {
+      @read(gadget, Note { topic, number: 1 + @posted.size + rng.below(12) })
+    }
+    41 | 42 => {
+      jump_ms = 60_000 * (1 + rng.below(5))
+      scenarios.move_clock(Duration.from_ms(jump_ms))
+      @clock_ahead += jump_ms
+    }
     else => {}
   }
 }
@@ -1528,7 +1560,7 @@ test "whatever Ann and the backend do, her devices keep the rules" (seed: u64) {
     })
 
     var world = World { clients, now: now_ms() }, rng = random.new(seed)
-    for _ in 0..100 {
+    for _ in 0..115 {
       world.take_step(edit rng)
       world.listen_and_check()
       world.plan_turns()

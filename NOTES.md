@@ -8,7 +8,6 @@ SPEC.md is a short brief. These are the answers that the program gives for now.
 - **May a report overtake the same device's earlier `read` or `set_privacy`?** No, requests take effect in order. So while a slow disk holds up that save, the device is neither heard nor sent anything, and others may ring for a conversation that it has opened. The alternatives are to let reports go ahead, or to hold back a person's rings during a save.
 - **Should a person's requests be rationed?** They aren't. Sixteen devices with a full inbox, each locking or unlocking ten times a second, keep the broker's core busy, and slow everyone's posts from thousands a second to about 350. A limit would also delay reports of a locked screen.
 - **May old messages and read marks expire?** They never do. So people who never read, and a mark for every conversation, will fill the memory in the end, and then everyone's posts are refused. If marks expired, a very late post could bring back a read message.
-- **Can a device read a message before the backend has posted it here?** No, it's refused with `not_posted`, and the message rings when it comes. Accepting it would let one wrong number hide a conversation's future messages.
 - **Is a device that's enrolled again under its old name the same device?** Yes. If that happens in its turn, the new one rings for the rest of it, and the old one is told `revoked` but not `hush`. So give different hardware a different name.
 - **Does viewing a conversation read its messages?** No. It stops them from ringing, for good, and the device says `read` once it has shown them.
 - **Is reading about one message or a conversation?** Reading a message also reads the earlier ones in its conversation, as in most chat apps.
@@ -19,11 +18,12 @@ SPEC.md is a short brief. These are the answers that the program gives for now.
 ## Rules that must always hold
 1. Two of my devices are never told to ring for the same message at the same time.
 2. Nothing rings for a conversation that I'm already looking at.
-3. Once I've read a message, it's cleared on all my devices and never comes back, whatever arrives late.
+3. Once I've read a message, it's cleared on all my devices and never shows or rings afterwards, whatever arrives late. That includes its own post, if it comes while my read is waiting.
 4. A private device is never sent a message's text while its screen is locked.
 5. Each of my devices gets a copy of each unread message, even if it was offline or the broker crashed.
 6. The device that I'm likeliest to notice rings first, and if I don't respond, the next one does.
 7. Only my own enrolled devices get my messages, or can mark them as read.
+8. A read of a number that no post reaches stops hiding new messages after five minutes.
 
 ## Other rules
 - When a person has 500 unread messages, a new one displaces the first in their busiest conversation, or the oldest if several are as busy. That one is cleared as if it had been read. This is the only exception to rule 5.
@@ -31,7 +31,7 @@ SPEC.md is a short brief. These are the answers that the program gives for now.
 - Once the broker's memory is 70% full, a post is refused with `unavailable`, unless it's already unread. So is the enrollment of a new device. Revoking one, or replacing its token, still works.
 - Rings take memory too. If they push it past 75%, connections are reset, and devices may be unable to sign in until those rings are over.
 - A message is kept for a person who has no devices yet.
-- A `read` of a number higher than any that has been posted in that conversation is refused with `not_posted`.
+- An early read that replaces a waiting one doesn't begin a new wait, so neither limit refuses it. Once a wait has ended, it doesn't count toward the 100, and the same number can wait again.
 - A message arrives when it's saved. A dismissal that comes before then does nothing.
 - No turn begins once a message is five minutes old. Until then, a device that connects can have one.
 - A device that disconnects in its turn keeps it to the end. If it reconnects in time, it rings for the rest.

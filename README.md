@@ -29,6 +29,15 @@ The broker doesn't encrypt its connections, so outside one machine, put it behin
 - Each connected device gets one turn of 10 seconds, with a second between turns. The next device is chosen when its turn is due.
 - A message stops ringing for good once any device reads it, dismisses it or has its conversation open on an unlocked screen. If that's open when the message arrives, it never rings.
 
+## Reading a message before it's posted
+A `read` is early if its number is higher than any that has been posted in that conversation for that person.
+- It's saved and confirmed, and clears the conversation's unread messages at once, for good.
+- It then waits five minutes for its post, by the clock, even across a restart. Meanwhile, a post with its number or a lower one is confirmed and read for good. That never shows or rings, and displaces nothing from a full inbox.
+- Once its number or a higher one is posted in that time, it lasts for good, like any read.
+- **Otherwise it stops waiting when it's five minutes old,** so that one wrong number can't hide a conversation's future. The conversation stays read through the highest number posted by then. Higher ones show and ring, even if a device had read them.
+- A conversation has one waiting read. A higher one replaces it and starts the five minutes afresh, and an equal or lower one changes nothing.
+- A person may have reads waiting in 100 conversations. One more is refused with `not_posted` and changes nothing, and so is one that would begin a new wait once memory is 70% full.
+
 ## What a copy holds
 | `privacy` | Unlocked | Locked or off |
 |-|-|-|
@@ -52,7 +61,7 @@ Each line is a JSON object with a `type`. The first signs in, within 10 seconds.
 |-|-|-|
 | `device` | `token` | Signs in. The reply is `welcome`, with `person`, `device` and `privacy`. Drop all copies and rings then: what's still unread follows the first report. |
 | `report` | `screen`, `idle_seconds`, optionally `viewing` | `screen` is `off`, `locked` or `unlocked`, and `viewing` is the conversation on display. Send it after signing in, at each change, and every 30 seconds. |
-| `read` | `conversation`, `number` | Reads that message and the earlier ones in its conversation. Send it again if it got no reply. |
+| `read` | `conversation`, `number` | Reads that message and the earlier ones in its conversation, even if they haven't been posted yet. Send it again if it got no reply. |
 | `dismiss` | `conversation`, `number` | Ends the ring, and leaves the message unread. |
 | `set_privacy` | `privacy` | Saves a new setting. |
 
@@ -97,7 +106,7 @@ The broker can't know what's still on the wire. Copies that it began to send bef
 |-|-|
 | main, talk, protocol, refusal, names | Starting up, signing in and the lines of the protocol |
 | backend, session | One connection from the backend, or from a device |
-| state, devices, inboxes | What's saved on disk |
+| state, devices, inboxes, early_reads | What's saved on disk |
 | live, ringer, presence | Who is connected, and who rings |
 | tray, privacy, output | What each device is told, and writing it without waiting |
 | proofs/inboxes | The longer proofs about inboxes |

@@ -4,6 +4,7 @@
 part proofs/inboxes
 
 import server/store
+import ./early_reads { EarlyRead, EarlyReads }
 import ./names { MessageId }
 import ./privacy { Message }
 import ./refusal { Refusal }
@@ -18,6 +19,7 @@ data Marks { latest_posted: Int = 0, cleared_through: Int = 0 }
 pub type Inboxes {
   marks: store.Table<ConversationKey, Marks> = store.Table(),
   unread: store.Table<MessageKey, Message> = store.Table(),
+  pub readonly early_reads: EarlyReads = EarlyReads(),
 }
 
 pub Inboxes is store.Tables
@@ -38,12 +40,14 @@ pub fn Inboxes.messages_follow_marks(self, before: Inboxes) -> Bool {
   })
 }
 
-// Every unread message is above what has been cleared, and within what a device may read.
+// Every unread message is above what has been cleared, is within what has been posted, and has no
+// early read waiting beyond it.
 pub spec fn Inboxes.is_valid(self) -> Bool {
   every key: MessageKey {
     if @unread.row(key) is not none {
       @marks.row((key.0, key.1)) is some(marks)
-        and marks.cleared_through < key.2 <= marks.latest_posted
+        and max(marks.cleared_through, 0) < key.2 <= marks.latest_posted
+        and @early_reads.rows.row((key.0, key.1)) is none
     }
   }
 }
@@ -88,19 +92,34 @@ pub fn Inboxes.unread_message(self, person: Str, id: MessageId) -> Message? {
   @unread.get((person, id.conversation, id.number))
 }
 
-// Returns whether the message is new. If it has been posted or read before, nothing changes. If the
+// Returns whether the message is new. If it has been posted or read before, it isn't kept. If the
 // inbox is full, an old message makes way, so that a flood can't stop a person from being notified.
 pub fn Inboxes.post(edit self, person: Str, id: MessageId, take message: Message) -> Bool {
   claim @messages_follow_marks(old self)
 
-  // A message counts as new only if it's neither unread nor cleared.
-  spec is_cleared = id.number <= (old self).marks_of(person, id.conversation).cleared_through
-  claim result == not (is_cleared or (old self).is_unread(person, id))
+  // A message counts as new only if it's neither unread nor cleared, and no read is waiting for it.
+  spec was = (old self).marks_of(person, id.conversation)
+  spec is_repeat = id.number <= was.cleared_through or (old self).is_unread(person, id)
+  spec waiting = (old @early_reads).waiting_in(person, id.conversation, (old message).posted_at)
+  claim result == not (is_repeat or (waiting is some(read) and id.number <= read.number))
   claim if result and (old @unread).count_under(person) < max_unread_per_person {
     @unread_message(person, id) == some(old message)
   }
 
-  claim result or identical(self, old self)
+  claim if is_repeat { identical(self, old self) }
+
+  // A waiting read now lasts for good as far as this post, and goes on waiting for any more.
+  claim if not is_repeat and waiting is some(read) {
+    @marks_of(person, id.conversation).cleared_through >= min(read.number, id.number)
+  }
+
+  claim if not is_repeat {
+    @marks_of(person, id.conversation).latest_posted == max(was.latest_posted, id.number)
+      and @early_reads.rows.row((person, id.conversation))
+        == if waiting is some(read) and id.number < read.number { waiting } else { none }
+  }
+
+  claim @early_reads.rows.differs_only_at((old @early_reads).rows, (person, id.conversation))
 
   // It's kept and every other message stays, apart from the one that a full inbox gives up.
   // The limit is NOTES.md's, written out so that a slip in the constant can't change it too.
@@ -127,12 +146,16 @@ pub fn Inboxes.post(edit self, person: Str, id: MessageId, take message: Message
     }
   }
 
-  // No mark rises except to the message that's given up, or later posts would be taken for read.
+  // No mark rises except to the message that's given up, or as far as both a waiting read and this
+  // post reach. Otherwise later posts would be taken for read.
   claim every key: ConversationKey {
     @marks_of(key.0, key.1).cleared_through == (old self).marks_of(key.0, key.1).cleared_through
       or (was_full
         and (old self).displaced_by(person, id) is some(lost)
         and (key.0, key.1, @marks_of(key.0, key.1).cleared_through) == key_of(person, lost))
+      or (key == (person, id.conversation)
+        and waiting is some(read)
+        and @marks_of(key.0, key.1).cleared_through == min(read.number, id.number))
   }
 
   claim every key: ConversationKey { key.0 == person or @marks.row(key) == (old @marks).row(key) }
@@ -145,10 +168,14 @@ pub fn Inboxes.post(edit self, person: Str, id: MessageId, take message: Message
   marks = @marks_of(person, id.conversation)
   if id.number <= marks.cleared_through or @unread.has(key) { return false }
 
+  read_through = @early_reads.meet_post(person, id, message.posted_at) else marks.cleared_through
+  cleared_through = max(marks.cleared_through, read_through)
+  latest_posted = max(marks.latest_posted, id.number)
+  @marks.put((person, id.conversation), Marks { latest_posted, cleared_through })
+  if id.number <= cleared_through { return false }
+
   is_full = @unread.count_under(person) >= max_unread_per_person
   displaced = if is_full { @displaced_by(person, id) } else { none }
-  latest_posted = max(marks.latest_posted, id.number)
-  @marks.put((person, id.conversation), Marks { ..marks, latest_posted })
   @unread.insert(key, message)
   if displaced is some(oldest) { @clear_through(person, oldest) }
   true
@@ -215,12 +242,21 @@ spec fn count_beside(ids: [MessageId], id: MessageId) -> Int {
   ids.count(other => other.conversation == id.conversation)
 }
 
-pub fn Inboxes.mark_read(edit self, person: Str, id: MessageId) {
-  // Whatever has been posted can be read, which removes exactly the messages that it covers.
-  claim succeeds == (id.number <= (old self).marks_of(person, id.conversation).latest_posted)
+// A read is early if its number is higher than any that has been posted. It can begin a wait only
+// if the broker `has_memory`.
+pub fn Inboxes.mark_read(edit self, person: Str, id: MessageId, now: Moment, has_memory: Bool) {
+  // Whatever has been posted can be read, and so can anything else if there's room to wait for it.
+  spec was = (old self).marks_of(person, id.conversation)
+  spec is_early = id.number > was.latest_posted
+  claim succeeds
+    == (not is_early
+      or (old @early_reads).waiting_in(person, id.conversation, now) is not none
+      or (has_memory and (old @early_reads).count_waiting(person, now) < 100))
+
+  // That removes exactly the messages that it covers.
   claim every key: MessageKey {
     if succeeds and covers(person, id, key) {
-      @unread.row(key) is none
+      @unread.row(key) is none or (is_early and not (old self).is_valid())
     } else {
       identical(@unread.row(key), (old @unread).row(key))
     }
@@ -229,18 +265,30 @@ pub fn Inboxes.mark_read(edit self, person: Str, id: MessageId) {
   claim if (old self).is_valid() and (old self).is_unread(person, id) { succeeds }
   claim if fails { fails :not_posted and identical(self, old self) }
 
-  // The mark reaches that number, so no post revives the message, and goes no further, so the next
-  // one isn't lost. No other mark moves.
-  spec was = (old self).marks_of(person, id.conversation)
-  claim if succeeds {
+  // The mark reaches that number, so no post revives the message. It goes no further than that or
+  // the latest post, so the next one isn't lost. No other mark moves.
+  spec reached = min(id.number, was.latest_posted)
+  claim if succeeds and reached > 0 {
     @marks_of(person, id.conversation)
-        == Marks { ..was, cleared_through: max(was.cleared_through, id.number) }
+        == Marks { ..was, cleared_through: max(was.cleared_through, reached) }
       and @marks.differs_only_at(old @marks, (person, id.conversation))
+  } else {
+    identical(@marks, old @marks)
   }
 
-  // One wrong number from a device would otherwise hide the conversation's future messages.
-  if id.number > @marks_of(person, id.conversation).latest_posted { fail Refusal.not_posted }
-  @clear_through(person, id)
+  // An early read waits from now, unless one that's as high is already waiting.
+  claim if succeeds and is_early and not (old @early_reads).covers(person, id, now) {
+    @early_reads.rows.row((person, id.conversation))
+      == EarlyRead { number: id.number, read_at: now }
+  } else {
+    identical(@early_reads, old @early_reads)
+  }
+
+  latest_posted = @marks_of(person, id.conversation).latest_posted
+  if id.number > latest_posted { @early_reads.add(person, id, now, has_memory) }
+  if latest_posted > 0 {
+    @clear_through(person, MessageId { ..id, number: min(id.number, latest_posted) })
+  }
 }
 
 spec fn key_of(person: Str, id: MessageId) -> MessageKey { (person, id.conversation, id.number) }

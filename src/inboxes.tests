@@ -2,7 +2,11 @@ import ./names { Name, Number }
 
 fn id(conversation: Name, number: Number) -> MessageId { MessageId { conversation, number } }
 
-fn hello() -> Message { Message("Bob", "hello", Moment.epoch()) }
+fn hello(at: Duration = 0s) -> Message { Message("Bob", "hello", Moment.epoch() + at) }
+
+fn Inboxes.read(edit self, message: MessageId, at: Duration = 0s, has_memory: Bool = true) {
+  @mark_read("ann", message, Moment.epoch() + at, has_memory)
+}
 
 fn inbox_with(ids: [MessageId]) -> Inboxes {
   var inboxes = Inboxes()
@@ -14,15 +18,15 @@ test "reading a message clears it and the earlier ones, in that conversation for
   var inboxes = inbox_with([id("a", 3), id("a", 1), id("a", 2), id("ab", 1)])
   expect inboxes.post("anna", id("a", 1), hello())
 
-  inboxes.mark_read("ann", id("a", 2))
+  inboxes.read(id("a", 2))
   expect inboxes.unread_ids("ann") == [id("a", 3), id("ab", 1)]
   expect inboxes.unread_ids("anna") == [id("a", 1)]
 }
 
 test "a late read, a late post or a repeated post doesn't bring a message back" {
   var inboxes = inbox_with([id("a", 1), id("a", 3)])
-  inboxes.mark_read("ann", id("a", 3))
-  inboxes.mark_read("ann", id("a", 1))
+  inboxes.read(id("a", 3))
+  inboxes.read(id("a", 1))
 
   expect not inboxes.post("ann", id("a", each(1, 2, 3)), hello())
   expect inboxes.unread_ids("ann") == []
@@ -30,7 +34,7 @@ test "a late read, a late post or a repeated post doesn't bring a message back" 
 
 test "a post that's out of order doesn't stop a later message from being read" {
   var inboxes = inbox_with([id("a", 3), id("a", 1)])
-  inboxes.mark_read("ann", id("a", 3))
+  inboxes.read(id("a", 3))
   expect inboxes.unread_ids("ann") == [] and inboxes.post("ann", id("a", 4), hello())
 }
 
@@ -40,10 +44,45 @@ test "a repeated post keeps the first text" {
   expect inboxes.unread_message("ann", id("a", 1)) == hello()
 }
 
-test "a device can't read ahead of what has been posted" {
+test "a read ahead of what has been posted hides new messages until it's five minutes old" {
   var inboxes = inbox_with([id("a", 1)])
-  expect inboxes.mark_read("ann", each(id("a", 2), id("b", 1))) fails :not_posted
-  expect inboxes.post("ann", id("a", 2), hello()) and inboxes.post("ann", id("b", 1), hello())
+  conversation = each("a", "b")
+  inboxes.read(id(conversation, 900))
+  inboxes.read(id(conversation, each(900, 4)), at: 4m)
+
+  expect not inboxes.post("ann", id(conversation, 3), hello(at: 5m - 1ms))
+  expect inboxes.post("ann", id(conversation, each(4, 900)), hello(at: 5m))
+  expect not inboxes.post("ann", id(conversation, each(1, 2, 3)), hello(at: 1h))
+}
+
+test "once a wait is over, an equal or a lower number can wait afresh" {
+  var inboxes = Inboxes()
+  inboxes.read(id("a", 9))
+  inboxes.read(id("a", each(2, 9)), at: 5m)
+  expect not inboxes.post("ann", id("a", 2), hello(at: 9m))
+}
+
+test "a read that has no room to wait changes nothing, and other reads still work" {
+  var inboxes = inbox_with([id("a", 1)])
+  (waiting, has_memory) = each((100, true), (1, false))
+  for i in 0..waiting { inboxes.read(id("c{i}", 1)) }
+
+  expect inboxes.read(id("a", 2), has_memory: has_memory) fails :not_posted
+  expect inboxes.is_unread("ann", id("a", 1)) and inboxes.post("ann", id("a", 2), hello())
+
+  for message in [id("a", 2), id("c0", 1), id("c0", 2)] { inboxes.read(message, 0s, has_memory) }
+  expect not inboxes.post("ann", id("c0", 2), hello()) and inboxes.unread_ids("ann") == []
+}
+
+test "reads that no post reaches give up their places, and leave nothing behind" {
+  var inboxes = Inboxes()
+  for i in 0..99 { inboxes.read(id("c{i}", 1)) }
+  inboxes.read(id("a", 1), at: 1m)
+  expect inboxes.read(id("b", 1), at: 5m - 1ms) fails :not_posted
+
+  inboxes.read(id("b", 1), at: 5m)
+  expect inboxes.early_reads.rows.all().keys() == [("ann", "a"), ("ann", "b")]
+  expect inboxes.marks.size() == 0
 }
 
 test "a full inbox drops the first message of its busiest conversation, for good" {
@@ -80,7 +119,7 @@ test "if no conversation is busiest, a full inbox drops its oldest message" {
 // Returns whether the rules allow this edit, after message 1 has been read and 2 hasn't.
 fn is_allowed(make_edit: fn(edit Inboxes) fails Refusal) -> Bool {
   var before = inbox_with([id("a", 1), id("a", 2)])
-  before.mark_read("ann", id("a", 1))
+  before.read(id("a", 1))
 
   var after = copy before
   make_edit(edit after)
@@ -88,7 +127,7 @@ fn is_allowed(make_edit: fn(edit Inboxes) fails Refusal) -> Bool {
 }
 
 test "the rules refuse a change that would revive or lose a message" {
-  expect is_allowed(inboxes => inboxes.mark_read("ann", id("a", 2)))
+  expect is_allowed(inboxes => inboxes.read(id("a", 2)))
   expect not is_allowed(inboxes => inboxes.marks.remove(("ann", "a")))
   expect not is_allowed(inboxes => inboxes.unread.put(("ann", "a", 1), hello()))
   expect not is_allowed(inboxes => inboxes.unread.remove(("ann", "a", 2)))

@@ -247,9 +247,10 @@ test "a request that's saved just after a revocation is refused" {
 
 // ## Posting and reading
 
-test "a device can read only what was posted to its own person" {
+test "with no room to wait, a device can read only what was posted to its own person" {
   with_broker(() => {
     _ = sign_in_device("phone", enroll("ann", "phone"))
+    use_up_waits("phone")
     post("bob", "chat", 1)
     expect send("phone", about("read", "chat", 1)) == refusal("not_posted")
 
@@ -713,6 +714,7 @@ test "a device is disconnected after a minute's silence" {
 test "any request keeps a device's last report in force" {
   with_broker(() => {
     _ = add_device("phone", "open", "locked")
+    use_up_waits("phone")
     wait(55s)
     expect send("phone", about("read", "chat", 1)) == refusal("not_posted")
     wait(55s)
@@ -961,6 +963,7 @@ test "a copy that finds the link exactly full is made afresh when there's room" 
 test "a device's requests wait once its unread replies have piled up" {
   with_broker(() => {
     _ = add_device("laptop", "discreet", "locked")
+    use_up_waits("laptop")
     phone = SlowLink(enroll("ann", "phone"))
     post_backlog("ann")
     _ = heard("laptop")
@@ -993,6 +996,8 @@ test "a device on a slow link rings without waiting for the end of its backlog" 
 
 test "a device that talks but doesn't read gets every reply, or is cut off after a minute" {
   with_broker(() => {
+    _ = sign_in_device("laptop", enroll("ann", "laptop"))
+    use_up_waits("laptop")
     post_backlog("ann")
     phone = SlowLink(enroll("ann", "phone"))
     for _ in 0..3 {
@@ -1048,6 +1053,7 @@ fn add_person(person: Str) -> Text {
 test "nothing that Ann does changes what Anna is sent, though their ids are the same" {
   with_broker(() => {
     (annas_token, anns_token) = (add_person("anna"), add_person("ann"))
+    use_up_waits("anna's phone")
     post("anna", "chat", 1)
     for number in 1..=2 { post("ann", "chat", number, "secret") }
     expect heard("anna's phone") == "show chat 1 Bob, ring chat 1"
@@ -1061,7 +1067,7 @@ test "nothing that Ann does changes what Anna is sent, though their ids are the 
         expect ask("ann's laptop", report_request("unlocked", viewing: "chat")) == "ok"
         expect heard("ann's phone") == hushes
       }
-      "read" => expect ask("ann's phone", about("read", "chat", 2))
+      "read" => expect ask("ann's phone", about("read", "chat", each(2, 3)))
         == "ok, clear chat 1, clear chat 2, {hushes}"
       "dismiss" => expect ask("ann's phone", about("dismiss", "chat", 1)) == "ok, hush chat 1"
       "set" => expect set_privacy("ann's phone", "open").count("secret") == 2
@@ -1148,17 +1154,43 @@ fn race_with_post(act: concurrent fn() -> Text) -> Text {
   simulate(only: [], () => tasks.all(() => post("ann", "chat", 2), act)).1
 }
 
-// Reading number 1 leaves that message unread, and is refused until it has been saved. So the reply
-// tells whether `line` is sure to have come after the post.
+// Reading number 1 leaves that message unread. After `use_up_waits`, it's refused until the message
+// has been saved, so the reply tells whether `line` is sure to have come after the post.
 fn probe_then(line: Str) -> Text { "{about("read", "chat", 1)}\n{line}" }
 
 // Whether a device that was told this should be ringing now.
 fn is_ringing(told: Str) -> Bool { told.count("ring") > told.count("hush") }
 
+test "when two reads race with the post, the message ends up read everywhere" {
+  with_broker(() => {
+    _ = three_devices()
+    number = each(2, 3)
+    (phone, tablet, _) = simulate(
+      only: [],
+      () => tasks.all(
+        () => ask("phone", about("read", "chat", number)),
+        () => ask("tablet", about("read", "chat", 1)),
+        () => post("ann", "chat", 2),
+      ),
+    )
+
+    for told in [phone + heard("phone"), tablet + heard("tablet"), heard("laptop")] {
+      expect told.count("show") == told.count("clear") and not is_ringing(told)
+      expect not told.contains("error")
+    }
+
+    scenarios.move_clock(1h)
+    for late in 1..=2 { post("ann", "chat", late) }
+    wait(30s)
+    for device in ["phone", "tablet", "laptop"] { expect heard(device) == "" }
+  })
+}
+
 test "a dismissal that comes just after its message is saved ends the ring" {
   with_broker(() => {
     _ = add_device("phone", "open", "locked")
     _ = add_device("laptop", "open", "locked", idle_seconds: 60)
+    use_up_waits("laptop")
     reply = race_with_post(() => ask("laptop", probe_then(about("dismiss", "chat", 2))))
     phone = heard("phone")
     wait(30s)
@@ -1175,6 +1207,7 @@ test "a message that's saved just before its conversation is closed never rings"
     _ = add_device("phone", "open", "unlocked")
     _ = add_device("laptop", "open", "locked")
     expect send("laptop", report_request("unlocked", viewing: "chat")) == ok
+    use_up_waits("laptop")
     reply = race_with_post(() => ask("laptop", probe_then(report_request("locked"))))
     wait(30s)
 
@@ -1260,6 +1293,25 @@ test "whatever fails, a confirmed post is kept and a confirmed read stays read" 
     expect post_reply != ok or told.contains("show new 1")
     expect read_reply != ok or not told.contains("show old 1")
     expect not told.contains("ring")
+  })
+}
+
+test "whatever fails, a confirmed early read waits out its five minutes, and no more" {
+  with_broker(() => {
+    token = enroll("ann", "phone")
+    _ = sign_in_device("phone", token)
+    reply = simulate(() => send("phone", about("read", "lunch", 900)))
+
+    restart()
+    scenarios.move_clock(3m)
+    post("ann", "lunch", 1)
+    restart()
+    scenarios.move_clock(2m)
+    for number in 1..=2 { post("ann", "lunch", number) }
+    _ = sign_in_device("phone again", token)
+    told = ask("phone again", report_request("locked"))
+    expect reply != ok or not told.contains("lunch 1")
+    expect told.contains("show lunch 2") and told.contains("ring lunch 2")
   })
 }
 

@@ -6,6 +6,6 @@ pub table Refusal  | ends_connection: Bool {
   replaced         | true  // The device has signed in again on another connection.
   silent           | true  // The device has sent nothing for too long.
   too_many_devices | false
-  not_posted       | false  // A device read a message that's later than any in its conversation.
+  not_posted       | false  // A read came before its post, and there's no room for it to wait.
   unavailable      | true   // The broker is full, is stopping or couldn't save a change.
 }

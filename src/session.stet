@@ -2,6 +2,7 @@
 import json
 import net
 import tasks
+import server/config
 import server/listener
 import ./devices { Caller, Devices }
 import ./live { Link, max_silence }
@@ -101,7 +102,7 @@ fn Session.respond(edit self, request: DeviceRequest) -> Reply {
     Devices.check_enrolled(_, old @caller) returned _ and request == :dismiss(id)
   }
 
-  claim before State.mark_read(_, reader, id) {
+  claim before State.mark_read(_, reader, id, _, _) {
     identical(reader, old @caller) and request == :read(id)
   }
 
@@ -128,7 +129,8 @@ fn Session.respond(edit self, request: DeviceRequest) -> Reply {
       @screen = screen
     }
     :read(id) => {
-      state.save((saved, _) => saved.mark_read(@caller, id))
+      has_memory = config.has_memory_for_growth()
+      state.save((saved, tx) => saved.mark_read(@caller, id, tx.now, has_memory))
       live.wake_devices(@caller.person)
     }
     :dismiss(id) => @link.dismiss(id)

@@ -28,7 +28,7 @@ pub State is saved_state.Stored {
 }
 
 // The token is checked in the same change, since a revocation may be saved just ahead of it.
-pub fn State.mark_read(edit self, caller: Caller, id: MessageId) {
+pub fn State.mark_read(edit self, caller: Caller, id: MessageId, now: Moment, has_memory: Bool) {
   claim if not (old @devices).accepts(caller) { fails :revoked and identical(self, old self) }
   claim if (old @devices).accepts(caller)
       and (old @inboxes).is_valid()
@@ -36,11 +36,13 @@ pub fn State.mark_read(edit self, caller: Caller, id: MessageId) {
     succeeds
   }
 
-  claim if succeeds { not @inboxes.is_unread(caller.person, id) }
-  claim before Inboxes.mark_read(_, person, read_id) { person == caller.person and read_id == id }
+  claim if succeeds and (old @inboxes).is_valid() { not @inboxes.is_unread(caller.person, id) }
+  claim before Inboxes.mark_read(_, person, read_id, at, may_grow) {
+    person == caller.person and read_id == id and at == now and may_grow == has_memory
+  }
 
   @devices.check_enrolled(caller)
-  @inboxes.mark_read(caller.person, id)
+  @inboxes.mark_read(caller.person, id, now, has_memory)
 }
 
 pub const database = saved_state.Database<State>.new()

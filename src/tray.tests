@@ -26,7 +26,7 @@ test "a message is shown once, and cleared once" {
   expect tray.next(inboxes, :unlocked) == ["show 1 hello", "show 2 hello"]
   expect tray.next(inboxes, :unlocked) == []
 
-  inboxes.mark_read("ann", id(1))
+  inboxes.mark_read("ann", id(1), Moment.epoch(), has_memory: true)
   expect tray.next(inboxes, :unlocked) == ["clear 1"]
   expect tray.next(inboxes, :unlocked) == []
 }

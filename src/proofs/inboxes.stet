@@ -38,11 +38,11 @@ proof fn runs_are_conversations(ids: [MessageId]) {
 // All that a device can learn from the inboxes about one message.
 data Sight { unread: List<MessageId>, message: Message?, refusal_to_read: Refusal? }
 
-fn Inboxes.sight(self, person: Str, id: MessageId) -> Sight {
+fn Inboxes.sight(self, person: Str, id: MessageId, now: Moment, has_memory: Bool) -> Sight {
   var scratch = copy self, refusal_to_read: Refusal? = none
 
   // allow(lost-edit): only the refusal matters here.
-  scratch.mark_read(person, id) catch refusal { refusal_to_read = refusal }
+  scratch.mark_read(person, id, now, has_memory) catch refusal { refusal_to_read = refusal }
   Sight { unread: @unread_ids(person), message: @unread_message(person, id), refusal_to_read }
 }
 
@@ -52,21 +52,26 @@ pub fn others_make_no_difference(
   edit inboxes: Inboxes,
   person: Str,
   asked: MessageId,
+  now: Moment,
+  has_memory: Bool,
   other: Str,
   id: MessageId,
   posted: Message?,
+  read_at: Moment,
 ) -> Bool fails nothing {
   claim result
 
   if other == person { return true }
-  before = inboxes.sight(person, asked)
+  before = inboxes.sight(person, asked, now, has_memory)
+  spec waits = inboxes.early_reads
   if posted is some(message) {
     _ = inboxes.post(other, id, message)
   } else {
-    inboxes.mark_read(other, id) catch _ {}
+    inboxes.mark_read(other, id, read_at, has_memory) catch _ {}
   }
 
-  after = inboxes.sight(person, asked)
+  proof same_waits_count_alike(waits, inboxes.early_reads, person, now)
+  after = inboxes.sight(person, asked, now, has_memory)
   prove every each: MessageId { before.unread.has(each) == after.unread.has(each) }
   proof same_members_sorted(
     before.unread,
@@ -74,4 +79,16 @@ pub fn others_make_no_difference(
     (a, b) => (a.conversation, a.number) < (b.conversation, b.number),
   )
   before == after
+}
+
+proof fn same_waits_count_alike(first: EarlyReads, second: EarlyReads, person: Str, now: Moment) {
+  require every key: ConversationKey {
+    key.0 != person or first.rows.row(key) == second.rows.row(key)
+  }
+
+  claim first.count_waiting(person, now) == second.count_waiting(person, now)
+
+  (keys, others) = (first.rows.keys_in(:under(person)), second.rows.keys_in(:under(person)))
+  prove every key: ConversationKey { keys.has(key) == others.has(key) }
+  same_members_sorted(keys, others, (a, b) => a < b)
 }

@@ -11,6 +11,7 @@ PORT = int(os.environ["PORT"])
 BACKEND_TOKEN = os.urandom(16).hex()
 OK = {"type": "ok"}
 UNAVAILABLE = {"type": "error", "reason": "unavailable"}
+NOT_POSTED = {"type": "error", "reason": "not_posted"}
 
 
 class Client:
@@ -152,6 +153,28 @@ def check_full_memory(token):
     assert phone.next_of("clear")["number"] == 1
 
 
+def read_early(backend):
+    phone = connect_device(backend.enroll("ida", "phone"))
+    assert phone.ask("read", conversation="lunch", number=1) == OK
+    return phone
+
+
+def check_waiting_read_at_full_memory(phone):
+    """No wait can begin, but one that has begun can be raised, and can be met by its posts."""
+    # Memory stops right at its limit, and freeing anything takes it back under. So top it up.
+    for i in range(10):
+        assert ask_for_many_people("enroll", device=f"{i:064}", privacy="open") == UNAVAILABLE
+        if (reply := phone.ask("read", conversation=f"work-{i}", number=1)) != OK:
+            break
+    assert reply == NOT_POSTED
+
+    assert phone.ask("read", conversation="lunch", number=2**40) == OK
+    backend = Client("backend", BACKEND_TOKEN)
+    for number in [1, 2**40]:
+        backend.post("ida", "lunch", number)
+    assert phone.ask("report", screen="locked", idle_seconds=0) == OK
+
+
 broker = start_broker()
 try:
     backend = Client("backend", BACKEND_TOKEN)
@@ -184,6 +207,8 @@ try:
     broker.wait()
     broker = start_broker("small", STET_MEMORY="96M")
     check_abandoned_connections(Client("backend", BACKEND_TOKEN))
+    early_reader = read_early(Client("backend", BACKEND_TOKEN))
     check_full_memory(token)
+    check_waiting_read_at_full_memory(early_reader)
 finally:
     broker.kill()

@@ -125,8 +125,12 @@ pub unique type Arrival { person: Text, number: Int } cleanup end_post(person, n
 // Call this before saving a post. Returns none if the message is already unread, since it mustn't
 // ring again.
 pub fn begin_post(name: Str, id: MessageId) -> Arrival? {
-  if database.state().inboxes.is_unread(name, id) { return none }
-  if not config.has_memory_for_growth() { fail Refusal.unavailable }
+  saved = database.state()
+  if saved.inboxes.is_unread(name, id) { return none }
+
+  // A message that has been read isn't kept, and a retry might come after its read stopped waiting.
+  is_awaited = saved.inboxes.early_reads.covers(name, id, Clock.now())
+  if not is_awaited and not config.has_memory_for_growth() { fail Refusal.unavailable }
 
   number = shared_state.change(Live, (people, _) => {
     people.posts_begun += 1

@@ -26,7 +26,7 @@ pub Inboxes is store.Tables
 
 pub fn Inboxes.new() -> Inboxes { Inboxes {} }
 
-// This and the next are rules, which State.rules applies to every change.
+// This and the next two are rules, which State.rules applies to every change.
 pub fn Inboxes.marks_only_rise(self, before: Inboxes) -> Bool {
   @marks.all_changes(before.marks, (_, was, now) => {
     (now?.cleared_through else 0) >= (was?.cleared_through else 0)
@@ -37,6 +37,16 @@ pub fn Inboxes.marks_only_rise(self, before: Inboxes) -> Bool {
 pub fn Inboxes.messages_follow_marks(self, before: Inboxes) -> Bool {
   @unread.all_changes(before.unread, ((person, conversation, number), _, now) => {
     (now is none) == (number <= @marks_of(person, conversation).cleared_through)
+  })
+}
+
+// A wait is timed from the change that begins it. It ends within five minutes only if a higher read
+// takes its place, or the mark has reached it.
+pub fn Inboxes.reads_wait_their_time(self, before: Inboxes, now: Moment) -> Bool {
+  @early_reads.rows.all_changes(before.early_reads.rows, ((person, conversation), was, next) => {
+    reached = max(next?.number else 0, @marks_of(person, conversation).cleared_through)
+    is_lost = was is some(read) and now - read.read_at < 5m and reached < read.number
+    not is_lost and (next is none or next?.read_at == now)
   })
 }
 

@@ -116,14 +116,17 @@ test "if no conversation is busiest, a full inbox drops its oldest message" {
   expect inboxes.unread_ids("ann") == List.filled_by(500, i => id("chat-{499 + i}", 1))
 }
 
-// Returns whether the rules allow this edit, after message 1 has been read and 2 hasn't.
+// Returns whether the rules allow this edit, after a 1 and b 5 have been read and a 2 hasn't.
 fn is_allowed(make_edit: fn(edit Inboxes) fails Refusal) -> Bool {
   var before = inbox_with([id("a", 1), id("a", 2)])
   before.read(id("a", 1))
+  before.read(id("b", 5))
 
   var after = copy before
   make_edit(edit after)
-  after.marks_only_rise(before) and after.messages_follow_marks(before)
+  after.marks_only_rise(before)
+    and after.messages_follow_marks(before)
+    and after.reads_wait_their_time(before, Moment.epoch())
 }
 
 test "the rules refuse a change that would revive or lose a message" {
@@ -131,4 +134,11 @@ test "the rules refuse a change that would revive or lose a message" {
   expect not is_allowed(inboxes => inboxes.marks.remove(("ann", "a")))
   expect not is_allowed(inboxes => inboxes.unread.put(("ann", "a", 1), hello()))
   expect not is_allowed(inboxes => inboxes.unread.remove(("ann", "a", 2)))
+}
+
+test "the rules refuse a change that would lose a waiting read, or make one wait too long" {
+  expect is_allowed(inboxes => inboxes.read(id("b", 6)))
+  expect is_allowed(inboxes => { _ = inboxes.post("ann", id("b", each(4, 5, 6)), hello()) })
+  expect not is_allowed(inboxes => { _ = inboxes.post("ann", id("b", 5), hello(at: 1h)) })
+  expect not is_allowed(inboxes => inboxes.read(id("b", 6), at: 1h))
 }

@@ -22,6 +22,10 @@ pub State is saved_state.Stored {
     kept_follow_marks = tx.keeps_rule("no message is revived or lost", follow_marks)
     proved require kept_follow_marks
 
+    reads_wait = after.inboxes.reads_wait_their_time(before.inboxes, tx.now)
+    kept_reads_wait = tx.keeps_rule("an early read waits its five minutes", reads_wait)
+    proved require kept_reads_wait
+
     // This one is only proved, since testing it would read every message.
     proved require if before.inboxes.is_valid() { after.inboxes.is_valid() }
   }

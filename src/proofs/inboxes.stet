@@ -35,6 +35,29 @@ proof fn runs_are_conversations(ids: [MessageId]) {
   }
 }
 
+// A device reads any number at all, and then a message is posted that's later than any before it.
+// It's hidden exactly if the device read that far less than five minutes ago. Nothing calls this.
+pub fn wrong_number_hides_no_future(
+  edit inboxes: Inboxes,
+  person: Str,
+  read: MessageId,
+  read_at: Moment,
+  posted: MessageId,
+  message: Message,
+) -> Bool fails nothing {
+  claim if (old inboxes).is_valid() { result }
+
+  marks = inboxes.marks_of(person, posted.conversation)
+  if posted.number <= max(marks.latest_posted, marks.cleared_through) { return true }
+  if inboxes.early_reads.rows.has((person, posted.conversation)) { return true }
+
+  inboxes.mark_read(person, read, read_at, has_memory: true) catch _ { return true }
+  was_just_read = posted.conversation == read.conversation
+    and posted.number <= read.number
+    and message.posted_at - read_at < 5m
+  inboxes.post(person, posted, message) == not was_just_read
+}
+
 // All that a device can learn from the inboxes about one message.
 data Sight { unread: List<MessageId>, message: Message?, refusal_to_read: Refusal? }
 

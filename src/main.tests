@@ -595,6 +595,31 @@ test "a device that reconnects in its turn rings for just the rest of it" {
   })
 }
 
+test "a new handset doesn't ring in the turn of the old one that had its name" {
+  with_broker(() => {
+    _ = phone_and_laptop()
+    began = now_ms()
+    post("ann", "lunch", 1)
+    expect_shown_and_rung("lunch 1")
+
+    keep_reporting(began, 2s)
+    if each(false, true) { revoke("ann", "phone") }
+    _ = sign_in_device("new phone", enroll("ann", "phone"))
+    expect ask("new phone", report_request("locked")) == "ok, show lunch 1 Bob hello"
+    expect heard("phone") == "error revoked"
+
+    for (time, told) in [(10.8s, ""), (11s, "ring lunch 1"), (20.8s, ""), (21s, "hush lunch 1")] {
+      keep_reporting(began, time)
+      expect heard("laptop") == told
+    }
+
+    wait(30s)
+    expect heard("new phone") == "" and heard("laptop") == ""
+    post("ann", "lunch", 2)
+    expect heard("new phone") == "show lunch 2 Bob hello, ring lunch 2"
+  })
+}
+
 test "a device that has stopped reading doesn't keep the ring from the next" {
   with_broker(() => {
     _ = add_device("laptop", "discreet", "locked", idle_seconds: 60)

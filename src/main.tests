@@ -1369,7 +1369,7 @@ type Client {
 
 // The turns that README.md says a message gets.
 data Round { posted_at: Int, turns: List<Turn> = [] }
-data Turn { gadget: Gadget, starts: Int }
+data Turn { gadget: Gadget, token: Text?, starts: Int }
 
 data EarlyRead { number: Int, date: Int }
 
@@ -1382,7 +1382,7 @@ type World {
   waiting: Map<Topic, EarlyRead> = Map(),
   must_not_ring: Set<Note> = Set(),
   rounds: Map<Note, Round> = Map(),
-  dead_tokens: List<Text> = [],
+  shut_out: List<Client> = [],  // Handsets that have lost their tokens. Their rings go on.
 }
 
 fn now_ms() -> Int { (Clock.monotonic() - MonotonicTime.distant_past()).ms() }
@@ -1435,7 +1435,9 @@ fn World.is_viewed(self, topic: Topic) -> Bool {
 
 fn World.ringing_for(self, note: Note) -> Int {
   now = now_ms()
-  @clients.count(client => client.rings_until.get(note) is some(until) and now < until)
+  (@clients + @shut_out).count(
+    client => client.rings_until.get(note) is some(until) and now < until
+  )
 }
 
 fn World.listen_and_check(edit self) {
@@ -1471,7 +1473,7 @@ fn World.plan_turns(edit self) {
     })
 
     if waiting.max_by(gadget => @clients[Int(gadget)].rank(starts)) is some(gadget) {
-      round.turns.push(Turn { gadget, starts })
+      round.turns.push(Turn { gadget, token: @clients[Int(gadget)].token, starts })
     }
   }
 }
@@ -1483,7 +1485,7 @@ fn World.check_who_rings(self) {
     expect client.is_connected(@now)
 
     expected = @rounds.filter((_, round) => {
-      round.turns.any(turn => turn.gadget == gadget and 0 <= @now - turn.starts < 10_000)
+      round.turns.any(turn => turn.token == client.token and 0 <= @now - turn.starts < 10_000)
     })
 
     expect Set.of(client.rings_until.keys()) == Set.of(expected.keys())
@@ -1530,7 +1532,10 @@ fn World.disconnect(edit self, gadget: Gadget) {
 
 // Call this once the backend has revoked a device, or has given it a new token.
 fn World.change_token(edit self, gadget: Gadget, token: Text?) {
-  if replace(edit @clients[Int(gadget)].token, token) is some(dead) { @dead_tokens.push(dead) }
+  edit client = @clients[Int(gadget)]
+  @shut_out.push(client)
+  client.token = token
+  client.rings_until.clear()
   if @abandon(gadget) is some(connection) { expect last_words(connection) == ["error revoked"] }
 }
 
@@ -1598,6 +1603,7 @@ fn World.take_step(edit self, edit rng: random.Rng) {
     33 | 34 => {
       @clients[Int(gadget)].setting = setting
       @change_token(gadget, enroll("ann", gadget.name, setting.name))
+      if rng.below(2) == 0 { @report(gadget, light, rng.below(200), viewing) }
     }
     35 | 36 => @disconnect(gadget)
     37 => {
@@ -1645,6 +1651,8 @@ test "whatever Ann and the backend do, her devices keep the rules" (seed: u64) {
       world.wait_for_next_step()
     }
 
-    for token in world.dead_tokens { expect sign_in_device(token, token) == refusal("bad_token") }
+    for token in world.shut_out.filter_map(client => client.token) {
+      expect sign_in_device(token, token) == refusal("bad_token")
+    }
   })
 }

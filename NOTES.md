@@ -8,7 +8,6 @@ SPEC.md is a short brief. These are the answers that the program gives for now.
 - **May a report overtake the same device's earlier `read` or `set_privacy`?** No, requests take effect in order. So while a slow disk holds up that save, the device is neither heard nor sent anything, and others may ring for a conversation that it has opened. The alternatives are to let reports go ahead, or to hold back a person's rings during a save.
 - **Should a person's requests be rationed?** They aren't. Sixteen devices with a full inbox, each locking or unlocking ten times a second, keep the broker's core busy, and slow everyone's posts from thousands a second to about 350. A limit would also delay reports of a locked screen.
 - **May old messages and read marks expire?** They never do. So people who never read, and a mark for every conversation, will fill the memory in the end, and then everyone's posts are refused. If marks expired, a very late post could bring back a read message.
-- **Is a device that's enrolled again under its old name the same device?** Yes. If that happens in its turn, the new one rings for the rest of it, and the old one is told `revoked` but not `hush`. So give different hardware a different name.
 - **Does viewing a conversation read its messages?** No. It stops them from ringing, for good, and the device says `read` once it has shown them.
 - **Is reading about one message or a conversation?** Reading a message also reads the earlier ones in its conversation, as in most chat apps.
 - **Should a message ring after the broker restarts?** No. Its copies are still delivered, but the broker can't know which device was ringing, so it stays quiet.
@@ -16,7 +15,7 @@ SPEC.md is a short brief. These are the answers that the program gives for now.
 - **Who vouches for a device?** The social network's backend, which enrolls it and passes it a token.
 
 ## Rules that must always hold
-1. Two of my devices are never told to ring for the same message at the same time.
+1. Two of my devices are never told to ring for the same message at the same time, even if they've had the same name.
 2. Nothing rings for a conversation that I'm already looking at.
 3. Once I've read a message, it's cleared on all my devices and never shows or rings afterwards, whatever arrives late. That includes its own post, if it comes while my read is waiting.
 4. A private device is never sent a message's text while its screen is locked.
@@ -34,7 +33,7 @@ SPEC.md is a short brief. These are the answers that the program gives for now.
 - An early read that replaces a waiting one doesn't begin a new wait, so neither limit refuses it. Once a wait has ended, it doesn't count toward the 100, and the same number can wait again.
 - A message arrives when it's saved. A dismissal that comes before then does nothing.
 - No turn begins once a message is five minutes old. Until then, a device that connects can have one.
-- A device that disconnects in its turn keeps it to the end. If it reconnects in time, it rings for the rest.
+- A device that disconnects in its turn keeps it to the end. If it reconnects in time with the same token, it rings for the rest. One that loses its token in its turn is told `revoked` and not `hush`, so it rings to the end too.
 - Each message rings by itself, so two devices may ring at once for different messages.
 - A device that sends nothing for 60 seconds is disconnected with `silent`, and its last report counts until then. If a device disconnects while memory is short, its report may count for that long too.
 - A device that's behind with its notices is still heard, until 64 KB is waiting to be written to it. It's cut off if it stays stuck for 60 seconds. If its connection ends while it's far behind, it gets no goodbye.

@@ -27,6 +27,7 @@ The broker doesn't encrypt its connections, so outside one machine, put it behin
 ## Who rings
 - A device that's in use comes first, which means unlocked and touched in the last two minutes. Next is the one that was touched most recently. In a tie, unlocked comes before locked, and locked before off.
 - Each connected device gets one turn of 10 seconds, with a second between turns. The next device is chosen when its turn is due.
+- A turn belongs to the token that it began under. A new handset that's enrolled under that device's name gets its copies but not the rest of the turn, and counts as having had it. The next turn comes no sooner.
 - A message stops ringing for good once any device reads it, dismisses it or has its conversation open on an unlocked screen. If that's open when the message arrives, it never rings.
 
 ## Reading a message before it's posted

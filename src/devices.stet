@@ -7,7 +7,7 @@ import ./refusal { Refusal }
 
 const max_devices_per_person = 16
 
-type TokenHash = [u8; 32]
+pub type TokenHash = [u8; 32]
 type DeviceKey = (Text, Text)  // The person, and then the device's name.
 
 data Device { token_hash: TokenHash, privacy: Privacy }
@@ -26,7 +26,11 @@ pub type Devices {
 pub Devices is store.Tables
 
 // A device that has signed in. A connection can outlive its token, so check this at each use.
-pub type Caller { pub readonly person: Text, pub readonly device: Text, token_hash: TokenHash }
+pub type Caller {
+  pub readonly person: Text,
+  pub readonly device: Text,
+  pub readonly token_hash: TokenHash,
+}
 
 pub fn Devices.new() -> Devices { Devices {} }
 

@@ -4,6 +4,7 @@
 import shared_state { SharedState, Table, Tx, Visitor }
 import tasks
 import server/config
+import ./devices { TokenHash }
 import ./inboxes { Inboxes }
 import ./names { MessageId }
 import ./presence { Presence }
@@ -211,7 +212,7 @@ pub data Outlook { rings: Map<MessageId, MonotonicTime>, next_change: MonotonicT
 
 // No timer moves a ring. Each connected device looks again at `next_change`, and the first to do so
 // moves it for them all, so one that's waiting to save holds up no other.
-pub fn Link.look(self, inboxes: Inboxes, now: MonotonicTime) -> Outlook {
+pub fn Link.look(self, token_hash: TokenHash, inboxes: Inboxes, now: MonotonicTime) -> Outlook {
   shared_state.change(Live, (people, tx) => {
     people.check_current(self)
     edit person = people.rows.at_to_edit(@person)
@@ -220,7 +221,7 @@ pub fn Link.look(self, inboxes: Inboxes, now: MonotonicTime) -> Outlook {
     if person.ringer.advance(now) { person.wake_devices(edit tx, @person) }
 
     Outlook {
-      rings: person.ringer.rings_on(@device, now),
+      rings: person.ringer.rings_on(@device, token_hash, now),
       next_change: person.ringer.next_change(now),
       version: person.version,
     }

@@ -1,3 +1,4 @@
+import sha256
 import system { FakeDisk }
 import server/saved_state
 import ./privacy { Message, Screen }
@@ -55,7 +56,8 @@ with Fs, Disk, FileInfo, FileControl = FakeDisk.new()
 
 fn connect_and_report(device: Str, screen: Screen, on_display: Text? = none) -> Link {
   link = connect("ann", device)
-  link.report(Presence { screen, last_active: Clock.monotonic(), on_display })
+  token_hash = sha256.sha256(device)
+  link.report(Presence { token_hash, screen, last_active: Clock.monotonic(), on_display })
   link
 }
 
@@ -68,7 +70,7 @@ fn post_message() {
 }
 
 fn Link.is_ringing(self) -> Bool {
-  @look(database.state().inboxes, Clock.monotonic()).rings.has(message)
+  @look(sha256.sha256(@device), database.state().inboxes, Clock.monotonic()).rings.has(message)
 }
 
 test "a viewer that has vanished keeps the others quiet for just its minute" {
@@ -89,7 +91,8 @@ test "whatever a vanished device reported, it has no effect after a minute" {
     post_message()
 
     phone = connect("ann", "phone")
-    phone.report(Presence { screen: :off, last_active: Clock.monotonic() - 1h })
+    token_hash = sha256.sha256("phone")
+    phone.report(Presence { token_hash, screen: :off, last_active: Clock.monotonic() - 1h })
     expect phone.is_ringing()
 
     vanish(phone)

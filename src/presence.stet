@@ -1,10 +1,16 @@
 // What a device last said about itself, and which device a person is likeliest to notice.
+import ./devices { TokenHash }
 import ./privacy { Screen }
 
 // An unlocked device is in use until it has been left alone for this long.
 const in_use_time = 2m
 
-pub data Presence { screen: Screen, last_active: MonotonicTime, on_display: Text? = none }
+pub data Presence {
+  token_hash: TokenHash,  // This tells apart two handsets that have had the same name.
+  screen: Screen,
+  last_active: MonotonicTime,
+  on_display: Text? = none,
+}
 
 // A conversation that's open behind a lock screen isn't being viewed.
 pub fn Presence.is_viewing(self, conversation: Str) -> Bool {

@@ -1,3 +1,5 @@
+import sha256
+
 fn first_of(laptop: (Screen, Duration), phone: (Screen, Duration)) -> Text? {
   now = Clock.monotonic()
   var devices = Map<Text, Presence>()
@@ -5,7 +7,7 @@ fn first_of(laptop: (Screen, Duration), phone: (Screen, Duration)) -> Text? {
     [("laptop", laptop), ("phone", phone)],
     [("phone", phone), ("laptop", laptop)],
   ) {
-    devices[name] = Presence { screen, last_active: now - idle }
+    devices[name] = Presence { token_hash: sha256.sha256(name), screen, last_active: now - idle }
   }
 
   likeliest(devices, [], now)

@@ -1,7 +1,9 @@
 // Decides which of one person's devices rings for each new message.
 //
 // Devices take turns, and a turn has a fixed end that its device is told. The next one never begins
-// before then, even if that device disconnects, since it may still be ringing.
+// before then, even if that device disconnects, since it may still be ringing. For the same reason,
+// a turn belongs to the token that it began under, and not to another handset that gets its name.
+import ./devices { TokenHash }
 import ./names { MessageId }
 import ./presence { Presence }
 
@@ -9,7 +11,7 @@ const ring_time = 10s
 const pause = 1s        // This comes between turns, to allow for a notice that was slow to arrive.
 const ring_window = 5m  // No turn begins once a message is this old.
 
-data Turn { device: Text, starts: MonotonicTime, ends: MonotonicTime }
+data Turn { device: Text, token_hash: TokenHash, starts: MonotonicTime, ends: MonotonicTime }
 
 // A message that nobody has responded to.
 type Alert { gives_up: MonotonicTime, turns: List<Turn> = [] }
@@ -54,6 +56,7 @@ spec fn Alert.has_moved_on(
     and begun.ends == now + 10s
     and not before.has_rung_on(begun.device)
     and devices.get(begun.device) is some(chosen)
+    and begun.token_hash == chosen.token_hash
     and every name, other in devices {
       before.has_rung_on(name) or not other.is_likelier_than(chosen, now)
     }
@@ -82,7 +85,8 @@ fn Alert.begin_next_turn(edit self, devices: Map<Text, Presence>, now: Monotonic
 
   if not @is_between_turns(now) { return false }
   device = presence.likeliest(devices, @turns.map(turn => turn.device), now) else return false
-  @turns.push(Turn { device, starts: now, ends: now + ring_time })
+  token_hash = devices[device].token_hash
+  @turns.push(Turn { device, token_hash, starts: now, ends: now + ring_time })
   true
 }
 
@@ -231,17 +235,26 @@ pub fn Ringer.next_change(self, now: MonotonicTime) -> MonotonicTime? {
 }
 
 // Returns the messages that a device should be ringing for, each with the time when it has to stop.
-pub fn Ringer.rings_on(self, device: Str, now: MonotonicTime) -> Map<MessageId, MonotonicTime> {
+pub fn Ringer.rings_on(
+  self,
+  device: Str,
+  token_hash: TokenHash,
+  now: MonotonicTime,
+) -> Map<MessageId, MonotonicTime> {
   claim every id, ends in result {
     @alerts.get(id) is some(alert)
       and alert.turns.last() is some(turn)
       and turn.device == device
+      and turn.token_hash == token_hash
       and now < ends == turn.ends
   }
 
   // No turn is left out.
   claim every id, alert in @alerts {
-    if alert.turns.last() is some(turn) and turn.device == device and now < turn.ends {
+    if alert.turns.last() is some(turn)
+        and turn.device == device
+        and turn.token_hash == token_hash
+        and now < turn.ends {
       result.has(id)
     }
   }
@@ -255,7 +268,10 @@ pub fn Ringer.rings_on(self, device: Str, now: MonotonicTime) -> Map<MessageId, 
 
   var rings = Map<MessageId, MonotonicTime>()
   for id, alert in @alerts {
-    if alert.turns.last() is some(turn) and turn.device == device and now < turn.ends {
+    if alert.turns.last() is some(turn)
+        and turn.device == device
+        and turn.token_hash == token_hash
+        and now < turn.ends {
       rings[id] = turn.ends
     }
   }
@@ -263,12 +279,18 @@ pub fn Ringer.rings_on(self, device: Str, now: MonotonicTime) -> Map<MessageId, 
   rings
 }
 
-// Two devices are never told to ring for one message at once.
-pub proof fn one_rings_at_a_time(ringer: Ringer, first: Text, second: Text, now: MonotonicTime) {
+// Two devices are never told to ring for one message at once, even if only their tokens differ.
+pub proof fn one_rings_at_a_time(
+  ringer: Ringer,
+  first: (Text, TokenHash),
+  second: (Text, TokenHash),
+  now: MonotonicTime,
+) {
   require first != second
 
   claim every id: MessageId {
-    not (ringer.rings_on(first, now).has(id) and ringer.rings_on(second, now).has(id))
+    not (ringer.rings_on(first.0, first.1, now).has(id)
+      and ringer.rings_on(second.0, second.1, now).has(id))
   }
 }
 
@@ -293,6 +315,6 @@ pub fn likeliest_rings_first(edit ringer: Ringer, id: MessageId, now: MonotonicT
   prove ringer.alerts[id].has_moved_on(announced, ringer.devices, now)
   turn = ringer.alerts.get(id)?.turns.last() else return false
   chosen = ringer.devices.get(turn.device) else return false
-  ringer.rings_on(turn.device, now).get(id) == now + 10s
+  ringer.rings_on(turn.device, chosen.token_hash, now).get(id) == now + 10s
     and ringer.devices.all((_, other) => not other.is_likelier_than(chosen, now))
 }

@@ -1,3 +1,4 @@
+import sha256
 import ./privacy { Screen }
 
 const message = MessageId { conversation: "chat", number: 1 }
@@ -12,13 +13,16 @@ fn Ringer.touch(
   screen: Screen = :locked,
   on_display: Text? = none,
 ) {
-  @report(device, Presence { screen, last_active: at(time), on_display })
+  token_hash = sha256.sha256(device)
+  @report(device, Presence { token_hash, screen, last_active: at(time), on_display })
 }
 
 // Advances to a time, and returns the names of the devices that are ringing.
 fn Ringer.ringing_at(edit self, time: Duration) -> Text {
   _ = @advance(at(time))
-  device_names.filter(device => @rings_on(device, at(time)).has(message)).join(" ")
+  device_names
+    .filter(device => @rings_on(device, sha256.sha256(device), at(time)).has(message))
+    .join(" ")
 }
 
 // The phone was touched last, and the tablet before it.

@@ -94,6 +94,7 @@ fn Session.respond(edit self, request: DeviceRequest) -> Reply {
   claim before Link.report(_, latest) {
     Devices.check_enrolled(_, old @caller) returned _
       and request is :report(report)
+      and latest.token_hash == (old @caller).token_hash
       and latest.screen == report.screen
       and latest.on_display == report.viewing
   }
@@ -125,7 +126,8 @@ fn Session.respond(edit self, request: DeviceRequest) -> Reply {
   match request {
     :report(Report { screen, idle_seconds, viewing }) => {
       last_active = Clock.monotonic() - Duration.from_seconds(idle_seconds)
-      @link.report(Presence { screen, last_active, on_display: viewing })
+      token_hash = @caller.token_hash
+      @link.report(Presence { token_hash, screen, last_active, on_display: viewing })
       @screen = screen
     }
     :read(id) => {
@@ -154,9 +156,10 @@ fn Session.send_notices_and_wait(edit self, edit connection: listener.Connection
       and saved == setting
   }
 
-  // Rings are made from the turns that it has just looked up.
+  // Rings are made from the turns that it has just looked up for its own token.
   claim before Tray.update_rings(_, rings, at) {
-    last Link.look(_, _, looked_at) returned seen
+    last Link.look(_, token_hash, _, looked_at) returned seen
+      and token_hash == (old @caller).token_hash
       and identical(seen.rings, rings)
       and looked_at == at
   }
@@ -164,7 +167,7 @@ fn Session.send_notices_and_wait(edit self, edit connection: listener.Connection
   // Nothing waits between here and the send, so the notices are true as they leave.
   now = Clock.monotonic()
   privacy = database.state().devices.privacy_of(@caller)
-  outlook = @link.look(database.state().inboxes, now)
+  outlook = @link.look(@caller.token_hash, database.state().inboxes, now)
   if @screen is some(screen) and not @output.is_blocked() {
     before = @tray
 

@@ -985,6 +985,20 @@ test "a copy that finds the link exactly full is made afresh when there's room" 
   })
 }
 
+test "a ring waits for a copy that didn't fit, even if the link drains just after it" {
+  with_broker(() => {
+    _ = add_device("phone", "open", "locked")  // It's alone, so that the next write is to it.
+    Net.write_some.answer_next(:sent(0))
+    post("ann", "lunch", 1)
+    refused = Net.write_some.calls.filter(call => call.result is some(:sent(0)))
+    expect refused.map(call => summarize(call.args.bytes.utf8_lossy()))
+      == ["show lunch 1 Bob hello"]
+
+    wait(5s)
+    expect heard("phone") == "show lunch 1 Bob hello, ring lunch 1"
+  })
+}
+
 test "a device's requests wait once its unread replies have piled up" {
   with_broker(() => {
     _ = add_device("laptop", "discreet", "locked")

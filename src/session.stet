@@ -192,6 +192,9 @@ fn Session.send_notices_and_wait(edit self, edit connection: listener.Connection
 
 // A notice that can't be begun at once isn't kept, since it may be false by the time there's room.
 fn Session.send_what_fits(edit self, batch: [Notice], before: Tray) {
+  // Nothing overtakes a notice that didn't fit, or a ring could come before its copy.
+  claim before Output.offer(_, _) { not Output.offer returned false }
+
   @was_cut_short = false
   for notice in batch {
     @was_cut_short = @was_cut_short or not @output.offer(protocol.line(notice))

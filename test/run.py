@@ -98,6 +98,28 @@ def check_largest_inbox(backend):
         assert int(device.next_of("clear")["conversation"]) == 519
 
 
+def check_most_waiting_reads(backend):
+    """The most devices race for a person's 100 waits, with the longest ids and highest number."""
+    person, number = "w" * 64, 2**53 - 1
+    devices = [connect_device(backend.enroll(person, f"{i:064}")) for i in range(16)]
+    conversations = [f"{i:064}" for i in range(160)]
+
+    def read_ten(i):
+        own = conversations[10 * i : 10 * i + 10]
+        return [devices[i].ask("read", conversation=each, number=number) for each in own]
+
+    with ThreadPoolExecutor(16) as pool:
+        replies = sum(pool.map(read_ten, range(16)), [])
+    assert (replies.count(OK), replies.count(NOT_POSTED)) == (100, 60)
+
+    for conversation, reply in zip(conversations, replies):
+        backend.post(person, conversation, number, "\x01" * 256, "\x01" * 4096)
+        if reply == NOT_POSTED:
+            assert devices[0].next_of("show")["conversation"] == conversation
+    backend.post(person, "last", 1)
+    assert devices[0].next_of("show")["conversation"] == "last"
+
+
 def check_many_people(backend):
     people = [f"person-{i}" for i in range(200)]
     phones = [connect_device(backend.enroll(person, "phone"), "unlocked") for person in people]
@@ -178,7 +200,8 @@ def check_waiting_read_at_full_memory(phone):
 broker = start_broker()
 try:
     backend = Client("backend", BACKEND_TOKEN)
-    for check in [check_ring_moves, check_largest_inbox, check_many_people]:
+    checks = [check_ring_moves, check_largest_inbox, check_most_waiting_reads, check_many_people]
+    for check in checks:
         began = time.monotonic()
         check(backend)
         print(f"{check.__name__}: {time.monotonic() - began:.1f} s")

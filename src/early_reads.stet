@@ -29,6 +29,11 @@ pub fn EarlyReads.waiting_in(self, person: Str, conversation: Str, now: Moment) 
 
 // Whether this message would count as read if it were posted now.
 pub fn EarlyReads.covers(self, person: Str, id: MessageId, now: Moment) -> Bool {
+  claim result
+    == (@rows.row((person, id.conversation)) is some(row)
+      and row.number >= id.number
+      and now - row.read_at < 5m)
+
   @waiting_in(person, id.conversation, now) is some(read) and id.number <= read.number
 }
 

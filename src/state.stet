@@ -41,6 +41,10 @@ pub fn State.mark_read(edit self, caller: Caller, id: MessageId, now: Moment, ha
   }
 
   claim if succeeds and (old @inboxes).is_valid() { not @inboxes.is_unread(caller.person, id) }
+
+  // An enrolled device's read is passed on as it was made, and gets the inboxes' answer.
+  claim if (old @devices).accepts(caller) { Inboxes.mark_read called }
+  claim succeeds == (Inboxes.mark_read returned _)
   claim before Inboxes.mark_read(_, person, read_id, at, may_grow) {
     person == caller.person and read_id == id and at == now and may_grow == has_memory
   }

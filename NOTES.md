@@ -1,11 +1,16 @@
 # Notes
 
 ## Open questions
-SPEC.md is a short brief. These are the answers that the program gives for now.
+These are the answers that the program gives for now.
 
-- **Is it enough that a device hides text that was already on the wire?** For now, yes. On a slow link, a whole backlog can be in the network's buffers when the screen locks, so README.md asks the device to hide text until its `ok`. Having devices confirm each batch would cut that to 16 copies, but nothing can cut it to none.
+- **What if the machine's clock is changed while a read is waiting?** The wait goes by the clock, so setting it back an hour makes the wait an hour longer, and setting it forward cuts it short. Ending every wait that seems to begin in the future would cap that, but would let messages that were read ring.
+
+## Settled questions
+The owner has confirmed these answers.
+
+- **Is it enough that a device hides text that was already on the wire?** Yes. On a slow link, a whole backlog can be in the network's buffers when the screen locks, so README.md asks the device to hide text until its `ok`. Having devices confirm each batch would cut that to 16 copies, but nothing can cut it to none.
 - **Should a ring say when it ends, and not how long it lasts?** It says how long, so one that the network delays by over a second can overlap the next device's until its `hush` arrives. An end time would prevent that, but needs the devices' clocks to be right.
-- **May a report overtake the same device's earlier `read` or `set_privacy`?** No, requests take effect in order. So while a slow disk holds up that save, the device is neither heard nor sent anything, and others may ring for a conversation that it has opened. The alternatives are to let reports go ahead, or to hold back a person's rings during a save.
+- **May a report overtake the same device's earlier `read` or `set_privacy`?** No, requests take effect in order. So while a slow disk holds up that save, the device is neither heard nor sent anything, and others may ring for a conversation that it has opened.
 - **Should a person's requests be rationed?** They aren't. Sixteen devices with a full inbox, each locking or unlocking ten times a second, keep the broker's core busy, and slow everyone's posts from thousands a second to about 350. A limit would also delay reports of a locked screen.
 - **May old messages and read marks expire?** They never do. So people who never read, and a mark for every conversation, will fill the memory in the end, and then everyone's posts are refused. If marks expired, a very late post could bring back a read message.
 - **Does viewing a conversation read its messages?** No. It stops them from ringing, for good, and the device says `read` once it has shown them.
@@ -22,7 +27,7 @@ SPEC.md is a short brief. These are the answers that the program gives for now.
 5. Each of my devices gets a copy of each unread message, even if it was offline or the broker crashed.
 6. The device that I'm likeliest to notice rings first, and if I don't respond, the next one does.
 7. Only my own enrolled devices get my messages, or can mark them as read.
-8. A read of a number that no post reaches stops hiding new messages after five minutes.
+8. A read of a number that no post reaches stops hiding new messages after five minutes. This is the only exception to rule 3.
 
 ## Other rules
 - When a person has 500 unread messages, a new one displaces the first in their busiest conversation, or the oldest if several are as busy. That one is cleared as if it had been read. This is the only exception to rule 5.

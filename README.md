@@ -82,23 +82,24 @@ An id is 1 to 64 printable ASCII characters with no spaces, and a number is from
 ## What's proved
 The numbers are those of the rules in NOTES.md. The proofs take the word of Stet's store, and say nothing of a call that panics.
 
-1. **One ring at a time.** The devices' turns at a message never overlap, no device gets two, and a `ring` is made only for the rest of that device's turn. That a message's turns start just once is only tested.
+1. **One ring at a time.** The devices' turns at a message never overlap, no device gets two, and a `ring` is made only for the rest of that device's turn, under the token that the turn began with. That a message's turns start just once is only tested.
 2. **No ring for a conversation that's being viewed,** going by the reports that the broker has taken in. Viewing a conversation, or dismissing a message, ends just those rings, and a `hush` is made for each. A report or a dismissal that races with the post is only tested.
-3. **Read stays read.** Any unread message can be read. That removes exactly the messages that the `read` covers, and no change that the broker saves can bring one back. A device's next batch of notices clears just the copies that are no longer unread.
+3. **Read stays read.** Any unread message can be read. That removes exactly the messages that the `read` covers, and no change that the broker saves can bring one back. A post that a waiting read covers is read for good and displaces nothing, and no change loses a read that's still waiting. An early read is refused only if it would begin a wait that there's no room for. Counting a person's waits, and measuring memory, are only tested. A device's next batch of notices clears just the copies that are no longer unread.
 4. **No text for a locked private screen.** A copy holds just what the table above says. It's made for the screen of the connection's latest accepted report, and for a setting that has just been looked up. A `set_privacy` is confirmed only once the store has been given that setting. Taking in waiting reports before sending is only tested.
 5. **Every device gets a copy.** A new message is kept and every other stays, except that a full inbox gives up exactly one: the first in a busiest conversation. That's the new one only if a later one in its conversation got there first. Each batch that's sent whole brings a device closer to having every unread message in the right form, and the last completes that. Choosing among conversations that are as busy, and surviving a crash, are only tested.
 6. **The likeliest rings first, and then the next.** Devices rank as "Who rings" says. Whenever the broker looks at a person's rings, each turn that's due begins, on the connected device that ranks highest among those that haven't had one. Its `ring` is made once it has the copy. The time that's set for looking again is no later than the end of any turn or pause. Waking up then is only tested.
 7. **Only your own devices.** A token signs in just as the device that it's enrolled for. Once it's revoked or replaced, it can't sign in, and a connection that's still open can't report, read, dismiss or change its setting, or have a copy made for it. A device is shown, and can read, only its own person's messages, and what's posted to or read by someone else makes no difference to those. Enrolling, revoking or setting one device changes no other's token or setting. The backend's sign-in, and keeping two people's reports and rings apart, are only tested.
+8. **A wrong number stops hiding messages.** A wait is timed from the change that saves it, and an equal or lower read doesn't extend it. Once it's five minutes old it hides no new post, and it never marks a conversation as read beyond the highest number posted.
 
 ## What's only tested
-Besides what's named above, the proofs stop where requests are parsed and where notices are written. These are only tested too:
+Besides what's named above, the proofs stop where requests are parsed and where notices are written, except that no notice of a batch is tried after one that didn't fit. These are only tested too:
 - Passing the backend's requests to the store.
 - Passing reports, dismissals, reads and the time to the right person's ringer, and its turns to the right device.
 - Waking a connection, replacing one, dropping a silent one and forgetting its report.
 - Hearing a device that's behind, and making again the notices that didn't fit in its socket.
 - Keeping tokens off the disk, and tokens and texts out of the log.
 
-The tests run the whole broker on a simulated network and disk, with races and failures. They also play random days in a person's life, and compare each device's copies and rings with a model after every step. test/run.py drives the built program with the largest inbox, and until its memory is full.
+The tests run the whole broker on a simulated network and disk, with races and failures. They also play random days in a person's life, and compare each device's copies and rings with a model after every step. test/run.py drives the built program with the largest inbox and the most waiting reads, and until its memory is full.
 
 The broker can't know what's still on the wire. Copies that it began to send before it took in a lock report may have text, and on a slow link that can be a whole backlog. So a private device should hide any text that comes between its report and the `ok`. Likewise, a `ring` that the network delays by over a second may overlap the next device's until its `hush` arrives.
 

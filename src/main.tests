@@ -1256,6 +1256,31 @@ test "a message that's saved just before its conversation is closed never rings"
   })
 }
 
+// This needs no probe, so it's shorter than the two above, and is run in more orders.
+test "a response that's queued just behind a post counts, whichever task runs first" {
+  with_broker(() => {
+    _ = phone_and_laptop()
+    (viewing, response) =
+      each(("work", about("dismiss", "chat", 2)), ("chat", report_request("locked")))
+    expect send("laptop", report_request("unlocked", 60, viewing)) == ok
+
+    // The phone's save holds up the next two, which then end together.
+    set_disk_fault(:slow(1s))
+    for (connection, lines) in [
+      ("phone", request("set_privacy", [("privacy", "private")])),
+      ("backend", post_request("ann", "chat", 2)),
+      ("laptop", "{about("read", "chat", 1)}\n{response}"),
+    ] {
+      _ = write_bytes(connection, "{lines}\n", 100ms)
+    }
+
+    simulate(only: [], () => wait(5s))
+    told = heard("phone") + heard("laptop")
+    expect told.count("show chat 2") == 2 and not is_ringing(told)
+    expect viewing != "chat" or not told.contains("ring")
+  })
+}
+
 test "when opening a conversation races with a post, nothing is left ringing" {
   with_broker(() => {
     _ = add_device("phone", "open", "unlocked")

@@ -3,11 +3,14 @@
 ## Open questions
 These are the answers that the program gives for now.
 
-- **What if the machine's clock is changed while a read is waiting?** The wait goes by the clock, so setting it back an hour makes the wait an hour longer, and setting it forward cuts it short. Ending every wait that seems to begin in the future would cap that, but would let messages that were read ring.
+- **May a turn begin on the sounding device while a call that's ahead of it waits for another?** No. The call that has had fewest goes first, so the others wait with it, and can't keep it waiting longer.
+- **Should new conversations be able to hold the ring on one device?** They can, since a new call has had the fewest turns. If one starts at least every 11 seconds, only the likeliest device sounds, and a call that waits out its five minutes never reaches the next.
+- **Should a ring wait for the copy that it names?** It does, and a backlog keeps its order. A ring now names its call's highest number, so a device on a very slow link can spend its turn receiving the earlier ones. Sending that copy first would prevent it, but would change how copies are shown.
 
 ## Settled questions
 The owner has confirmed these answers.
 
+- **What if the machine's clock is changed while a read is waiting, or a mute is in force?** Both go by the clock, so setting it back an hour makes them an hour longer, and setting it forward cuts them short.
 - **Is it enough that a device hides text that was already on the wire?** Yes. On a slow link, a whole backlog can be in the network's buffers when the screen locks, so README.md asks the device to hide text until its `ok`. Having devices confirm each batch would cut that to 16 copies, but nothing can cut it to none.
 - **Should a ring say when it ends, and not how long it lasts?** It says how long, so one that the network delays by over a second can overlap the next device's until its `hush` arrives. An end time would prevent that, but needs the devices' clocks to be right.
 - **May a report overtake the same device's earlier `read` or `set_privacy`?** No, requests take effect in order. So while a slow disk holds up that save, the device is neither heard nor sent anything, and others may ring for a conversation that it has opened.
@@ -20,7 +23,7 @@ The owner has confirmed these answers.
 - **Who vouches for a device?** The social network's backend, which enrolls it and passes it a token.
 
 ## Rules that must always hold
-1. Two of my devices are never told to ring for the same message at the same time, even if they've had the same name.
+1. While the broker runs, two of my devices are never told to ring at the same time, whatever the messages, and even if they've had the same name.
 2. Nothing rings for a conversation that I'm already looking at.
 3. Once I've read a message, it's cleared on all my devices and never shows or rings afterwards, whatever arrives late. That includes its own post, if it comes while my read is waiting.
 4. A private device is never sent a message's text while its screen is locked.
@@ -28,6 +31,8 @@ The owner has confirmed these answers.
 6. The device that I'm likeliest to notice rings first, and if I don't respond, the next one does.
 7. Only my own enrolled devices get my messages, or can mark them as read.
 8. A read of a number that no post reaches stops hiding new messages after five minutes. This is the only exception to rule 3.
+9. No device gets two turns at one call, however many messages join it.
+10. Nothing rings for a conversation that I've muted, and its messages still reach all my devices.
 
 ## Other rules
 - When a person has 500 unread messages, a new one displaces the first in their busiest conversation, or the oldest if several are as busy. That one is cleared as if it had been read. This is the only exception to rule 5.
@@ -37,9 +42,13 @@ The owner has confirmed these answers.
 - A message is kept for a person who has no devices yet.
 - An early read that replaces a waiting one doesn't begin a new wait, so neither limit refuses it. Once a wait has ended, it doesn't count toward the 100, and the same number can wait again.
 - A message arrives when it's saved. A dismissal that comes before then does nothing.
-- No turn begins once a message is five minutes old. Until then, a device that connects can have one.
+- A call's newest message is the last to arrive of those that are still in it, whatever its number. Until that's five minutes old, a device that connects can have a turn.
+- A call that has had no turn can be joined for as long as it lasts. The 60 seconds after a turn count from its full end, even if it was hushed.
+- A call that starts in another's place has only the new message. Dismissing a message that's in no call does nothing.
+- If a new message displaces the last one in its own conversation's call, that call ends, and the new message starts another.
+- A waiting turn begins at once if the sounding device becomes its likeliest, unless another call is ahead of it.
 - A device that disconnects in its turn keeps it to the end. If it reconnects in time with the same token, it rings for the rest. One that loses its token in its turn is told `revoked` and not `hush`, so it rings to the end too.
-- Each message rings by itself, so two devices may ring at once for different messages.
+- A mute that has run out doesn't count toward the 100, and muting that conversation again is a new mute. Unmuting doesn't end a call.
 - A device that sends nothing for 60 seconds is disconnected with `silent`, and its last report counts until then. If a device disconnects while memory is short, its report may count for that long too.
 - A device that's behind with its notices is still heard, until 64 KB is waiting to be written to it. It's cut off if it stays stuck for 60 seconds. If its connection ends while it's far behind, it gets no goodbye.
 - A device's new connection replaces its old one, whose waiting requests are refused.

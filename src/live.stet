@@ -65,7 +65,7 @@ fn Person.forget_silent_devices(edit self, now: MonotonicTime) {
 // The store says what has been read, so a read can't be missed here.
 fn Person.silence_cleared(edit self, inboxes: Inboxes, name: Str) {
   for id in @ringer.messages() {
-    if not inboxes.is_unread(name, id) { @ringer.silence(id) }
+    if not inboxes.is_unread(name, id) { @ringer.clear(id) }
   }
 }
 
@@ -74,6 +74,9 @@ fn Person.silence_cleared(edit self, inboxes: Inboxes, name: Str) {
 fn People.update(edit self, edit tx: Tx, inboxes: Inboxes, name: Str, make_edit: fn(edit Person)) {
   edit person = @rows.get_or_insert(name, Person {})
   person.forget_silent_devices(Clock.monotonic())
+
+  // This comes first, so that a new message doesn't join a call that has been read to its end.
+  person.silence_cleared(inboxes, name)
   if edit @arriving.get_to_edit(name) is some(posts) {
     for _, id in posts {
       if inboxes.is_unread(name, id) { person.ringer.announce(id, Clock.monotonic()) }
@@ -148,7 +151,7 @@ fn end_post(name: Str, number: Int) {
 }
 
 fn People.end_post(edit self, edit tx: Tx, inboxes: Inboxes, name: Str, number: Int) {
-  @update(edit tx, inboxes, name, person => person.silence_cleared(inboxes, name))
+  @update(edit tx, inboxes, name, _ => {})
   edit posts = @arriving.get_to_edit(name) else return
   posts.swap_remove(number)
   if posts.is_empty() { @arriving.remove(name) }
@@ -204,8 +207,8 @@ pub fn Link.report(self, latest: Presence) {
   update(@person, person => person.ringer.report(@device, latest))
 }
 
-// Stops a message from ringing on any device, and leaves it unread.
-pub fn Link.dismiss(self, id: MessageId) { update(@person, person => person.ringer.silence(id)) }
+// Ends the call that a message is in, and leaves its messages unread.
+pub fn Link.dismiss(self, id: MessageId) { update(@person, person => person.ringer.dismiss(id)) }
 
 // What a device should be ringing for, which holds until `next_change` or a new version.
 pub data Outlook { rings: Map<MessageId, MonotonicTime>, next_change: MonotonicTime?, version: Int }

@@ -28,7 +28,7 @@ test "a message is announced once, when it's saved, and ahead of the next edit" 
   expect inboxes.post("ann", message, Message("Bob", "hello", Moment.epoch()))
   people.update(edit tx, inboxes, "ann", ann => {
     expect ann.ringer.messages() == [message]
-    ann.ringer.silence(message)
+    ann.ringer.dismiss(message)
   })
 
   people.update(edit tx, inboxes, "ann", _ => {})

@@ -1,6 +1,7 @@
 // These tests run the real main on a simulated network, disk and clock.
 import json
 import random
+import sim
 import tasks
 import server/scenarios { power_loss, set_disk_fault, start, wait, write_bytes }
 
@@ -337,16 +338,17 @@ test "a message that's read before it's posted never shows or rings, but the nex
 }
 
 test "a wrong number clears what's unread for good, and hides new posts for just five minutes" {
+  sim.set_max_delay(0ms)  // The last post comes exactly five minutes after the read.
   with_broker(() => {
     _ = phone_and_laptop()
-    for number in 1..=2 {
-      post("ann", "lunch", number)
-      expect_shown_and_rung("lunch {number}")
-    }
+    post("ann", "lunch", 1)
+    expect_shown_and_rung("lunch 1")
+    post("ann", "lunch", 2)
+    for device in ["phone", "laptop"] { expect heard(device) == "show lunch 2 Bob hello" }
 
     began = now_ms()
     expect ask("laptop", about("read", "lunch", 900)) == "ok, clear lunch 1, clear lunch 2"
-    expect heard("phone") == "clear lunch 1, clear lunch 2, hush lunch 1, hush lunch 2"
+    expect heard("phone") == "clear lunch 1, clear lunch 2, hush lunch 1"
     keep_reporting(began, 4m)
     expect ask("laptop", about("read", "lunch", 900)) == "ok"
 
@@ -397,10 +399,10 @@ test "a higher early read waits afresh, across a restart, and only for its own p
     keep_reporting(began, 8m)
     _ = sign_in_device("bob's phone", enroll("bob", "phone", "discreet"))
     expect send("bob's phone", report_request("locked")) == ok
-    for number in 1..=2 {
+    for (number, told) in [(1, "show lunch 1, ring lunch 1"), (2, "show lunch 2")] {
       for person in ["ann", "bob"] { post(person, "lunch", number) }
       expect_no_notices()
-      expect heard("bob's phone") == "show lunch {number}, ring lunch {number}"
+      expect heard("bob's phone") == told
     }
   })
 }
@@ -615,8 +617,8 @@ test "a new handset doesn't ring in the turn of the old one that had its name" {
 
     wait(30s)
     expect heard("new phone") == "" and heard("laptop") == ""
-    post("ann", "lunch", 2)
-    expect heard("new phone") == "show lunch 2 Bob hello, ring lunch 2"
+    post("ann", "work", 1)
+    expect heard("new phone") == "show work 1 Bob hello, ring work 1"
   })
 }
 
@@ -626,7 +628,8 @@ test "a device that has stopped reading doesn't keep the ring from the next" {
     _ = add_device("stuck", "open", "unlocked")
     for number in 1..=30 { post("ann", "chat", number, "x".repeat(4096)) }
     wait(12s)
-    expect heard("laptop").count("ring") == 30
+    told = heard("laptop")
+    expect told.count("ring") == 1 and told.ends_with("ring chat 30")
   })
 }
 
@@ -638,6 +641,131 @@ test "a message rings on a device that connects a few minutes later, but no late
     wait(delay)
     _ = sign_in_device("phone", token)
     expect ask("phone", report_request("locked")) == "ok, show chat 1 Bob hello{ring}"
+  })
+}
+
+// ## Calls
+
+// Ann's three devices, which are locked, keep reporting and rank in this order.
+const household = ["phone", "laptop", "tablet"]
+
+// Listens to some devices, and keeps a log of when they ring. Times count from its creation.
+type Watch {
+  began_ms: Int,
+  devices: List<Text> = [],
+  reported_ms: Int = 0,
+  rings: List<Text> = [],               // Such as "phone: lunch 1 from 0 to 10".
+  told: Map<Text, List<Text>> = Map(),  // Each device's other lines, such as "show lunch 1 at 0".
+}
+
+// Connects Ann's devices, and returns a watch on them.
+fn Watch.new() -> Watch {
+  for rank, device in household { _ = add_device(device, "discreet", "locked", 60 * rank) }
+  Watch { began_ms: now_ms(), devices: household.map(device => "{device}") }
+}
+
+fn Watch.elapsed_ms(self) -> Int { now_ms() - @began_ms }
+
+// Logs what a device has just been sent, at the whole second that's passing.
+fn Watch.note(edit self, device: Str, lines: Str) {
+  second = @elapsed_ms() / 1000
+  for line in lines.lines() {
+    (kind, message) = summarize(line).cut(' ')
+    ring = "{device}: {message else ""} from "
+    match kind {
+      "ok" => {}
+      "ring" => @rings.push("{ring}{second}")
+      "hush" => {
+        edit begun = @rings.last_where(each => each.starts_with(ring)) else panic("no such ring")
+        begun.add(" to {second}")
+      }
+      else => @told.get_or_insert(device, []).push("{summarize(line)} at {second}")
+    }
+  }
+}
+
+fn Watch.send(edit self, device: Str, line: Str) { @note(device, send(device, line)) }
+
+fn Watch.listen(edit self) {
+  for device in copy @devices {
+    @note(device, write_bytes(device, "", 1ms).bytes().utf8_lossy())
+  }
+}
+
+// Listens halfway through each second, and returns as this one begins.
+fn Watch.until(edit self, second: Int) {
+  while @elapsed_ms() < second * 1000 {
+    wait(Duration.from_ms(max(500 - @elapsed_ms() % 1000, 0)))
+    next_ms = (@elapsed_ms() / 1000 + 1) * 1000
+    @listen()
+    if @elapsed_ms() - @reported_ms > 25_000 and next_ms - @elapsed_ms() > 400 {
+      @reported_ms = @elapsed_ms()
+      for rank, device in copy @devices { @send(device, report_request("locked", 60 * rank)) }
+    }
+
+    wait(Duration.from_ms(next_ms - @elapsed_ms()))
+  }
+}
+
+fn Watch.post(edit self, second: Int, conversation: Str, number: Int) {
+  @until(second)
+  post("ann", conversation, number)
+}
+
+// Signs a device in and has it report, so that it ranks after those that are being watched.
+fn Watch.connect(edit self, device: Str, token: Str) {
+  expect summarize(sign_in_device(device, token)) == "welcome"
+  @send(device, report_request("locked", 60 * @devices.size))
+  @devices.push(device)
+}
+
+test "a busy conversation rings once on each device, and afresh a minute after that" {
+  sim.set_max_delay(0ms)  // The last post comes exactly a minute after the last turn.
+  with_broker(() => {
+    var watch = Watch()
+    times = [0, 4, 8, 12, 16, 20, 24, 28, 91, 92]
+    for i, second in times { watch.post(second, "lunch", i + 1) }
+    watch.until(103)
+
+    shown = List.filled_by(10, i => "show lunch {i + 1} at {times[i]}")
+    for device in household { expect watch.told[device] == shown }
+    expect watch.rings == [
+      "phone: lunch 1 from 0 to 10",
+      "laptop: lunch 3 from 11 to 21",
+      "tablet: lunch 6 from 22 to 32",
+      "phone: lunch 10 from 92 to 102",
+    ]
+  })
+}
+
+test "a call lasts until its newest message is five minutes old" {
+  sim.set_max_delay(0ms)  // The laptop connects at exactly that time.
+  with_broker(() => {
+    (phone, laptop) = (enroll("ann", "phone", "discreet"), enroll("ann", "laptop", "discreet"))
+    var watch = Watch { began_ms: now_ms() }
+    post("ann", "lunch", 1)
+    wait(Duration.from_ms(290_000 - watch.elapsed_ms()))
+    post("ann", "lunch", 2)
+    watch.until(400)
+    watch.connect("phone", phone)
+    watch.until(590)
+    watch.connect("laptop", laptop)
+    watch.until(615)
+
+    expect watch.told["phone"] == ["show lunch 1 at 400", "show lunch 2 at 400"]
+    expect watch.told["laptop"] == ["show lunch 1 at 590", "show lunch 2 at 590"]
+    expect watch.rings == ["phone: lunch 2 from 400 to 410"]
+  })
+}
+
+test "dismissing a message that has just been read leaves the rest of its call" {
+  with_broker(() => {
+    var watch = Watch()
+    for number in 1..=2 { post("ann", "lunch", number) }
+    watch.until(2)
+    watch.send("phone", "{about("read", "lunch", 1)}\n{about("dismiss", "lunch", 1)}")
+    watch.until(12)
+    expect watch.rings == ["phone: lunch 1 from 0 to 2", "laptop: lunch 2 from 11"]
   })
 }
 
@@ -909,7 +1037,7 @@ test "a device that catches up in another's turn isn't told to ring" {
     _ = sign_in_device("laptop", enroll("ann", "laptop", "discreet"))
     _ = send("laptop", report_request("locked"))
     wait(12s)
-    expect heard("laptop").count("ring") == 24
+    expect heard("laptop") == "ring chat 24"
     expect written_late(phone.catch_up().0).count(`"ring"`) == 0
   })
 }
@@ -919,8 +1047,11 @@ test "whatever changes while a device is behind, the rest of what it's sent is u
 ) {
   set_time_limit(120s)
   with_broker(() => {
-    post_backlog("ann", text_size)
+    // The ring is for the first message if the phone is there in time, and otherwise for the last.
+    named = each(1, 24)
+    if named == 24 { post_backlog("ann", text_size) }
     phone = SlowLink(enroll("ann", "phone", "private"))
+    if named == 1 { post_backlog("ann", text_size) }
     _ = sign_in_device("laptop", enroll("ann", "laptop", "discreet"))
 
     change = each("nothing", "lock", "set", "read", "view", "time")
@@ -935,7 +1066,12 @@ test "whatever changes while a device is behind, the rest of what it's sent is u
 
     unread =
       Set.of(List.filled_by(24, i => i + 1).filter(number => change != "read" or number > 20))
-    due: Set<Int> = if change is "view" | "time" { Set() } else { unread }
+    due: Set<Int> = if change is "view" | "time" {
+      Set()
+    } else {
+      unread.filter(number => number == named)
+    }
+
     has_text = change is not "lock" | "set"
 
     (received, _) = phone.catch_up()
@@ -1021,6 +1157,7 @@ test "a device's requests wait once its unread replies have piled up" {
 
 test "a device on a slow link rings without waiting for the end of its backlog" {
   with_broker(() => {
+    post("ann", "books", 1)
     post_backlog("ann")
     phone = SlowLink(enroll("ann", "phone"))
     var received = List<u8>()
@@ -1097,17 +1234,17 @@ test "nothing that Ann does changes what Anna is sent, though their ids are the 
     for number in 1..=2 { post("ann", "chat", number, "secret") }
     expect heard("anna's phone") == "show chat 1 Bob, ring chat 1"
     expect heard("anna's laptop") == "show chat 1 Bob hello"
-    expect heard("ann's phone") == "show chat 1 Bob, ring chat 1, show chat 2 Bob, ring chat 2"
+    expect heard("ann's phone") == "show chat 1 Bob, ring chat 1, show chat 2 Bob"
     expect heard("ann's laptop") == "show chat 1 Bob secret, show chat 2 Bob secret"
 
-    hushes = "hush chat 1, hush chat 2"
+    hush = "hush chat 1"
     match each("nothing", "view", "read", "dismiss", "set", "reconnect", "revoke", "enroll") {
       "view" => {
         expect ask("ann's laptop", report_request("unlocked", viewing: "chat")) == "ok"
-        expect heard("ann's phone") == hushes
+        expect heard("ann's phone") == hush
       }
       "read" => expect ask("ann's phone", about("read", "chat", each(2, 3)))
-        == "ok, clear chat 1, clear chat 2, {hushes}"
+        == "ok, clear chat 1, clear chat 2, {hush}"
       "dismiss" => expect ask("ann's phone", about("dismiss", "chat", 1)) == "ok, hush chat 1"
       "set" => expect set_privacy("ann's phone", "open").count("secret") == 2
       "reconnect" => expect summarize(sign_in_device("ann's phone again", anns_token)) == "welcome"
@@ -1121,8 +1258,8 @@ test "nothing that Ann does changes what Anna is sent, though their ids are the 
 
     post("anna", "chat", 2)
     wait(12s)
-    expect heard("anna's phone") == "show chat 2 Bob, ring chat 2, {hushes}"
-    expect heard("anna's laptop") == "show chat 2 Bob hello, ring chat 1, ring chat 2"
+    expect heard("anna's phone") == "show chat 2 Bob, {hush}"
+    expect heard("anna's laptop") == "show chat 2 Bob hello, ring chat 2"
     expect sign_in_device("anna's phone again", annas_token)
       == `{"type":"welcome","person":"anna","device":"phone","privacy":"private"}`
   })
@@ -1406,9 +1543,9 @@ type Client {
   rings_until: Map<Note, Int> = Map(),
 }
 
-// The turns that README.md says a message gets.
-data Round { posted_at: Int, turns: List<Turn> = [] }
-data Turn { gadget: Gadget, token: Text?, starts: Int }
+// A conversation's call, with the turns that README.md says it gets.
+data Round { arrivals: Map<Int, Int> = Map(), turns: List<Turn> = [] }
+data Turn { gadget: Gadget, token: Text?, number: Int, starts: Int }
 
 data EarlyRead { number: Int, date: Int }
 
@@ -1420,7 +1557,7 @@ type World {
   was_read: Set<Note> = Set(),
   waiting: Map<Topic, EarlyRead> = Map(),
   must_not_ring: Set<Note> = Set(),
-  rounds: Map<Note, Round> = Map(),
+  rounds: Map<Topic, Round> = Map(),
   shut_out: List<Client> = [],  // Handsets that have lost their tokens. Their rings go on.
 }
 
@@ -1500,19 +1637,38 @@ fn World.listen_and_check(edit self) {
   expect @posted.all(note => @ringing_for(note) <= 1)
 }
 
+fn Round.is_stale(self, at: Int) -> Bool { @arrivals.all((_, arrived) => at >= arrived + 300_000) }
+
+// Whether a message that arrives then starts a new call.
+fn Round.is_closed(self, at: Int) -> Bool {
+  last = @turns.last() else return @is_stale(at)
+  at >= last.starts + 70_000 or (@is_stale(at) and at >= last.starts + 10_000)
+}
+
+fn World.drop_answered(edit self) {
+  for topic, edit round in @rounds {
+    round.arrivals.retain((number, _) => {
+      not @was_read.has(Note { topic, number }) and not @must_not_ring.has(Note { topic, number })
+    })
+  }
+
+  @rounds.retain((_, round) => not round.arrivals.is_empty())
+}
+
 // Gives out each turn that's due now, or before the next step.
 fn World.plan_turns(edit self) {
-  @rounds.retain((note, _) => not @was_read.has(note) and not @must_not_ring.has(note))
+  @drop_answered()
   for _, edit round in @rounds {
     starts = if round.turns.last() is some(turn) { max(turn.starts + 11_000, @now) } else { @now }
-    if starts >= @now + step_ms or starts >= round.posted_at + 300_000 { continue }
+    if starts >= @now + step_ms or round.is_stale(starts) { continue }
 
     waiting = Gadget.all.filter(gadget => {
       @clients[Int(gadget)].is_connected(starts) and round.turns.all(turn => turn.gadget != gadget)
     })
 
     if waiting.max_by(gadget => @clients[Int(gadget)].rank(starts)) is some(gadget) {
-      round.turns.push(Turn { gadget, token: @clients[Int(gadget)].token, starts })
+      number = round.arrivals.keys().max() else panic("a call has a message")
+      round.turns.push(Turn { gadget, token: @clients[Int(gadget)].token, number, starts })
     }
   }
 }
@@ -1523,11 +1679,15 @@ fn World.check_who_rings(self) {
     if client.light is none { continue }
     expect client.is_connected(@now)
 
-    expected = @rounds.filter((_, round) => {
-      round.turns.any(turn => turn.token == client.token and 0 <= @now - turn.starts < 10_000)
+    expected = @rounds.filter_map((topic, round) => {
+      turn = try round.turns.first_where(turn => {
+        turn.token == client.token and 0 <= @now - turn.starts < 10_000
+      })
+
+      if round.arrivals.has(turn.number) { Note { topic, number: turn.number } } else { none }
     })
 
-    expect Set.of(client.rings_until.keys()) == Set.of(expected.keys())
+    expect Set.of(client.rings_until.keys()) == Set.of(expected)
   }
 }
 
@@ -1602,12 +1762,18 @@ fn World.post(edit self, note: Note) {
   }
 
   if not @posted.add(note) or @was_read.has(note) { return }
-  if @is_viewed(note.topic) { @must_not_ring.add(note) }
-  @rounds[note] = Round { posted_at: @now }
+  if @is_viewed(note.topic) {
+    @must_not_ring.add(note)
+    return
+  }
 
-  @listen_and_check()
-  should_ring = not @is_viewed(note.topic) and @clients.any(client => client.light is not none)
-  expect @ringing_for(note) == if should_ring { 1 } else { 0 }
+  if @rounds.get(note.topic) is some(round) and round.is_closed(@now) { @end_call(note.topic) }
+  @rounds.get_or_insert(note.topic, Round {}).arrivals[note.number] = @now
+}
+
+fn World.end_call(edit self, topic: Topic) {
+  round = @rounds.swap_remove(topic) else return
+  for number, _ in round.arrivals { @must_not_ring.add(Note { topic, number }) }
 }
 
 fn World.take_step(edit self, edit rng: random.Rng) {
@@ -1624,6 +1790,10 @@ fn World.take_step(edit self, edit rng: random.Rng) {
     20..=22 => if is_connected and recent is some(note) { @read(gadget, note) }
     23 | 24 => if is_connected and recent is some(note) {
       @tell(gadget, about("dismiss", note.topic.name, note.number))
+      if @rounds.get(note.topic) is some(round) and round.arrivals.has(note.number) {
+        @end_call(note.topic)
+      }
+
       @must_not_ring.add(note)
     }
     25 | 26 => if recent is some(note) { @post(note) }

@@ -1,98 +1,12 @@
-// Decides which of one person's devices rings for each new message.
-//
-// Devices take turns, and a turn has a fixed end that its device is told. The next one never begins
-// before then, even if that device disconnects, since it may still be ringing. For the same reason,
-// a turn belongs to the token that it began under, and not to another handset that gets its name.
+// Decides which of one person's devices rings, and for which conversations.
+import ./call { Call, Turn, pause }
 import ./devices { TokenHash }
-import ./names { MessageId }
+import ./names { MessageId, Name, Number }
 import ./presence { Presence }
 
-const ring_time = 10s
-const pause = 1s        // This comes between turns, to allow for a notice that was slow to arrive.
-const ring_window = 5m  // No turn begins once a message is this old.
-
-data Turn { device: Text, token_hash: TokenHash, starts: MonotonicTime, ends: MonotonicTime }
-
-// A message that nobody has responded to.
-type Alert { gives_up: MonotonicTime, turns: List<Turn> = [] }
-  // Turns never overlap, and no device gets two.
-  claim every later in 0..@turns.size {
-    every earlier in 0..later {
-      @turns[earlier].ends <= @turns[later].starts
-        and @turns[earlier].device != @turns[later].device
-    }
-  }
-  claim every turn in @turns { turn.starts <= turn.ends }
-
-fn Alert.is_between_turns(self, now: MonotonicTime) -> Bool {
-  claim result == if @turns.last() is some(turn) { now - turn.ends >= 1s } else { true }
-
-  @turns.last() is not some(turn) or now - turn.ends >= pause
-}
-
-fn Alert.is_over(self, now: MonotonicTime) -> Bool { now >= @gives_up and @is_between_turns(now) }
-
-spec fn Alert.has_rung_on(self, device: Str) -> Bool {
-  any turn in @turns { turn.device == device }
-}
-
-// It's time for another turn, and some connected device hasn't had one.
-spec fn Alert.is_due(self, devices: Map<Text, Presence>, now: MonotonicTime) -> Bool {
-  now < @gives_up and @is_between_turns(now) and any name, _ in devices { not @has_rung_on(name) }
-}
-
-// This is `before` with one more turn, of ten seconds from now, for the likeliest device that was
-// still waiting.
-spec fn Alert.has_moved_on(
-  self,
-  before: Alert,
-  devices: Map<Text, Presence>,
-  now: MonotonicTime,
-) -> Bool {
-  @turns.last() is some(begun)
-    and @turns == before.turns + [begun]
-    and @gives_up == before.gives_up
-    and begun.starts == now
-    and begun.ends == now + 10s
-    and not before.has_rung_on(begun.device)
-    and devices.get(begun.device) is some(chosen)
-    and begun.token_hash == chosen.token_hash
-    and every name, other in devices {
-      before.has_rung_on(name) or not other.is_likelier_than(chosen, now)
-    }
-}
-
-// Returns whether a turn began.
-fn Alert.begin_next_turn(edit self, devices: Map<Text, Presence>, now: MonotonicTime) -> Bool {
-  // There's a new turn exactly when one is due and some device hasn't had one.
-  spec is_waiting = any name, _ in devices {
-    every turn in old @turns { turn.device != name }
-  }
-
-  claim result == ((old self).is_between_turns(now) and is_waiting)
-  claim result or @turns == old @turns
-
-  // It goes to a connected device, and no device that's still waiting is likelier.
-  claim if result {
-    @turns.last() is some(begun)
-      and devices.get(begun.device) is some(chosen)
-      and every name, other in devices {
-        (old @turns).any(turn => turn.device == name) or not other.is_likelier_than(chosen, now)
-      }
-  }
-
-  claim if result { @has_moved_on(old self, devices, now) } else { self == old self }
-
-  if not @is_between_turns(now) { return false }
-  device = presence.likeliest(devices, @turns.map(turn => turn.device), now) else return false
-  token_hash = devices[device].token_hash
-  @turns.push(Turn { device, token_hash, starts: now, ends: now + ring_time })
-  true
-}
-
-pub type Ringer { devices: Map<Text, Presence> = Map(), alerts: Map<MessageId, Alert> = Map() }
+pub type Ringer { devices: Map<Text, Presence> = Map(), calls: Map<Name, Call> = Map() }
   // A conversation that's being viewed has nothing that could ring.
-  claim every id, _ in @alerts { not is_viewed(@devices, id.conversation) }
+  claim every conversation, _ in @calls { not is_viewed(@devices, conversation) }
 
 fn is_viewed(devices: Map<Text, Presence>, conversation: Str) -> Bool {
   devices.any((_, device) => device.is_viewing(conversation))
@@ -100,64 +14,105 @@ fn is_viewed(devices: Map<Text, Presence>, conversation: Str) -> Bool {
 
 pub fn Ringer.new() -> Ringer { Ringer {} }
 
-// The messages that are ringing or still may.
-pub fn Ringer.messages(self) -> List<MessageId> { @alerts.keys() }
+// The messages that are in a call.
+pub fn Ringer.messages(self) -> List<MessageId> {
+  var ids = List<MessageId>()
+  for conversation, call in @calls {
+    for number, _ in call.messages { ids.push(MessageId { conversation, number }) }
+  }
+
+  ids
+}
+
+fn Ringer.has(self, id: MessageId) -> Bool {
+  @calls.get(id.conversation) is some(call) and call.messages.has(id.number)
+}
+
+spec fn Ringer.differs_only_in(self, before: Ringer, conversation: Str) -> Bool {
+  identical(@devices, before.devices) and every other: Name {
+    other == conversation or identical(@calls.get(other), before.calls.get(other))
+  }
+}
 
 pub fn Ringer.is_finished(self, now: MonotonicTime) -> Bool {
-  @alerts.all((_, alert) => alert.is_over(now))
+  @calls.all((_, call) => call.is_over(now))
 }
 
 // Call this once for each message, when it's first posted.
 pub fn Ringer.announce(edit self, id: MessageId, now: MonotonicTime) {
-  // Unless its conversation is being viewed, a new message waits five minutes for turns.
-  claim if not (old @alerts).has(id)
-      and every _, device in @devices { not device.is_viewing(id.conversation) } {
-    @alerts.get(id) is some(alert) and alert.turns.is_empty() and alert.gives_up == now + 5m
+  spec is_ignored = (old self).has(id)
+    or any _, device in old @devices { device.is_viewing(id.conversation) }
+  claim if is_ignored { identical(self, old self) }
+  claim @differs_only_in(old self, id.conversation)
+
+  // The message joins its call, which adds no turn and lengthens none, or else starts a new one.
+  claim if not is_ignored {
+    @calls.get(id.conversation) is some(call)
+      and call.messages.get(id.number) == now
+      and if (old @calls).get(id.conversation) is some(was) and was.can_be_joined(now) {
+        call.turns == was.turns and call.named == was.named and every other: Number {
+          other == id.number or call.messages.get(other) == was.messages.get(other)
+        }
+      } else {
+        call.turns.is_empty() and call.messages.size == 1
+      }
   }
 
-  // No other message changes, and announcing one again doesn't start its turns over.
-  claim every other: MessageId {
-    (other == id and not (old @alerts).has(id)) or @alerts.get(other) == (old @alerts).get(other)
-  }
-
-  claim identical(@devices, old @devices)
-
-  if is_viewed(@devices, id.conversation) or @alerts.has(id) { return }
-  @alerts[id] = Alert { gives_up: now + ring_window }
+  if is_viewed(@devices, id.conversation) or @has(id) { return }
+  can_join = @calls.get(id.conversation) is some(call) and call.can_be_joined(now)
+  if not can_join { @calls[id.conversation] = Call() }
+  @calls[id.conversation].join(id.number, now)
 }
 
-// Stops a message from ringing, for good.
-pub fn Ringer.silence(edit self, id: MessageId) {
-  claim not @alerts.has(id) and identical(@devices, old @devices)
-  claim every other: MessageId {
-    other == id or @alerts.get(other) == (old @alerts).get(other)
+// Takes a message that has been cleared out of its call.
+pub fn Ringer.clear(edit self, id: MessageId) {
+  claim @differs_only_in(old self, id.conversation) and not @has(id)
+  claim every other: MessageId { other == id or @has(other) == (old self).has(other) }
+
+  // Any others go on to the next turn, and if there are none, the call ends.
+  claim if @calls.get(id.conversation) is some(call) {
+    (old @calls).get(id.conversation) is some(was)
+      and call.turns == was.turns
+      and call.named == was.named
+      and not call.messages.is_empty()
+      and every number, arrived in call.messages { was.messages.get(number) == arrived }
   }
 
-  @alerts.swap_remove(id)
+  edit call = @calls.get(id.conversation) else return
+  call.leave(id.number)
+  if call.messages.is_empty() { @calls.swap_remove(id.conversation) }
 }
 
-// Opening a conversation counts as responding to its messages.
+// Ends the call that a message is in, for good.
+pub fn Ringer.dismiss(edit self, id: MessageId) {
+  claim @differs_only_in(old self, id.conversation)
+  claim if (old self).has(id) { not @calls.has(id.conversation) } else { identical(self, old self) }
+
+  if @has(id) { @calls.swap_remove(id.conversation) }
+}
+
+// Opening a conversation counts as responding to its call.
 pub fn Ringer.report(edit self, device: Str, take latest: Presence) {
   claim @devices.get(device) == some(old latest)
   claim every other: Text {
     other == device or @devices.get(other) == (old @devices).get(other)
   }
 
-  claim every id: MessageId {
-    if (old latest).is_viewing(id.conversation) {
-      not @alerts.has(id)
+  claim every conversation: Name {
+    if (old latest).is_viewing(conversation) {
+      not @calls.has(conversation)
     } else {
-      @alerts.get(id) == (old @alerts).get(id)
+      identical(@calls.get(conversation), (old @calls).get(conversation))
     }
   }
 
-  @alerts.retain((id, _) => not latest.is_viewing(id.conversation))
+  @calls.retain((conversation, _) => not latest.is_viewing(conversation))
   @devices[device] = latest
 }
 
 pub fn Ringer.forget_device(edit self, device: Str) {
   // Its turns stand, since it may still be ringing.
-  claim not @devices.has(device) and identical(@alerts, old @alerts)
+  claim not @devices.has(device) and identical(@calls, old @calls)
   claim every other: Text {
     other == device or @devices.get(other) == (old @devices).get(other)
   }
@@ -168,42 +123,36 @@ pub fn Ringer.forget_device(edit self, device: Str) {
 // Begins each turn that's due, and returns whether there were any.
 pub fn Ringer.advance(edit self, now: MonotonicTime) -> Bool {
   // A device that was told to ring keeps its turn until the end that it was told.
-  claim every id, alert in old @alerts {
-    if alert.turns.last() is some(turn) and now < turn.ends {
-      @alerts.get(id) is some(kept) and kept.turns == alert.turns
+  claim every conversation, call in old @calls {
+    if call.turns.last() is some(turn) and now < turn.ends {
+      identical(@calls.get(conversation), some(call))
     }
   }
 
-  // Every turn that's due begins, and a message is dropped only when its time is up.
-  claim every id, alert in old @alerts {
-    if alert.is_due(@devices, now) {
-      @alerts.get(id) is some(next) and next.has_moved_on(alert, @devices, now)
-    } else if now >= alert.gives_up and alert.is_between_turns(now) {
-      not @alerts.has(id)
+  // Every turn that's due begins, and a call is dropped only when it's over.
+  claim every conversation, call in old @calls {
+    if call.choice(@devices, now) is some(device) {
+      @calls.get(conversation) is some(next)
+        and next.has_moved_on(call, Turn(device, @devices[device].token_hash, now))
+    } else if call.is_over(now) {
+      not @calls.has(conversation)
     } else {
-      @alerts.get(id) == some(alert)
+      identical(@calls.get(conversation), some(call))
     }
   }
 
-  claim result == any _, alert in old @alerts { alert.is_due(@devices, now) }
-  claim identical(@devices, old @devices) and every id, _ in @alerts { (old @alerts).has(id) }
+  claim result == any _, call in old @calls { call.is_due(@devices, now) }
+  claim identical(@devices, old @devices)
+  claim every conversation, _ in @calls { (old @calls).has(conversation) }
 
-  @alerts.retain((_, alert) => not alert.is_over(now))
+  @calls.retain((_, call) => not call.is_over(now))
 
   var has_begun = false
-  spec kept = @alerts
-  for _, edit alert in @alerts {
-    invariant every id, was in kept {
-      if _rest.has(id) or not was.is_due(@devices, now) {
-        @alerts.get(id) == some(was)
-      } else {
-        @alerts.get(id) is some(next) and next.has_moved_on(was, @devices, now)
-      }
+  for _, edit call in @calls {
+    device = call.choice(@devices, now) else continue
+    if call.offer_turn(Turn(device, @devices[device].token_hash, now), @devices) {
+      has_begun = true
     }
-
-    invariant has_begun == any id, was in kept { not _rest.has(id) and was.is_due(@devices, now) }
-
-    if alert.begin_next_turn(@devices, now) { has_begun = true }
   }
 
   has_begun
@@ -212,17 +161,17 @@ pub fn Ringer.advance(edit self, now: MonotonicTime) -> Bool {
 // When the next turn ends or is due to begin, if nothing else happens first.
 pub fn Ringer.next_change(self, now: MonotonicTime) -> MonotonicTime? {
   // Devices sleep until then, so it's never later than the end of a turn or of the pause after it.
-  claim every _, alert in @alerts {
-    if alert.turns.last() is some(turn) and now < turn.ends + 1s {
+  claim every _, call in @calls {
+    if call.turns.last() is some(turn) and now < turn.ends + 1s {
       result is some(wakes) and wakes <= if now < turn.ends { turn.ends } else { turn.ends + 1s }
     }
   }
 
   claim if result is some(wakes) { wakes > now }
 
-  @alerts
-    .filter_map((_, alert) => {
-      turn = try alert.turns.last()
+  @calls
+    .filter_map((_, call) => {
+      turn = try call.turns.last()
       if now < turn.ends {
         turn.ends
       } else if now < turn.ends + pause {
@@ -242,20 +191,24 @@ pub fn Ringer.rings_on(
   now: MonotonicTime,
 ) -> Map<MessageId, MonotonicTime> {
   claim every id, ends in result {
-    @alerts.get(id) is some(alert)
-      and alert.turns.last() is some(turn)
+    @calls.get(id.conversation) is some(call)
+      and call.named == id.number
+      and call.messages.has(id.number)
+      and call.turns.last() is some(turn)
       and turn.device == device
       and turn.token_hash == token_hash
       and now < ends == turn.ends
   }
 
-  // No turn is left out.
-  claim every id, alert in @alerts {
-    if alert.turns.last() is some(turn)
+  // No turn is left out, unless the message that it names has been cleared.
+  claim every conversation, call in @calls {
+    if call.named is some(number)
+        and call.messages.has(number)
+        and call.turns.last() is some(turn)
         and turn.device == device
         and turn.token_hash == token_hash
         and now < turn.ends {
-      result.has(id)
+      result.has(MessageId { conversation, number })
     }
   }
 
@@ -267,12 +220,13 @@ pub fn Ringer.rings_on(
   }
 
   var rings = Map<MessageId, MonotonicTime>()
-  for id, alert in @alerts {
-    if alert.turns.last() is some(turn)
-        and turn.device == device
-        and turn.token_hash == token_hash
-        and now < turn.ends {
-      rings[id] = turn.ends
+  for conversation, call in @calls {
+    if call.turns.last() is some(turn)
+        and turn.is_for(device, token_hash)
+        and now < turn.ends
+        and call.named is some(number)
+        and call.messages.has(number) {
+      rings[MessageId { conversation, number }] = turn.ends
     }
   }
 
@@ -294,13 +248,13 @@ pub proof fn one_rings_at_a_time(
   }
 }
 
-// If a device is connected and none is viewing its conversation, a new message rings at once, on a
+// If a device is connected and none is viewing its conversation, a new call rings at once, on a
 // device that no other outranks. Nothing calls this.
 pub fn likeliest_rings_first(edit ringer: Ringer, id: MessageId, now: MonotonicTime) -> Bool {
   claim result
 
   if ringer.devices.is_empty()
-      or ringer.alerts.has(id)
+      or ringer.calls.has(id.conversation)
       or is_viewed(ringer.devices, id.conversation) {
     return true
   }
@@ -309,11 +263,10 @@ pub fn likeliest_rings_first(edit ringer: Ringer, id: MessageId, now: MonotonicT
   if now == MonotonicTime.distant_future() { return true }
 
   ringer.announce(id, now)
-  spec announced = ringer.alerts[id]
+  spec announced = ringer.calls[id.conversation]
   prove announced.is_due(ringer.devices, now)
   _ = ringer.advance(now)
-  prove ringer.alerts[id].has_moved_on(announced, ringer.devices, now)
-  turn = ringer.alerts.get(id)?.turns.last() else return false
+  turn = ringer.calls.get(id.conversation)?.turns.last() else return false
   chosen = ringer.devices.get(turn.device) else return false
   ringer.rings_on(turn.device, chosen.token_hash, now).get(id) == now + 10s
     and ringer.devices.all((_, other) => not other.is_likelier_than(chosen, now))

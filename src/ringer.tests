@@ -101,3 +101,81 @@ test "a device that connects late rings only within five minutes of the message"
   expect ringer.ringing_at(connects + 9s) == ringing
   expect ringer.ringing_at(connects + 11s) == "" and ringer.messages() == []
 }
+
+// ## Calls
+
+fn chat(number: Number) -> MessageId { MessageId { conversation: "chat", number } }
+
+// Advances to a time, and describes every ring, as in "phone chat 1".
+fn Ringer.rings_at(edit self, time: Duration) -> Text {
+  _ = @advance(at(time))
+  device_names
+    .flat_map(device => {
+      @rings_on(device, sha256.sha256(device), at(time))
+        .map((id, _) => "{device} {id.conversation} {id.number}")
+    })
+    .sorted()
+    .join(", ")
+}
+
+test "a turn names the highest number that was there when it began, whatever came last" {
+  var ringer = phone_ringing()
+  for number in [5, 3] { ringer.announce(chat(number), at(1s)) }
+  expect ringer.rings_at(1s) == "phone chat 1" and ringer.rings_at(10s) == ""
+  expect ringer.rings_at(11s) == "tablet chat 5"
+
+  ringer.clear(chat(1))
+  expect ringer.rings_at(12s) == "tablet chat 5"
+}
+
+test "clearing the named message hushes its ring, and the rest wait for the next turn" {
+  var ringer = phone_ringing()
+  ringer.announce(chat(2), at(1s))
+  ringer.clear(chat(1))
+  expect ringer.rings_at(2s) == "" and ringer.rings_at(10999ms) == ""
+  expect ringer.rings_at(11s) == "tablet chat 2"
+}
+
+test "once a call has ended, the next message starts again from the likeliest device" {
+  var ringer = phone_ringing()
+  ringer.announce(chat(2), at(1s))
+  match each("clear", "dismiss", "view") {
+    "clear" => for number in 1..=2 { ringer.clear(chat(number)) }
+    "dismiss" => ringer.dismiss(chat(each(1, 2)))
+    else => for screen in [Screen.unlocked, :locked] { ringer.touch("laptop", -3m, screen, "chat") }
+  }
+
+  expect ringer.rings_at(2s) == ""
+  ringer.announce(chat(3), at(3s))
+  expect ringer.rings_at(3s) == "phone chat 3" and ringer.messages() == [chat(3)]
+}
+
+test "a call that starts in another's place has only the new message" {
+  var ringer = phone_ringing()
+  (arrives, rings) = each((70s - 1us, "tablet chat 2"), (70s, "phone chat 2"))
+  ringer.announce(chat(2), at(arrives))
+  expect ringer.rings_at(arrives) == rings
+
+  ringer.dismiss(chat(1))
+  expect ringer.rings_at(arrives) == if arrives == 70s { rings } else { "" }
+}
+
+test "a call's five minutes count from the last to arrive of the messages that are left" {
+  var ringer = Ringer()
+  ringer.announce(chat(5), at(0s))
+  ringer.announce(chat(3), at(4m))
+  is_cleared = each(false, true)
+  if is_cleared { ringer.clear(chat(3)) }
+  ringer.touch("phone", 0s)
+  expect ringer.rings_at(5m) == if is_cleared { "" } else { "phone chat 5" }
+}
+
+test "a call whose five minutes are up can be joined until its last turn is over" {
+  var ringer = three_devices()
+  ringer.announce(chat(1), at(0s))
+  expect ringer.rings_at(295s) == "phone chat 1"
+
+  (arrives, rings) = each((305s - 1us, "tablet chat 2"), (305s, "phone chat 2"))
+  ringer.announce(chat(2), at(arrives))
+  expect ringer.rings_at(306s) == rings
+}

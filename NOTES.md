@@ -3,7 +3,6 @@
 ## Open questions
 These are the answers that the program gives for now.
 
-- **May a turn begin on the sounding device while a call that's ahead of it waits for another?** No. The call that has had fewest goes first, so the others wait with it, and can't keep it waiting longer.
 - **Should new conversations be able to hold the ring on one device?** They can, since a new call has had the fewest turns. If one starts at least every 11 seconds, only the likeliest device sounds, and a call that waits out its five minutes never reaches the next.
 - **Should a ring wait for the copy that it names?** It does, and a backlog keeps its order. A ring now names its call's highest number, so a device on a very slow link can spend its turn receiving the earlier ones. Sending that copy first would prevent it, but would change how copies are shown.
 
@@ -46,7 +45,7 @@ The owner has confirmed these answers.
 - A call that has had no turn can be joined for as long as it lasts. The 60 seconds after a turn count from its full end, even if it was hushed.
 - A call that starts in another's place has only the new message. Dismissing a message that's in no call does nothing.
 - If a new message displaces the last one in its own conversation's call, that call ends, and the new message starts another.
-- A waiting turn begins at once if the sounding device becomes its likeliest, unless another call is ahead of it.
+- A waiting turn begins at once if the sounding device becomes its likeliest, as when a likelier one disconnects, or has signed in again and not yet reported.
 - A device that disconnects in its turn keeps it to the end. If it reconnects in time with the same token, it rings for the rest. One that loses its token in its turn is told `revoked` and not `hush`, so it rings to the end too.
 - A mute that has run out doesn't count toward the 100, and muting that conversation again is a new mute. Unmuting doesn't end a call.
 - A device that sends nothing for 60 seconds is disconnected with `silent`, and its last report counts until then. If a device disconnects while memory is short, its report may count for that long too.

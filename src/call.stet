@@ -22,7 +22,19 @@ pub fn Turn.is_for(self, device: Str, token_hash: TokenHash) -> Bool {
   @device == device and @token_hash == token_hash
 }
 
+pub fn Turn.is_under_way(self, now: MonotonicTime) -> Bool { @starts <= now < @ends }
+
+// Whether `next` may begin, if this was the latest turn at any call.
+pub fn Turn.makes_way_for(self, next: Turn) -> Bool {
+  claim result
+    == (next.starts - @ends >= 1s
+      or (next.device == @device and next.token_hash == @token_hash and next.starts >= @starts))
+
+  next.starts - @ends >= pause or (@is_for(next.device, next.token_hash) and next.starts >= @starts)
+}
+
 pub type Call {
+  pub readonly order: Int,  // A call that started later has a higher one.
   pub readonly messages: Map<Number, MonotonicTime> = Map(),  // When each one arrived.
   pub readonly turns: List<Turn> = [],
   pub readonly named: Number? = none,  // The message that the latest turn rings for.
@@ -36,7 +48,7 @@ pub type Call {
   }
   claim every turn in @turns { turn.starts <= turn.ends }
 
-pub fn Call.new() -> Call { Call {} }
+pub fn Call.new(order: Int) -> Call { Call { order } }
 
 pub fn Call.join(edit self, number: Number, now: MonotonicTime) { @messages[number] = now }
 
@@ -104,24 +116,30 @@ pub fn Call.choice(self, devices: Map<Text, Presence>, now: MonotonicTime) -> Te
   presence.likeliest(devices, @turns.map(turn => turn.device), now)
 }
 
+// Of the calls that are due, the one with the lowest goes first.
+pub fn Call.place_in_line(self) -> (Int, Int) { (@turns.size, @order) }
+
 // This is `before` with one more turn, which names its highest number.
 pub spec fn Call.has_moved_on(self, before: Call, turn: Turn) -> Bool {
   @turns == before.turns + [turn]
+    and @order == before.order
     and identical(@messages, before.messages)
     and @named is some(highest)
     and @messages.has(highest)
     and every number, _ in @messages { number <= highest }
 }
 
-// Begins the turn if one is due and its device is this call's choice, and returns whether it did.
-pub fn Call.offer_turn(edit self, turn: Turn, devices: Map<Text, Presence>) -> Bool {
+// Begins the turn if one is due, and its device is this call's choice.
+pub fn Call.offer_turn(edit self, turn: Turn, devices: Map<Text, Presence>) {
   proved require turn.starts <= turn.ends
 
-  claim result == ((old self).choice(devices, turn.starts) == turn.device)
-  claim if result { @has_moved_on(old self, turn) } else { identical(self, old self) }
+  claim if (old self).choice(devices, turn.starts) == turn.device {
+    @has_moved_on(old self, turn)
+  } else {
+    identical(self, old self)
+  }
 
-  if @choice(devices, turn.starts) != turn.device { return false }
+  if @choice(devices, turn.starts) != turn.device { return }
   @turns.push(turn)
   @named = @messages.keys().max()
-  true
 }

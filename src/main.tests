@@ -769,6 +769,103 @@ test "dismissing a message that has just been read leaves the rest of its call" 
   })
 }
 
+test "a device that's sounding may ring for another conversation, and the next waits for both" {
+  with_broker(() => {
+    var watch = Watch()
+    watch.post(0, "lunch", 1)
+    watch.post(4, "work", 1)
+    watch.until(60)
+    expect watch.rings == [
+      "phone: lunch 1 from 0 to 10",
+      "phone: work 1 from 4 to 14",
+      "laptop: lunch 1 from 15 to 25",
+      "laptop: work 1 from 15 to 25",
+      "tablet: lunch 1 from 26 to 36",
+      "tablet: work 1 from 26 to 36",
+    ]
+  })
+}
+
+test "a new call waits for the likeliest device, and then goes ahead of an older one" {
+  with_broker(() => {
+    var watch = Watch()
+    watch.post(0, "lunch", 1)
+    watch.post(13, "work", 1)
+    watch.until(70)
+    expect watch.rings == [
+      "phone: lunch 1 from 0 to 10",
+      "laptop: lunch 1 from 11 to 21",
+      "phone: work 1 from 22 to 32",
+      "laptop: work 1 from 33 to 43",
+      "tablet: lunch 1 from 44 to 54",
+      "tablet: work 1 from 44 to 54",
+    ]
+  })
+}
+
+test "a read hushes a turn, a dismissal ends the call, and the next call waits out both" {
+  with_broker(() => {
+    var watch = Watch()
+    for (second, number) in [(0, 1), (1, 2), (1, 3)] { watch.post(second, "lunch", number) }
+    watch.until(2)
+    watch.send("laptop", about("read", "lunch", 1))
+    watch.until(12)
+    watch.send("tablet", about("dismiss", "lunch", 2))
+    watch.post(14, "lunch", 4)
+    watch.until(33)
+
+    expect watch.rings == [
+      "phone: lunch 1 from 0 to 2",
+      "laptop: lunch 3 from 11 to 12",
+      "phone: lunch 4 from 22 to 32",
+    ]
+    for device in household {
+      expect watch.told[device].filter(line => line.starts_with("clear")) == ["clear lunch 1 at 2"]
+    }
+  })
+}
+
+test "a new handset waits for the old one's turn to end, even at another call" {
+  with_broker(() => {
+    var watch = Watch()
+    watch.post(0, "lunch", 1)
+    watch.until(2)
+    _ = sign_in_device("new phone", enroll("ann", "phone", "discreet"))
+    watch.send("new phone", report_request("locked"))
+    expect heard("phone") == "error revoked"
+    watch.devices[0] = "new phone"
+    watch.post(3, "work", 1)
+    watch.until(60)
+
+    expect watch.rings == [
+      "phone: lunch 1 from 0",
+      "new phone: work 1 from 11 to 21",
+      "laptop: lunch 1 from 22 to 32",
+      "laptop: work 1 from 22 to 32",
+      "tablet: lunch 1 from 33 to 43",
+      "tablet: work 1 from 33 to 43",
+    ]
+  })
+}
+
+test "when posts to different conversations race with reports, only one device sounds" {
+  with_broker(() => {
+    _ = phone_and_laptop()
+    sign_in_backend("other backend")
+    (laptop, _, _) = simulate(
+      only: [],
+      () => tasks.all(
+        () => ask("laptop", report_request("unlocked")),
+        () => post("ann", "lunch", 1),
+        () => send("other backend", post_request("ann", "work", 1)),
+      ),
+    )
+
+    told = [heard("phone"), laptop + heard("laptop")]
+    expect told.all(lines => lines.count("show") == 2) and told.count(is_ringing) == 1
+  })
+}
+
 // ## Connections
 
 test "a device's new connection replaces its old one, and starts with no screen" {
@@ -1520,13 +1617,13 @@ test "whatever fails, a confirmed early read waits out its five minutes, and no 
 // Random steps are played against the broker. The devices do as they're told, and after each step
 // they're compared with what the spec's rules say, using none of the broker's code.
 
-// Steps are this far apart. No turn then begins or ends by itself in the 750 ms after a step, while
-// the devices are listened to, and no two devices tie. So it's known exactly which should ring.
+// Steps are this far apart, so that no two devices tie. One is put off if a turn could begin or end
+// by itself while the devices are listened to. So it's known exactly which should ring.
 const step_ms = 3371
 
 type Gadget = phone | tablet | laptop
 type Setting = private | discreet | open
-type Topic = family | work
+type Topic = family | work | lunch
 type Light = off | locked | unlocked
 data Note { topic: Topic, number: Int }
 
@@ -1544,7 +1641,7 @@ type Client {
 }
 
 // A conversation's call, with the turns that README.md says it gets.
-data Round { arrivals: Map<Int, Int> = Map(), turns: List<Turn> = [] }
+data Round { started: Int, arrivals: Map<Int, Int> = Map(), turns: List<Turn> = [] }
 data Turn { gadget: Gadget, token: Text?, number: Int, starts: Int }
 
 data EarlyRead { number: Int, date: Int }
@@ -1558,6 +1655,7 @@ type World {
   waiting: Map<Topic, EarlyRead> = Map(),
   must_not_ring: Set<Note> = Set(),
   rounds: Map<Topic, Round> = Map(),
+  turns: List<Turn> = [],       // Every turn since the broker started, even if its call has ended.
   shut_out: List<Client> = [],  // Handsets that have lost their tokens. Their rings go on.
 }
 
@@ -1609,11 +1707,9 @@ fn World.is_viewed(self, topic: Topic) -> Bool {
   @clients.any(client => client.light == :unlocked and client.viewing == topic)
 }
 
-fn World.ringing_for(self, note: Note) -> Int {
+fn World.count_sounding(self) -> Int {
   now = now_ms()
-  (@clients + @shut_out).count(
-    client => client.rings_until.get(note) is some(until) and now < until
-  )
+  (@clients + @shut_out).count(client => client.rings_until.any((_, until) => now < until))
 }
 
 fn World.listen_and_check(edit self) {
@@ -1634,7 +1730,7 @@ fn World.listen_and_check(edit self) {
     )
   }
 
-  expect @posted.all(note => @ringing_for(note) <= 1)
+  expect @count_sounding() <= 1
 }
 
 fn Round.is_stale(self, at: Int) -> Bool { @arrivals.all((_, arrived) => at >= arrived + 300_000) }
@@ -1655,22 +1751,55 @@ fn World.drop_answered(edit self) {
   @rounds.retain((_, round) => not round.arrivals.is_empty())
 }
 
-// Gives out each turn that's due now, or before the next step.
+// The device that a call wants then, if it's due a turn.
+fn World.choice(self, round: Round, at: Int) -> Gadget? {
+  if round.is_stale(at) or round.turns.any(turn => at < turn.starts + 11_000) { return none }
+  Gadget.all
+    .filter(gadget => {
+      @clients[Int(gadget)].is_connected(at) and round.turns.all(turn => turn.gadget != gadget)
+    })
+    .max_by(gadget => @clients[Int(gadget)].rank(at))
+}
+
+fn World.begin_turns(edit self, at: Int) {
+  due = @rounds.filter((_, round) => @choice(round, at) is not none)
+  first = due.values().min_by(round => (round.turns.size, round.started)) else return
+  gadget = @choice(first, at) else panic("the call is due")
+  token = @clients[Int(gadget)].token
+  if @turns.any(turn => turn.token != token and at < turn.starts + 11_000) { return }
+
+  for topic, round in due {
+    if @choice(round, at) != gadget { continue }
+    number = round.arrivals.keys().max() else panic("a call has a message")
+    turn = Turn { gadget, token, number, starts: at }
+    @rounds[topic].turns.push(turn)
+    @turns.push(turn)
+  }
+}
+
+// The times at which a waiting turn could begin with no step to cause it.
+fn World.openings(self) -> List<Int> {
+  free = (@turns.last() else return []).starts + 11_000
+  changes = @turns.map(turn => turn.starts + 11_000)
+    + @clients.flat_map(client => [client.touched_at + 120_000, client.spoke_at + 60_000])
+    + @rounds.values().flat_map(round => round.arrivals.values().map(arrived => arrived + 300_000))
+  changes.filter(at => at <= free).sorted()
+}
+
+// Gives out each turn that can begin now, or before the next step.
 fn World.plan_turns(edit self) {
   @drop_answered()
-  for _, edit round in @rounds {
-    starts = if round.turns.last() is some(turn) { max(turn.starts + 11_000, @now) } else { @now }
-    if starts >= @now + step_ms or round.is_stale(starts) { continue }
-
-    waiting = Gadget.all.filter(gadget => {
-      @clients[Int(gadget)].is_connected(starts) and round.turns.all(turn => turn.gadget != gadget)
-    })
-
-    if waiting.max_by(gadget => @clients[Int(gadget)].rank(starts)) is some(gadget) {
-      number = round.arrivals.keys().max() else panic("a call has a message")
-      round.turns.push(Turn { gadget, token: @clients[Int(gadget)].token, number, starts })
-    }
+  @begin_turns(@now)
+  for at in @openings() {
+    if @now < at < @now + step_ms { @begin_turns(at) }
   }
+}
+
+// Whether every turn that has begun has been heard, and none begins or ends in the next 750 ms.
+fn World.is_settled(self) -> Bool {
+  not @openings().any(at => 0 <= at - @now < 750) and not @turns.any(turn => {
+    -700 < turn.starts - @now < 0 or -100 < turn.starts + 10_000 - @now < 750
+  })
 }
 
 fn World.check_who_rings(self) {
@@ -1710,9 +1839,9 @@ fn World.report(edit self, gadget: Gadget, light: Light, idle_seconds: Int, view
 
 // Stops using a device's connection, if it has one, and returns its name.
 fn World.abandon(edit self, gadget: Gadget) -> Text? {
-  edit client = @clients[Int(gadget)]
-  _ = try client.light.take()
-  client.connection
+  _ = try @clients[Int(gadget)].light.take()
+  @begin_turns(@now)  // A turn that was waiting for it doesn't wait for it to report again.
+  @clients[Int(gadget)].connection
 }
 
 // What an abandoned connection was sent, apart from hushes for turns that ended before this step.
@@ -1768,7 +1897,7 @@ fn World.post(edit self, note: Note) {
   }
 
   if @rounds.get(note.topic) is some(round) and round.is_closed(@now) { @end_call(note.topic) }
-  @rounds.get_or_insert(note.topic, Round {}).arrivals[note.number] = @now
+  @rounds.get_or_insert(note.topic, Round { started: @now }).arrivals[note.number] = @now
 }
 
 fn World.end_call(edit self, topic: Topic) {
@@ -1777,7 +1906,7 @@ fn World.end_call(edit self, topic: Topic) {
 }
 
 fn World.take_step(edit self, edit rng: random.Rng) {
-  (gadget, topic) = (Gadget.all[rng.below(3)], Topic.all[rng.below(2)])
+  (gadget, topic) = (Gadget.all[rng.below(3)], Topic.all[rng.below(3)])
   (setting, light) = (Setting.all[rng.below(3)], Light.all[rng.below(3)])
   viewing: Topic? = if rng.below(3) == 0 { topic } else { none }
   is_connected = @clients[Int(gadget)].light is not none
@@ -1819,6 +1948,11 @@ fn World.take_step(edit self, edit rng: random.Rng) {
       for each_gadget in Gadget.all { @disconnect(each_gadget) }
       restart()
       @must_not_ring.add_all(@posted)
+
+      // A ring from before a restart may overlap a new one.
+      @turns.clear()
+      for edit client in @clients { client.rings_until.clear() }
+      for edit client in @shut_out { client.rings_until.clear() }
     }
     38..=40 => if is_connected {
       @read(gadget, Note { topic, number: 1 + @posted.size + rng.below(12) })
@@ -1853,6 +1987,11 @@ test "whatever Ann and the backend do, her devices keep the rules" (seed: u64) {
 
     var world = World { clients, now: now_ms() }, rng = random.new(seed)
     for _ in 0..115 {
+      while not world.is_settled() {
+        world.plan_turns()
+        world.wait_for_next_step()
+      }
+
       world.take_step(edit rng)
       world.listen_and_check()
       world.plan_turns()

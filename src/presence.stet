@@ -26,6 +26,9 @@ fn Presence.likelihood(self, now: MonotonicTime) -> (Bool, MonotonicTime, Int) {
   (is_in_use, @last_active, wakefulness(@screen))
 }
 
+// The only time at which a device's rank can change without a report.
+pub fn Presence.goes_idle(self) -> MonotonicTime { @last_active + in_use_time }
+
 table wakefulness(screen: Screen) -> Int {
   :off      => 0
   :locked   => 1

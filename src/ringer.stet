@@ -1,10 +1,17 @@
-// Decides which of one person's devices rings, and for which conversations.
+// Decides which of one person's devices rings, and for which conversations. Only one handset sounds
+// at a time, though it may ring for several calls at once.
 import ./call { Call, Turn, pause }
 import ./devices { TokenHash }
 import ./names { MessageId, Name, Number }
 import ./presence { Presence }
 
-pub type Ringer { devices: Map<Text, Presence> = Map(), calls: Map<Name, Call> = Map() }
+pub type Ringer {
+  devices: Map<Text, Presence> = Map(),
+  calls: Map<Name, Call> = Map(),
+  calls_started: Int = 0,
+  // This outlasts its calls, since a handset that wasn't hushed in time may still be ringing.
+  latest_turn: Turn? = none,
+}
   // A conversation that's being viewed has nothing that could ring.
   claim every conversation, _ in @calls { not is_viewed(@devices, conversation) }
 
@@ -36,6 +43,7 @@ spec fn Ringer.differs_only_in(self, before: Ringer, conversation: Str) -> Bool 
 
 pub fn Ringer.is_finished(self, now: MonotonicTime) -> Bool {
   @calls.all((_, call) => call.is_over(now))
+    and (@latest_turn is not some(turn) or now - turn.ends >= pause)
 }
 
 // Call this once for each message, when it's first posted.
@@ -60,7 +68,11 @@ pub fn Ringer.announce(edit self, id: MessageId, now: MonotonicTime) {
 
   if is_viewed(@devices, id.conversation) or @has(id) { return }
   can_join = @calls.get(id.conversation) is some(call) and call.can_be_joined(now)
-  if not can_join { @calls[id.conversation] = Call() }
+  if not can_join {
+    @calls_started += 1
+    @calls[id.conversation] = Call(@calls_started)
+  }
+
   @calls[id.conversation].join(id.number, now)
 }
 
@@ -120,7 +132,35 @@ pub fn Ringer.forget_device(edit self, device: Str) {
   @devices.swap_remove(device)
 }
 
-// Begins each turn that's due, and returns whether there were any.
+// Of the calls that are due a turn, the one that goes first.
+fn Ringer.first_in_line(self, now: MonotonicTime) -> Name? {
+  claim if result is some(first) {
+    @calls.get(first) is some(call) and call.is_due(@devices, now)
+  }
+
+  // That's the one that has had fewest turns, and then the one that started first.
+  claim every _, other in @calls {
+    if other.is_due(@devices, now) {
+      result is some(first)
+        and @calls[first].turns.size <= other.turns.size
+        and (@calls[first].turns.size < other.turns.size or @calls[first].order <= other.order)
+    }
+  }
+
+  @calls.keys()
+    .filter(conversation => @calls[conversation].is_due(@devices, now))
+    .min_by(conversation => @calls[conversation].place_in_line())
+}
+
+// The turn that begins now, if any. If the first call's choice has to wait, so do all the others.
+fn Ringer.next_turn(self, now: MonotonicTime) -> Turn? {
+  first = try @first_in_line(now)
+  device = try @calls[first].choice(@devices, now)
+  turn = Turn(device, @devices[device].token_hash, now)
+  if @latest_turn is some(latest) and not latest.makes_way_for(turn) { none } else { turn }
+}
+
+// Begins the next turn at each call that chooses its device, and returns whether there was one.
 pub fn Ringer.advance(edit self, now: MonotonicTime) -> Bool {
   // A device that was told to ring keeps its turn until the end that it was told.
   claim every conversation, call in old @calls {
@@ -129,11 +169,11 @@ pub fn Ringer.advance(edit self, now: MonotonicTime) -> Bool {
     }
   }
 
-  // Every turn that's due begins, and a call is dropped only when it's over.
+  // Those calls all move on, and a call is dropped only when it's over.
+  spec begun = (old self).next_turn(now)
   claim every conversation, call in old @calls {
-    if call.choice(@devices, now) is some(device) {
-      @calls.get(conversation) is some(next)
-        and next.has_moved_on(call, Turn(device, @devices[device].token_hash, now))
+    if begun is some(turn) and call.choice(@devices, now) == turn.device {
+      @calls.get(conversation) is some(next) and next.has_moved_on(call, turn)
     } else if call.is_over(now) {
       not @calls.has(conversation)
     } else {
@@ -141,24 +181,19 @@ pub fn Ringer.advance(edit self, now: MonotonicTime) -> Bool {
     }
   }
 
-  claim result == any _, call in old @calls { call.is_due(@devices, now) }
+  claim result == (begun is not none)
   claim identical(@devices, old @devices)
   claim every conversation, _ in @calls { (old @calls).has(conversation) }
 
+  next = @next_turn(now)
   @calls.retain((_, call) => not call.is_over(now))
-
-  var has_begun = false
-  for _, edit call in @calls {
-    device = call.choice(@devices, now) else continue
-    if call.offer_turn(Turn(device, @devices[device].token_hash, now), @devices) {
-      has_begun = true
-    }
-  }
-
-  has_begun
+  turn = next else return false
+  @latest_turn = turn
+  for _, edit call in @calls { call.offer_turn(turn, @devices) }
+  true
 }
 
-// When the next turn ends or is due to begin, if nothing else happens first.
+// When the next turn ends or may be able to begin, if nothing else happens first.
 pub fn Ringer.next_change(self, now: MonotonicTime) -> MonotonicTime? {
   // Devices sleep until then, so it's never later than the end of a turn or of the pause after it.
   claim every _, call in @calls {
@@ -167,20 +202,27 @@ pub fn Ringer.next_change(self, now: MonotonicTime) -> MonotonicTime? {
     }
   }
 
+  // That goes for a turn that others are waiting on too, even if its own call has ended.
+  claim if @latest_turn is some(turn)
+      and now < turn.ends + 1s
+      and any _, call in @calls { call.is_due(@devices, now) } {
+    result is some(wakes) and wakes <= turn.ends + 1s
+  }
+
   claim if result is some(wakes) { wakes > now }
 
-  @calls
-    .filter_map((_, call) => {
-      turn = try call.turns.last()
-      if now < turn.ends {
-        turn.ends
-      } else if now < turn.ends + pause {
-        turn.ends + pause
-      } else {
-        none
-      }
-    })
-    .min()
+  var times = @calls.filter_map((_, call) => {
+    turn = try call.turns.last()
+    if now < turn.ends { turn.ends } else { turn.ends + pause }
+  })
+
+  // A turn waits for the sounding device to finish, or else to become its choice.
+  if @latest_turn is some(latest) and @calls.any((_, call) => call.is_due(@devices, now)) {
+    times.push(latest.ends + pause)
+    for _, device in @devices { times.push(device.goes_idle()) }
+  }
+
+  times.filter(time => time > now).min()
 }
 
 // Returns the messages that a device should be ringing for, each with the time when it has to stop.
@@ -197,7 +239,7 @@ pub fn Ringer.rings_on(
       and call.turns.last() is some(turn)
       and turn.device == device
       and turn.token_hash == token_hash
-      and now < ends == turn.ends
+      and turn.starts <= now < ends == turn.ends
   }
 
   // No turn is left out, unless the message that it names has been cleared.
@@ -207,7 +249,7 @@ pub fn Ringer.rings_on(
         and call.turns.last() is some(turn)
         and turn.device == device
         and turn.token_hash == token_hash
-        and now < turn.ends {
+        and turn.starts <= now < turn.ends {
       result.has(MessageId { conversation, number })
     }
   }
@@ -223,7 +265,7 @@ pub fn Ringer.rings_on(
   for conversation, call in @calls {
     if call.turns.last() is some(turn)
         and turn.is_for(device, token_hash)
-        and now < turn.ends
+        and turn.is_under_way(now)
         and call.named is some(number)
         and call.messages.has(number) {
       rings[MessageId { conversation, number }] = turn.ends
@@ -248,13 +290,15 @@ pub proof fn one_rings_at_a_time(
   }
 }
 
-// If a device is connected and none is viewing its conversation, a new call rings at once, on a
-// device that no other outranks. Nothing calls this.
+// If nothing else is ringing or waiting to, a device is connected and none is viewing its
+// conversation, a new message rings at once, on a device that no other outranks. Nothing calls
+// this.
 pub fn likeliest_rings_first(edit ringer: Ringer, id: MessageId, now: MonotonicTime) -> Bool {
   claim result
 
   if ringer.devices.is_empty()
-      or ringer.calls.has(id.conversation)
+      or not ringer.is_finished(now)
+      or ringer.has(id)
       or is_viewed(ringer.devices, id.conversation) {
     return true
   }

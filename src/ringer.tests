@@ -179,3 +179,60 @@ test "a call whose five minutes are up can be joined until its last turn is over
   ringer.announce(chat(2), at(arrives))
   expect ringer.rings_at(306s) == rings
 }
+
+// ## One device at a time
+
+const work = MessageId { conversation: "work", number: 1 }
+
+// The tablet has the turn at "chat" from 11 to 21, and "work" is waiting for the phone.
+fn work_waiting() -> Ringer {
+  var ringer = phone_ringing()
+  expect ringer.rings_at(11s) == "tablet chat 1"
+  ringer.announce(work, at(12s))
+  expect ringer.rings_at(12s) == "tablet chat 1"
+  ringer
+}
+
+test "a turn keeps the others waiting to its full end, even if its call or its device has gone" {
+  var ringer = work_waiting()
+  ringer.dismiss(message)
+  if each(false, true) { ringer.forget_device("tablet") }
+  expect ringer.rings_at(13s) == "" and ringer.next_change(at(13s)) == at(22s)
+  expect ringer.rings_at(22s - 1us) == "" and ringer.rings_at(22s) == "phone work 1"
+}
+
+test "a ringer isn't finished until a second after its latest turn, even with no calls" {
+  var ringer = phone_ringing()
+  ringer.clear(message)
+  expect not ringer.is_finished(at(11s - 1us)) and ringer.is_finished(at(11s))
+}
+
+test "a waiting turn's device is chosen afresh, and it begins at once if that one is sounding" {
+  var ringer = work_waiting()
+  (touched, at_15, at_22) = each(
+    ("laptop", "tablet chat 1", "laptop chat 1, laptop work 1"),
+    ("tablet", "tablet chat 1, tablet work 1", "tablet work 1"),
+  )
+  ringer.touch(touched, 15s)
+  expect ringer.rings_at(15s) == at_15 and ringer.rings_at(22s) == at_22
+}
+
+test "the devices look again when a waiting turn's choice stops being in use" {
+  var ringer = work_waiting()
+  ringer.touch("phone", 15s - 2m, :unlocked)
+  ringer.touch("tablet", 0s)
+  expect ringer.rings_at(13s) == "tablet chat 1" and ringer.next_change(at(13s)) == at(15s)
+  expect ringer.rings_at(15s) == "tablet chat 1, tablet work 1"
+}
+
+test "of two calls with as many turns, the one that started first goes first" {
+  var ringer = Ringer()
+  (first, second) = each((message, work), (work, message))
+  gone = MessageId { conversation: "gone", number: 1 }
+  for id in [gone, first, second] { ringer.announce(id, at(0s)) }
+  ringer.dismiss(gone)
+  expect ringer.first_in_line(at(0s)) is none
+
+  ringer.touch("phone", 0s)
+  expect ringer.first_in_line(at(0s)) == first.conversation
+}

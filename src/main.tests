@@ -234,7 +234,11 @@ test "a request that's saved just after a revocation is refused" {
       request("revoke", [("person", "ann"), ("device", "phone")]),
       enroll_request("ann", "phone", "private"),
     )
-    late = each(about("read", "chat", 1), request("set_privacy", [("privacy", "open")]))
+    late = each(
+      about("read", "chat", 1),
+      request("set_privacy", [("privacy", "open")]),
+      mute_request("chat", 60),
+    )
     _ = write_bytes("backend", "{removal}\n", 100ms)
     expect send("phone", late) == refusal("revoked")
 
@@ -243,6 +247,7 @@ test "a request that's saved just after a revocation is refused" {
     expect sign_in_device("thief", token) == refusal("bad_token")
     _ = sign_in_device("laptop", enroll("ann", "laptop"))
     expect ask("laptop", report_request("locked")) == "ok, show chat 1 Bob hello, ring chat 1"
+    expect send("laptop", list_mutes) == mutes_reply([])
   })
 }
 
@@ -866,6 +871,84 @@ test "when posts to different conversations race with reports, only one device s
   })
 }
 
+// ## Muting
+
+const list_mutes = `{"type":"list_mutes"}`
+
+fn mute_request(conversation: Str, seconds: Int) -> Text {
+  json.object()
+    .put("type", "mute")
+    .put("conversation", conversation)
+    .put("seconds", seconds)
+    .finish()
+}
+
+fn mutes_reply(mutes: [(Str, Int)]) -> Text {
+  items = mutes.map(((id, seconds)) => "\{\"conversation\":\"{id}\",\"seconds\":{seconds}}")
+  "\{\"type\":\"mutes\",\"mutes\":[{items.join(",")}]}"
+}
+
+test "a person may have 100 mutes in force" {
+  with_broker(() => {
+    _ = phone_and_laptop()
+    requests = List.filled_by(101, i => mute_request("c{i + 1}", 60))
+      + [("c101", 0), ("c1", 120), ("c2", 0), ("c101", 60)].map(
+        ((id, seconds)) => mute_request(id, seconds)
+      )
+    replies = List.filled(100, "ok") + ["error too_many_mutes", "ok", "ok", "ok", "ok"]
+    expect ask("laptop", requests.join("\n")) == replies.join(", ")
+
+    keep_reporting(now_ms(), 60s)
+    expect send("laptop", list_mutes) == mutes_reply([("c1", 60)])
+    expect ask("laptop", mute_request("c1", 31_536_001)) == "error bad_request"
+  })
+}
+
+test "a mute takes a whole number of seconds up to a year, and a list takes nothing" {
+  with_broker(() => {
+    _ = add_device("phone", "open", "locked")
+    expect send("phone", mute_request("lunch", 31_536_000)) == ok
+    expect send("phone", list_mutes)
+      == `{"type":"mutes","mutes":[{"conversation":"lunch","seconds":31536000}]}`
+
+    line = each(
+      mute_request("lunch", -1),
+      mute_request("my lunch", 60),
+      `{"type":"mute","conversation":"lunch","seconds":1.5}`,
+      `{"type":"mute","conversation":"lunch","seconds":"60"}`,
+      `{"type":"mute","conversation":"lunch"}`,
+      `{"type":"list_mutes","person":"bob"}`,
+    )
+    reply = write_bytes("phone", "{line}\n", 1s)
+    expect summarize(reply.bytes().utf8_lossy()) == "error bad_request" and reply.is_closed()
+  })
+}
+
+test "when two devices race for the last mute, just one gets it" {
+  with_broker(() => {
+    _ = phone_and_laptop()
+    _ = send("phone", List.filled_by(99, i => mute_request("c{i}", 600)).join("\n"))
+    replies = simulate(only: [], () => {
+      tasks.map(["phone", "laptop"], device => ask(device, mute_request(device, 600)))
+    })
+
+    expect replies.sorted() == ["error too_many_mutes", "ok"]
+    expect send("phone", list_mutes).count("conversation") == 100
+  })
+}
+
+test "whatever fails, a confirmed mute is kept, and only for its own person" {
+  with_broker(() => {
+    _ = sign_in_device("phone", enroll("ann", "phone"))
+    reply = simulate(() => send("phone", mute_request("lunch", 3600)))
+
+    restart()
+    for person in ["ann", "anna"] { _ = sign_in_device(person, enroll(person, "laptop")) }
+    expect reply != ok or send("ann", list_mutes).contains("lunch")
+    expect send("anna", list_mutes) == mutes_reply([])
+  })
+}
+
 // ## Connections
 
 test "a device's new connection replaces its old one, and starts with no screen" {
@@ -918,6 +1001,7 @@ test "a late request on a replaced connection can't undo what the new one has sa
     late = each(
       request("set_privacy", [("privacy", "open")]),
       report_request("unlocked", viewing: "work"),
+      mute_request("work", 60),
     )
     _ = write_bytes("phone", "{about("read", "chat", 1)}\n{late}\n", 100ms)
     _ = sign_in_device("phone again", token)

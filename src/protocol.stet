@@ -1,5 +1,6 @@
 // The requests and their replies. Each is one line of JSON, and README.md describes them.
 import json { Json }
+import ./mutes { MuteInForce, MuteSeconds }
 import ./names { MessageId, Name, Number }
 import ./privacy { Body, Privacy, Screen, Sender }
 import ./refusal { Refusal }
@@ -20,12 +21,16 @@ pub type DeviceRequest =
   | read(MessageId)
   | dismiss(MessageId)
   | set_privacy(SetPrivacy)
+  | mute(Mute)
+  | list_mutes
 
 pub data Report { screen: Screen, idle_seconds: u32, viewing: Name? = none }
 pub data SetPrivacy { privacy: Privacy }
+pub data Mute { conversation: Name, seconds: MuteSeconds }
 
-pub type Reply = ok | enrolled(Credentials) | welcome(Welcome) | error(Problem)
+pub type Reply = ok | enrolled(Credentials) | welcome(Welcome) | mutes(MuteList) | error(Problem)
 pub data Welcome { person: Text, device: Text, privacy: Privacy }
+pub data MuteList { mutes: List<MuteInForce> }
 pub data Problem { reason: Text, detail: Text? = none }
 
 pub SignIn is Json { tag = :member("type") }

@@ -6,6 +6,7 @@ pub table Refusal  | ends_connection: Bool {
   replaced         | true  // The device has signed in again on another connection.
   silent           | true  // The device has sent nothing for too long.
   too_many_devices | false
+  too_many_mutes   | false
   not_posted       | false  // A read came before its post, and there's no room for it to wait.
   unavailable      | true   // The broker is full, is stopping or couldn't save a change.
 }

@@ -6,10 +6,11 @@ import server/config
 import server/listener
 import ./devices { Caller, Devices }
 import ./live { Link, max_silence }
+import ./mutes { Mutes }
 import ./output { Output }
 import ./presence { Presence }
 import ./privacy { Screen }
-import ./protocol { DeviceRequest, Reply, Report, SetPrivacy, Welcome }
+import ./protocol { DeviceRequest, Mute, MuteList, Reply, Report, SetPrivacy, Welcome }
 import ./refusal { Refusal }
 import ./state { State, database }
 import ./tray { Notice, Tray }
@@ -87,7 +88,7 @@ fn Session.respond(edit self, request: DeviceRequest) -> Reply {
   claim identical(@caller, old @caller)
 
   // A connection that has been replaced gets no further, whatever it asks.
-  claim if succeeds or fails :not_posted { Link.check_in returned _ }
+  claim if succeeds or fails :not_posted or fails :too_many_mutes { Link.check_in returned _ }
   claim before Link.report(_, _) { Link.check_in returned _ }
 
   // A request is passed on as it was made, and only once the device's token has been checked again.
@@ -111,6 +112,17 @@ fn Session.respond(edit self, request: DeviceRequest) -> Reply {
     identical(setter, old @caller) and request == :set_privacy(SetPrivacy { privacy: setting })
   }
 
+  claim before State.mute(_, muter, conversation, seconds, _, _) {
+    identical(muter, old @caller)
+      and request is :mute(mute)
+      and mute.conversation == conversation
+      and mute.seconds == seconds
+  }
+
+  claim before Mutes.list(_, person, _) {
+    Devices.check_enrolled(_, old @caller) returned _ and person == (old @caller).person
+  }
+
   // None is confirmed unless it has been carried out.
   claim if succeeds {
     match request {
@@ -118,6 +130,8 @@ fn Session.respond(edit self, request: DeviceRequest) -> Reply {
       :read(_) => State.mark_read returned _
       :dismiss(_) => Link.dismiss returned _
       :set_privacy(_) => Devices.set_privacy returned _
+      :mute(_) => State.mute returned _
+      :list_mutes => Mutes.list returned _
     }
   }
 
@@ -139,6 +153,16 @@ fn Session.respond(edit self, request: DeviceRequest) -> Reply {
     :set_privacy(SetPrivacy { privacy }) => {
       state.save((saved, _) => saved.devices.set_privacy(@caller, privacy))
       live.wake_devices(@caller.person)  // The device may have reconnected during the save.
+    }
+    :mute(Mute { conversation, seconds }) => {
+      has_memory = config.has_memory_for_growth()
+      state.save((saved, tx) => {
+        if seconds == 0 { tx.allow_when_full() }
+        saved.mute(@caller, conversation, seconds, tx.now, has_memory)
+      })
+    }
+    :list_mutes => {
+      return :mutes(MuteList { mutes: database.state().mutes.list(@caller.person, Clock.now()) })
     }
   }
 

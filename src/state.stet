@@ -5,10 +5,15 @@ import server/saved_state
 import server/store
 import ./devices { Caller, Devices }
 import ./inboxes { Inboxes }
+import ./mutes { MuteSeconds, Mutes }
 import ./names { MessageId }
 import ./refusal { Refusal }
 
-pub type State { pub devices: Devices = Devices(), pub inboxes: Inboxes = Inboxes() }
+pub type State {
+  pub devices: Devices = Devices(),
+  pub inboxes: Inboxes = Inboxes(),
+  pub readonly mutes: Mutes = Mutes(),
+}
 
 pub State is store.Tables
 
@@ -51,6 +56,35 @@ pub fn State.mark_read(edit self, caller: Caller, id: MessageId, now: Moment, ha
 
   @devices.check_enrolled(caller)
   @inboxes.mark_read(caller.person, id, now, has_memory)
+}
+
+// This checks the token in the same change too.
+pub fn State.mute(
+  edit self,
+  caller: Caller,
+  conversation: Str,
+  seconds: MuteSeconds,
+  now: Moment,
+  has_memory: Bool,
+) {
+  claim if not (old @devices).accepts(caller) { fails :revoked and identical(self, old self) }
+
+  // A mute leaves every message and every device as it was.
+  claim identical(@inboxes, old @inboxes) and identical(@devices, old @devices)
+
+  // An enrolled device's mute is passed on as it was made, for its own person.
+  claim if (old @devices).accepts(caller) { Mutes.set called }
+  claim succeeds == (Mutes.set returned _)
+  claim before Mutes.set(_, person, muted, length, at, may_grow) {
+    person == caller.person
+      and muted == conversation
+      and length == seconds
+      and at == now
+      and may_grow == has_memory
+  }
+
+  @devices.check_enrolled(caller)
+  @mutes.set(caller.person, conversation, seconds, now, has_memory)
 }
 
 pub const database = saved_state.Database<State>.new()

@@ -48,6 +48,7 @@ The owner has confirmed these answers.
 - A waiting turn begins at once if the sounding device becomes its likeliest, as when a likelier one disconnects, or has signed in again and not yet reported.
 - A device that disconnects in its turn keeps it to the end. If it reconnects in time with the same token, it rings for the rest. One that loses its token in its turn is told `revoked` and not `hush`, so it rings to the end too.
 - A mute that has run out doesn't count toward the 100, and muting that conversation again is a new mute. Unmuting doesn't end a call.
+- A mute ends whatever call its conversation has just before the `ok`, even if the mute has run out by then, or another device has undone it.
 - A device that sends nothing for 60 seconds is disconnected with `silent`, and its last report counts until then. If a device disconnects while memory is short, its report may count for that long too.
 - A device that's behind with its notices is still heard, until 64 KB is waiting to be written to it. It's cut off if it stays stuck for 60 seconds. If its connection ends while it's far behind, it gets no goodbye.
 - A device's new connection replaces its old one, whose waiting requests are refused.

@@ -5,7 +5,6 @@ import server/config
 import server/listener
 import ./live
 import ./names { MessageId }
-import ./privacy { Message }
 import ./protocol { BackendRequest, Credentials, Enroll, Post, Reply, Revoke }
 import ./refusal { Refusal }
 import ./state { database }
@@ -44,7 +43,7 @@ fn respond(request: BackendRequest) -> Reply {
     :post(Post { person, conversation, number, sender, text }) => {
       id = MessageId { conversation, number }
       _arrival = live.begin_post(person, id)
-      _ = state.save((saved, tx) => saved.inboxes.post(person, id, Message(sender, text, tx.now)))
+      state.save((saved, tx) => saved.post(person, id, sender, text, tx.now))
       :ok
     }
   }

@@ -5,12 +5,11 @@ import shared_state { SharedState, Table, Tx, Visitor }
 import tasks
 import server/config
 import ./devices { TokenHash }
-import ./inboxes { Inboxes }
 import ./names { MessageId }
 import ./presence { Presence }
 import ./refusal { Refusal }
 import ./ringer { Ringer }
-import ./state { database }
+import ./state { State, database }
 
 // A device's last report can't be trusted for ever.
 pub const max_silence = 60s
@@ -62,27 +61,29 @@ fn Person.forget_silent_devices(edit self, now: MonotonicTime) {
   }
 }
 
-// The store says what has been read, so a read can't be missed here.
-fn Person.silence_cleared(edit self, inboxes: Inboxes, name: Str) {
+// The store says what has been read or muted, so neither can be missed here.
+fn Person.catch_up(edit self, saved: State, name: Str, date: Moment) {
+  for conversation in saved.mutes.muted(name, date) { @ringer.end_call(conversation) }
   for id in @ringer.messages() {
-    if not inboxes.is_unread(name, id) { @ringer.clear(id) }
+    if not saved.inboxes.is_unread(name, id) { @ringer.clear(id) }
   }
 }
 
 // Edits a person's row, and wakes their devices. A device can respond to a saved message before the
 // task that posted it runs again, so whichever of them gets here first announces it.
-fn People.update(edit self, edit tx: Tx, inboxes: Inboxes, name: Str, make_edit: fn(edit Person)) {
+fn People.update(edit self, edit tx: Tx, saved: State, name: Str, make_edit: fn(edit Person)) {
   edit person = @rows.get_or_insert(name, Person {})
   person.forget_silent_devices(Clock.monotonic())
 
   // This comes first, so that a new message doesn't join a call that has been read to its end.
-  person.silence_cleared(inboxes, name)
+  date = Clock.now()
+  person.catch_up(saved, name, date)
   if edit @arriving.get_to_edit(name) is some(posts) {
     for _, id in posts {
-      if inboxes.is_unread(name, id) { person.ringer.announce(id, Clock.monotonic()) }
+      if saved.may_ring(name, id, date) { person.ringer.announce(id, Clock.monotonic()) }
     }
 
-    posts.retain((_, id) => not inboxes.is_unread(name, id))
+    posts.retain((_, id) => not saved.inboxes.is_unread(name, id))
   }
 
   make_edit(edit person)
@@ -91,7 +92,7 @@ fn People.update(edit self, edit tx: Tx, inboxes: Inboxes, name: Str, make_edit:
 
 fn update(name: Str, make_edit: pure fn(edit Person) uses nothing) {
   saved = database.state()
-  shared_state.change(Live, (people, tx) => people.update(edit tx, saved.inboxes, name, make_edit))
+  shared_state.change(Live, (people, tx) => people.update(edit tx, saved, name, make_edit))
 }
 
 // Call this after saving a change that a person's devices may need to hear about.
@@ -147,11 +148,11 @@ pub fn begin_post(name: Str, id: MessageId) -> Arrival? {
 
 fn end_post(name: Str, number: Int) {
   saved = database.state()
-  shared_state.change(Live, (people, tx) => people.end_post(edit tx, saved.inboxes, name, number))
+  shared_state.change(Live, (people, tx) => people.end_post(edit tx, saved, name, number))
 }
 
-fn People.end_post(edit self, edit tx: Tx, inboxes: Inboxes, name: Str, number: Int) {
-  @update(edit tx, inboxes, name, _ => {})
+fn People.end_post(edit self, edit tx: Tx, saved: State, name: Str, number: Int) {
+  @update(edit tx, saved, name, _ => {})
   edit posts = @arriving.get_to_edit(name) else return
   posts.swap_remove(number)
   if posts.is_empty() { @arriving.remove(name) }
@@ -210,17 +211,22 @@ pub fn Link.report(self, latest: Presence) {
 // Ends the call that a message is in, and leaves its messages unread.
 pub fn Link.dismiss(self, id: MessageId) { update(@person, person => person.ringer.dismiss(id)) }
 
+// Call this after saving a mute. It ends the conversation's call even if the mute is already over.
+pub fn Link.end_call(self, conversation: Str) {
+  update(@person, person => person.ringer.end_call(conversation))
+}
+
 // What a device should be ringing for, which holds until `next_change` or a new version.
 pub data Outlook { rings: Map<MessageId, MonotonicTime>, next_change: MonotonicTime?, version: Int }
 
 // No timer moves a ring. Each connected device looks again at `next_change`, and the first to do so
 // moves it for them all, so one that's waiting to save holds up no other.
-pub fn Link.look(self, token_hash: TokenHash, inboxes: Inboxes, now: MonotonicTime) -> Outlook {
+pub fn Link.look(self, token_hash: TokenHash, saved: State, now: MonotonicTime) -> Outlook {
   shared_state.change(Live, (people, tx) => {
     people.check_current(self)
     edit person = people.rows.at_to_edit(@person)
     person.forget_silent_devices(now)
-    person.silence_cleared(inboxes, @person)
+    person.catch_up(saved, @person, Clock.now())
     if person.ringer.advance(now) { person.wake_devices(edit tx, @person) }
 
     Outlook {

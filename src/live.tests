@@ -9,9 +9,9 @@ test "a person is forgotten once no device is connected and nothing can ring" {
   var people = People {}, tx = Tx.for_test()
   now = Clock.monotonic()
   phone = Connection { number: 1, last_heard: now + 5m }
-  people.update(edit tx, Inboxes(), "connected", person => person.connections["phone"] = phone)
-  people.update(edit tx, Inboxes(), "wanted", person => person.ringer.announce(message, now))
-  people.update(edit tx, Inboxes(), "gone", _ => {})
+  people.update(edit tx, State {}, "connected", person => person.connections["phone"] = phone)
+  people.update(edit tx, State {}, "wanted", person => person.ringer.announce(message, now))
+  people.update(edit tx, State {}, "gone", _ => {})
 
   people.remove_unneeded_rows(now + 4m)
   expect people.rows.keys().sorted() == ["connected", "wanted"]
@@ -20,34 +20,64 @@ test "a person is forgotten once no device is connected and nothing can ring" {
 }
 
 test "a message is announced once, when it's saved, and ahead of the next edit" {
-  var people = People {}, tx = Tx.for_test(), inboxes = Inboxes()
+  var people = People {}, tx = Tx.for_test(), saved = State {}
   people.arriving.put("ann", Map.of_pairs([(1, message), (2, message)]))
-  people.update(edit tx, inboxes, "ann", _ => {})
+  people.update(edit tx, saved, "ann", _ => {})
   expect people.rows.at("ann").ringer.messages() == []
 
-  expect inboxes.post("ann", message, Message("Bob", "hello", Moment.epoch()))
-  people.update(edit tx, inboxes, "ann", ann => {
+  expect saved.inboxes.post("ann", message, Message("Bob", "hello", Moment.epoch()))
+  people.update(edit tx, saved, "ann", ann => {
     expect ann.ringer.messages() == [message]
     ann.ringer.dismiss(message)
   })
 
-  people.update(edit tx, inboxes, "ann", _ => {})
+  people.update(edit tx, saved, "ann", _ => {})
   expect people.rows.at("ann").ringer.messages() == []
 }
 
 test "a post that isn't saved is forgotten, and doesn't stop another of that message" {
-  var people = People {}, tx = Tx.for_test(), inboxes = Inboxes()
+  var people = People {}, tx = Tx.for_test(), saved = State {}
   people.arriving.put("ann", Map.of_pairs([(1, message), (2, message)]))
-  people.end_post(edit tx, inboxes, "ann", 1)
+  people.end_post(edit tx, saved, "ann", 1)
 
   is_second_saved = each(true, false)
   if is_second_saved {
-    expect inboxes.post("ann", message, Message("Bob", "hello", Moment.epoch()))
+    expect saved.inboxes.post("ann", message, Message("Bob", "hello", Moment.epoch()))
   }
 
-  people.end_post(edit tx, inboxes, "ann", 2)
+  people.end_post(edit tx, saved, "ann", 2)
   expect people.rows.at("ann").ringer.messages().has(message) == is_second_saved
   expect people.arriving.is_empty()
+}
+
+// Mutes "chat" for Ann, from some time ago.
+fn State.mute_chat(edit self, seconds: Int, ago: Duration = 0s) {
+  @mutes.set("ann", "chat", seconds, Clock.now() - ago, has_memory: true)
+}
+
+test "a message that's saved in a mute never rings, even if that ends before it's announced" {
+  var people = People {}, tx = Tx.for_test(), saved = State {}
+  people.arriving.put("ann", Map.of_pairs([(1, message)]))
+  (seconds, is_unmuted) = each((1, false), (600, true))
+  saved.mute_chat(seconds, ago: 2s)
+  saved.post("ann", message, "Bob", "hello", Clock.now() - 2s)
+  if is_unmuted { saved.mute_chat(0) }
+
+  people.end_post(edit tx, saved, "ann", 1)
+  expect people.rows.at("ann").ringer.messages() == [] and saved.inboxes.is_unread("ann", message)
+}
+
+test "a saved mute ends a call, even if its device's task never gets to say so" {
+  var people = People {}, tx = Tx.for_test(), saved = State {}
+  people.arriving.put("ann", Map.of_pairs([(1, message)]))
+  saved.post("ann", message, "Bob", "hello", Clock.now())
+  if each(false, true) {
+    people.update(edit tx, saved, "ann", _ => {})
+  }
+
+  saved.mute_chat(600)
+  people.end_post(edit tx, saved, "ann", 1)
+  expect people.rows.at("ann").ringer.messages() == []
 }
 
 // ## Lost cleanups
@@ -70,7 +100,7 @@ fn post_message() {
 }
 
 fn Link.is_ringing(self) -> Bool {
-  @look(sha256.sha256(@device), database.state().inboxes, Clock.monotonic()).rings.has(message)
+  @look(sha256.sha256(@device), database.state(), Clock.monotonic()).rings.has(message)
 }
 
 test "a viewer that has vanished keeps the others quiet for just its minute" {

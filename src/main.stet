@@ -12,17 +12,20 @@ import server/listener
 import server/saved_state
 import ./inboxes
 import ./live { Live }
+import ./mutes
 import ./privacy
 import ./session
 import ./state { database }
 import ./talk
 import ./tray
 
-// These are the only ways to mark a message as read, or to make a copy of one, so their claims
-// cover the whole broker.
+// These are the only ways to post a message, to mark one as read, to make a copy of one or to mute,
+// so their claims cover the whole broker.
+claim never uses inboxes.Inboxes.post except [state.State.post]
 claim never uses inboxes.Inboxes.mark_read except [state.State.mark_read]
 claim never uses privacy.Message.copy_for except [tray.Tray.update_copies]
 claim never uses tray.Tray.update_copies except [session.Session.send_notices_and_wait]
+claim never uses mutes.Mutes.set except [state.State.mute]
 
 data Options is cli.Cli {
   listen: net.Address,  // where the backend and the devices connect

@@ -657,6 +657,7 @@ const household = ["phone", "laptop", "tablet"]
 // Listens to some devices, and keeps a log of when they ring. Times count from its creation.
 type Watch {
   began_ms: Int,
+  tokens: List<Text> = [],
   devices: List<Text> = [],
   reported_ms: Int = 0,
   rings: List<Text> = [],               // Such as "phone: lunch 1 from 0 to 10".
@@ -665,8 +666,8 @@ type Watch {
 
 // Connects Ann's devices, and returns a watch on them.
 fn Watch.new() -> Watch {
-  for rank, device in household { _ = add_device(device, "discreet", "locked", 60 * rank) }
-  Watch { began_ms: now_ms(), devices: household.map(device => "{device}") }
+  tokens = List.filled_by(3, rank => add_device(household[rank], "discreet", "locked", 60 * rank))
+  Watch { began_ms: now_ms(), tokens, devices: household.map(device => "{device}") }
 }
 
 fn Watch.elapsed_ms(self) -> Int { now_ms() - @began_ms }
@@ -886,6 +887,102 @@ fn mute_request(conversation: Str, seconds: Int) -> Text {
 fn mutes_reply(mutes: [(Str, Int)]) -> Text {
   items = mutes.map(((id, seconds)) => "\{\"conversation\":\"{id}\",\"seconds\":{seconds}}")
   "\{\"type\":\"mutes\",\"mutes\":[{items.join(",")}]}"
+}
+
+test "a mute hushes a call, outlasts a restart, and keeps only its own person's messages quiet" {
+  sim.set_max_delay(0ms)  // The last post comes just as the mute runs out.
+  with_broker(() => {
+    var watch = Watch()
+    watch.post(0, "lunch", 1)
+    watch.until(2)
+    expect send("laptop", mute_request("lunch", 600)) == ok
+    watch.until(100)
+
+    scenarios.kill()
+    start([])
+    for connection in ["backend", "phone", "laptop", "tablet"] { scenarios.close(connection) }
+    sign_in_backend("backend")
+    watch.devices.clear()
+    for rank, device in household { watch.connect(device, watch.tokens[rank]) }
+    watch.until(302)
+    expect send("tablet", list_mutes) == mutes_reply([("lunch", 300)])
+
+    watch.until(600)
+    _ = sign_in_device("bob's phone", enroll("bob", "phone", "discreet"))
+    expect send("bob's phone", report_request("locked")) == ok
+    watch.post(601, "lunch", 2)
+    post("bob", "lunch", 2)
+    expect heard("bob's phone") == "show lunch 2, ring lunch 2"
+    watch.post(602, "lunch", 3)
+    watch.until(613)
+
+    expect send("tablet", list_mutes) == mutes_reply([])
+    expect watch.rings == ["phone: lunch 1 from 0 to 2", "phone: lunch 3 from 602 to 612"]
+    for device in household {
+      expect watch.told[device].last_items(2) == ["show lunch 2 at 601", "show lunch 3 at 602"]
+    }
+  })
+}
+
+test "unmuting, a refused mute and a mute of another conversation all leave a call alone" {
+  with_broker(() => {
+    _ = phone_and_laptop()
+    _ = send("laptop", List.filled_by(100, i => mute_request("c{i}", 600)).join("\n"))
+    post("ann", "lunch", 1)
+    expect_shown_and_rung("lunch 1")
+
+    (conversation, seconds, reply) =
+      each(("lunch", 0, ok), ("lunch", 60, refusal("too_many_mutes")), ("c1", 60, ok))
+    expect send("laptop", mute_request(conversation, seconds)) == reply
+    expect_no_notices()
+    wait(11s)
+    expect heard("laptop") == "ring lunch 1"
+  })
+}
+
+test "a mute ends a call even if it has run out by the time that it's saved" {
+  with_broker(() => {
+    _ = ring_phone()
+    set_disk_fault(:slow(2s))
+    expect send("laptop", mute_request("chat", 1)) == ok
+    expect heard("phone") == "hush chat 1"
+    wait(30s)
+    expect_no_notices()
+  })
+}
+
+test "when a mute races with a post, the message is shown and nothing is left ringing" {
+  with_broker(() => {
+    _ = phone_and_laptop()
+    reply = race_with_post(() => ask("laptop", mute_request("chat", 600)))
+    (phone, laptop) = (heard("phone"), reply + heard("laptop"))
+    expect phone.count("show chat 2") == 1 and not is_ringing(phone)
+    expect laptop.count("show chat 2") == 1 and not laptop.contains("ring")
+
+    expect send("phone", mute_request("chat", 0)) == ok
+    wait(30s)
+    expect_no_notices()
+  })
+}
+
+test "a post and an unmute that are saved together take effect in order" {
+  with_broker(() => {
+    _ = phone_and_laptop()
+    expect send("laptop", mute_request("chat", 600)) == ok
+    posting = ("backend", post_request("ann", "chat", 1))
+    unmuting = ("laptop", mute_request("chat", 0))
+    (first, second, rings) = each((posting, unmuting, 0), (unmuting, posting, 1))
+
+    // The phone's save holds up the next two, which then end together.
+    set_disk_fault(:slow(1s))
+    for (connection, line) in [("phone", mute_request("work", 600)), first, second] {
+      _ = write_bytes(connection, "{line}\n", 100ms)
+    }
+
+    simulate(only: [], () => wait(5s))
+    told = heard("phone") + heard("laptop")
+    expect told.count("show chat 1") == 2 and told.count("ring") == rings
+  })
 }
 
 test "a person may have 100 mutes in force" {
@@ -1419,7 +1516,17 @@ test "nothing that Ann does changes what Anna is sent, though their ids are the 
     expect heard("ann's laptop") == "show chat 1 Bob secret, show chat 2 Bob secret"
 
     hush = "hush chat 1"
-    match each("nothing", "view", "read", "dismiss", "set", "reconnect", "revoke", "enroll") {
+    match each(
+      "nothing",
+      "view",
+      "read",
+      "dismiss",
+      "mute",
+      "set",
+      "reconnect",
+      "revoke",
+      "enroll",
+    ) {
       "view" => {
         expect ask("ann's laptop", report_request("unlocked", viewing: "chat")) == "ok"
         expect heard("ann's phone") == hush
@@ -1427,6 +1534,7 @@ test "nothing that Ann does changes what Anna is sent, though their ids are the 
       "read" => expect ask("ann's phone", about("read", "chat", each(2, 3)))
         == "ok, clear chat 1, clear chat 2, {hush}"
       "dismiss" => expect ask("ann's phone", about("dismiss", "chat", 1)) == "ok, hush chat 1"
+      "mute" => expect ask("ann's phone", mute_request("chat", 600)) == "ok, {hush}"
       "set" => expect set_privacy("ann's phone", "open").count("secret") == 2
       "reconnect" => expect summarize(sign_in_device("ann's phone again", anns_token)) == "welcome"
       "revoke" => revoke("ann", "phone")
@@ -1732,11 +1840,13 @@ data EarlyRead { number: Int, date: Int }
 
 type World {
   clients: List<Client>,
-  now: Int,              // When this step began.
-  clock_ahead: Int = 0,  // How far the date has been moved on, which ages only the early reads.
+  now: Int,  // When this step began.
+  // How far the date has been moved on, which ages only early reads and mutes.
+  clock_ahead: Int = 0,
   posted: Set<Note> = Set(),
   was_read: Set<Note> = Set(),
   waiting: Map<Topic, EarlyRead> = Map(),
+  muted_until: Map<Topic, Int> = Map(),  // By the date.
   must_not_ring: Set<Note> = Set(),
   rounds: Map<Topic, Round> = Map(),
   turns: List<Turn> = [],       // Every turn since the broker started, even if its call has ended.
@@ -1975,7 +2085,7 @@ fn World.post(edit self, note: Note) {
   }
 
   if not @posted.add(note) or @was_read.has(note) { return }
-  if @is_viewed(note.topic) {
+  if @is_viewed(note.topic) or @date() < (@muted_until.get(note.topic) else 0) {
     @must_not_ring.add(note)
     return
   }
@@ -1997,7 +2107,7 @@ fn World.take_step(edit self, edit rng: random.Rng) {
   recent = copy rng.choice(@posted.keys().last_items(6))
   date = @date()
   @waiting.retain((_, early) => date - early.date < 300_000)
-  match rng.below(45) {
+  match rng.below(48) {
     0..=9 => @post(Note { topic, number: 1 + @posted.size + rng.below(8) })
     10..=19 => @report(gadget, light, rng.below(200), viewing)
     20..=22 => if is_connected and recent is some(note) { @read(gadget, note) }
@@ -2045,6 +2155,12 @@ fn World.take_step(edit self, edit rng: random.Rng) {
       jump_ms = 60_000 * (1 + rng.below(5))
       scenarios.move_clock(Duration.from_ms(jump_ms))
       @clock_ahead += jump_ms
+    }
+    43..=45 => if is_connected {
+      seconds = [0, 0, 1, 20, 600][rng.below(5)]
+      @tell(gadget, mute_request(topic.name, seconds))
+      @muted_until[topic] = date + seconds * 1000
+      if seconds > 0 { @end_call(topic) }
     }
     else => {}
   }

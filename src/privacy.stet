@@ -27,15 +27,25 @@ pub type Sender = Text where it.size <= 256, "must be at most 256 bytes"
 pub type Body = Text where it.size <= 4096, "must be at most 4096 bytes"
 
 // Other modules can get at the sender and the text only through `copy_for`.
-pub type Message { sender: Sender, text: Body, pub readonly posted_at: Moment }
+pub type Message {
+  sender: Sender,
+  text: Body,
+  pub readonly posted_at: Moment,
+  pub readonly arrived_muted: Bool = false,
+}
 
 pub Message is store.Row
 
-pub fn Message.new(sender: Sender, text: Body, posted_at: Moment) -> Message {
+pub fn Message.new(
+  sender: Sender,
+  text: Body,
+  posted_at: Moment,
+  arrived_muted: Bool = false,
+) -> Message {
   // The claims about copies go by these fields, so text that got into `sender` would pass them.
   claim result.sender == sender and result.text == text
 
-  Message { sender, text, posted_at }
+  Message { sender, text, posted_at, arrived_muted }
 }
 
 // A message as one device is sent it.

@@ -95,12 +95,18 @@ pub fn Ringer.clear(edit self, id: MessageId) {
   if call.messages.is_empty() { @calls.swap_remove(id.conversation) }
 }
 
+pub fn Ringer.end_call(edit self, conversation: Str) {
+  claim @differs_only_in(old self, conversation) and not @calls.has(conversation)
+
+  @calls.swap_remove(conversation)
+}
+
 // Ends the call that a message is in, for good.
 pub fn Ringer.dismiss(edit self, id: MessageId) {
   claim @differs_only_in(old self, id.conversation)
   claim if (old self).has(id) { not @calls.has(id.conversation) } else { identical(self, old self) }
 
-  if @has(id) { @calls.swap_remove(id.conversation) }
+  if @has(id) { @end_call(id.conversation) }
 }
 
 // Opening a conversation counts as responding to its call.

@@ -130,7 +130,7 @@ fn Session.respond(edit self, request: DeviceRequest) -> Reply {
       :read(_) => State.mark_read returned _
       :dismiss(_) => Link.dismiss returned _
       :set_privacy(_) => Devices.set_privacy returned _
-      :mute(_) => State.mute returned _
+      :mute(mute) => State.mute returned _ and (mute.seconds == 0 or Link.end_call returned _)
       :list_mutes => Mutes.list returned _
     }
   }
@@ -160,6 +160,8 @@ fn Session.respond(edit self, request: DeviceRequest) -> Reply {
         if seconds == 0 { tx.allow_when_full() }
         saved.mute(@caller, conversation, seconds, tx.now, has_memory)
       })
+
+      if seconds > 0 { @link.end_call(conversation) }
     }
     :list_mutes => {
       return :mutes(MuteList { mutes: database.state().mutes.list(@caller.person, Clock.now()) })
@@ -191,7 +193,7 @@ fn Session.send_notices_and_wait(edit self, edit connection: listener.Connection
   // Nothing waits between here and the send, so the notices are true as they leave.
   now = Clock.monotonic()
   privacy = database.state().devices.privacy_of(@caller)
-  outlook = @link.look(@caller.token_hash, database.state().inboxes, now)
+  outlook = @link.look(@caller.token_hash, database.state(), now)
   if @screen is some(screen) and not @output.is_blocked() {
     before = @tray
 

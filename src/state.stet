@@ -7,12 +7,13 @@ import ./devices { Caller, Devices }
 import ./inboxes { Inboxes }
 import ./mutes { MuteSeconds, Mutes }
 import ./names { MessageId }
+import ./privacy { Body, Message, Sender }
 import ./refusal { Refusal }
 
 pub type State {
   pub devices: Devices = Devices(),
   pub inboxes: Inboxes = Inboxes(),
-  pub readonly mutes: Mutes = Mutes(),
+  pub mutes: Mutes = Mutes(),
 }
 
 pub State is store.Tables
@@ -34,6 +35,28 @@ pub State is saved_state.Stored {
     // This one is only proved, since testing it would read every message.
     proved require if before.inboxes.is_valid() { after.inboxes.is_valid() }
   }
+}
+
+// Whether the conversation is muted is saved with the message, since the mute may have ended by the
+// time that the message is announced.
+pub fn State.post(edit self, person: Str, id: MessageId, sender: Sender, text: Body, now: Moment) {
+  // A mute never keeps a message from its inbox, and changes nothing in it but that.
+  claim Inboxes.post called
+  claim before Inboxes.post(_, recipient, posted, message) {
+    recipient == person
+      and posted == id
+      and message == Message(sender, text, now, (old @mutes).is_muted(person, id.conversation, now))
+  }
+
+  is_muted = @mutes.is_muted(person, id.conversation, now)
+  _ = @inboxes.post(person, id, Message(sender, text, now, is_muted))
+}
+
+// Whether a message is unread, and its conversation is neither muted nor was when it arrived.
+pub fn State.may_ring(self, person: Str, id: MessageId, now: Moment) -> Bool {
+  @inboxes.unread_message(person, id) is some(message)
+    and not message.arrived_muted
+    and not @mutes.is_muted(person, id.conversation, now)
 }
 
 // The token is checked in the same change, since a revocation may be saved just ahead of it.

@@ -12,6 +12,7 @@ BACKEND_TOKEN = os.urandom(16).hex()
 OK = {"type": "ok"}
 UNAVAILABLE = {"type": "error", "reason": "unavailable"}
 NOT_POSTED = {"type": "error", "reason": "not_posted"}
+TOO_MANY_MUTES = {"type": "error", "reason": "too_many_mutes"}
 
 
 class Client:
@@ -120,6 +121,48 @@ def check_most_waiting_reads(backend):
     assert devices[0].next_of("show")["conversation"] == "last"
 
 
+def check_most_mutes(backend):
+    """The most devices race for a person's 100 mutes, with the longest ids and the longest time."""
+    person, year = "m" * 64, 31_536_000
+    devices = [connect_device(backend.enroll(person, f"{i:064}")) for i in range(16)]
+    conversations = ['"' * 61 + f"{i:03}" for i in range(160)]
+
+    def mute_ten(i):
+        own = conversations[10 * i : 10 * i + 10]
+        return [devices[i].ask("mute", conversation=each, seconds=year) for each in own]
+
+    with ThreadPoolExecutor(16) as pool:
+        replies = sum(pool.map(mute_ten, range(16)), [])
+    assert (replies.count(OK), replies.count(TOO_MANY_MUTES)) == (100, 60)
+
+    muted = [each for each, reply in zip(conversations, replies) if reply == OK]
+    for device in devices:
+        mutes = device.ask("list_mutes")["mutes"]
+        assert [mute["conversation"] for mute in mutes] == muted
+        assert all(year - 60 < mute["seconds"] <= year for mute in mutes)
+
+    for conversation in muted:
+        backend.post(person, conversation, 1)
+    for device in devices:
+        assert [device.next().get("conversation") for _ in muted] == muted
+        assert device.ask("list_mutes")["type"] == "mutes"  # No ring came before it.
+
+
+def check_most_calls(backend):
+    """A full inbox of calls rings on one of the most devices, and then all moves to the next."""
+    person = "c" * 64
+    tokens = [backend.enroll(person, f"{i:064}") for i in range(16)]
+    for i in range(500):
+        backend.post(person, f"{i:064}", 1)
+    devices = [connect_device(token, idle_seconds=60 * i) for i, token in enumerate(tokens)]
+    for device in devices[:2]:
+        assert len({device.next_of("ring")["conversation"] for _ in range(500)}) == 500
+
+    for device in devices[2:]:
+        assert [device.next()["type"] for _ in range(500)] == ["show"] * 500
+        assert device.ask("list_mutes")["type"] == "mutes"  # No ring came before it.
+
+
 def check_many_people(backend):
     people = [f"person-{i}" for i in range(200)]
     phones = [connect_device(backend.enroll(person, "phone"), "unlocked") for person in people]
@@ -197,10 +240,36 @@ def check_waiting_read_at_full_memory(phone):
     assert phone.ask("report", screen="locked", idle_seconds=0) == OK
 
 
+def mute_lunch(backend):
+    phone = connect_device(backend.enroll("max", "phone"))
+    assert phone.ask("mute", conversation="lunch", seconds=600) == OK
+    return phone
+
+
+def check_mutes_at_full_memory(phone):
+    """No mute can be added, but one that's in force can be replaced or ended."""
+    for i in range(10):
+        assert ask_for_many_people("enroll", device=f"{i:063}", privacy="open") == UNAVAILABLE
+        if (reply := phone.ask("mute", conversation=f"work-{i}", seconds=600)) != OK:
+            break
+    assert reply == TOO_MANY_MUTES
+
+    for conversation, seconds in [("lunch", 3600), ("family", 0), ("lunch", 0)]:
+        assert phone.ask("mute", conversation=conversation, seconds=seconds) == OK
+    assert len(phone.ask("list_mutes")["mutes"]) == i
+
+
 broker = start_broker()
 try:
     backend = Client("backend", BACKEND_TOKEN)
-    checks = [check_ring_moves, check_largest_inbox, check_most_waiting_reads, check_many_people]
+    checks = [
+        check_ring_moves,
+        check_largest_inbox,
+        check_most_waiting_reads,
+        check_most_mutes,
+        check_most_calls,
+        check_many_people,
+    ]
     for check in checks:
         began = time.monotonic()
         check(backend)
@@ -231,7 +300,9 @@ try:
     broker = start_broker("small", STET_MEMORY="96M")
     check_abandoned_connections(Client("backend", BACKEND_TOKEN))
     early_reader = read_early(Client("backend", BACKEND_TOKEN))
+    muter = mute_lunch(Client("backend", BACKEND_TOKEN))
     check_full_memory(token)
     check_waiting_read_at_full_memory(early_reader)
+    check_mutes_at_full_memory(muter)
 finally:
     broker.kill()

@@ -34,7 +34,7 @@ pub fn Mutes.muted(self, person: Str, now: Moment) -> List<Text> {
     result.has(conversation) == @is_muted(person, conversation, now)
   }
 
-  @ends.keys_in(:under(person)).filter(key => @is_muted(key.0, key.1, now)).map(key => key.1)
+  @ends.keys_in(:under(person)).filter(key => @is_muted(person, key.1, now)).map(key => key.1)
 }
 
 // Each has the seconds that are left, rounded up.

@@ -68,7 +68,8 @@ fn Call.has_rested(self, time: Duration, now: MonotonicTime) -> Bool {
 }
 
 pub fn Call.is_over(self, now: MonotonicTime) -> Bool {
-  claim result == (not @has_recent_message(now) and @has_rested(0s, now))
+  spec are_all_old = every _, arrived in @messages { now - arrived >= 5m }
+  claim result == (are_all_old and every turn in @turns { turn.ends <= now })
 
   not @has_recent_message(now) and @has_rested(0s, now)
 }

@@ -11,9 +11,38 @@ pub type Ringer {
   calls_started: Int = 0,
   // This outlasts its calls, since a handset that wasn't hushed in time may still be ringing.
   latest_turn: Turn? = none,
+  history: ProofOnly<List<Turn>> = proof_only([]),  // Every turn that has begun, at any call.
 }
+  // There's always a second between two handsets' turns, whatever became of their calls.
+  claim every first in @history {
+    every second in @history { are_compatible(first, second) }
+  }
+  claim every _, call in @calls {
+    if call.turns.last() is some(turn) { @history.has(turn) }
+  }
+  claim every turn in @history { @latest_turn is some(latest) and is_covered_by(turn, latest) }
+  claim if @latest_turn is some(latest) { latest.ends == latest.starts + 10s }
+
+  // Calls are numbered in the order that they started.
+  claim every _, call in @calls { call.order <= @calls_started }
+
   // A conversation that's being viewed has nothing that could ring.
   claim every conversation, _ in @calls { not is_viewed(@devices, conversation) }
+
+spec fn are_compatible(first: Turn, second: Turn) -> Bool {
+  (first.device == second.device and first.token_hash == second.token_hash)
+    or second.starts - first.ends >= 1s
+    or first.starts - second.ends >= 1s
+}
+
+// Whoever waits for the latest turn has waited for this one too.
+spec fn is_covered_by(turn: Turn, latest: Turn) -> Bool {
+  if turn.device == latest.device and turn.token_hash == latest.token_hash {
+    turn.ends <= latest.ends
+  } else {
+    latest.starts - turn.ends >= 1s
+  }
+}
 
 fn is_viewed(devices: Map<Text, Presence>, conversation: Str) -> Bool {
   devices.any((_, device) => device.is_viewing(conversation))
@@ -36,12 +65,20 @@ fn Ringer.has(self, id: MessageId) -> Bool {
 }
 
 spec fn Ringer.differs_only_in(self, before: Ringer, conversation: Str) -> Bool {
-  identical(@devices, before.devices) and every other: Name {
-    other == conversation or identical(@calls.get(other), before.calls.get(other))
-  }
+  identical(@devices, before.devices)
+    and @latest_turn == before.latest_turn
+    and @history == before.history
+    and every other: Name {
+      other == conversation or identical(@calls.get(other), before.calls.get(other))
+    }
 }
 
 pub fn Ringer.is_finished(self, now: MonotonicTime) -> Bool {
+  // A finished ringer may be forgotten, so no turn can still be holding up another.
+  claim if result {
+    every turn in @history { now - turn.ends >= 1s }
+  }
+
   @calls.all((_, call) => call.is_over(now))
     and (@latest_turn is not some(turn) or now - turn.ends >= pause)
 }
@@ -58,11 +95,16 @@ pub fn Ringer.announce(edit self, id: MessageId, now: MonotonicTime) {
     @calls.get(id.conversation) is some(call)
       and call.messages.get(id.number) == now
       and if (old @calls).get(id.conversation) is some(was) and was.can_be_joined(now) {
-        call.turns == was.turns and call.named == was.named and every other: Number {
-          other == id.number or call.messages.get(other) == was.messages.get(other)
-        }
+        call.turns == was.turns
+          and call.named == was.named
+          and call.order == was.order
+          and every other: Number {
+            other == id.number or call.messages.get(other) == was.messages.get(other)
+          }
       } else {
-        call.turns.is_empty() and call.messages.size == 1
+        call.turns.is_empty()
+          and call.messages.size == 1
+          and every _, earlier in old @calls { earlier.order < call.order }
       }
   }
 
@@ -86,6 +128,7 @@ pub fn Ringer.clear(edit self, id: MessageId) {
     (old @calls).get(id.conversation) is some(was)
       and call.turns == was.turns
       and call.named == was.named
+      and call.order == was.order
       and not call.messages.is_empty()
       and every number, arrived in call.messages { was.messages.get(number) == arrived }
   }
@@ -116,6 +159,7 @@ pub fn Ringer.report(edit self, device: Str, take latest: Presence) {
     other == device or @devices.get(other) == (old @devices).get(other)
   }
 
+  claim @history == old @history
   claim every conversation: Name {
     if (old latest).is_viewing(conversation) {
       not @calls.has(conversation)
@@ -130,7 +174,7 @@ pub fn Ringer.report(edit self, device: Str, take latest: Presence) {
 
 pub fn Ringer.forget_device(edit self, device: Str) {
   // Its turns stand, since it may still be ringing.
-  claim not @devices.has(device) and identical(@calls, old @calls)
+  claim not @devices.has(device) and identical(@calls, old @calls) and @history == old @history
   claim every other: Text {
     other == device or @devices.get(other) == (old @devices).get(other)
   }
@@ -160,6 +204,22 @@ fn Ringer.first_in_line(self, now: MonotonicTime) -> Name? {
 
 // The turn that begins now, if any. If the first call's choice has to wait, so do all the others.
 fn Ringer.next_turn(self, now: MonotonicTime) -> Turn? {
+  claim if @first_in_line(now) is none { result is none }
+
+  // It's ten seconds for the first call's own choice, unless another handset is in the way.
+  claim if @first_in_line(now) is some(first)
+      and @calls[first].choice(@devices, now) is some(device) {
+    token_hash = @devices[device].token_hash
+    must_wait = @latest_turn is some(latest)
+      and now - latest.ends < 1s
+      and not (latest.device == device and latest.token_hash == token_hash and latest.starts <= now)
+    if must_wait {
+      result is none
+    } else {
+      result == Turn { device, token_hash, starts: now, ends: now + 10s }
+    }
+  }
+
   first = try @first_in_line(now)
   device = try @calls[first].choice(@devices, now)
   turn = Turn(device, @devices[device].token_hash, now)
@@ -188,6 +248,7 @@ pub fn Ringer.advance(edit self, now: MonotonicTime) -> Bool {
   }
 
   claim result == (begun is not none)
+  claim @history == if begun is some(turn) { old @history + [turn] } else { old @history }
   claim identical(@devices, old @devices)
   claim every conversation, _ in @calls { (old @calls).has(conversation) }
 
@@ -195,6 +256,7 @@ pub fn Ringer.advance(edit self, now: MonotonicTime) -> Bool {
   @calls.retain((_, call) => not call.is_over(now))
   turn = next else return false
   @latest_turn = turn
+  @history = proof_only(@history + [turn])
   for _, edit call in @calls { call.offer_turn(turn, @devices) }
   true
 }
@@ -281,7 +343,8 @@ pub fn Ringer.rings_on(
   rings
 }
 
-// Two devices are never told to ring for one message at once, even if only their tokens differ.
+// Two devices are never told to ring at once, whatever the messages, and even if only their tokens
+// differ.
 pub proof fn one_rings_at_a_time(
   ringer: Ringer,
   first: (Text, TokenHash),
@@ -290,10 +353,8 @@ pub proof fn one_rings_at_a_time(
 ) {
   require first != second
 
-  claim every id: MessageId {
-    not (ringer.rings_on(first.0, first.1, now).has(id)
-      and ringer.rings_on(second.0, second.1, now).has(id))
-  }
+  claim ringer.rings_on(first.0, first.1, now).is_empty()
+    or ringer.rings_on(second.0, second.1, now).is_empty()
 }
 
 // If nothing else is ringing or waiting to, a device is connected and none is viewing its

@@ -63,8 +63,30 @@ fn Person.forget_silent_devices(edit self, now: MonotonicTime) {
 
 // The store says what has been read or muted, so neither can be missed here.
 fn Person.catch_up(edit self, saved: State, name: Str, date: Moment) {
-  for conversation in saved.mutes.muted(name, date) { @ringer.end_call(conversation) }
-  for id in @ringer.messages() {
+  // Just the messages that are unread and unmuted stay in their calls.
+  claim every id: MessageId {
+    @ringer.has(id)
+      == ((old @ringer).has(id)
+        and saved.inboxes.is_unread(name, id)
+        and not saved.mutes.is_muted(name, id.conversation, date))
+  }
+
+  muted = saved.mutes.muted(name, date)
+  for done, conversation in muted {
+    invariant every id: MessageId {
+      @ringer.has(id) == ((old @ringer).has(id) and not muted[..done].has(id.conversation))
+    }
+
+    @ringer.end_call(conversation)
+  }
+
+  ids = @ringer.messages()
+  for done, id in ids {
+    invariant every other: MessageId {
+      @ringer.has(other)
+        == (ids.has(other) and (saved.inboxes.is_unread(name, other) or not ids[..done].has(other)))
+    }
+
     if not saved.inboxes.is_unread(name, id) { @ringer.clear(id) }
   }
 }
@@ -72,6 +94,11 @@ fn Person.catch_up(edit self, saved: State, name: Str, date: Moment) {
 // Edits a person's row, and wakes their devices. A device can respond to a saved message before the
 // task that posted it runs again, so whichever of them gets here first announces it.
 fn People.update(edit self, edit tx: Tx, saved: State, name: Str, make_edit: fn(edit Person)) {
+  // A message that arrived in a mute never gets into a call.
+  claim before Ringer.announce(_, id, _) {
+    saved.inboxes.unread_message(name, id) is some(message) and not message.arrived_muted
+  }
+
   edit person = @rows.get_or_insert(name, Person {})
   person.forget_silent_devices(Clock.monotonic())
 
@@ -221,12 +248,26 @@ pub data Outlook { rings: Map<MessageId, MonotonicTime>, next_change: MonotonicT
 
 // No timer moves a ring. Each connected device looks again at `next_change`, and the first to do so
 // moves it for them all, so one that's waiting to save holds up no other.
-pub fn Link.look(self, token_hash: TokenHash, saved: State, now: MonotonicTime) -> Outlook {
+pub fn Link.look(
+  self,
+  token_hash: TokenHash,
+  saved: State,
+  now: MonotonicTime,
+  date: Moment,
+) -> Outlook {
+  // Nothing rings for a conversation that's muted, or for a message that has been read.
+  claim if succeeds {
+    every id, _ in result.rings {
+      not saved.mutes.is_muted(@person, id.conversation, date)
+        and saved.inboxes.is_unread(@person, id)
+    }
+  }
+
   shared_state.change(Live, (people, tx) => {
     people.check_current(self)
     edit person = people.rows.at_to_edit(@person)
     person.forget_silent_devices(now)
-    person.catch_up(saved, @person, Clock.now())
+    person.catch_up(saved, @person, date)
     if person.ringer.advance(now) { person.wake_devices(edit tx, @person) }
 
     Outlook {

@@ -100,7 +100,7 @@ fn post_message() {
 }
 
 fn Link.is_ringing(self) -> Bool {
-  @look(sha256.sha256(@device), database.state(), Clock.monotonic()).rings.has(message)
+  @look(sha256.sha256(@device), database.state(), Clock.monotonic(), Clock.now()).rings.has(message)
 }
 
 test "a viewer that has vanished keeps the others quiet for just its minute" {

@@ -14,6 +14,7 @@ import ./inboxes
 import ./live { Live }
 import ./mutes
 import ./privacy
+import ./ringer
 import ./session
 import ./state { database }
 import ./talk
@@ -26,6 +27,9 @@ claim never uses inboxes.Inboxes.mark_read except [state.State.mark_read]
 claim never uses privacy.Message.copy_for except [tray.Tray.update_copies]
 claim never uses tray.Tray.update_copies except [session.Session.send_notices_and_wait]
 claim never uses mutes.Mutes.set except [state.State.mute]
+
+// Likewise, this is the only way for a message to get into a call.
+claim never uses ringer.Ringer.announce except [live.People.update]
 
 data Options is cli.Cli {
   listen: net.Address,  // where the backend and the devices connect

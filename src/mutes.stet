@@ -39,9 +39,15 @@ pub fn Mutes.muted(self, person: Str, now: Moment) -> List<Text> {
 
 // Each has the seconds that are left, rounded up.
 pub fn Mutes.list(self, person: Str, now: Moment) -> List<MuteInForce> {
+  claim result.map(mute => mute.conversation) == @muted(person, now)
+  claim every mute in result {
+    @ends.row((person, mute.conversation)) is some(ends)
+      and (mute.seconds - 1) * 1_000_000 < (ends - now).micros() <= mute.seconds * 1_000_000
+  }
+
   @muted(person, now).map(conversation => {
     ends = @ends.get((person, conversation)) else panic("a muted conversation has a row")
-    MuteInForce { conversation, seconds: (ends - now).round_up(1s).seconds() }
+    MuteInForce { conversation, seconds: (ends - now).micros().ceil_div(1_000_000) }
   })
 }
 

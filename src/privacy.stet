@@ -44,6 +44,7 @@ pub fn Message.new(
 ) -> Message {
   // The claims about copies go by these fields, so text that got into `sender` would pass them.
   claim result.sender == sender and result.text == text
+  claim result.arrived_muted == arrived_muted
 
   Message { sender, text, posted_at, arrived_muted }
 }

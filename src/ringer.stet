@@ -52,15 +52,30 @@ pub fn Ringer.new() -> Ringer { Ringer {} }
 
 // The messages that are in a call.
 pub fn Ringer.messages(self) -> List<MessageId> {
+  claim every id: MessageId { result.has(id) == @has(id) }
+
   var ids = List<MessageId>()
   for conversation, call in @calls {
-    for number, _ in call.messages { ids.push(MessageId { conversation, number }) }
+    invariant every id: MessageId { ids.has(id) == (@has(id) and not _rest.has(id.conversation)) }
+
+    spec earlier = ids
+    for number, _ in call.messages {
+      invariant every id: MessageId {
+        ids.has(id)
+          == (earlier.has(id)
+            or (id.conversation == conversation
+              and call.messages.has(id.number)
+              and not _rest.has(id.number)))
+      }
+
+      ids.push(MessageId { conversation, number })
+    }
   }
 
   ids
 }
 
-fn Ringer.has(self, id: MessageId) -> Bool {
+pub fn Ringer.has(self, id: MessageId) -> Bool {
   @calls.get(id.conversation) is some(call) and call.messages.has(id.number)
 }
 

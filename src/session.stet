@@ -184,7 +184,7 @@ fn Session.send_notices_and_wait(edit self, edit connection: listener.Connection
 
   // Rings are made from the turns that it has just looked up for its own token.
   claim before Tray.update_rings(_, rings, at) {
-    last Link.look(_, token_hash, _, looked_at) returned seen
+    last Link.look(_, token_hash, _, looked_at, _) returned seen
       and token_hash == (old @caller).token_hash
       and identical(seen.rings, rings)
       and looked_at == at
@@ -193,7 +193,7 @@ fn Session.send_notices_and_wait(edit self, edit connection: listener.Connection
   // Nothing waits between here and the send, so the notices are true as they leave.
   now = Clock.monotonic()
   privacy = database.state().devices.privacy_of(@caller)
-  outlook = @link.look(@caller.token_hash, database.state(), now)
+  outlook = @link.look(@caller.token_hash, database.state(), now, Clock.now())
   if @screen is some(screen) and not @output.is_blocked() {
     before = @tray
 

@@ -1,6 +1,6 @@
 # Ring One Device First
 
-A notification broker for a social network. It copies each message to all of a person's devices, in the form that each one's privacy setting allows, and tells just the likeliest one to ring. If nobody responds, the ring moves to the next device. Reading the message anywhere clears it everywhere.
+A notification broker for a social network. It copies each message to all of a person's devices, in the form that each one's privacy setting allows, and tells just the likeliest one to ring. If nobody responds, the ring moves to the next device. Reading the message anywhere clears it everywhere. A busy conversation rings as one, only one device sounds at a time, and a conversation can be muted.
 
 ## Try it
     stet build
@@ -25,10 +25,24 @@ The first to connect rings, and 11 seconds later the ring moves to the other. Th
 The broker doesn't encrypt its connections, so outside one machine, put it behind a TLS proxy and use a random token. `BACKEND_TOKENS` may hold several, separated by commas.
 
 ## Who rings
+A message that would ring starts a *call* for its conversation, or joins the one that's there. One that arrives while its conversation is muted, or is open on an unlocked screen, never rings.
 - A device that's in use comes first, which means unlocked and touched in the last two minutes. Next is the one that was touched most recently. In a tie, unlocked comes before locked, and locked before off.
-- Each connected device gets one turn of 10 seconds, with a second between turns. The next device is chosen when its turn is due.
+- Each connected device gets one turn of 10 seconds at a call, with a second between turns. A turn's `ring` and `hush` name the highest number that was in the call when it began.
+- Joining adds no turn and lengthens none. But a message that arrives 60 seconds or more after the call's latest turn ended starts a new call in its place.
+- A message that's cleared leaves its call, and a ring that names it is hushed. Any that remain go on to the next turn, which comes no sooner.
+- A call ends, and its ring is hushed, when it has no messages left, any of them is dismissed, or its conversation is viewed or muted. Once its newest message is five minutes old, no turn begins, and it ends with its last turn.
 - A turn belongs to the token that it began under. A new handset that's enrolled under that device's name gets its copies but not the rest of the turn, and counts as having had it. The next turn comes no sooner.
-- A message stops ringing for good once any device reads it, dismisses it or has its conversation open on an unlocked screen. If that's open when the message arrives, it never rings.
+
+Only one handset sounds at a time, though it may ring for several calls at once.
+- A turn waits until a second after any other handset's. That one counts to its full end, even if it was hushed, or its handset disconnected or lost its token.
+- A turn's device is chosen when it can begin, and never because that one is sounding.
+- Of the turns that are due, the call that has had fewest goes first, and then the one that started first. Others that choose the same device begin with it.
+- **A restart forgets all calls and turns,** so a ring from before it may overlap a new one.
+
+## Muting
+- A `mute` counts for all of a person's devices, and lasts that long by the clock, even across a restart. The conversation needn't have messages yet. Its messages are shown and cleared as usual.
+- It replaces any earlier mute there. Zero seconds only unmutes, and is never refused for want of room.
+- A person may have 100 mutes in force. One more is refused with `too_many_mutes` and changes nothing, and so is a new one once memory is 70% full. Replacing one still works.
 
 ## Reading a message before it's posted
 A `read` is early if its number is higher than any that has been posted in that conversation for that person.
@@ -63,8 +77,10 @@ Each line is a JSON object with a `type`. The first signs in, within 10 seconds.
 | `device` | `token` | Signs in. The reply is `welcome`, with `person`, `device` and `privacy`. Drop all copies and rings then: what's still unread follows the first report. |
 | `report` | `screen`, `idle_seconds`, optionally `viewing` | `screen` is `off`, `locked` or `unlocked`, and `viewing` is the conversation on display. Send it after signing in, at each change, and every 30 seconds. |
 | `read` | `conversation`, `number` | Reads that message and the earlier ones in its conversation, even if they haven't been posted yet. Send it again if it got no reply. |
-| `dismiss` | `conversation`, `number` | Ends the ring, and leaves the message unread. |
+| `dismiss` | `conversation`, `number` | Ends the call that the message is in, and leaves its messages unread. |
 | `set_privacy` | `privacy` | Saves a new setting. |
+| `mute` | `conversation`, `seconds` | Saves a mute of 0 to 31,536,000 whole seconds. |
+| `list_mutes` | | The reply is like `{"type":"mutes","mutes":[{"conversation":"lunch","seconds":3600}]}`. It lists those in force, in order of id, with the seconds left rounded up. |
 
 Between replies, a device is sent notices. Each has a `conversation` and a `number`.
 
@@ -75,40 +91,42 @@ Between replies, a device is sent notices. Each has a `conversation` and a `numb
 | `ring` | `for_ms` | Make a sound, and stop after that long even if the connection is lost. |
 | `hush` | | Stop the sound. |
 
-A refusal is an `error` with a `reason`. The connection stays open after `too_many_devices` and `not_posted`. It's closed after `bad_request` (which has a `detail`), `bad_token`, `revoked`, `replaced`, `silent` and `unavailable`. After `unavailable`, the change may or may not have been saved. A device that's far behind with its notices is disconnected without the `error`.
+A refusal is an `error` with a `reason`. The connection stays open after `too_many_devices`, `too_many_mutes` and `not_posted`. It's closed after `bad_request` (which has a `detail`), `bad_token`, `revoked`, `replaced`, `silent` and `unavailable`. After `unavailable`, the change may or may not have been saved. A device that's far behind with its notices is disconnected without the `error`.
 
 An id is 1 to 64 printable ASCII characters with no spaces, and a number is from 1 to 2^53 − 1. A sender may have 256 bytes, a text 4,096 and a line 32 KB. A person may have 16 devices and 500 unread messages. NOTES.md has the finer rules.
 
 ## What's proved
 The numbers are those of the rules in NOTES.md. The proofs take the word of Stet's store, and say nothing of a call that panics.
 
-1. **One ring at a time.** The devices' turns at a message never overlap, no device gets two, and a `ring` is made only for the rest of that device's turn, under the token that the turn began with. That a message's turns start just once is only tested.
-2. **No ring for a conversation that's being viewed,** going by the reports that the broker has taken in. Viewing a conversation, or dismissing a message, ends just those rings, and a `hush` is made for each. A report or a dismissal that races with the post is only tested.
+1. **One device sounds at a time.** There's always a second between two handsets' turns, whatever their calls, and even if those have ended. A `ring` is made only for the rest of that device's turn, under the token that the turn began with. That the broker remembers a person's turns until they're over is only tested.
+2. **No ring for a conversation that's being viewed,** going by the reports that the broker has taken in. Viewing a conversation, or dismissing a message in its call, ends just that call, and a `hush` is made for its ring. A report or a dismissal that races with the post is only tested.
 3. **Read stays read.** Any unread message can be read. That removes exactly the messages that the `read` covers, and no change that the broker saves can bring one back. A post that a waiting read covers is read for good and displaces nothing, and no change loses a read that's still waiting. An early read is refused only if it would begin a wait that there's no room for. Counting a person's waits, and measuring memory, are only tested. A device's next batch of notices clears just the copies that are no longer unread.
 4. **No text for a locked private screen.** A copy holds just what the table above says. It's made for the screen of the connection's latest accepted report, and for a setting that has just been looked up. A `set_privacy` is confirmed only once the store has been given that setting. Taking in waiting reports before sending is only tested.
 5. **Every device gets a copy.** A new message is kept and every other stays, except that a full inbox gives up exactly one: the first in a busiest conversation. That's the new one only if a later one in its conversation got there first. Each batch that's sent whole brings a device closer to having every unread message in the right form, and the last completes that. Choosing among conversations that are as busy, and surviving a crash, are only tested.
-6. **The likeliest rings first, and then the next.** Devices rank as "Who rings" says. Whenever the broker looks at a person's rings, each turn that's due begins, on the connected device that ranks highest among those that haven't had one. Its `ring` is made once it has the copy. The time that's set for looking again is no later than the end of any turn or pause. Waking up then is only tested.
-7. **Only your own devices.** A token signs in just as the device that it's enrolled for. Once it's revoked or replaced, it can't sign in, and a connection that's still open can't report, read, dismiss or change its setting, or have a copy made for it. A device is shown, and can read, only its own person's messages, and what's posted to or read by someone else makes no difference to those. Enrolling, revoking or setting one device changes no other's token or setting. The backend's sign-in, and keeping two people's reports and rings apart, are only tested.
+6. **The likeliest rings first, and then the next.** Devices rank as "Who rings" says. Whenever the broker looks at a person's rings, the call that's first in line begins its turn, unless another handset is in the way. That's on the connected device that ranks highest among those that haven't had one, and every other call that's due and chooses that device begins too. Each names its highest number, and its `ring` is made once the device has that copy. The time that's set for looking again is no later than the end of any turn or pause that matters. Waking up then, or when a waiting turn's device stops being in use, is only tested.
+7. **Only your own devices.** A token signs in just as the device that it's enrolled for. Once it's revoked or replaced, it can't sign in, and a connection that's still open can't report, read, dismiss, mute, list mutes or change its setting, or have a copy made for it. A device is shown, and can read, only its own person's messages, and what's posted to or read by someone else makes no difference to those. Enrolling, revoking or setting one device changes no other's token or setting. The backend's sign-in, and keeping two people's reports and rings apart, are only tested.
 8. **A wrong number stops hiding messages.** A wait is timed from the change that saves it, and an equal or lower read doesn't extend it. Once it's five minutes old it hides no new post, and it never marks a conversation as read beyond the highest number posted.
+9. **One turn each at a call.** No device gets two. A message joins its call or starts a new one just as "Who rings" says, and joining or leaving changes no turn. That a message is put in a call just once is only tested.
+10. **No ring for a muted conversation.** When the broker looks at a person's rings, it finds none for a conversation that's muted. A message that arrives in a mute is saved as such, never gets into a call, and goes to its inbox like any other. A mute lasts for just its seconds and changes no other that's in force, and only a new one that there's no room for is refused. A list has just the mutes in force, with their seconds rounded up. Its order, measuring memory, surviving a crash, and using the latest mutes and the right date are only tested.
 
 ## What's only tested
 Besides what's named above, the proofs stop where requests are parsed and where notices are written, except that no notice of a batch is tried after one that didn't fit. These are only tested too:
 - Passing the backend's requests to the store.
-- Passing reports, dismissals, reads and the time to the right person's ringer, and its turns to the right device.
+- Passing reports, dismissals, reads, mutes and the time to the right person's ringer, and its turns to the right device.
 - Waking a connection, replacing one, dropping a silent one and forgetting its report.
 - Hearing a device that's behind, and making again the notices that didn't fit in its socket.
 - Keeping tokens off the disk, and tokens and texts out of the log.
 
-The tests run the whole broker on a simulated network and disk, with races and failures. They also play random days in a person's life, and compare each device's copies and rings with a model after every step. test/run.py drives the built program with the largest inbox and the most waiting reads, and until its memory is full.
+The tests run the whole broker on a simulated network and disk, with races and failures. They also play random days in a person's life, and compare each device's copies and rings with a model after every step. test/run.py drives the built program with the largest inbox and the most waiting reads, calls and mutes, and until its memory is full.
 
-The broker can't know what's still on the wire. Copies that it began to send before it took in a lock report may have text, and on a slow link that can be a whole backlog. So a private device should hide any text that comes between its report and the `ok`. Likewise, a `ring` that the network delays by over a second may overlap the next device's until its `hush` arrives.
+The broker can't know what's still on the wire. Copies that it began to send before it took in a lock report may have text, and on a slow link that can be a whole backlog. So a private device should hide any text that comes between its report and the `ok`. Likewise, a `ring` that the network delays by over a second may overlap the next device's until its `hush` arrives. And a device that has disconnected or lost its token can't be hushed, so it rings to the end of its turn.
 
 ## The code
 | In src/ | Job |
 |-|-|
 | main, talk, protocol, refusal, names | Starting up, signing in and the lines of the protocol |
 | backend, session | One connection from the backend, or from a device |
-| state, devices, inboxes, early_reads | What's saved on disk |
-| live, ringer, presence | Who is connected, and who rings |
+| state, devices, inboxes, early_reads, mutes | What's saved on disk |
+| live, ringer, call, presence | Who is connected, and who rings |
 | tray, privacy, output | What each device is told, and writing it without waiting |
 | proofs/inboxes | The longer proofs about inboxes |

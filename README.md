@@ -103,7 +103,7 @@ The numbers are those of the rules in NOTES.md. The proofs take the word of Stet
 3. **Read stays read.** Any unread message can be read. That removes exactly the messages that the `read` covers, and no change that the broker saves can bring one back. A post that a waiting read covers is read for good and displaces nothing, and no change loses a read that's still waiting. An early read is refused only if it would begin a wait that there's no room for. Counting a person's waits, and measuring memory, are only tested. A device's next batch of notices clears just the copies that are no longer unread.
 4. **No text for a locked private screen.** A copy holds just what the table above says. It's made for the screen of the connection's latest accepted report, and for a setting that has just been looked up. A `set_privacy` is confirmed only once the store has been given that setting. Taking in waiting reports before sending is only tested.
 5. **Every device gets a copy.** A new message is kept and every other stays, except that a full inbox gives up exactly one: the first in a busiest conversation. That's the new one only if a later one in its conversation got there first. Each batch that's sent whole brings a device closer to having every unread message in the right form, and the last completes that. Choosing among conversations that are as busy, and surviving a crash, are only tested.
-6. **The likeliest rings first, and then the next.** Devices rank as "Who rings" says. Whenever the broker looks at a person's rings, the call that's first in line begins its turn, unless another handset is in the way. That's on the connected device that ranks highest among those that haven't had one, and every other call that's due and chooses that device begins too. Each names its highest number, and its `ring` is made once the device has that copy. The time that's set for looking again is no later than the end of any turn or pause that matters. Waking up then, or when a waiting turn's device stops being in use, is only tested.
+6. **The likeliest rings first, and then the next.** Devices rank as "Who rings" says. Whenever the broker looks at a person's rings, the call that's first in line begins its turn, unless another handset is in the way. That's on the connected device that ranks highest among those that haven't had one, and every other call that's due and chooses that device begins too. Each names its highest number, and its `ring` is made once the device has that copy. The time that's set for looking again is no later than the end of any call's turn or pause, or of the pause that a call is waiting for. Waking up then, or when a waiting turn's device stops being in use, is only tested.
 7. **Only your own devices.** A token signs in just as the device that it's enrolled for. Once it's revoked or replaced, it can't sign in, and a connection that's still open can't report, read, dismiss, mute, list mutes or change its setting, or have a copy made for it. A device is shown, and can read, only its own person's messages, and what's posted to or read by someone else makes no difference to those. Enrolling, revoking or setting one device changes no other's token or setting. The backend's sign-in, and keeping two people's reports and rings apart, are only tested.
 8. **A wrong number stops hiding messages.** A wait is timed from the change that saves it, and an equal or lower read doesn't extend it. Once it's five minutes old it hides no new post, and it never marks a conversation as read beyond the highest number posted.
 9. **One turn each at a call.** No device gets two. A message joins its call or starts a new one just as "Who rings" says, and joining or leaving changes no turn. That a message is put in a call just once is only tested.

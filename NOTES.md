@@ -3,12 +3,13 @@
 ## Open questions
 These are the answers that the program gives for now.
 
-- **Should new conversations be able to hold the ring on one device?** They can, since a new call has had the fewest turns. If one starts at least every 11 seconds, only the likeliest device sounds, and a call that waits out its five minutes never reaches the next.
-- **Should a ring wait for the copy that it names?** It does, and a backlog keeps its order. A ring now names its call's highest number, so a device on a very slow link can spend its turn receiving the earlier ones. Sending that copy first would prevent it, but would change how copies are shown.
+- **What if a device passes once its call's newest message is five minutes old?** The call is then over, as it would be had the turn run out, so the next message starts a new one. I take it that its age ends it, and not the pass. No other device would have had a turn either way.
 
 ## Settled questions
 The owner has confirmed these answers.
 
+- **Should new conversations be able to hold the ring on one device?** They can, since a new call has had the fewest turns. If one starts at least every 11 seconds, only the likeliest device sounds, and a call that waits out its five minutes never reaches the next.
+- **Should a ring wait for the copy that it names?** Yes, but not for a whole backlog. That copy goes ahead of any others that the device hasn't been sent.
 - **What if the machine's clock is changed while a read is waiting, or a mute is in force?** Both go by the clock, so setting it back an hour makes them an hour longer, and setting it forward cuts them short.
 - **Is it enough that a device hides text that was already on the wire?** Yes. On a slow link, a whole backlog can be in the network's buffers when the screen locks, so README.md asks the device to hide text until its `ok`. Having devices confirm each batch would cut that to 16 copies, but nothing can cut it to none.
 - **Should a ring say when it ends, and not how long it lasts?** It says how long, so one that the network delays by over a second can overlap the next device's until its `hush` arrives. An end time would prevent that, but needs the devices' clocks to be right.
@@ -32,6 +33,8 @@ The owner has confirmed these answers.
 8. A read of a number that no post reaches stops hiding new messages after five minutes. This is the only exception to rule 3.
 9. No device gets two turns at one call, however many messages join it.
 10. Nothing rings for a conversation that I've muted, and its messages still reach all my devices.
+11. A pass never reads or clears a message, and never ends its call.
+12. A device can pass only its own turn.
 
 ## Other rules
 - When a person has 500 unread messages, a new one displaces the first in their busiest conversation, or the oldest if several are as busy. That one is cleared as if it had been read. This is the only exception to rule 5.
@@ -42,10 +45,13 @@ The owner has confirmed these answers.
 - An early read that replaces a waiting one doesn't begin a new wait, so neither limit refuses it. Once a wait has ended, it doesn't count toward the 100, and the same number can wait again.
 - A message arrives when it's saved. A dismissal that comes before then does nothing.
 - A call's newest message is the last to arrive of those that are still in it, whatever its number. Until that's five minutes old, a device that connects can have a turn.
-- A call that has had no turn can be joined for as long as it lasts. The 60 seconds after a turn count from its full end, even if it was hushed.
+- A call that has had no turn can be joined for as long as it lasts. The 60 seconds after a turn count from its full end, even if it was hushed, unless it was passed.
 - A call that starts in another's place has only the new message. Dismissing a message that's in no call does nothing.
 - If a new message displaces the last one in its own conversation's call, that call ends, and the new message starts another.
 - A waiting turn begins at once if the sounding device becomes its likeliest, as when a likelier one disconnects, or has signed in again and not yet reported.
+- A pass ends one turn at one call. The next device still waits for that handset's other turns, including any that were hushed without being passed.
+- A device can pass its turn on a new connection with the same token, even before it has been told to ring again.
+- A pass's `hush` comes straight after its `ok`, however far behind the device is, and whatever it asks next.
 - A device that disconnects in its turn keeps it to the end. If it reconnects in time with the same token, it rings for the rest. One that loses its token in its turn is told `revoked` and not `hush`, so it rings to the end too.
 - A mute that has run out doesn't count toward the 100, and muting that conversation again is a new mute. Unmuting doesn't end a call.
 - A mute ends whatever call its conversation has just before the `ok`, even if the mute has run out by then, or another device has undone it.
@@ -53,5 +59,5 @@ The owner has confirmed these answers.
 - A device that's behind with its notices is still heard, until 64 KB is waiting to be written to it. It's cut off if it stays stuck for 60 seconds. If its connection ends while it's far behind, it gets no goodbye.
 - A device's new connection replaces its old one, whose waiting requests are refused.
 - When a screen or a setting changes what a copy may hold, the device's unread messages are shown again in the new form.
-- A backlog is sent in order of conversation id, and then of number.
+- A backlog is sent in order of conversation id, and then of number. Copies that rings are waiting for go first, in that order too. One that the device already has in another form keeps its place.
 - A request with an unknown field is refused. A connection is closed if a line takes over 30 seconds to arrive.

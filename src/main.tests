@@ -758,7 +758,7 @@ test "a call lasts until its newest message is five minutes old" {
     watch.connect("laptop", laptop)
     watch.until(615)
 
-    expect watch.told["phone"] == ["show lunch 1 at 400", "show lunch 2 at 400"]
+    expect watch.told["phone"] == ["show lunch 2 at 400", "show lunch 1 at 400"]
     expect watch.told["laptop"] == ["show lunch 1 at 590", "show lunch 2 at 590"]
     expect watch.rings == ["phone: lunch 2 from 400 to 410"]
   })
@@ -1435,7 +1435,7 @@ test "a device's requests wait once its unread replies have piled up" {
 
 test "a device on a slow link rings without waiting for the end of its backlog" {
   with_broker(() => {
-    post("ann", "books", 1)
+    if each(false, true) { post("ann", "books", 1) }
     post_backlog("ann")
     phone = SlowLink(enroll("ann", "phone"))
     var received = List<u8>()
@@ -1445,6 +1445,48 @@ test "a device on a slow link rings without waiting for the end of its backlog" 
     }
 
     expect received.contains(`"ring"`)
+  })
+}
+
+// Reads 100 KB a second for this long, and returns what came.
+fn SlowLink.read_slowly(self, time: Duration) -> List<u8> {
+  var bytes = List<u8>()
+  for _ in 0..time.ms() / 100 {
+    wait(100ms)
+    _ = tasks.limit_waits(1ms, () => Net.read(@socket, edit bytes, 10_000))
+  }
+
+  bytes
+}
+
+// The numbers of the copies that a device has received, in order.
+fn numbers_shown(received: [u8]) -> List<Int> {
+  notices = received.utf8_lossy().lines().map(line => json.parse(line))
+  notices.filter(line => line.at("type").text() == "show").map(line => line.at("number").int())
+}
+
+test "a ring's copy goes ahead of a full inbox, so a slow device rings within two seconds" {
+  set_time_limit(120s)
+  with_broker(() => {
+    for number in 1..=500 { post("ann", "chat", number, "x".repeat(4096)) }
+    phone = SlowLink(enroll("ann", "phone"))
+    early = phone.read_slowly(1800ms)
+    expect early.contains(`{"type":"ring","conversation":"chat","number":500,`)
+    expect numbers_shown(early + phone.read_slowly(25s)) == [500] + List.filled_by(499, i => i + 1)
+  })
+}
+
+test "a turn that begins partway through a backlog has its copy and its ring sent next" {
+  with_broker(() => {
+    _ = add_device("laptop", "discreet", "locked")
+    post_backlog("ann")
+    phone = SlowLink(enroll("ann", "phone"))
+    wait(12s)
+
+    (received, _) = phone.catch_up()
+    [shown, ring, ..] = written_late(received).lines() else panic("too few lines")
+    expect summarize(shown).starts_with("show chat 24") and summarize(ring) == "ring chat 24"
+    expect numbers_shown(received) == [1, 2, 3, 24] + List.filled_by(20, i => i + 4)
   })
 }
 

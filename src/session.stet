@@ -174,7 +174,7 @@ fn Session.respond(edit self, request: DeviceRequest) -> Reply {
 fn Session.send_notices_and_wait(edit self, edit connection: listener.Connection) {
   // Copies are made from the caller's own inbox, for its latest screen, and for a setting that has
   // just been looked up, which also checks its token.
-  claim before Tray.update_copies(_, _, person, setting, screen) {
+  claim before Tray.update_copies(_, _, person, setting, screen, _) {
     person == (old @caller).person
       and (old @screen) == screen
       and last Devices.privacy_of(_, asker) returned saved
@@ -190,6 +190,11 @@ fn Session.send_notices_and_wait(edit self, edit connection: listener.Connection
       and looked_at == at
   }
 
+  // Those turns also decide which copies go first.
+  claim before Tray.update_copies(_, _, _, _, _, rings) {
+    last Link.look(_, _, _, _, _) returned seen and identical(seen.rings, rings)
+  }
+
   // Nothing waits between here and the send, so the notices are true as they leave.
   now = Clock.monotonic()
   privacy = database.state().devices.privacy_of(@caller)
@@ -199,7 +204,8 @@ fn Session.send_notices_and_wait(edit self, edit connection: listener.Connection
 
     // A slow link may never have room for the end of a batch, so there the rings go first too.
     overdue: List<Notice> = if @was_cut_short { @tray.update_rings(outlook.rings, now) } else { [] }
-    copies = @tray.update_copies(database.state().inboxes, @caller.person, privacy, screen)
+    copies =
+      @tray.update_copies(database.state().inboxes, @caller.person, privacy, screen, outlook.rings)
     @send_what_fits(overdue + copies.notices + @tray.update_rings(outlook.rings, now), before)
     if copies.has_more and tasks.yield_now() { return }
   }

@@ -40,6 +40,7 @@ pub fn Tray.update_copies(
   person: Str,
   setting: Privacy,
   screen: Screen,
+  rings: Map<MessageId, MonotonicTime>,
 ) -> Batch {
   // Nothing for a locked private screen has any text.
   claim every notice in result.notices {
@@ -89,6 +90,15 @@ pub fn Tray.update_copies(
     }
   }
 
+  // While a ring is waiting for its copy, no other kind of copy is sent.
+  claim every id: MessageId {
+    if rings.has(id) and inboxes.is_unread(person, id) and not (old @shown).has(id) {
+      every other: MessageId {
+        if result.shows(other) { rings.has(other) and not (old @shown).has(other) }
+      }
+    }
+  }
+
   var batch = Batch {}
   unread = inboxes.unread_ids(person)
   still_unread = Set.of(unread)
@@ -106,16 +116,21 @@ pub fn Tray.update_copies(
 
   detail = privacy.allowed_detail(setting, screen)
   outdated = unread.filter(id => @shown.get(id) != detail)
+
+  // Copies that rings are waiting for get a batch to themselves, so those rings come next.
+  awaited = outdated.filter(id => rings.has(id) and not @shown.has(id))
+  chosen =
+    (if awaited.is_empty() { outdated[..] } else { awaited[..] }).first_items(max_copies_per_batch)
   spec clears = batch.notices
   spec kept = @shown
-  for done, id in outdated.first_items(max_copies_per_batch) {
+  for done, id in chosen {
     invariant every other: MessageId {
       batch.notices.has(:clear(other)) == clears.has(:clear(other))
     }
 
-    invariant every other: MessageId { batch.shows(other) == outdated[..done].has(other) }
+    invariant every other: MessageId { batch.shows(other) == chosen[..done].has(other) }
     invariant every other: MessageId {
-      @shown.get(other) == if outdated[..done].has(other) { some(detail) } else { kept.get(other) }
+      @shown.get(other) == if chosen[..done].has(other) { some(detail) } else { kept.get(other) }
     }
 
     message = inboxes.unread_message(person, id) else panic("an unread id has a message")
@@ -123,9 +138,9 @@ pub fn Tray.update_copies(
     @shown[id] = detail
   }
 
-  batch.has_more = outdated.size > max_copies_per_batch
+  batch.has_more = outdated.size > chosen.size
   prove if batch.has_more {
-    batch.shows(outdated[0]) and (old @shown).get(outdated[0]) != detail
+    batch.shows(chosen[0]) and (old @shown).get(chosen[0]) != detail
   }
 
   batch

@@ -13,8 +13,14 @@ fn inbox_of_size(size: Int) -> Inboxes {
 }
 
 // Describes each notice in the next batch for a private device.
-fn Tray.next(edit self, inboxes: Inboxes, screen: Screen) -> List<Text> {
-  @update_copies(inboxes, "ann", :private, screen).notices.map(notice => match notice {
+fn Tray.next(
+  edit self,
+  inboxes: Inboxes,
+  screen: Screen,
+  ringing: List<Number> = [],
+) -> List<Text> {
+  rings = Map.of(ringing, number => (id(number), Clock.monotonic() + 10s))
+  @update_copies(inboxes, "ann", :private, screen, rings).notices.map(notice => match notice {
     :show(shown) => "show {shown.number} {shown.text else "-"}"
     :clear(cleared) => "clear {cleared.number}"
     :ring(_) | :hush(_) => panic("copies don't ring")
@@ -43,12 +49,28 @@ test "unlocking adds the text to a copy, and locking takes it away" {
 test "a backlog comes in batches, and a lock between them applies to the rest" {
   var tray = Tray()
   inboxes = inbox_of_size(20)
-  first = tray.update_copies(inboxes, "ann", :private, :unlocked)
+  first = tray.update_copies(inboxes, "ann", :private, :unlocked, Map())
   expect first.notices.size == 16 and first.has_more
 
   rest = tray.next(inboxes, :locked) + tray.next(inboxes, :locked)
   expect rest == List.filled_by(20, i => "show {i + 1} -")
-  expect not tray.update_copies(inboxes, "ann", :private, :locked).has_more
+  expect not tray.update_copies(inboxes, "ann", :private, :locked, Map()).has_more
+}
+
+test "copies that rings are waiting for go first, and the rest keep their order" {
+  var tray = Tray()
+  inboxes = inbox_of_size(20)
+  expect tray.next(inboxes, :locked, [20]) == ["show 20 -"]
+  expect tray.next(inboxes, :locked, [20]) == List.filled_by(16, i => "show {i + 1} -")
+  expect tray.next(inboxes, :locked, [20, 19, 18]) == ["show 18 -", "show 19 -"]
+  expect tray.next(inboxes, :locked, [20, 19, 18]) == ["show 17 -"]
+}
+
+test "a ringing message that's shown again in another form keeps its place" {
+  var tray = Tray()
+  inboxes = inbox_of_size(2)
+  _ = tray.next(inboxes, :locked)
+  expect tray.next(inboxes, :unlocked, [2]) == ["show 1 hello", "show 2 hello"]
 }
 
 test "a ring is sent once, after its copy, for the time that's left" {

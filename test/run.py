@@ -163,6 +163,22 @@ def check_most_calls(backend):
         assert device.ask("list_mutes")["type"] == "mutes"  # No ring came before it.
 
 
+def check_slow_link(backend):
+    """A device that reads 100 KB a second rings without waiting for a full inbox."""
+    for number in range(1, 501):
+        backend.post("sam", "chat", number, text="x" * 4096)
+    began = time.monotonic()
+    phone = connect_device(backend.enroll("sam", "phone"))
+    lines = []
+    while not lines or lines[-1]["type"] != "ring":
+        lines.append(phone.next())
+        time.sleep(len(json.dumps(lines[-1])) / 100_000)
+
+    assert time.monotonic() - began < 2
+    assert [(line["type"], line["number"]) for line in lines] == [("show", 500), ("ring", 500)]
+    assert [phone.next_of("show")["number"] for _ in range(499)] == list(range(1, 500))
+
+
 def check_many_people(backend):
     people = [f"person-{i}" for i in range(200)]
     phones = [connect_device(backend.enroll(person, "phone"), "unlocked") for person in people]
@@ -184,6 +200,8 @@ def check_abandoned_connections(backend):
     for number in range(1, 501):
         backend.post("eve", "chat", number, text="\x01" * 4096)
     token = backend.enroll("eve", "phone")
+    # With no call, the order of the copies doesn't depend on whether its turn is over.
+    assert Client("device", token).ask("dismiss", conversation="chat", number=1) == OK
     abandoned = [connect_device(token) for _ in range(500)]
 
     phone = connect_device(backend.enroll("bob", "phone"))
@@ -268,6 +286,7 @@ try:
         check_most_waiting_reads,
         check_most_mutes,
         check_most_calls,
+        check_slow_link,
         check_many_people,
     ]
     for check in checks:

@@ -9,19 +9,23 @@ pub type Ringer {
   devices: Map<Text, Presence> = Map(),
   calls: Map<Name, Call> = Map(),
   calls_started: Int = 0,
-  // This outlasts its calls, since a handset that wasn't hushed in time may still be ringing.
-  latest_turn: Turn? = none,
-  history: ProofOnly<List<Turn>> = proof_only([]),  // Every turn that has begun, at any call.
+  // Of the turns at calls that have ended, this one ends last. It outlasts its call, since a
+  // handset that wasn't hushed in time may still be ringing.
+  leftover_turn: Turn? = none,
+  history: ProofOnly<List<Turn>> = proof_only([]),  // Every turn at a call that has ended.
 }
   // There's always a second between two handsets' turns, whatever became of their calls.
-  claim every first in @history {
-    every second in @history { are_compatible(first, second) }
+  claim every first: Turn {
+    every second: Turn {
+      if has_begun(first, @calls, @history) and has_begun(second, @calls, @history) {
+        are_compatible(first, second)
+      }
+    }
   }
-  claim every _, call in @calls {
-    if call.turns.last() is some(turn) { @history.has(turn) }
+  claim every turn in @history {
+    @leftover_turn is some(leftover) and turn.starts <= turn.ends <= leftover.ends
   }
-  claim every turn in @history { @latest_turn is some(latest) and is_covered_by(turn, latest) }
-  claim if @latest_turn is some(latest) { latest.ends == latest.starts + 10s }
+  claim if @leftover_turn is some(leftover) { @history.has(leftover) }
 
   // Calls are numbered in the order that they started.
   claim every _, call in @calls { call.order <= @calls_started }
@@ -35,13 +39,14 @@ spec fn are_compatible(first: Turn, second: Turn) -> Bool {
     or first.starts - second.ends >= 1s
 }
 
-// Whoever waits for the latest turn has waited for this one too.
-spec fn is_covered_by(turn: Turn, latest: Turn) -> Bool {
-  if turn.device == latest.device and turn.token_hash == latest.token_hash {
-    turn.ends <= latest.ends
-  } else {
-    latest.starts - turn.ends >= 1s
-  }
+spec fn has_begun(turn: Turn, calls: Map<Name, Call>, history: [Turn]) -> Bool {
+  history.has(turn) or any _, call in calls { call.turns.has(turn) }
+}
+
+spec fn Ringer.has_had(self, turn: Turn) -> Bool { has_begun(turn, @calls, @history) }
+
+spec fn Ringer.has_same_turns(self, before: Ringer) -> Bool {
+  every turn: Turn { @has_had(turn) == before.has_had(turn) }
 }
 
 fn is_viewed(devices: Map<Text, Presence>, conversation: Str) -> Bool {
@@ -80,22 +85,33 @@ pub fn Ringer.has(self, id: MessageId) -> Bool {
 }
 
 spec fn Ringer.differs_only_in(self, before: Ringer, conversation: Str) -> Bool {
-  identical(@devices, before.devices)
-    and @latest_turn == before.latest_turn
-    and @history == before.history
-    and every other: Name {
-      other == conversation or identical(@calls.get(other), before.calls.get(other))
-    }
+  identical(@devices, before.devices) and @has_same_turns(before) and every other: Name {
+    other == conversation or identical(@calls.get(other), before.calls.get(other))
+  }
+}
+
+// The turn that ends last, at any call. Another handset has to wait for it.
+fn Ringer.latest_turn(self) -> Turn? {
+  claim if result is some(latest) { @has_had(latest) }
+  claim every turn: Turn {
+    if @has_had(turn) { result is some(latest) and turn.ends <= latest.ends }
+  }
+
+  var turns = @calls.filter_map((_, call) => call.turns.last())
+  if @leftover_turn is some(turn) { turns.push(turn) }
+  turns.max_by(turn => turn.ends)
 }
 
 pub fn Ringer.is_finished(self, now: MonotonicTime) -> Bool {
   // A finished ringer may be forgotten, so no turn can still be holding up another.
   claim if result {
-    every turn in @history { now - turn.ends >= 1s }
+    every turn: Turn {
+      if @has_had(turn) { now - turn.ends >= 1s }
+    }
   }
 
   @calls.all((_, call) => call.is_over(now))
-    and (@latest_turn is not some(turn) or now - turn.ends >= pause)
+    and (@latest_turn() is not some(turn) or now - turn.ends >= pause)
 }
 
 // Call this once for each message, when it's first posted.
@@ -126,6 +142,7 @@ pub fn Ringer.announce(edit self, id: MessageId, now: MonotonicTime) {
   if is_viewed(@devices, id.conversation) or @has(id) { return }
   can_join = @calls.get(id.conversation) is some(call) and call.can_be_joined(now)
   if not can_join {
+    @end_call(id.conversation)
     @calls_started += 1
     @calls[id.conversation] = Call(@calls_started)
   }
@@ -150,13 +167,17 @@ pub fn Ringer.clear(edit self, id: MessageId) {
 
   edit call = @calls.get(id.conversation) else return
   call.leave(id.number)
-  if call.messages.is_empty() { @calls.swap_remove(id.conversation) }
+  if call.messages.is_empty() { @end_call(id.conversation) }
 }
 
+// Every call ends here, so that its last turn isn't forgotten.
 pub fn Ringer.end_call(edit self, conversation: Str) {
   claim @differs_only_in(old self, conversation) and not @calls.has(conversation)
 
-  @calls.swap_remove(conversation)
+  call = @calls.swap_remove(conversation) else return
+  @history = proof_only(@history + call.turns)
+  turn = call.turns.last() else return
+  if @leftover_turn is not some(leftover) or leftover.ends < turn.ends { @leftover_turn = turn }
 }
 
 // Ends the call that a message is in, for good.
@@ -174,7 +195,7 @@ pub fn Ringer.report(edit self, device: Str, take latest: Presence) {
     other == device or @devices.get(other) == (old @devices).get(other)
   }
 
-  claim @history == old @history
+  claim @has_same_turns(old self)
   claim every conversation: Name {
     if (old latest).is_viewing(conversation) {
       not @calls.has(conversation)
@@ -183,7 +204,7 @@ pub fn Ringer.report(edit self, device: Str, take latest: Presence) {
     }
   }
 
-  @calls.retain((conversation, _) => not latest.is_viewing(conversation))
+  if latest.on_display is some(shown) and latest.is_viewing(shown) { @end_call(shown) }
   @devices[device] = latest
 }
 
@@ -225,7 +246,7 @@ fn Ringer.next_turn(self, now: MonotonicTime) -> Turn? {
   claim if @first_in_line(now) is some(first)
       and @calls[first].choice(@devices, now) is some(device) {
     token_hash = @devices[device].token_hash
-    must_wait = @latest_turn is some(latest)
+    must_wait = @latest_turn() is some(latest)
       and now - latest.ends < 1s
       and not (latest.device == device and latest.token_hash == token_hash and latest.starts <= now)
     if must_wait {
@@ -238,7 +259,12 @@ fn Ringer.next_turn(self, now: MonotonicTime) -> Turn? {
   first = try @first_in_line(now)
   device = try @calls[first].choice(@devices, now)
   turn = Turn(device, @devices[device].token_hash, now)
-  if @latest_turn is some(latest) and not latest.makes_way_for(turn) { none } else { turn }
+  if @latest_turn() is some(latest) and not latest.makes_way_for(turn) { none } else { turn }
+}
+
+fn Ringer.end_calls_that_are_over(edit self, now: MonotonicTime) {
+  over = @calls.filter((_, call) => call.is_over(now)).keys()
+  for conversation in over { @end_call(conversation) }
 }
 
 // Begins the next turn at each call that chooses its device, and returns whether there was one.
@@ -263,15 +289,16 @@ pub fn Ringer.advance(edit self, now: MonotonicTime) -> Bool {
   }
 
   claim result == (begun is not none)
-  claim @history == if begun is some(turn) { old @history + [turn] } else { old @history }
+  claim every turn: Turn {
+    @has_had(turn) == ((old self).has_had(turn) or begun == turn)
+  }
+
   claim identical(@devices, old @devices)
   claim every conversation, _ in @calls { (old @calls).has(conversation) }
 
   next = @next_turn(now)
-  @calls.retain((_, call) => not call.is_over(now))
+  @end_calls_that_are_over(now)
   turn = next else return false
-  @latest_turn = turn
-  @history = proof_only(@history + [turn])
   for _, edit call in @calls { call.offer_turn(turn, @devices) }
   true
 }
@@ -286,7 +313,7 @@ pub fn Ringer.next_change(self, now: MonotonicTime) -> MonotonicTime? {
   }
 
   // That goes for a turn that others are waiting on too, even if its own call has ended.
-  claim if @latest_turn is some(turn)
+  claim if @latest_turn() is some(turn)
       and now < turn.ends + 1s
       and any _, call in @calls { call.is_due(@devices, now) } {
     result is some(wakes) and wakes <= turn.ends + 1s
@@ -300,7 +327,7 @@ pub fn Ringer.next_change(self, now: MonotonicTime) -> MonotonicTime? {
   })
 
   // A turn waits for the sounding device to finish, or else to become its choice.
-  if @latest_turn is some(latest) and @calls.any((_, call) => call.is_due(@devices, now)) {
+  if @calls.any((_, call) => call.is_due(@devices, now)) and @latest_turn() is some(latest) {
     times.push(latest.ends + pause)
     for _, device in @devices { times.push(device.goes_idle()) }
   }

@@ -201,6 +201,34 @@ test "a turn keeps the others waiting to its full end, even if its call or its d
   expect ringer.rings_at(22s - 1us) == "" and ringer.rings_at(22s) == "phone work 1"
 }
 
+test "the next handset waits for the turn that ends last, however and whenever the calls end" {
+  var ringer = phone_ringing()
+  ringer.announce(work, at(4s))
+  expect ringer.rings_at(4s) == "phone chat 1, phone work 1"
+  for id in each([work, message], [message, work]) {
+    match each("clear", "dismiss", "view") {
+      "clear" => ringer.clear(id)
+      "dismiss" => ringer.dismiss(id)
+      else => ringer.touch("laptop", -3m, :unlocked, id.conversation)
+    }
+  }
+
+  ringer.touch("laptop", 5s)
+  ringer.announce(chat(2), at(5s))
+  expect ringer.rings_at(15s - 1us) == "" and ringer.rings_at(15s) == "laptop chat 2"
+}
+
+test "a call that runs out, or is replaced, still keeps a second between turns" {
+  var ringer = three_devices()
+  ringer.announce(chat(1), at(0s))
+  expect ringer.rings_at(295s) == "phone chat 1"
+  if each(false, true) { expect ringer.rings_at(305s) == "" }
+
+  ringer.touch("laptop", 305s)
+  ringer.announce(chat(2), at(305s))
+  expect ringer.rings_at(306s - 1us) == "" and ringer.rings_at(306s) == "laptop chat 2"
+}
+
 test "a ringer isn't finished until a second after its latest turn, even with no calls" {
   var ringer = phone_ringing()
   ringer.clear(message)

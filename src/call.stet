@@ -1,8 +1,9 @@
 // A conversation's messages ring as one call, at which each device gets one turn.
 //
-// A turn has a fixed end that its device is told. The next one never begins before then, even if
-// that device disconnects, since it may still be ringing. For the same reason, a turn belongs to
-// the token that it began under, and not to another handset that gets its name.
+// A turn has an end that its device is told, and only that device can bring it forward, by passing.
+// The next one never begins before then, even if that device disconnects, since it may still be
+// ringing. For the same reason, a turn belongs to the token that it began under, and not to another
+// handset that gets its name.
 import ./devices { TokenHash }
 import ./names { Number }
 import ./presence { Presence }
@@ -143,4 +144,21 @@ pub fn Call.offer_turn(edit self, turn: Turn, devices: Map<Text, Presence>) {
   if @choice(devices, turn.starts) != turn.device { return }
   @turns.push(turn)
   @named = @messages.keys().max()
+}
+
+// Ends the latest turn now, if that handset is ringing for that message.
+pub fn Call.pass(
+  edit self,
+  device: Str,
+  token_hash: TokenHash,
+  number: Number,
+  now: MonotonicTime,
+) {
+  if @named == number
+      and @messages.has(number)
+      and edit @turns.last() is some(turn)
+      and turn.is_for(device, token_hash)
+      and turn.is_under_way(now) {
+    turn.ends = now
+  }
 }

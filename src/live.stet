@@ -238,6 +238,12 @@ pub fn Link.report(self, latest: Presence) {
 // Ends the call that a message is in, and leaves its messages unread.
 pub fn Link.dismiss(self, id: MessageId) { update(@person, person => person.ringer.dismiss(id)) }
 
+// Ends this device's turn, if it's ringing for that message.
+pub fn Link.pass(self, token_hash: TokenHash, id: MessageId) {
+  now = Clock.monotonic()
+  update(@person, person => person.ringer.pass(@device, token_hash, id, now))
+}
+
 // Call this after saving a mute. It ends the conversation's call even if the mute is already over.
 pub fn Link.end_call(self, conversation: Str) {
   update(@person, person => person.ringer.end_call(conversation))

@@ -20,6 +20,7 @@ pub type DeviceRequest =
   | report(Report)
   | read(MessageId)
   | dismiss(MessageId)
+  | pass(MessageId)
   | set_privacy(SetPrivacy)
   | mute(Mute)
   | list_mutes

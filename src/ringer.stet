@@ -188,6 +188,18 @@ pub fn Ringer.dismiss(edit self, id: MessageId) {
   if @has(id) { @end_call(id.conversation) }
 }
 
+// Ends a handset's turn now, if it's ringing for that message, so that the next can have one.
+pub fn Ringer.pass(
+  edit self,
+  device: Str,
+  token_hash: TokenHash,
+  id: MessageId,
+  now: MonotonicTime,
+) {
+  edit call = @calls.get(id.conversation) else return
+  call.pass(device, token_hash, id.number, now)
+}
+
 // Opening a conversation counts as responding to its call.
 pub fn Ringer.report(edit self, device: Str, take latest: Presence) {
   claim @devices.get(device) == some(old latest)

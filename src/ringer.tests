@@ -264,3 +264,67 @@ test "of two calls with as many turns, the one that started first goes first" {
   ringer.touch("phone", 0s)
   expect ringer.first_in_line(at(0s)) == first.conversation
 }
+
+// ## Passing
+
+fn Ringer.pass_at(edit self, time: Duration, device: Str, id: MessageId) {
+  @pass(device, sha256.sha256(device), id, at(time))
+}
+
+test "a turn can be passed from its first moment to its last, and the next is a second later" {
+  var ringer = phone_ringing()
+  (passes, next) = each((0s, 1s), (10s - 1us, 11s - 1us), (10s, 11s), (10.5s, 11s))
+  ringer.pass_at(passes, "phone", message)
+  expect ringer.rings_at(passes) == "" and ringer.next_change(at(passes)) == at(next)
+  expect ringer.rings_at(next - 1us) == "" and ringer.rings_at(next) == "tablet chat 1"
+}
+
+test "a pass needs both the name and the token that the turn began under" {
+  var ringer = phone_ringing()
+  (device, token) = each(("phone", "new phone"), ("tablet", "phone"))
+  ringer.pass(device, sha256.sha256(token), message, at(2s))
+  expect ringer.rings_at(9s) == "phone chat 1"
+}
+
+test "a passed call waits for the handset's other turn, unless that's passed too" {
+  var ringer = phone_ringing()
+  ringer.announce(work, at(4s))
+  expect ringer.rings_at(4s) == "phone chat 1, phone work 1"
+  (passed, other, other_ends) = each((message, work, 14s), (work, message, 10s))
+  ringer.pass_at(5s, "phone", passed)
+  expect ringer.rings_at(6s) == "phone {other.conversation} 1"
+
+  deed = each("nothing", "dismiss", "clear", "pass")
+  if deed == "dismiss" { ringer.dismiss(other) }
+  if deed == "clear" { ringer.clear(other) }
+  if deed != "nothing" { ringer.pass_at(7s, "phone", other) }
+  next = if deed == "pass" { 8s } else { other_ends + 1s }
+  expect ringer.rings_at(next - 1us) == ""
+  expect ringer.rings_at(next).contains("tablet {passed.conversation} 1")
+}
+
+test "passing a new call doesn't shorten the hushed turn of its conversation's last one" {
+  var ringer = phone_ringing()
+  ringer.dismiss(message)
+  ringer.announce(chat(2), at(2s))
+  expect ringer.rings_at(2s) == "phone chat 2"
+  ringer.pass_at(3s, "phone", chat(2))
+  expect ringer.rings_at(11s - 1us) == "" and ringer.rings_at(11s) == "tablet chat 2"
+}
+
+test "a pass frees a call that was waiting for another handset" {
+  var ringer = work_waiting()
+  ringer.pass_at(13s, "tablet", message)
+  expect ringer.rings_at(14s - 1us) == "" and ringer.rings_at(14s) == "phone work 1"
+}
+
+test "a call whose five minutes are up is over with its passed turn, as if that had run out" {
+  var ringer = three_devices()
+  ringer.announce(chat(1), at(0s))
+  expect ringer.rings_at(295s) == "phone chat 1"
+
+  (passes, rings) = each((299s - 1us, "tablet chat 1"), (299s, ""), (302s, ""))
+  ringer.pass_at(passes, "phone", chat(1))
+  expect ringer.rings_at(passes + 1s) == rings
+  expect ringer.messages().is_empty() == rings.is_empty()
+}

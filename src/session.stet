@@ -90,6 +90,7 @@ fn Session.respond(edit self, request: DeviceRequest) -> Reply {
   // A connection that has been replaced gets no further, whatever it asks.
   claim if succeeds or fails :not_posted or fails :too_many_mutes { Link.check_in returned _ }
   claim before Link.report(_, _) { Link.check_in returned _ }
+  claim before Link.pass(_, _, _) { Link.check_in returned _ }
 
   // A request is passed on as it was made, and only once the device's token has been checked again.
   claim before Link.report(_, latest) {
@@ -102,6 +103,12 @@ fn Session.respond(edit self, request: DeviceRequest) -> Reply {
 
   claim before Link.dismiss(_, id) {
     Devices.check_enrolled(_, old @caller) returned _ and request == :dismiss(id)
+  }
+
+  claim before Link.pass(_, token_hash, id) {
+    Devices.check_enrolled(_, old @caller) returned _
+      and token_hash == (old @caller).token_hash
+      and request == :pass(id)
   }
 
   claim before State.mark_read(_, reader, id, _, _) {
@@ -129,6 +136,7 @@ fn Session.respond(edit self, request: DeviceRequest) -> Reply {
       :report(_) => Link.report returned _
       :read(_) => State.mark_read returned _
       :dismiss(_) => Link.dismiss returned _
+      :pass(_) => Link.pass returned _
       :set_privacy(_) => Devices.set_privacy returned _
       :mute(mute) => State.mute returned _ and (mute.seconds == 0 or Link.end_call returned _)
       :list_mutes => Mutes.list returned _
@@ -150,6 +158,7 @@ fn Session.respond(edit self, request: DeviceRequest) -> Reply {
       live.wake_devices(@caller.person)
     }
     :dismiss(id) => @link.dismiss(id)
+    :pass(id) => @link.pass(@caller.token_hash, id)
     :set_privacy(SetPrivacy { privacy }) => {
       state.save((saved, _) => saved.devices.set_privacy(@caller, privacy))
       live.wake_devices(@caller.person)  // The device may have reconnected during the save.

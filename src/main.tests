@@ -1003,6 +1003,19 @@ test "a pass needs no disk" {
   })
 }
 
+test "a device is hushed before the next rings, even if a slow save comes right behind its pass" {
+  with_broker(() => {
+    _ = ring_phone()
+    set_disk_fault(:slow(3s))
+    requests = "{about("pass", "chat", 1)}\n{mute_request("work", 60)}"
+    expect ask("phone", requests) == "ok, hush chat 1"
+    wait(1s)
+    expect heard("laptop") == "ring chat 1"
+    wait(30s)
+    expect heard("phone") == "ok"
+  })
+}
+
 // ## Muting
 
 const list_mutes = `{"type":"list_mutes"}`
@@ -1618,6 +1631,21 @@ test "a turn that begins partway through a backlog has its copy and its ring sen
     [shown, ring, ..] = written_late(received).lines() else panic("too few lines")
     expect summarize(shown).starts_with("show chat 24") and summarize(ring) == "ring chat 24"
     expect numbers_shown(received) == [1, 2, 3, 24] + List.filled_by(20, i => i + 4)
+  })
+}
+
+test "a device that's behind can pass, and its one hush comes straight after the reply" {
+  with_broker(() => {
+    _ = add_device("laptop", "discreet", "locked")
+    phone = SlowLink(enroll("ann", "phone"))
+    post_backlog("ann")
+    _ = heard("laptop")
+    for _ in 0..2 { phone.say(about("pass", "chat", 1)) }
+    wait(1s)
+    expect heard("laptop") == "ring chat 24"
+
+    late = summarize(written_late(phone.catch_up().0))
+    expect late.starts_with("ok, hush chat 1, ok, show") and late.count("hush") == 1
   })
 }
 

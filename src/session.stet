@@ -55,6 +55,11 @@ fn Session.run(edit self, edit connection: listener.Connection) {
       reply = protocol.reply_or_refusal(() => @respond(request))
       @output.send(protocol.line(reply))
       @last_heard = Clock.monotonic()
+
+      // Another device may ring in a second, so this can't wait for a save or for room.
+      if request is :pass(id) and @tray.stop_ring(id) {
+        @output.send(protocol.line(Notice.hush(id)))
+      }
     }
 
     if Clock.monotonic() >= @cutoff() { fail Refusal.silent }

@@ -204,6 +204,16 @@ pub fn Tray.update_rings(
   notices
 }
 
+// Forgets a ring that the device has passed, and returns whether it's owed a hush for it.
+pub fn Tray.stop_ring(edit self, id: MessageId) -> Bool {
+  claim result == (old @ringing).has(id) and identical(@shown, old @shown)
+  claim every other: MessageId {
+    @ringing.has(other) == (other != id and (old @ringing).has(other))
+  }
+
+  @ringing.swap_remove(id)
+}
+
 // Forgets a notice that wasn't sent, so that it's made again if it's still owed. `before` is the
 // tray as it was before that notice's batch.
 pub fn Tray.take_back(edit self, notice: Notice, before: Tray) {

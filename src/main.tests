@@ -1950,6 +1950,41 @@ test "when a reconnection races with a post, each device has one turn, and they 
   })
 }
 
+test "when every device passes at once, and a post races with them, the ring moves on just once" {
+  with_broker(() => {
+    var watch = Watch()
+    watch.post(0, "lunch", 1)
+    watch.until(2)
+    (replies, _) = simulate(
+      only: [],
+      () => tasks.all(
+        () => tasks.map(household, device => send(device, about("pass", "lunch", 1))),
+        () => post("ann", "lunch", 2),
+      ),
+    )
+
+    for rank, device in household { watch.note(device, replies[rank]) }
+    watch.until(15)
+    expect watch.rings
+      == ["phone: lunch 1 from 0 to 2", "laptop: lunch 2 from 3 to 13", "tablet: lunch 2 from 14"]
+  })
+}
+
+test "when a pass races with a response to its message, nothing rings again" {
+  with_broker(() => {
+    _ = ring_phone()
+    response = each(about("read", "chat", 1), about("dismiss", "chat", 1), mute_request("chat", 60))
+    (phone, laptop) = simulate(
+      only: [],
+      () => tasks.all(() => ask("phone", about("pass", "chat", 1)), () => ask("laptop", response)),
+    )
+
+    wait(30s)
+    expect (phone + heard("phone")).count("hush chat 1") == 1
+    expect not (laptop + heard("laptop")).contains("ring")
+  })
+}
+
 test "a post rings even if its backend hangs up, or had to send it again" {
   with_broker(() => {
     _ = add_device("phone", "open", "locked")
@@ -2037,7 +2072,7 @@ type Client {
 
 // A conversation's call, with the turns that README.md says it gets.
 data Round { started: Int, arrivals: Map<Int, Int> = Map(), turns: List<Turn> = [] }
-data Turn { gadget: Gadget, token: Text?, number: Int, starts: Int }
+data Turn { gadget: Gadget, token: Text?, number: Int, starts: Int, ends: Int }
 
 data EarlyRead { number: Int, date: Int }
 
@@ -2135,7 +2170,7 @@ fn Round.is_stale(self, at: Int) -> Bool { @arrivals.all((_, arrived) => at >= a
 // Whether a message that arrives then starts a new call.
 fn Round.is_closed(self, at: Int) -> Bool {
   last = @turns.last() else return @is_stale(at)
-  at >= last.starts + 70_000 or (@is_stale(at) and at >= last.starts + 10_000)
+  at >= last.ends + 60_000 or (@is_stale(at) and at >= last.ends)
 }
 
 fn World.drop_answered(edit self) {
@@ -2150,7 +2185,7 @@ fn World.drop_answered(edit self) {
 
 // The device that a call wants then, if it's due a turn.
 fn World.choice(self, round: Round, at: Int) -> Gadget? {
-  if round.is_stale(at) or round.turns.any(turn => at < turn.starts + 11_000) { return none }
+  if round.is_stale(at) or round.turns.any(turn => at < turn.ends + 1000) { return none }
   Gadget.all
     .filter(gadget => {
       @clients[Int(gadget)].is_connected(at) and round.turns.all(turn => turn.gadget != gadget)
@@ -2163,12 +2198,12 @@ fn World.begin_turns(edit self, at: Int) {
   first = due.values().min_by(round => (round.turns.size, round.started)) else return
   gadget = @choice(first, at) else panic("the call is due")
   token = @clients[Int(gadget)].token
-  if @turns.any(turn => turn.token != token and at < turn.starts + 11_000) { return }
+  if @turns.any(turn => turn.token != token and at < turn.ends + 1000) { return }
 
   for topic, round in due {
     if @choice(round, at) != gadget { continue }
     number = round.arrivals.keys().max() else panic("a call has a message")
-    turn = Turn { gadget, token, number, starts: at }
+    turn = Turn { gadget, token, number, starts: at, ends: at + 10_000 }
     @rounds[topic].turns.push(turn)
     @turns.push(turn)
   }
@@ -2176,8 +2211,9 @@ fn World.begin_turns(edit self, at: Int) {
 
 // The times at which a waiting turn could begin with no step to cause it.
 fn World.openings(self) -> List<Int> {
-  free = (@turns.last() else return []).starts + 11_000
-  changes = @turns.map(turn => turn.starts + 11_000)
+  pauses_end = @turns.map(turn => turn.ends + 1000)
+  free = pauses_end.max() else return []
+  changes = pauses_end
     + @clients.flat_map(client => [client.touched_at + 120_000, client.spoke_at + 60_000])
     + @rounds.values().flat_map(round => round.arrivals.values().map(arrived => arrived + 300_000))
   changes.filter(at => at <= free).sorted()
@@ -2195,7 +2231,7 @@ fn World.plan_turns(edit self) {
 // Whether every turn that has begun has been heard, and none begins or ends in the next 750 ms.
 fn World.is_settled(self) -> Bool {
   not @openings().any(at => 0 <= at - @now < 750) and not @turns.any(turn => {
-    -700 < turn.starts - @now < 0 or -100 < turn.starts + 10_000 - @now < 750
+    -700 < turn.starts - @now < 0 or -100 < turn.ends - @now < 750
   })
 }
 
@@ -2207,7 +2243,7 @@ fn World.check_who_rings(self) {
 
     expected = @rounds.filter_map((topic, round) => {
       turn = try round.turns.first_where(turn => {
-        turn.token == client.token and 0 <= @now - turn.starts < 10_000
+        turn.token == client.token and turn.starts <= @now < turn.ends
       })
 
       if round.arrivals.has(turn.number) { Note { topic, number: turn.number } } else { none }
@@ -2302,6 +2338,28 @@ fn World.end_call(edit self, topic: Topic) {
   for number, _ in round.arrivals { @must_not_ring.add(Note { topic, number }) }
 }
 
+// A device that's ringing for that message ends its turn now. Any other pass does nothing.
+fn World.pass(edit self, gadget: Gadget, note: Note) {
+  if @clients[Int(gadget)].light is none { return }
+  @tell(gadget, about("pass", note.topic.name, note.number))
+  edit round = @rounds.get(note.topic) else return
+  edit turn = round.turns.last() else return
+  if turn.token == @clients[Int(gadget)].token
+      and turn.number == note.number
+      and round.arrivals.has(note.number)
+      and @now < turn.ends {
+    @turns[@turns.find(turn) else panic("every turn is listed")].ends = @now
+    turn.ends = @now
+  }
+}
+
+// Passes one of the latest turns, which may be over, from its own device or else from `other`.
+fn World.pass_a_turn(edit self, edit rng: random.Rng, other: Gadget) {
+  turns = @rounds.filter_map((topic, round) => (topic, try round.turns.last()))
+  (topic, turn) = copy rng.choice(turns) else return
+  @pass(if rng.below(4) == 0 { other } else { turn.gadget }, Note { topic, number: turn.number })
+}
+
 fn World.take_step(edit self, edit rng: random.Rng) {
   (gadget, topic) = (Gadget.all[rng.below(3)], Topic.all[rng.below(3)])
   (setting, light) = (Setting.all[rng.below(3)], Light.all[rng.below(3)])
@@ -2310,7 +2368,7 @@ fn World.take_step(edit self, edit rng: random.Rng) {
   recent = copy rng.choice(@posted.keys().last_items(6))
   date = @date()
   @waiting.retain((_, early) => date - early.date < 300_000)
-  match rng.below(48) {
+  match rng.below(58) {
     0..=9 => @post(Note { topic, number: 1 + @posted.size + rng.below(8) })
     10..=19 => @report(gadget, light, rng.below(200), viewing)
     20..=22 => if is_connected and recent is some(note) { @read(gadget, note) }
@@ -2365,6 +2423,8 @@ fn World.take_step(edit self, edit rng: random.Rng) {
       @muted_until[topic] = date + seconds * 1000
       if seconds > 0 { @end_call(topic) }
     }
+    46..=53 => @pass_a_turn(edit rng, gadget)
+    54 | 55 => if recent is some(note) { @pass(gadget, note) }
     else => {}
   }
 }
@@ -2389,7 +2449,7 @@ test "whatever Ann and the backend do, her devices keep the rules" (seed: u64) {
     })
 
     var world = World { clients, now: now_ms() }, rng = random.new(seed)
-    for _ in 0..115 {
+    for _ in 0..140 {
       while not world.is_settled() {
         world.plan_turns()
         world.wait_for_next_step()

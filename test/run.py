@@ -163,6 +163,24 @@ def check_most_calls(backend):
         assert device.ask("list_mutes")["type"] == "mutes"  # No ring came before it.
 
 
+def check_most_passes(backend):
+    """Two of the most devices pass a full inbox of calls, with the longest ids and number."""
+    person, number = "n" * 64, 2**53 - 1
+    tokens = [backend.enroll(person, f"{i:064}") for i in range(16)]
+    conversations = [f"{i:064}" for i in range(500)]
+    for conversation in conversations:
+        backend.post(person, conversation, number)
+    devices = [connect_device(token, idle_seconds=60 * i) for i, token in enumerate(tokens)]
+
+    for device in devices[:2]:
+        rings = [device.next_of("ring") for _ in conversations]
+        assert sorted(ring["conversation"] for ring in rings) == conversations
+        for conversation in conversations:
+            device.send("pass", conversation=conversation, number=number)
+        assert [device.next()["type"] for _ in range(1000)] == ["ok", "hush"] * 500
+    assert devices[2].next_of("ring")["number"] == number
+
+
 def check_slow_link(backend):
     """A device that reads 100 KB a second rings without waiting for a full inbox."""
     for number in range(1, 501):
@@ -286,6 +304,7 @@ try:
         check_most_waiting_reads,
         check_most_mutes,
         check_most_calls,
+        check_most_passes,
         check_slow_link,
         check_many_people,
     ]

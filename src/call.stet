@@ -154,6 +154,18 @@ pub fn Call.pass(
   number: Number,
   now: MonotonicTime,
 ) {
+  claim identical(self, Call { ..old self, turns: @turns })
+  claim if (old @turns).last() is some(turn)
+      and @named == number
+      and @messages.has(number)
+      and turn.device == device
+      and turn.token_hash == token_hash
+      and turn.starts <= now < turn.ends {
+    @turns == (old @turns)[..(old @turns).size - 1] + [Turn { ..turn, ends: now }]
+  } else {
+    @turns == old @turns
+  }
+
   if @named == number
       and @messages.has(number)
       and edit @turns.last() is some(turn)

@@ -240,6 +240,10 @@ pub fn Link.dismiss(self, id: MessageId) { update(@person, person => person.ring
 
 // Ends this device's turn, if it's ringing for that message.
 pub fn Link.pass(self, token_hash: TokenHash, id: MessageId) {
+  claim before Ringer.pass(_, device, hash, passed, _) {
+    device == @device and hash == token_hash and passed == id
+  }
+
   now = Clock.monotonic()
   update(@person, person => person.ringer.pass(@device, token_hash, id, now))
 }

@@ -196,6 +196,38 @@ pub fn Ringer.pass(
   id: MessageId,
   now: MonotonicTime,
 ) {
+  // It does nothing unless that handset is ringing for that message, and it isn't afterwards.
+  spec was_ringing = (old self).rings_on(device, token_hash, now).has(id)
+  claim was_ringing or identical(self, old self)
+  claim not @rings_on(device, token_hash, now).has(id)
+
+  // Then that turn ends now, and all else is as it was.
+  claim if was_ringing {
+    (old @calls).get(id.conversation) is some(was)
+      and was.turns.last() is some(turn)
+      and @calls.get(id.conversation) is some(call)
+      and call.turns == was.turns[..was.turns.size - 1] + [Turn { ..turn, ends: now }]
+      and call.order == was.order
+  }
+
+  claim identical(self, Ringer { ..old self, calls: @calls })
+  claim every other: Name {
+    other == id.conversation or identical(@calls.get(other), (old @calls).get(other))
+  }
+
+  // No call ends or loses a message, and one that has a recent message isn't over.
+  claim every conversation, was in old @calls {
+    @calls.get(conversation) is some(call)
+      and identical(call.messages, was.messages)
+      and every _, arrived in was.messages { now - arrived >= 5m or not call.is_over(now) }
+  }
+
+  // No other handset's turn is touched.
+  claim every turn: Turn {
+    (turn.device == device and turn.token_hash == token_hash)
+      or @has_had(turn) == (old self).has_had(turn)
+  }
+
   edit call = @calls.get(id.conversation) else return
   call.pass(device, token_hash, id.number, now)
 }
@@ -275,8 +307,28 @@ fn Ringer.next_turn(self, now: MonotonicTime) -> Turn? {
 }
 
 fn Ringer.end_calls_that_are_over(edit self, now: MonotonicTime) {
+  claim identical(@devices, old @devices) and @has_same_turns(old self)
+  claim every conversation: Name {
+    if (old @calls).get(conversation) is some(call) and call.is_over(now) {
+      not @calls.has(conversation)
+    } else {
+      identical(@calls.get(conversation), (old @calls).get(conversation))
+    }
+  }
+
   over = @calls.filter((_, call) => call.is_over(now)).keys()
-  for conversation in over { @end_call(conversation) }
+  for done, conversation in over {
+    invariant identical(@devices, old @devices) and @has_same_turns(old self)
+    invariant every other: Name {
+      if over[..done].has(other) {
+        not @calls.has(other)
+      } else {
+        identical(@calls.get(other), (old @calls).get(other))
+      }
+    }
+
+    @end_call(conversation)
+  }
 }
 
 // Begins the next turn at each call that chooses its device, and returns whether there was one.

@@ -116,6 +116,11 @@ fn Session.respond(edit self, request: DeviceRequest) -> Reply {
       and request == :pass(id)
   }
 
+  // A pass saves nothing, so it reads no message, and it neither dismisses nor ends a call.
+  claim if request is :pass(_) {
+    state.save never called and Link.dismiss never called and Link.end_call never called
+  }
+
   claim before State.mark_read(_, reader, id, _, _) {
     identical(reader, old @caller) and request == :read(id)
   }

@@ -119,8 +119,14 @@ pub fn Tray.update_copies(
 
   // Copies that rings are waiting for get a batch to themselves, so those rings come next.
   awaited = outdated.filter(id => rings.has(id) and not @shown.has(id))
-  chosen =
-    (if awaited.is_empty() { outdated[..] } else { awaited[..] }).first_items(max_copies_per_batch)
+  prove every id: MessageId {
+    awaited.has(id)
+      == (rings.has(id) and inboxes.is_unread(person, id) and not (old @shown).has(id))
+  }
+
+  due = if awaited.is_empty() { outdated[..] } else { awaited[..] }
+  chosen = due.first_items(max_copies_per_batch)
+  prove every id in chosen { awaited.is_empty() or awaited.has(id) }
   spec clears = batch.notices
   spec kept = @shown
   for done, id in chosen {

@@ -4,6 +4,7 @@
 These are the answers that the program gives for now.
 
 - **What if a device passes once its call's newest message is five minutes old?** The call is then over, as it would be had the turn run out, so the next message starts a new one. I take it that its age ends it, and not the pass. No other device would have had a turn either way.
+- **Should the broker hold a backlog back, so that a later ring can overtake it?** It doesn't. A copy counts as sent once the network has taken it, and that can be megabytes. So a slow device rings at once if its turn begins as it connects, but a turn that begins later, as after a pass, waits behind what's already on the wire. Limiting that would slow backlogs on fast, distant links.
 
 ## Settled questions
 The owner has confirmed these answers.

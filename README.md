@@ -1,6 +1,6 @@
 # Ring One Device First
 
-A notification broker for a social network. It copies each message to all of a person's devices, in the form that each one's privacy setting allows, and tells just the likeliest one to ring. If nobody responds, the ring moves to the next device. Reading the message anywhere clears it everywhere. A busy conversation rings as one, only one device sounds at a time, and a conversation can be muted.
+A notification broker for a social network. It copies each message to all of a person's devices, in the form that each one's privacy setting allows, and tells just the likeliest one to ring. If nobody responds, or that device passes, the ring moves to the next. Reading the message anywhere clears it everywhere. A busy conversation rings as one, only one device sounds at a time, and a conversation can be muted.
 
 ## Try it
     stet build
@@ -28,13 +28,15 @@ The broker doesn't encrypt its connections, so outside one machine, put it behin
 A message that would ring starts a *call* for its conversation, or joins the one that's there. One that arrives while its conversation is muted, or is open on an unlocked screen, never rings.
 - A device that's in use comes first, which means unlocked and touched in the last two minutes. Next is the one that was touched most recently. In a tie, unlocked comes before locked, and locked before off.
 - Each connected device gets one turn of 10 seconds at a call, with a second between turns. A turn's `ring` and `hush` name the highest number that was in the call when it began.
+- A device that's ringing can `pass`. It's hushed and has had its turn, and the call goes on as if that had run out just then. Any other `pass` does nothing.
+- A `ring` comes after the copy that it names, and that copy goes ahead of any others that the device hasn't been sent.
 - Joining adds no turn and lengthens none. But a message that arrives 60 seconds or more after the call's latest turn ended starts a new call in its place.
 - A message that's cleared leaves its call, and a ring that names it is hushed. Any that remain go on to the next turn, which comes no sooner.
 - A call ends, and its ring is hushed, when it has no messages left, any of them is dismissed, or its conversation is viewed or muted. Once its newest message is five minutes old, no turn begins, and it ends with its last turn.
 - A turn belongs to the token that it began under. A new handset that's enrolled under that device's name gets its copies but not the rest of the turn, and counts as having had it. The next turn comes no sooner.
 
 Only one handset sounds at a time, though it may ring for several calls at once.
-- A turn waits until a second after any other handset's. That one counts to its full end, even if it was hushed, or its handset disconnected or lost its token.
+- A turn waits until a second after any other handset's. Unless it was passed, that one counts to its full end, even if it was hushed, or its handset disconnected or lost its token.
 - A turn's device is chosen when it can begin, and never because that one is sounding.
 - Of the turns that are due, the call that has had fewest goes first, and then the one that started first. Others that choose the same device begin with it.
 - **A restart forgets all calls and turns,** so a ring from before it may overlap a new one.
@@ -78,6 +80,7 @@ Each line is a JSON object with a `type`. The first signs in, within 10 seconds.
 | `report` | `screen`, `idle_seconds`, optionally `viewing` | `screen` is `off`, `locked` or `unlocked`, and `viewing` is the conversation on display. Send it after signing in, at each change, and every 30 seconds. |
 | `read` | `conversation`, `number` | Reads that message and the earlier ones in its conversation, even if they haven't been posted yet. Send it again if it got no reply. |
 | `dismiss` | `conversation`, `number` | Ends the call that the message is in, and leaves its messages unread. |
+| `pass` | `conversation`, `number` | Ends this device's turn, if it's ringing for that message. Stop that sound when you send it, since on a slow link the `hush` may be late. |
 | `set_privacy` | `privacy` | Saves a new setting. |
 | `mute` | `conversation`, `seconds` | Saves a mute of 0 to 31,536,000 whole seconds. |
 | `list_mutes` | | The reply is like `{"type":"mutes","mutes":[{"conversation":"lunch","seconds":3600}]}`. It lists those in force, in order of id, with the seconds left rounded up. |
@@ -102,24 +105,26 @@ The numbers are those of the rules in NOTES.md. The proofs take the word of Stet
 2. **No ring for a conversation that's being viewed,** going by the reports that the broker has taken in. Viewing a conversation, or dismissing a message in its call, ends just that call, and a `hush` is made for its ring. A report or a dismissal that races with the post is only tested.
 3. **Read stays read.** Any unread message can be read. That removes exactly the messages that the `read` covers, and no change that the broker saves can bring one back. A post that a waiting read covers is read for good and displaces nothing, and no change loses a read that's still waiting. An early read is refused only if it would begin a wait that there's no room for. Counting a person's waits, and measuring memory, are only tested. A device's next batch of notices clears just the copies that are no longer unread.
 4. **No text for a locked private screen.** A copy holds just what the table above says. It's made for the screen of the connection's latest accepted report, and for a setting that has just been looked up. A `set_privacy` is confirmed only once the store has been given that setting. Taking in waiting reports before sending is only tested.
-5. **Every device gets a copy.** A new message is kept and every other stays, except that a full inbox gives up exactly one: the first in a busiest conversation. That's the new one only if a later one in its conversation got there first. Each batch that's sent whole brings a device closer to having every unread message in the right form, and the last completes that. Choosing among conversations that are as busy, and surviving a crash, are only tested.
+5. **Every device gets a copy.** A new message is kept and every other stays, except that a full inbox gives up exactly one: the first in a busiest conversation. That's the new one only if a later one in its conversation got there first. Each batch that's sent whole brings a device closer to having every unread message in the right form, and the last completes that. While a ring is waiting for its copy, a batch has no copies but those that rings are waiting for. The order of the rest, choosing among conversations that are as busy, and surviving a crash, are only tested.
 6. **The likeliest rings first, and then the next.** Devices rank as "Who rings" says. Whenever the broker looks at a person's rings, the call that's first in line begins its turn, unless another handset is in the way. That's on the connected device that ranks highest among those that haven't had one, and every other call that's due and chooses that device begins too. Each names its highest number, and its `ring` is made once the device has that copy. The time that's set for looking again is no later than the end of any call's turn or pause, or of the pause that a call is waiting for. Waking up then, or when a waiting turn's device stops being in use, is only tested.
-7. **Only your own devices.** A token signs in just as the device that it's enrolled for. Once it's revoked or replaced, it can't sign in, and a connection that's still open can't report, read, dismiss, mute, list mutes or change its setting, or have a copy made for it. A device is shown, and can read, only its own person's messages, and what's posted to or read by someone else makes no difference to those. Enrolling, revoking or setting one device changes no other's token or setting. The backend's sign-in, and keeping two people's reports and rings apart, are only tested.
+7. **Only your own devices.** A token signs in just as the device that it's enrolled for. Once it's revoked or replaced, it can't sign in, and a connection that's still open can't report, read, dismiss, pass, mute, list mutes or change its setting, or have a copy made for it. A device is shown, and can read, only its own person's messages, and what's posted to or read by someone else makes no difference to those. Enrolling, revoking or setting one device changes no other's token or setting. The backend's sign-in, and keeping two people's reports and rings apart, are only tested.
 8. **A wrong number stops hiding messages.** A wait is timed from the change that saves it, and an equal or lower read doesn't extend it. Once it's five minutes old it hides no new post, and it never marks a conversation as read beyond the highest number posted.
 9. **One turn each at a call.** No device gets two. A message joins its call or starts a new one just as "Who rings" says, and joining or leaving changes no turn. That a message is put in a call just once is only tested.
 10. **No ring for a muted conversation.** When the broker looks at a person's rings, it finds none for a conversation that's muted. A message that arrives in a mute is saved as such, never gets into a call, and goes to its inbox like any other. A mute lasts for just its seconds and changes no other that's in force, and only a new one that there's no room for is refused. A list has just the mutes in force, with their seconds rounded up. Its order, measuring memory, surviving a crash, and using the latest mutes and the right date are only tested.
+11. **A pass keeps the messages and the call.** It saves nothing, so it reads no message. It leaves every call there with the same messages, and one that has a message under five minutes old isn't over. An older one ends with its last turn, passed or not.
+12. **A device passes only its own turn.** A pass changes nothing unless that device, under the token that it signed in with, is in its turn and ringing for that message. Then that turn ends at once, and no other changes. Sending the `hush` straight after the `ok` is only tested.
 
 ## What's only tested
 Besides what's named above, the proofs stop where requests are parsed and where notices are written, except that no notice of a batch is tried after one that didn't fit. These are only tested too:
 - Passing the backend's requests to the store.
-- Passing reports, dismissals, reads, mutes and the time to the right person's ringer, and its turns to the right device.
+- Handing reports, dismissals, passes, reads, mutes and the time to the right person's ringer, and its turns to the right device.
 - Waking a connection, replacing one, dropping a silent one and forgetting its report.
 - Hearing a device that's behind, and making again the notices that didn't fit in its socket.
 - Keeping tokens off the disk, and tokens and texts out of the log.
 
-The tests run the whole broker on a simulated network and disk, with races and failures. They also play random days in a person's life, and compare each device's copies and rings with a model after every step. test/run.py drives the built program with the largest inbox and the most waiting reads, calls and mutes, and until its memory is full.
+The tests run the whole broker on a simulated network and disk, with races and failures. They also play random days in a person's life, and compare each device's copies and rings with a model after every step. test/run.py drives the built program with the largest inbox and the most waiting reads, calls, passes and mutes, and until its memory is full.
 
-The broker can't know what's still on the wire. Copies that it began to send before it took in a lock report may have text, and on a slow link that can be a whole backlog. So a private device should hide any text that comes between its report and the `ok`. Likewise, a `ring` that the network delays by over a second may overlap the next device's until its `hush` arrives. And a device that has disconnected or lost its token can't be hushed, so it rings to the end of its turn.
+The broker can't know what's still on the wire. Copies that it began to send before it took in a lock report may have text, and on a slow link that can be a whole backlog. So a private device should hide any text that comes between its report and the `ok`. A `ring` can't overtake those copies either. Likewise, a `ring` that the network delays by over a second may overlap the next device's until its `hush` arrives. And a device that has disconnected or lost its token can't be hushed, so it rings to the end of its turn.
 
 ## The code
 | In src/ | Job |

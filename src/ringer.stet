@@ -482,6 +482,16 @@ pub fn likeliest_rings_first(edit ringer: Ringer, id: MessageId, now: MonotonicT
   ringer.announce(id, now)
   spec announced = ringer.calls[id.conversation]
   prove announced.is_due(ringer.devices, now)
+
+  // No other call is due, and no earlier turn is in the way.
+  prove every other, call in ringer.calls {
+    other == id.conversation or not call.is_due(ringer.devices, now)
+  }
+
+  prove every turn: Turn {
+    if ringer.has_had(turn) { now - turn.ends >= 1s }
+  }
+
   _ = ringer.advance(now)
   turn = ringer.calls.get(id.conversation)?.turns.last() else return false
   chosen = ringer.devices.get(turn.device) else return false

@@ -99,25 +99,34 @@ A refusal is an `error` with a `reason`. The connection stays open after `too_ma
 An id is 1 to 64 printable ASCII characters with no spaces, and a number is from 1 to 2^53 − 1. A sender may have 256 bytes, a text 4,096 and a line 32 KB. A person may have 16 devices and 500 unread messages. NOTES.md has the finer rules.
 
 ## What's proved
-The numbers are those of the rules in NOTES.md. The proofs take the word of Stet's store, and say nothing of a call that panics.
+The numbers are those of the rules in NOTES.md. Each holds with the limits under "What's only tested". The proofs trust Stet's store, and don't cover a request that panics or finds the disk or the memory failing.
 
-1. **One device sounds at a time.** There's always a second between two handsets' turns, whatever their calls, and even if those have ended. A `ring` is made only for the rest of that device's turn, under the token that the turn began with. That the broker remembers a person's turns until they're over is only tested.
-2. **No ring for a conversation that's being viewed,** going by the reports that the broker has taken in. Viewing a conversation, or dismissing a message in its call, ends just that call, and a `hush` is made for its ring. A report or a dismissal that races with the post is only tested.
-3. **Read stays read.** Any unread message can be read. That removes exactly the messages that the `read` covers, and no change that the broker saves can bring one back. A post that a waiting read covers is read for good and displaces nothing, and no change loses a read that's still waiting. An early read is refused only if it would begin a wait that there's no room for. Counting a person's waits, and measuring memory, are only tested. A device's next batch of notices clears just the copies that are no longer unread.
-4. **No text for a locked private screen.** A copy holds just what the table above says. It's made for the screen of the connection's latest accepted report, and for a setting that has just been looked up. A `set_privacy` is confirmed only once the store has been given that setting. Taking in waiting reports before sending is only tested.
-5. **Every device gets a copy.** A new message is kept and every other stays, except that a full inbox gives up exactly one: the first in a busiest conversation. That's the new one only if a later one in its conversation got there first. Each batch that's sent whole brings a device closer to having every unread message in the right form, and the last completes that. While a ring is waiting for its copy, a batch has no copies but those that rings are waiting for. The order of the rest, choosing among conversations that are as busy, and surviving a crash, are only tested.
-6. **The likeliest rings first, and then the next.** Devices rank as "Who rings" says. Whenever the broker looks at a person's rings, the call that's first in line begins its turn, unless another handset is in the way. That's on the connected device that ranks highest among those that haven't had one, and every other call that's due and chooses that device begins too. Each names its highest number, and its `ring` is made once the device has that copy. The time that's set for looking again is no later than the end of any call's turn or pause, or of the pause that a call is waiting for. Waking up then, or when a waiting turn's device stops being in use, is only tested.
-7. **Only your own devices.** A token signs in just as the device that it's enrolled for. Once it's revoked or replaced, it can't sign in, and a connection that's still open can't report, read, dismiss, pass, mute, list mutes or change its setting, or have a copy made for it. A device is shown, and can read, only its own person's messages, and what's posted to or read by someone else makes no difference to those. Enrolling, revoking or setting one device changes no other's token or setting. The backend's sign-in, and keeping two people's reports and rings apart, are only tested.
-8. **A wrong number stops hiding messages.** A wait is timed from the change that saves it, and an equal or lower read doesn't extend it. Once it's five minutes old it hides no new post, and it never marks a conversation as read beyond the highest number posted.
-9. **One turn each at a call.** No device gets two. A message joins its call or starts a new one just as "Who rings" says, and joining or leaving changes no turn. That a message is put in a call just once is only tested.
-10. **No ring for a muted conversation.** When the broker looks at a person's rings, it finds none for a conversation that's muted. A message that arrives in a mute is saved as such, never gets into a call, and goes to its inbox like any other. A mute lasts for just its seconds and changes no other that's in force, and only a new one that there's no room for is refused. A list has just the mutes in force, with their seconds rounded up. Its order, measuring memory, surviving a crash, and using the latest mutes and the right date are only tested.
-11. **A pass keeps the messages and the call.** It saves nothing, so it reads no message. It leaves every call there with the same messages, and one that has a message under five minutes old isn't over. An older one ends with its last turn, passed or not.
-12. **A device passes only its own turn.** A pass changes nothing unless that device, under the token that it signed in with, is in its turn and ringing for that message. Then that turn ends at once, and no other changes. Sending the `hush` straight after the `ok` is only tested.
+1. **One device sounds at a time.** While the broker runs, there's always a second between two handsets' turns, even at different calls or ones that have ended. A `ring` lasts only for the rest of a turn, and goes only to the token that the turn began with.
+2. **No ring for a conversation that's being viewed,** going by the reports that the broker has taken in. Viewing a conversation, or dismissing one of its call's messages, ends just that call and hushes its ring.
+3. **Read stays read.** Any unread message can be read. That removes just it and the earlier ones in its conversation, and nothing brings them back. Devices are told to clear just the copies that are no longer unread. A read that comes before its post isn't lost while it waits, and is refused only for want of room. A post that it covers is read for good, and displaces nothing.
+4. **No text for a locked private screen.** A copy holds just what the table above says, for the device's saved setting and the latest report that the broker has taken in. A `set_privacy` is confirmed only once the store has been given it.
+5. **Every device gets a copy.** A new message is kept and the others stay, except that a full inbox gives up exactly one: the first in a busiest conversation. That's the new one only if a later one in its conversation got there first. Copies go out in batches until the device has every unread message in the right form. A copy that a ring is waiting for goes ahead of the rest.
+6. **The likeliest rings first, and then the next.** Devices rank, and calls take their turns, as "Who rings" says. A turn that's due goes to the likeliest device that hasn't had one, unless another handset is in the way. It names the call's highest number, and the device is told to ring once it has that copy. The broker's next check is set for no later than the end of a turn, or of the second after it. Two things are only tested: working out from `idle_seconds` when a device was last touched, and that no device is skipped as if it had had its turn.
+7. **Only your own devices.** A token signs in only as the device that it's enrolled for. Once it's revoked or replaced, it can't sign in, and a connection that's still open can do nothing more and gets no new copies. A device sees and reads only its own person's messages. Other people's posts and reads don't change those, though they can fill the memory that everyone shares. Enrolling, revoking or setting one device changes no other's token or setting.
+8. **A wrong number stops hiding messages.** An early read hides no new post once it's five minutes old, and an equal or lower read doesn't extend that. It never marks a conversation as read beyond the highest number posted.
+9. **One turn each at a call.** No device gets two. A message joins its call or starts a new one as "Who rings" says, and joining or leaving changes no turn.
+10. **No ring for a muted conversation.** A message that arrives in a mute goes to its inbox like any other, and never rings. A mute lasts for just its seconds and changes no other that's in force. Only a new one that there's no room for is refused. A list has just the mutes in force, with their seconds rounded up.
+11. **A pass keeps the messages and the call.** It saves nothing, so it reads no message. Ending its turn leaves every call with the same messages. A call whose messages are all five minutes old ends with its last turn, passed or not, and any other goes on.
+12. **A device passes only its own turn.** A pass changes nothing unless that device, under the token that it signed in with, is ringing for that message. Then that turn ends at once, and no other changes.
 
 ## What's only tested
-Besides what's named above, the proofs stop where requests are parsed and where notices are written, except that no notice of a batch is tried after one that didn't fit. These are only tested too:
-- Passing the backend's requests to the store.
-- Handing reports, dismissals, passes, reads, mutes and the time to the right person's ringer, and its turns to the right device.
+The rules about calls and turns are proved of the code that decides who rings, and mostly not of the code that feeds it. So it's only tested:
+- That each new message is handed to that code, just once. The proofs alone would allow a broker that never rang.
+- That it's given the right person's reports, dismissals, passes, reads and latest mutes, and the right time, even when they race with a post.
+- That a pass does nothing else to it, such as ending the call.
+- That it's run when a turn is due, its turns reach the right device, and they're remembered until they're over.
+
+These are only tested too:
+- Parsing requests, and writing replies and notices. It is proved that no notice in a batch overtakes one that didn't fit in the socket.
+- The backend's sign-in, and passing its requests to the store.
+- Surviving a crash, measuring memory and counting a person's waiting reads.
+- Taking in a waiting report before sending copies, and sending a pass's `hush` straight after its `ok`.
+- The order of the rest of a backlog and of a list of mutes, and which conversation gives up a message when several are as busy.
 - Waking a connection, replacing one, dropping a silent one and forgetting its report.
 - Hearing a device that's behind, and making again the notices that didn't fit in its socket.
 - Keeping tokens off the disk, and tokens and texts out of the log.

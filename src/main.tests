@@ -472,6 +472,38 @@ test "a copy is replaced when the screen or the setting changes" {
   })
 }
 
+// Signs a device in, and returns the setting that its welcome gives.
+fn welcomed_as(connection: Str, token: Str) -> Text {
+  json.parse(sign_in_device(connection, token)).at("privacy").text()
+}
+
+test "a new token keeps the setting that its device chose, until the device chooses another" {
+  with_broker(() => {
+    old_token = add_device("phone", "open", "locked")
+    expect set_privacy("phone", "private") == ok
+    restart()
+    token = enroll("ann", "phone", "open")
+    expect sign_in_device("old phone", old_token) == refusal("bad_token")
+    expect welcomed_as("new phone", token) == "private"
+
+    expect send("new phone", report_request("locked")) == ok
+    post("ann", "lunch", 1)
+    expect heard("new phone") == "show lunch 1 Bob, ring lunch 1"
+    expect summarize(set_privacy("new phone", "open")) == "ok, show lunch 1 Bob hello"
+  })
+}
+
+test "enrolling again keeps the stricter setting, unless the device was revoked" {
+  with_broker(() => {
+    given = ["open", "private", "discreet", "private", "open"]
+    welcomes = List.filled_by(5, i => welcomed_as("phone {i}", enroll("ann", "phone", given[i])))
+    expect welcomes == ["open", "private", "discreet", "discreet", "discreet"]
+
+    revoke("ann", "phone")
+    expect welcomed_as("new phone", enroll("ann", "phone", "open")) == "open"
+  })
+}
+
 test "no text is sent when an unlock and a lock arrive together" {
   with_broker(() => {
     _ = add_device("phone", "private", "locked")

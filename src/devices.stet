@@ -36,6 +36,17 @@ pub fn Devices.new() -> Devices { Devices {} }
 
 pub fn Devices.has(self, person: Name, device: Name) -> Bool { @rows.has((person, device)) }
 
+// This is a rule, which State.rules applies to every change. A setting can become less strict only
+// while its token stays the same, as it does when the device itself chooses.
+pub fn Devices.new_tokens_keep_privacy(self, before: Devices) -> Bool {
+  @rows.all_changes(before.rows, (_, old_row, new_row) => {
+    was = old_row else return true
+    now = new_row else return true
+    now.token_hash == was.token_hash
+      or (was.privacy, now.privacy) is (:open, _) | (:private, :private) | (_, :discreet)
+  })
+}
+
 // The caller's device is enrolled, and still has the token that it signed in with.
 pub spec fn Devices.accepts(self, caller: Caller) -> Bool {
   @rows.row((caller.person, caller.device)) is some(row) and row.token_hash == caller.token_hash

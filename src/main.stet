@@ -10,6 +10,7 @@ import tasks
 import server/config
 import server/listener
 import server/saved_state
+import ./devices
 import ./inboxes
 import ./live { Live }
 import ./mutes
@@ -30,6 +31,9 @@ claim never uses mutes.Mutes.set except [state.State.mute]
 
 // Likewise, this is the only way for a message to get into a call.
 claim never uses ringer.Ringer.announce except [live.People.update]
+
+// Only a device's own request can make its setting less strict.
+claim never uses devices.Devices.set_privacy except [session.Session.respond]
 
 data Options is cli.Cli {
   listen: net.Address,  // where the backend and the devices connect

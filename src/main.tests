@@ -2426,7 +2426,11 @@ fn World.take_step(edit self, edit rng: random.Rng) {
       @change_token(gadget, none)
     }
     33 | 34 => {
-      @clients[Int(gadget)].setting = setting
+      edit client = @clients[Int(gadget)]
+      if client.token is none or client.setting is :open or setting is :discreet {
+        client.setting = setting
+      }
+
       @change_token(gadget, enroll("ann", gadget.name, setting.name))
       if rng.below(2) == 0 { @report(gadget, light, rng.below(200), viewing) }
     }

@@ -32,6 +32,10 @@ pub State is saved_state.Stored {
     kept_reads_wait = tx.keeps_rule("an early read waits its five minutes", reads_wait)
     proved require kept_reads_wait
 
+    privacy_stays = after.devices.new_tokens_keep_privacy(before.devices)
+    kept_privacy_stays = tx.keeps_rule("a new token makes no setting less strict", privacy_stays)
+    proved require kept_privacy_stays
+
     // This one is only proved, since testing it would read every message.
     proved require if before.inboxes.is_valid() { after.inboxes.is_valid() }
   }

@@ -36,6 +36,7 @@ The owner has confirmed these answers.
 10. Nothing rings for a conversation that I've muted, and its messages still reach all my devices.
 11. A pass never reads or clears a message, and never ends its call.
 12. A device can pass only its own turn.
+13. While my device stays enrolled, only that device can make its privacy setting less strict.
 
 ## Other rules
 - When a person has 500 unread messages, a new one displaces the first in their busiest conversation, or the oldest if several are as busy. That one is cleared as if it had been read. This is the only exception to rule 5.

@@ -62,7 +62,7 @@ A `read` is early if its number is higher than any that has been posted in that 
 | `private` | sender and text | sender |
 | `discreet` | sender | neither |
 
-Every copy has the conversation's id, so don't use ids that reveal anything.
+Each is stricter than the one above. Every copy has the conversation's id, so don't use ids that reveal anything.
 
 ## The protocol
 Each line is a JSON object with a `type`. The first signs in, within 10 seconds. Every request gets one reply, in order, which is `ok` unless it's given below.
@@ -70,7 +70,7 @@ Each line is a JSON object with a `type`. The first signs in, within 10 seconds.
 | The backend sends | With | Meaning |
 |-|-|-|
 | `backend` | `token` | Signs in. |
-| `enroll` | `person`, `device`, `privacy` | The reply is `enrolled`, with the device's `token`. Enrolling it again replaces the token. |
+| `enroll` | `person`, `device`, `privacy` | The reply is `enrolled`, with the device's `token`. Enrolling it again replaces the token, and keeps the stricter of its saved setting and this one. One that was revoked starts afresh. |
 | `revoke` | `person`, `device` | Disconnects and forgets the device. |
 | `post` | `person`, `conversation`, `number`, `sender`, `text` | Saves a message for one recipient. Later messages in a conversation need higher numbers. It's safe to send again. |
 
@@ -81,7 +81,7 @@ Each line is a JSON object with a `type`. The first signs in, within 10 seconds.
 | `read` | `conversation`, `number` | Reads that message and the earlier ones in its conversation, even if they haven't been posted yet. Send it again if it got no reply. |
 | `dismiss` | `conversation`, `number` | Ends the call that the message is in, and leaves its messages unread. |
 | `pass` | `conversation`, `number` | Ends this device's turn, if it's ringing for that message. Stop that sound when you send it, since on a slow link the `hush` may be late. |
-| `set_privacy` | `privacy` | Saves a new setting. |
+| `set_privacy` | `privacy` | Saves a new setting, even a less strict one. |
 | `mute` | `conversation`, `seconds` | Saves a mute of 0 to 31,536,000 whole seconds. |
 | `list_mutes` | | The reply is like `{"type":"mutes","mutes":[{"conversation":"lunch","seconds":3600}]}`. It lists those in force, in order of id, with the seconds left rounded up. |
 

@@ -53,13 +53,16 @@ pub spec fn Devices.accepts(self, caller: Caller) -> Bool {
 }
 
 // If the person already has a device of this name, this replaces it, and its token stops working.
+// It keeps its setting if that's stricter, since the backend can't know what its user has chosen.
 pub fn Devices.enroll(edit self, person: Name, device: Name, privacy: Privacy, token: Str) {
   claim succeeds == ((old @rows).has((person, device)) or (old @rows).count_under(person) < 16)
   claim if fails { identical(self, old self) }
 
-  // The device now has this token and this setting, and no other device changes.
+  // The device now has this token and the stricter setting, and no other device changes.
+  spec was = (old @rows).row((person, device))?.privacy else :open
+  spec kept = if was is :open or privacy is :discreet { privacy } else { was }
   claim if succeeds {
-    @rows.row((person, device)) == Device { token_hash: sha256.sha256(token), privacy }
+    @rows.row((person, device)) == Device { token_hash: sha256.sha256(token), privacy: kept }
       and @rows.differs_only_at(old @rows, (person, device))
   }
 
@@ -67,7 +70,8 @@ pub fn Devices.enroll(edit self, person: Name, device: Name, privacy: Privacy, t
     fail Refusal.too_many_devices
   }
 
-  @rows.put((person, device), Device { token_hash: sha256.sha256(token), privacy })
+  setting = privacy.or_stricter(@rows.get((person, device))?.privacy else privacy)
+  @rows.put((person, device), Device { token_hash: sha256.sha256(token), privacy: setting })
 }
 
 pub fn Devices.revoke(edit self, person: Name, device: Name) {

@@ -13,6 +13,13 @@ pub type Screen = off | locked | unlocked
 pub Privacy is Json
 pub Screen is Json
 
+pub table Privacy.or_stricter(self, other: Privacy) -> Privacy {
+  :discreet | _         => :discreet
+  _         | :discreet => :discreet
+  :open     | :open     => :open
+  _         | _         => :private
+}
+
 pub type Detail = nothing | sender | sender_and_text
 
 pub table allowed_detail(privacy: Privacy, screen: Screen) -> Detail {

@@ -904,6 +904,45 @@ test "when posts to different conversations race with reports, only one device s
   })
 }
 
+// ## A desktop that's left open
+
+// Connects a desktop that has "lunch" on display and a phone that's in use, and returns a watch on
+// them. It makes no reports of its own in its first minute.
+fn watch_desktop_and_phone(idle_seconds: Int) -> Watch {
+  _ = add_device("desktop", "open", "unlocked")
+  expect send("desktop", report_request("unlocked", idle_seconds, viewing: "lunch")) == ok
+  _ = add_device("phone", "open", "unlocked")
+  Watch { began_ms: now_ms(), devices: ["desktop", "phone"], reported_ms: 60_000 }
+}
+
+test "a desktop that has been left alone silences nothing, until it's touched" {
+  with_broker(() => {
+    var watch = watch_desktop_and_phone(idle_seconds: 28_800)
+    watch.post(0, "lunch", 1)
+    for (second, idle_seconds) in [(5, 28_805), (13, 0)] {
+      watch.until(second)
+      watch.send("desktop", report_request("unlocked", idle_seconds, viewing: "lunch"))
+    }
+
+    watch.post(14, "lunch", 2)
+    watch.until(40)
+    expect watch.rings == ["phone: lunch 1 from 0 to 10", "desktop: lunch 1 from 11 to 13"]
+    for device in watch.devices {
+      expect watch.told[device] == ["show lunch 1 Bob hello at 0", "show lunch 2 Bob hello at 14"]
+    }
+  })
+}
+
+test "viewing runs out between reports, but a message that arrived in it never rings" {
+  with_broker(() => {
+    var watch = watch_desktop_and_phone(idle_seconds: 110)
+    watch.post(9, "lunch", 1)
+    watch.post(10, "lunch", 2)
+    watch.until(40)
+    expect watch.rings == ["phone: lunch 2 from 10 to 20", "desktop: lunch 2 from 21 to 31"]
+  })
+}
+
 // ## Passing
 
 fn Watch.pass(edit self, second: Int, device: Str, conversation: Str, number: Int) {

@@ -2166,9 +2166,9 @@ fn now_ms() -> Int { (Clock.monotonic() - MonotonicTime.distant_past()).ms() }
 
 fn Client.is_connected(self, at: Int) -> Bool { @light is not none and at < @spoke_at + 60_000 }
 
-fn Client.rank(self, at: Int) -> (Bool, Int) {
-  (@light == :unlocked and at - @touched_at < 120_000, @touched_at)
-}
+fn Client.is_in_use(self, at: Int) -> Bool { @light == :unlocked and at - @touched_at < 120_000 }
+
+fn Client.rank(self, at: Int) -> (Bool, Int) { (@is_in_use(at), @touched_at) }
 
 fn Client.obey(edit self, lines: Str) {
   for line in lines.lines() {
@@ -2207,7 +2207,7 @@ fn World.tell(edit self, gadget: Gadget, line: Str) {
 }
 
 fn World.is_viewed(self, topic: Topic) -> Bool {
-  @clients.any(client => client.light == :unlocked and client.viewing == topic)
+  @clients.any(client => client.is_in_use(@now) and client.viewing == topic)
 }
 
 fn World.count_sounding(self) -> Int {
@@ -2300,7 +2300,14 @@ fn World.plan_turns(edit self) {
 }
 
 // Whether every turn that has begun has been heard, and none begins or ends in the next 750 ms.
+// Nor may a viewer have only just gone idle, since the broker heard its report a little late.
 fn World.is_settled(self) -> Bool {
+  for client in @clients {
+    if client.viewing is not none and client.is_in_use(@now - 750) != client.is_in_use(@now + 100) {
+      return false
+    }
+  }
+
   not @openings().any(at => 0 <= at - @now < 750) and not @turns.any(turn => {
     -700 < turn.starts - @now < 0 or -100 < turn.ends - @now < 750
   })

@@ -116,8 +116,13 @@ pub fn Ringer.is_finished(self, now: MonotonicTime) -> Bool {
 
 // Call this once for each message, when it's first posted.
 pub fn Ringer.announce(edit self, id: MessageId, now: MonotonicTime) {
-  spec is_ignored = (old self).has(id)
-    or any _, device in old @devices { device.is_viewing(id.conversation) }
+  // Only a device that has been touched in the last two minutes can silence a new message.
+  spec is_ignored = (old self).has(id) or any _, device in old @devices {
+    device.screen is :unlocked
+      and now - device.last_active < 2m
+      and device.on_display == some(id.conversation)
+  }
+
   claim if is_ignored { identical(self, old self) }
   claim @differs_only_in(old self, id.conversation)
 

@@ -25,7 +25,7 @@ The owner has confirmed these answers.
 
 ## Rules that must always hold
 1. While the broker runs, two of my devices are never told to ring at the same time, whatever the messages, and even if they've had the same name.
-2. Nothing rings for a conversation that I'm already looking at.
+2. Nothing rings for a conversation that I'm already looking at, on a device that's in use.
 3. Once I've read a message, it's cleared on all my devices and never shows or rings afterwards, whatever arrives late. That includes its own post, if it comes while my read is waiting.
 4. A private device is never sent a message's text while its screen is locked.
 5. Each of my devices gets a copy of each unread message, even if it was offline or the broker crashed.
@@ -37,6 +37,7 @@ The owner has confirmed these answers.
 11. A pass never reads or clears a message, and never ends its call.
 12. A device can pass only its own turn.
 13. While my device stays enrolled, only that device can make its privacy setting less strict.
+14. A device that I haven't touched for two minutes silences no conversation by having it on display.
 
 ## Other rules
 - When a person has 500 unread messages, a new one displaces the first in their busiest conversation, or the oldest if several are as busy. That one is cleared as if it had been read. This is the only exception to rule 5.

@@ -25,8 +25,9 @@ The first to connect rings, and 11 seconds later the ring moves to the other. Th
 The broker doesn't encrypt its connections, so outside one machine, put it behind a TLS proxy and use a random token. `BACKEND_TOKENS` may hold several, separated by commas.
 
 ## Who rings
-A message that would ring starts a *call* for its conversation, or joins the one that's there. One that arrives while its conversation is muted, or is open on an unlocked screen, never rings.
-- A device that's in use comes first, which means unlocked and touched in the last two minutes. Next is the one that was touched most recently. In a tie, unlocked comes before locked, and locked before off.
+A message that would ring starts a *call* for its conversation, or joins the one that's there. One that arrives while its conversation is muted or viewed never rings.
+- A device is *in use* while it's unlocked and was touched less than two minutes ago. **The conversation on its display is viewed only for that long,** which runs out between reports too. An idle device's `viewing` silences no message and ends no call.
+- A device that's in use comes first. Next is the one that was touched most recently. In a tie, unlocked comes before locked, and locked before off.
 - Each connected device gets one turn of 10 seconds at a call, with a second between turns. A turn's `ring` and `hush` name the highest number that was in the call when it began.
 - A device that's ringing can `pass`. It's hushed and has had its turn, and the call goes on as if that had run out just then. Any other `pass` does nothing.
 - A `ring` comes after the copy that it names, and that copy goes ahead of any others that the device hasn't been sent.

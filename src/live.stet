@@ -232,7 +232,8 @@ pub fn Link.check_in(self) {
 }
 
 pub fn Link.report(self, latest: Presence) {
-  update(@person, person => person.ringer.report(@device, latest))
+  now = Clock.monotonic()
+  update(@person, person => person.ringer.report(@device, latest, now))
 }
 
 // Ends the call that a message is in, and leaves its messages unread.

@@ -1465,7 +1465,7 @@ test "a device that's behind with its notices can still say that it's viewing" {
     post_backlog("ann")
     _ = heard("phone")
 
-    laptop.say(report_request("unlocked", 600, viewing: "work"))
+    laptop.say(report_request("unlocked", 60, viewing: "work"))
     post("ann", "work", 1)
     expect heard("phone") == "show work 1 Bob"
   })

@@ -12,18 +12,22 @@ pub data Presence {
   on_display: Text? = none,
 }
 
-// A conversation that's open behind a lock screen isn't being viewed.
-pub fn Presence.is_viewing(self, conversation: Str) -> Bool {
-  claim result == (@screen is :unlocked and @on_display is some(shown) and shown == conversation)
+fn Presence.is_in_use(self, now: MonotonicTime) -> Bool {
+  @screen is :unlocked and now - @last_active < in_use_time
+}
 
-  @screen is :unlocked and @on_display == conversation
+// A conversation isn't being viewed behind a lock screen, or on a device that has been left alone.
+pub fn Presence.is_viewing(self, conversation: Str, now: MonotonicTime) -> Bool {
+  spec is_on_display = @on_display is some(shown) and shown == conversation
+  claim result == (is_on_display and @screen is :unlocked and now - @last_active < 2m)
+
+  @is_in_use(now) and @on_display == conversation
 }
 
 // A device that's in use comes first, then the one that was touched last, and then the one whose
 // screen is most awake.
 fn Presence.likelihood(self, now: MonotonicTime) -> (Bool, MonotonicTime, Int) {
-  is_in_use = @screen is :unlocked and now - @last_active < in_use_time
-  (is_in_use, @last_active, wakefulness(@screen))
+  (@is_in_use(now), @last_active, wakefulness(@screen))
 }
 
 // The only time at which a device's rank can change without a report.

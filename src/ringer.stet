@@ -13,6 +13,8 @@ pub type Ringer {
   // handset that wasn't hushed in time may still be ringing.
   leftover_turn: Turn? = none,
   history: ProofOnly<List<Turn>> = proof_only([]),  // Every turn at a call that has ended.
+  // When it last took in a report or a message.
+  as_of: ProofOnly<MonotonicTime> = proof_only(MonotonicTime.distant_past()),
 }
   // There's always a second between two handsets' turns, whatever became of their calls.
   claim every first: Turn {
@@ -31,7 +33,7 @@ pub type Ringer {
   claim every _, call in @calls { call.order <= @calls_started }
 
   // A conversation that's being viewed has nothing that could ring.
-  claim every conversation, _ in @calls { not is_viewed(@devices, conversation) }
+  claim every conversation, _ in @calls { not is_viewed(@devices, conversation, @as_of) }
 
 spec fn are_compatible(first: Turn, second: Turn) -> Bool {
   (first.device == second.device and first.token_hash == second.token_hash)
@@ -49,8 +51,8 @@ spec fn Ringer.has_same_turns(self, before: Ringer) -> Bool {
   every turn: Turn { @has_had(turn) == before.has_had(turn) }
 }
 
-fn is_viewed(devices: Map<Text, Presence>, conversation: Str) -> Bool {
-  devices.any((_, device) => device.is_viewing(conversation))
+fn is_viewed(devices: Map<Text, Presence>, conversation: Str, now: MonotonicTime) -> Bool {
+  devices.any((_, device) => device.is_viewing(conversation, now))
 }
 
 pub fn Ringer.new() -> Ringer { Ringer {} }
@@ -123,7 +125,7 @@ pub fn Ringer.announce(edit self, id: MessageId, now: MonotonicTime) {
       and device.on_display == some(id.conversation)
   }
 
-  claim if is_ignored { identical(self, old self) }
+  claim if is_ignored { identical(self, old self) } else { @as_of == max(old @as_of, now) }
   claim @differs_only_in(old self, id.conversation)
 
   // The message joins its call, which adds no turn and lengthens none, or else starts a new one.
@@ -144,7 +146,8 @@ pub fn Ringer.announce(edit self, id: MessageId, now: MonotonicTime) {
       }
   }
 
-  if is_viewed(@devices, id.conversation) or @has(id) { return }
+  if is_viewed(@devices, id.conversation, now) or @has(id) { return }
+  @as_of = proof_only(max(@as_of, now))
   can_join = @calls.get(id.conversation) is some(call) and call.can_be_joined(now)
   if not can_join {
     @end_call(id.conversation)
@@ -238,22 +241,23 @@ pub fn Ringer.pass(
 }
 
 // Opening a conversation counts as responding to its call.
-pub fn Ringer.report(edit self, device: Str, take latest: Presence) {
-  claim @devices.get(device) == some(old latest)
+pub fn Ringer.report(edit self, device: Str, take latest: Presence, now: MonotonicTime) {
+  claim @devices.get(device) == some(old latest) and @as_of == max(old @as_of, now)
   claim every other: Text {
     other == device or @devices.get(other) == (old @devices).get(other)
   }
 
   claim @has_same_turns(old self)
   claim every conversation: Name {
-    if (old latest).is_viewing(conversation) {
+    if (old latest).is_viewing(conversation, now) {
       not @calls.has(conversation)
     } else {
       identical(@calls.get(conversation), (old @calls).get(conversation))
     }
   }
 
-  if latest.on_display is some(shown) and latest.is_viewing(shown) { @end_call(shown) }
+  if latest.on_display is some(shown) and latest.is_viewing(shown, now) { @end_call(shown) }
+  @as_of = proof_only(max(@as_of, now))
   @devices[device] = latest
 }
 
@@ -433,11 +437,9 @@ pub fn Ringer.rings_on(
     }
   }
 
-  // Nothing rings for a conversation that's open on an unlocked screen.
+  // Nothing rings for a conversation that's open on a device in use, unless time has run backward.
   claim every id, _ in result {
-    every _, other in @devices {
-      not (other.screen is :unlocked and other.on_display == some(id.conversation))
-    }
+    every _, other in @devices { now < @as_of or not other.is_viewing(id.conversation, now) }
   }
 
   var rings = Map<MessageId, MonotonicTime>()
@@ -477,7 +479,7 @@ pub fn likeliest_rings_first(edit ringer: Ringer, id: MessageId, now: MonotonicT
   if ringer.devices.is_empty()
       or not ringer.is_finished(now)
       or ringer.has(id)
-      or is_viewed(ringer.devices, id.conversation) {
+      or is_viewed(ringer.devices, id.conversation, now) {
     return true
   }
 

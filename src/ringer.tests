@@ -14,7 +14,7 @@ fn Ringer.touch(
   on_display: Text? = none,
 ) {
   token_hash = sha256.sha256(device)
-  @report(device, Presence { token_hash, screen, last_active: at(time), on_display })
+  @report(device, Presence { token_hash, screen, last_active: at(time), on_display }, at(time))
 }
 
 // Advances to a time, and returns the names of the devices that are ringing.
@@ -72,7 +72,7 @@ test "a device that disconnects keeps its turn to the end, and misses one that h
 
 test "a message that arrives while its conversation is viewed never rings" {
   var ringer = three_devices()
-  ringer.touch("laptop", -3m, :unlocked, "chat")
+  ringer.touch("laptop", -90s, :unlocked, "chat")
   ringer.announce(message, at(0s))
   expect ringer.ringing_at(0s) == ""
 
@@ -88,6 +88,19 @@ test "opening the conversation stops the ring, but not behind a lock screen" {
 
   ringer.touch("laptop", 2s, :unlocked, "chat")
   expect ringer.ringing_at(2s) == "" and ringer.ringing_at(11s) == ""
+}
+
+test "a conversation on display silences a message or ends a call only for two minutes" {
+  (idle, ringing) = each((2m - 1us, ""), (2m, "phone"), (8h, "phone"))
+  var ringer = three_devices()
+  has_call = each(false, true)
+  if has_call { ringer.announce(message, at(0s)) }
+
+  token_hash = sha256.sha256("laptop")
+  laptop = Presence { token_hash, screen: :unlocked, last_active: at(-idle), on_display: "chat" }
+  ringer.report("laptop", laptop, at(if has_call { 0s } else { -30s }))
+  if not has_call { ringer.announce(message, at(0s)) }
+  expect ringer.ringing_at(0s) == ringing
 }
 
 test "a device that connects late rings only within five minutes of the message" {
@@ -142,7 +155,9 @@ test "once a call has ended, the next message starts again from the likeliest de
   match each("clear", "dismiss", "view") {
     "clear" => for number in 1..=2 { ringer.clear(chat(number)) }
     "dismiss" => ringer.dismiss(chat(each(1, 2)))
-    else => for screen in [Screen.unlocked, :locked] { ringer.touch("laptop", -3m, screen, "chat") }
+    else => for screen in [Screen.unlocked, :locked] {
+      ringer.touch("laptop", -90s, screen, "chat")
+    }
   }
 
   expect ringer.rings_at(2s) == ""
@@ -209,7 +224,7 @@ test "the next handset waits for the turn that ends last, however and whenever t
     match each("clear", "dismiss", "view") {
       "clear" => ringer.clear(id)
       "dismiss" => ringer.dismiss(id)
-      else => ringer.touch("laptop", -3m, :unlocked, id.conversation)
+      else => ringer.touch("laptop", -90s, :unlocked, id.conversation)
     }
   }
 

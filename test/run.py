@@ -1,64 +1,13 @@
 #!/usr/bin/env python3
-"""Drives the built broker over real sockets. The test runner sets PROGRAM and PORT."""
+"""Drives the built broker over real sockets, with the largest inputs."""
 import json
-import os
-import socket
-import subprocess
 import time
 from concurrent.futures import ThreadPoolExecutor
 
-PORT = int(os.environ["PORT"])
-BACKEND_TOKEN = os.urandom(16).hex()
-OK = {"type": "ok"}
-UNAVAILABLE = {"type": "error", "reason": "unavailable"}
+from driver import BACKEND_TOKEN, OK, UNAVAILABLE, Client, connect_device, start_broker
+
 NOT_POSTED = {"type": "error", "reason": "not_posted"}
 TOO_MANY_MUTES = {"type": "error", "reason": "too_many_mutes"}
-
-
-class Client:
-    def __init__(self, role, token):
-        self.socket = socket.create_connection(("127.0.0.1", PORT), timeout=60)
-        self.lines = self.socket.makefile("rb")
-        self.send(role, token=token)
-        self.greeting = self.next()
-
-    def send(self, kind, **fields):
-        self.socket.sendall(json.dumps({"type": kind, **fields}).encode() + b"\n")
-
-    def next(self):
-        return json.loads(self.lines.readline())
-
-    def ask(self, kind, **fields):
-        self.send(kind, **fields)
-        return self.next()
-
-    def next_of(self, kind):
-        while (line := self.next())["type"] != kind:
-            assert line["type"] != "error", line
-        return line
-
-    def enroll(self, person, device, privacy="open"):
-        return self.ask("enroll", person=person, device=device, privacy=privacy)["token"]
-
-    def post(self, person, conversation, number, sender="Bob", text="hello"):
-        fields = dict(conversation=conversation, number=number, sender=sender, text=text)
-        assert self.ask("post", person=person, **fields) == OK
-
-
-def connect_device(token, screen="locked", idle_seconds=0):
-    device = Client("device", token)
-    assert device.ask("report", screen=screen, idle_seconds=idle_seconds) == OK
-    return device
-
-
-def start_broker(data="data", **settings):
-    broker = subprocess.Popen(
-        [os.environ["PROGRAM"], "--listen", f"127.0.0.1:{PORT}", "--data", data],
-        env={**os.environ, "BACKEND_TOKENS": f"app:{BACKEND_TOKEN}", **settings},
-        stdout=subprocess.PIPE,
-    )
-    assert broker.stdout.readline().startswith(b"listening on")
-    return broker
 
 
 def check_ring_moves(backend):

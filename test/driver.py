@@ -1,0 +1,107 @@
+"""What the scripts need to drive the built broker, whose path is in PROGRAM."""
+import contextlib
+import json
+import os
+import socket
+import subprocess
+import tempfile
+import time
+from concurrent.futures import ProcessPoolExecutor
+
+BACKEND_TOKEN = os.urandom(16).hex()
+OK = {"type": "ok"}
+UNAVAILABLE = {"type": "error", "reason": "unavailable"}
+
+port = None  # Clients connect to the broker that was started last.
+
+
+class Client:
+    def __init__(self, role, token):
+        self.socket = socket.create_connection(("127.0.0.1", port), timeout=60)
+        self.lines = self.socket.makefile("rb")
+        self.send(role, token=token)
+        self.greeting = self.next()
+
+    def send(self, kind, **fields):
+        self.socket.sendall(json.dumps({"type": kind, **fields}).encode() + b"\n")
+
+    def next(self):
+        return json.loads(self.lines.readline())
+
+    def ask(self, kind, **fields):
+        self.send(kind, **fields)
+        return self.next()
+
+    def next_of(self, kind):
+        while (line := self.next())["type"] != kind:
+            assert line["type"] != "error", line
+        return line
+
+    def close(self):
+        self.lines.close()
+        self.socket.close()
+
+    def enroll(self, person, device, privacy="open"):
+        return self.ask("enroll", person=person, device=device, privacy=privacy)["token"]
+
+    def post(self, person, conversation, number, sender="Bob", text="hello"):
+        fields = dict(conversation=conversation, number=number, sender=sender, text=text)
+        assert self.ask("post", person=person, **fields) == OK
+
+
+def connect_device(token, screen="locked", idle_seconds=0):
+    device = Client("device", token)
+    assert device.ask("report", screen=screen, idle_seconds=idle_seconds) == OK
+    return device
+
+
+def start_broker(data="data", **settings):
+    global port
+    broker = subprocess.Popen(
+        [os.environ["PROGRAM"], "--listen", "127.0.0.1:0", "--data", data],
+        env={**os.environ, "BACKEND_TOKENS": f"app:{BACKEND_TOKEN}", **settings},
+        stdout=subprocess.PIPE,
+    )
+    line = broker.stdout.readline()
+    assert line.startswith(b"listening on")
+    port = int(line.split(b":")[-1])
+    return broker
+
+
+@contextlib.contextmanager
+def small_broker(data, memory="96M"):
+    broker = start_broker(data, STET_MEMORY=memory)
+    try:
+        yield
+    finally:
+        broker.kill()
+        broker.wait()
+
+
+def post_until_refused(messages, text="hi"):
+    """Posts each (person, conversation, number), and returns how many there was room for."""
+    with contextlib.closing(Client("backend", BACKEND_TOKEN)) as backend:
+        assert backend.greeting == OK
+        for posted, (person, conversation, number) in enumerate(messages):
+            fields = dict(conversation=conversation, number=number, sender="Bob", text=text)
+            if (reply := backend.ask("post", person=person, **fields)) != OK:
+                assert reply == UNAVAILABLE, reply
+                return posted
+    return len(messages)
+
+
+def run_in_own_folder(check, *arguments):
+    began = time.monotonic()
+    with tempfile.TemporaryDirectory() as folder:
+        check(f"{folder}/data", *arguments)
+    return f"{time.monotonic() - began:.1f} s"
+
+
+def run_side_by_side(checks, at_once):
+    """Runs each (check, *arguments) in a process of its own, and gives it a data folder."""
+    with ProcessPoolExecutor(at_once) as pool:
+        runs = [pool.submit(run_in_own_folder, *check) for check in checks]
+    for (check, *arguments), run in zip(checks, runs):
+        print(check.__name__, *arguments, "FAILED" if run.exception() else run.result())
+    for run in runs:
+        run.result()

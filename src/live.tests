@@ -1,5 +1,5 @@
 import sha256
-import system { FakeDisk }
+import system { FakeDisk, FakeEnv }
 import server/saved_state
 import ./privacy { Message, Screen }
 
@@ -82,7 +82,7 @@ test "a saved mute ends a call, even if its device's task never gets to say so" 
 
 // ## Lost cleanups
 
-with Fs, Disk, FileInfo, FileControl = FakeDisk.new()
+with Fs, Disk, FileInfo, FileControl = FakeDisk.new(), Env = FakeEnv.new()
 
 fn connect_and_report(device: Str, screen: Screen, on_display: Text? = none) -> Link {
   link = connect("ann", device)
@@ -94,9 +94,9 @@ fn connect_and_report(device: Str, screen: Screen, on_display: Text? = none) -> 
 // A connection's cleanup is stopped if memory is short, and then the connection ends like this.
 fn vanish(take link: Link) { link.cancel_cleanup() }
 
-fn post_message() {
-  _arrival = begin_post("ann", message)
-  _ = state.save((saved, tx) => saved.inboxes.post("ann", message, Message("Bob", "hello", tx.now)))
+fn post_message(name: Str = "ann", id: MessageId = message) {
+  _arrival = begin_post(name, id)
+  _ = state.save((saved, tx) => saved.inboxes.post(name, id, Message("Bob", "hello", tx.now)))
 }
 
 fn Link.is_ringing(self) -> Bool {
@@ -142,5 +142,34 @@ test "a vanished device gets no turn that comes due after its minute" {
 
     _ = tasks.sleep(11s)
     expect tablet.is_ringing()
+  }
+}
+
+// ## Tidying up
+
+type Who = ann | bob
+type Topic = family | work | lunch
+
+test "a call is forgotten within two minutes of its end, whatever else is posted" (
+  posts: List<(Who, Topic, u8)>,
+) {
+  with saved_state.Store = database.open_in("data"), Live = new() {
+    tasks.cancel_when(() => post_and_check_calls(posts), tidy_up)
+  }
+}
+
+// Each post is followed by that many seconds of quiet. No device connects.
+fn post_and_check_calls(posts: [(Who, Topic, u8)]) {
+  var ends = Map<(Who, Topic), MonotonicTime>()
+  for i, (who, topic, seconds) in posts {
+    post_message(who.name, MessageId { conversation: topic.name, number: i + 1 })
+    ends[(who, topic)] = Clock.monotonic() + 5m
+    _ = tasks.sleep(Duration.from_seconds(seconds))
+
+    for (person, conversation), end in ends {
+      held = shared_state.read(Live, people => people.rows.get(person.name)?.ringer.messages())
+      is_held = (held else []).any(id => id.conversation == conversation.name)
+      expect if is_held { Clock.monotonic() < end + 2m } else { Clock.monotonic() >= end }
+    }
   }
 }

@@ -101,7 +101,8 @@ def run_side_by_side(checks, at_once):
     """Runs each (check, *arguments) in a process of its own, and gives it a data folder."""
     with ProcessPoolExecutor(at_once) as pool:
         runs = [pool.submit(run_in_own_folder, *check) for check in checks]
-    for (check, *arguments), run in zip(checks, runs):
-        print(check.__name__, *arguments, "FAILED" if run.exception() else run.result())
+    for check, run in zip(checks, runs):
+        names = [getattr(part, "__name__", part) for part in check]
+        print(*names, repr(run.exception()) if run.exception() else run.result())
     for run in runs:
         run.result()

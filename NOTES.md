@@ -38,12 +38,13 @@ The owner has confirmed these answers.
 12. A device can pass only its own turn.
 13. While my device stays enrolled, only that device can make its privacy setting less strict.
 14. A device that I haven't touched for two minutes silences no conversation by having it on display.
+15. Calls that are over never get a request refused. Their memory is free within two minutes of their end.
 
 ## Other rules
 - When a person has 500 unread messages, a new one displaces the first in their busiest conversation, or the oldest if several are as busy. That one is cleared as if it had been read. This is the only exception to rule 5.
 - A post is confirmed and ignored if its number is already unread, or is no higher than one that has been cleared in that conversation. So a post can't edit a message.
 - Once the broker's memory is 70% full, a post is refused with `unavailable`, unless it's already unread or a waiting read covers it. So is the enrollment of a new device. Revoking one, or replacing its token, still works.
-- Rings take memory too. If they push it past 75%, connections are reset, and devices may be unable to sign in until those rings are over.
+- Rings take memory too. If they push it past 75%, connections are reset, and devices may be unable to sign in until those rings are over. Once saved data and calls take 78%, no turn begins, and a person's devices are cut off with `unavailable` when one is due.
 - A message is kept for a person who has no devices yet.
 - An early read that replaces a waiting one doesn't begin a new wait, so neither limit refuses it. Once a wait has ended, it doesn't count toward the 100, and the same number can wait again.
 - A message arrives when it's saved. A dismissal that comes before then does nothing.

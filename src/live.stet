@@ -1,6 +1,7 @@
 // What's known about each person only while the broker runs: which devices are connected, what they
 // last reported and which is ringing. A device's own task is the only one that writes to its
 // socket, so other tasks just wake it.
+import serving
 import shared_state { SharedState, Table, Tx, Visitor }
 import tasks
 import server/config
@@ -9,17 +10,22 @@ import ./names { MessageId }
 import ./presence { Presence }
 import ./refusal { Refusal }
 import ./ringer { Ringer }
+import ./shards { Shards }
 import ./state { State, database }
 
 // A device's last report can't be trusted for ever.
 pub const max_silence = 60s
+
+// No turn begins once saved data and calls take this much of the memory. From 80%, Stet refuses any
+// change that removes no row, so a person's old calls couldn't be dropped while another went on.
+const max_percent_for_turns = 78
 
 const has_news = tasks.Notify.new()
 
 pub shared port Live = SharedState<People>
 
 pub type People {
-  rows: Table<Text, Person> = Table(),
+  rows: Shards<Person> = Shards(),
   // Each person's messages that are being saved, by the number of each post. They're kept apart
   // from `rows`, since a change copies each row that it edits.
   arriving: Table<Text, Map<Int, MessageId>> = Table(),
@@ -130,21 +136,32 @@ pub fn wake_devices(name: Str) {
 // Call this after revoking or replacing a device's token. Its own task may be waiting to save, and
 // its last report mustn't decide who rings meanwhile.
 pub fn forget_device(name: Str, device: Str) {
-  if not shared_state.read(Live, people => people.rows.has(name)) { return }
+  if shared_state.read(Live, people => people.rows.get(name) is none) { return }
   update(name, person => person.ringer.forget_device(device))
 }
 
-fn People.remove_unneeded_rows(edit self, now: MonotonicTime) {
-  @rows.retain((_, person) => person.is_needed(now))
+fn tidy_shard(shard: Int) {
+  now = Clock.monotonic()
+  has_waste = shared_state.read(Live, people => {
+    people.rows.any(shard, row => not row.is_needed(now) or row.ringer.has_call_that_is_over(now))
+  })
+
+  if not has_waste { return }
+
+  // This is a change of its own, since it works even when there's no memory for the next.
+  shared_state.change(Live, (people, _) => people.rows.retain(shard, row => row.is_needed(now)))
+  shared_state.change(Live, (people, _) => {
+    people.rows.rebuild(shard, row => row.ringer.end_calls_that_are_over(now))
+  })
 }
 
-// Runs until it's canceled. A change panics if memory is short, which mustn't end the broker.
+// Gives back the memory of calls that are over, until it's canceled. A change panics if memory is
+// short, which mustn't end the broker, or keep the other shards from being tidied.
 pub fn tidy_up() {
-  while tasks.sleep(1m) is :woke {
-    tasks.isolated(() => {
-      shared_state.change(Live, (people, _) => people.remove_unneeded_rows(Clock.monotonic()))
-    }) catch why {
-      Log.line("can't tidy up: {why}")
+  while tasks.sleep(30s) is :woke {
+    for shard in shared_state.read(Live, people => people.rows.in_use()) {
+      if not tasks.yield_now() { return }
+      tasks.isolated(() => tidy_shard(shard)) catch why { Log.line("can't tidy up: {why}") }
     }
   }
 }
@@ -274,12 +291,16 @@ pub fn Link.look(
     }
   }
 
+  is_memory_full = serving.lasts_past(max_percent_for_turns, pages: 0)
   shared_state.change(Live, (people, tx) => {
     people.check_current(self)
     edit person = people.rows.at_to_edit(@person)
     person.forget_silent_devices(now)
     person.catch_up(saved, @person, date)
-    if person.ringer.advance(now) { person.wake_devices(edit tx, @person) }
+    if person.ringer.advance(now) {
+      if is_memory_full { fail Refusal.unavailable }
+      person.wake_devices(edit tx, @person)
+    }
 
     Outlook {
       rings: person.ringer.rings_on(@device, token_hash, now),

@@ -5,25 +5,11 @@ import ./privacy { Message, Screen }
 
 const message = MessageId { conversation: "chat", number: 1 }
 
-test "a person is forgotten once no device is connected and nothing can ring" {
-  var people = People {}, tx = Tx.for_test()
-  now = Clock.monotonic()
-  phone = Connection { number: 1, last_heard: now + 5m }
-  people.update(edit tx, State {}, "connected", person => person.connections["phone"] = phone)
-  people.update(edit tx, State {}, "wanted", person => person.ringer.announce(message, now))
-  people.update(edit tx, State {}, "gone", _ => {})
-
-  people.remove_unneeded_rows(now + 4m)
-  expect people.rows.keys().sorted() == ["connected", "wanted"]
-  people.remove_unneeded_rows(now + 5m)
-  expect people.rows.keys() == ["connected"]
-}
-
 test "a message is announced once, when it's saved, and ahead of the next edit" {
   var people = People {}, tx = Tx.for_test(), saved = State {}
   people.arriving.put("ann", Map.of_pairs([(1, message), (2, message)]))
   people.update(edit tx, saved, "ann", _ => {})
-  expect people.rows.at("ann").ringer.messages() == []
+  expect people.rows.get("ann")?.ringer.messages() == some([])
 
   expect saved.inboxes.post("ann", message, Message("Bob", "hello", Moment.epoch()))
   people.update(edit tx, saved, "ann", ann => {
@@ -32,7 +18,7 @@ test "a message is announced once, when it's saved, and ahead of the next edit" 
   })
 
   people.update(edit tx, saved, "ann", _ => {})
-  expect people.rows.at("ann").ringer.messages() == []
+  expect people.rows.get("ann")?.ringer.messages() == some([])
 }
 
 test "a post that isn't saved is forgotten, and doesn't stop another of that message" {
@@ -46,7 +32,7 @@ test "a post that isn't saved is forgotten, and doesn't stop another of that mes
   }
 
   people.end_post(edit tx, saved, "ann", 2)
-  expect people.rows.at("ann").ringer.messages().has(message) == is_second_saved
+  expect people.rows.get("ann")?.ringer.has(message) == is_second_saved
   expect people.arriving.is_empty()
 }
 
@@ -64,7 +50,8 @@ test "a message that's saved in a mute never rings, even if that ends before it'
   if is_unmuted { saved.mute_chat(0) }
 
   people.end_post(edit tx, saved, "ann", 1)
-  expect people.rows.at("ann").ringer.messages() == [] and saved.inboxes.is_unread("ann", message)
+  expect people.rows.get("ann")?.ringer.messages() == some([])
+    and saved.inboxes.is_unread("ann", message)
 }
 
 test "a saved mute ends a call, even if its device's task never gets to say so" {
@@ -77,7 +64,7 @@ test "a saved mute ends a call, even if its device's task never gets to say so" 
 
   saved.mute_chat(600)
   people.end_post(edit tx, saved, "ann", 1)
-  expect people.rows.at("ann").ringer.messages() == []
+  expect people.rows.get("ann")?.ringer.messages() == some([])
 }
 
 // ## Lost cleanups
@@ -127,7 +114,7 @@ test "whatever a vanished device reported, it has no effect after a minute" {
 
     vanish(phone)
     _ = tasks.within(7m, tidy_up)
-    expect shared_state.read(Live, people => people.rows.is_empty())
+    expect shared_state.read(Live, people => people.rows.in_use().is_empty())
   }
 }
 
@@ -146,6 +133,36 @@ test "a vanished device gets no turn that comes due after its minute" {
 }
 
 // ## Tidying up
+
+test "a person is forgotten once no device is connected and nothing can ring" {
+  with saved_state.Store = database.open_in("data"), Live = new() {
+    now = Clock.monotonic()
+    phone = Connection { number: 1, last_heard: now + 5m }
+    update("connected", person => person.connections["phone"] = phone)
+    update("wanted", person => person.ringer.announce(message, now))
+    update("gone", _ => {})
+
+    names: List<Text> = ["connected", "wanted", "gone"]
+    expect left_after(4m, names) == ["connected", "wanted"]
+    expect left_after(1m, names) == ["connected"]
+  }
+}
+
+test "tidying keeps the rows that share a shard with those that go" {
+  with saved_state.Store = database.open_in("data"), Live = new() {
+    (names, now) = (List.filled_by(3000, i => "p{i}"), Clock.monotonic())
+    for name in names[..1500] { update(name, person => person.ringer.announce(message, now)) }
+    for name in names[1500..] { wake_devices(name) }
+    expect left_after(4m, names) == names[..1500]
+  }
+}
+
+// Waits and then tidies up, and returns those of these people who still have a row.
+fn left_after(time: Duration, names: [Text]) -> List<Text> {
+  _ = tasks.sleep(time)
+  for shard in shared_state.read(Live, people => people.rows.in_use()) { tidy_shard(shard) }
+  shared_state.read(Live, people => names.filter(name => people.rows.get(name) is not none))
+}
 
 type Who = ann | bob
 type Topic = family | work | lunch

@@ -315,7 +315,11 @@ fn Ringer.next_turn(self, now: MonotonicTime) -> Turn? {
   if @latest_turn() is some(latest) and not latest.makes_way_for(turn) { none } else { turn }
 }
 
-fn Ringer.end_calls_that_are_over(edit self, now: MonotonicTime) {
+pub fn Ringer.has_call_that_is_over(self, now: MonotonicTime) -> Bool {
+  @calls.any((_, call) => call.is_over(now))
+}
+
+pub fn Ringer.end_calls_that_are_over(edit self, now: MonotonicTime) {
   claim identical(@devices, old @devices) and @has_same_turns(old self)
   claim every conversation: Name {
     if (old @calls).get(conversation) is some(call) and call.is_over(now) {

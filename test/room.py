@@ -1,0 +1,54 @@
+#!/usr/bin/env python3
+"""Fills the built broker with devices, and checks who it still has room for."""
+import time
+
+from driver import BACKEND_TOKEN, OK, UNAVAILABLE, Client, run_side_by_side, small_broker
+
+
+def enroll_all(people, devices_each=1):
+    backend = Client("backend", BACKEND_TOKEN)
+    tokens = [backend.enroll(f"p{i}", f"d{j}") for i in range(people) for j in range(devices_each)]
+    backend.close()
+    return tokens
+
+
+def sign_in_all(tokens):
+    """Returns the devices that were welcomed, by their tokens. The rest have to be told why not."""
+    devices = {token: Client("device", token) for token in tokens}
+    welcomed = {token: each for token, each in devices.items() if each.greeting != UNAVAILABLE}
+    assert all(each.greeting["type"] == "welcome" for each in welcomed.values())
+    return welcomed
+
+
+def sign_in_backends(count):
+    backends = [Client("backend", BACKEND_TOKEN) for _ in range(count)]
+    assert [backend.greeting for backend in backends] == [OK] * count
+    return backends
+
+
+def replace(devices, token):
+    old, devices[token] = devices[token], Client("device", token)
+    assert devices[token].greeting["type"] == "welcome"
+    while (line := old.next())["type"] != "error":
+        pass
+    assert line["reason"] == "replaced"
+
+
+def check_400_devices(data):
+    with small_broker(data):
+        devices = sign_in_all(enroll_all(400))
+        assert len(devices) >= 360
+        token, device = next(iter(devices.items()))
+        assert device.ask("report", screen="locked", idle_seconds=0) == OK
+        time.sleep(5)
+
+        backends = sign_in_backends(4)
+        for number, backend in enumerate(backends, 1):
+            backend.post(device.greeting["person"], "chat", number)
+            assert device.next_of("show")["number"] == number
+        replace(devices, token)
+
+
+if __name__ == "__main__":
+    checks = [(check_400_devices,)]
+    run_side_by_side(checks, at_once=2)

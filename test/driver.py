@@ -2,6 +2,7 @@
 import contextlib
 import json
 import os
+import resource
 import socket
 import subprocess
 import tempfile
@@ -55,12 +56,17 @@ def connect_device(token, screen="locked", idle_seconds=0):
     return device
 
 
-def start_broker(data="data", **settings):
+def start_broker(data="data", max_files=None, **settings):
     global port
+
+    def limit_files():
+        resource.setrlimit(resource.RLIMIT_NOFILE, (max_files, max_files))
+
     broker = subprocess.Popen(
         [os.environ["PROGRAM"], "--listen", "127.0.0.1:0", "--data", data],
         env={**os.environ, "BACKEND_TOKENS": f"app:{BACKEND_TOKEN}", **settings},
         stdout=subprocess.PIPE,
+        preexec_fn=limit_files if max_files else None,
     )
     line = broker.stdout.readline()
     assert line.startswith(b"listening on")
@@ -69,8 +75,8 @@ def start_broker(data="data", **settings):
 
 
 @contextlib.contextmanager
-def small_broker(data, memory="96M"):
-    broker = start_broker(data, STET_MEMORY=memory)
+def small_broker(data, memory="96M", max_files=None):
+    broker = start_broker(data, max_files, STET_MEMORY=memory)
     try:
         yield
     finally:

@@ -49,6 +49,29 @@ def check_400_devices(data):
         replace(devices, token)
 
 
+def check_full_house(data, memory, max_files, early_backends):
+    """Whichever limit the devices reach, they leave room, and a place that's given up is free."""
+    with small_broker(data, memory, max_files):
+        tokens = enroll_all(400)
+        backends = sign_in_backends(early_backends)
+        devices = sign_in_all(tokens)
+        places = len(devices)
+        assert 0 < places < len(tokens)
+
+        backends += sign_in_backends(max(4 - early_backends, 0))
+        for token in list(devices):
+            replace(devices, token)
+        assert not sign_in_all(tokens[places:])
+
+        revoked, gone = devices[tokens[0]], devices[tokens[1]]
+        assert backends[0].ask("revoke", person=revoked.greeting["person"], device="d0") == OK
+        gone.close()
+        time.sleep(1)
+        assert len(sign_in_all(tokens[places:])) == 2
+
+
 if __name__ == "__main__":
     checks = [(check_400_devices,)]
+    for memory, max_files in [("32M", None), ("96M", None), ("1G", 256)]:
+        checks += [(check_full_house, memory, max_files, backends) for backends in [0, 1, 4, 30]]
     run_side_by_side(checks, at_once=2)

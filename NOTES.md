@@ -39,6 +39,7 @@ The owner has confirmed these answers.
 13. While my device stays enrolled, only that device can make its privacy setting less strict.
 14. A device that I haven't touched for two minutes silences no conversation by having it on display.
 15. Calls that are over never get a request refused. Their memory is free within two minutes of their end.
+16. However many devices have signed in, there's room for four backend connections, and for a connected device to replace its own.
 
 ## Other rules
 - When a person has 500 unread messages, a new one displaces the first in their busiest conversation, or the oldest if several are as busy. That one is cleared as if it had been read. This is the only exception to rule 5.

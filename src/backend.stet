@@ -7,9 +7,11 @@ import ./live
 import ./names { MessageId }
 import ./protocol { BackendRequest, Credentials, Enroll, Post, Reply, Revoke }
 import ./refusal { Refusal }
+import ./room
 import ./state { database }
 
 pub fn serve(edit connection: listener.Connection) {
+  _seat = room.admit_backend()
   connection.idle_timeout = forever  // TCP keepalive drops a dead one.
   connection.send(protocol.line(Reply.ok))
   loop {

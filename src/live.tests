@@ -175,6 +175,15 @@ test "a call is forgotten within two minutes of its end, whatever else is posted
   }
 }
 
+test "a call is forgotten while another of its person's goes on" {
+  with saved_state.Store = database.open_in("data"), Live = new() {
+    tasks.cancel_when(
+      () => post_and_check_calls([(:ann, :work, 209), (:ann, :lunch, 211)]),
+      tidy_up,
+    )
+  }
+}
+
 // Each post is followed by that many seconds of quiet. No device connects.
 fn post_and_check_calls(posts: [(Who, Topic, u8)]) {
   var ends = Map<(Who, Topic), MonotonicTime>()

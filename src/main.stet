@@ -16,6 +16,7 @@ import ./live { Live }
 import ./mutes
 import ./privacy
 import ./ringer
+import ./room { Room, Seats }
 import ./session
 import ./state { database }
 import ./talk
@@ -60,7 +61,8 @@ fn main() {
   options = cli.read<Options>("ring-one")
   backend_tokens = config.tokens_from_env("BACKEND_TOKENS")
   folder: Path = options.data?.path() else "data"
-  with saved_state.Store = database.open_in(folder), Live = live.new() {
+  seats = Seats(talk.options.effective_max_connections())
+  with saved_state.Store = database.open_in(folder), Live = live.new(), Room = seats {
     database.upkeep().run(() => serve(options.listen, backend_tokens))
   }
 }

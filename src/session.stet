@@ -12,6 +12,7 @@ import ./presence { Presence }
 import ./privacy { Screen }
 import ./protocol { DeviceRequest, Mute, MuteList, Reply, Report, SetPrivacy, Welcome }
 import ./refusal { Refusal }
+import ./room
 import ./state { State, database }
 import ./tray { Notice, Tray }
 
@@ -26,6 +27,7 @@ unique type Session {
 }
 
 pub fn serve(edit connection: listener.Connection, caller: Caller) {
+  _seat = room.admit_device(caller.person, caller.device)
   connection.idle_timeout = max_silence
   connection.write_timeout = 1s  // Only the goodbye waits to be written.
   link = live.connect(caller.person, caller.device)

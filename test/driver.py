@@ -6,6 +6,7 @@ import resource
 import socket
 import subprocess
 import tempfile
+import threading
 import time
 from concurrent.futures import ProcessPoolExecutor
 
@@ -54,6 +55,34 @@ def connect_device(token, screen="locked", idle_seconds=0):
     device = Client("device", token)
     assert device.ask("report", screen=screen, idle_seconds=idle_seconds) == OK
     return device
+
+
+class PromptDevice:
+    """Has a device that was welcomed read all that it's sent, and report every 30 seconds."""
+
+    def __init__(self, client):
+        self.client, self.copies, self.is_cut_off = client, set(), False
+        for job in [self.read, self.report]:
+            threading.Thread(target=job, daemon=True).start()
+
+    def read(self):
+        with contextlib.suppress(OSError, ValueError):
+            while (line := self.client.next())["type"] != "error":
+                if line["type"] == "show":
+                    self.copies.add((line["conversation"], line["number"]))
+        self.is_cut_off = True
+
+    def report(self):
+        with contextlib.suppress(OSError):
+            while not self.is_cut_off:
+                self.client.send("report", screen="locked", idle_seconds=0)
+                time.sleep(30)
+
+    def expect_copies(self, count):
+        deadline = time.monotonic() + 60
+        while len(self.copies) < count and not self.is_cut_off and time.monotonic() < deadline:
+            time.sleep(0.05)
+        assert (len(self.copies), self.is_cut_off) == (count, False), f"{len(self.copies)} copies"
 
 
 def start_broker(data="data", max_files=None, **settings):

@@ -1,0 +1,38 @@
+#!/usr/bin/env python3
+"""Connects 300 devices to inboxes that take most of the memory. Allow two minutes."""
+import os
+import sys
+import time
+
+sys.path.append(os.path.join(os.path.dirname(__file__), "../test"))
+from driver import PromptDevice, post_until_refused, run_side_by_side, small_broker
+from room import enroll_all, sign_in_all
+
+TEXT = "x" * 1000
+
+
+def check_300_full_inboxes(data):
+    with small_broker(data):
+        tokens = enroll_all(100, devices_each=3)
+        messages = [(f"p{i}", f"c{n % 10}", n + 1) for i in range(100) for n in range(500)]
+        assert post_until_refused(messages, TEXT) == 50_000
+
+    with small_broker(data):
+        began, devices = time.monotonic(), []
+        for token in tokens:
+            devices += map(PromptDevice, sign_in_all([token]).values())
+            time.sleep(0.05)
+        assert len(devices) >= 200
+        for device in devices:
+            device.expect_copies(500)
+
+        time.sleep(max(began + 75 - time.monotonic(), 0))
+        messages = [(f"q{i}", "c0", 1) for i in range(5000)]
+        while messages:
+            del messages[: post_until_refused(messages, TEXT) + 1]
+        for device in devices:
+            device.expect_copies(500)
+
+
+if __name__ == "__main__":
+    run_side_by_side([(check_300_full_inboxes,)], at_once=1)

@@ -27,7 +27,7 @@ import ./tray
 claim never uses inboxes.Inboxes.post except [state.State.post]
 claim never uses inboxes.Inboxes.mark_read except [state.State.mark_read]
 claim never uses privacy.Message.copy_for except [tray.Tray.update_copies]
-claim never uses tray.Tray.update_copies except [session.Session.send_notices_and_wait]
+claim never uses tray.Tray.update_copies except [session.Session.send_notices]
 claim never uses mutes.Mutes.set except [state.State.mute]
 
 // Likewise, this is the only way for a message to get into a call.

@@ -34,7 +34,7 @@ pub fn Output.offer(edit self, line: [u8]) -> Bool {
   if not @unsent.is_empty() { return false }
   @send(line)
   if @unsent.size < line.size { return true }
-  @unsent.clear()
+  @unsent = []
   false
 }
 
@@ -42,6 +42,7 @@ pub fn Output.write_what_fits(edit self) {
   if @unsent.is_empty() { return }
   :sent(size) = Net.write_some(@socket, @unsent) else fail listener.EndReason.aborted
   @unsent.remove_range(0, size)
+  if @unsent.is_empty() { @unsent.shrink_to_fit() }
   @blocked_since = if @unsent.is_empty() { none } else { @blocked_since else Clock.monotonic() }
 }
 

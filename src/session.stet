@@ -7,6 +7,7 @@ import server/listener
 import ./devices { Caller, Devices }
 import ./live { Link, max_silence }
 import ./mutes { Mutes }
+import ./names { MessageId }
 import ./output { Output }
 import ./presence { Presence }
 import ./privacy { Screen }
@@ -14,7 +15,7 @@ import ./protocol { DeviceRequest, Mute, MuteList, Reply, Report, SetPrivacy, We
 import ./refusal { Refusal }
 import ./room
 import ./state { State, database }
-import ./tray { Notice, Tray }
+import ./tray { Notice, PackedTray, Tray }
 
 unique type Session {
   caller: Caller,
@@ -22,7 +23,7 @@ unique type Session {
   output: Output,
   last_heard: MonotonicTime,
   screen: Screen? = none,  // The device is sent no notices until it has reported this.
-  tray: Tray = Tray(),
+  tray: PackedTray = Tray().pack(),
   was_cut_short: Bool = false,  // Some of the last batch didn't fit in the socket.
 }
 
@@ -59,14 +60,20 @@ fn Session.run(edit self, edit connection: listener.Connection) {
       @last_heard = Clock.monotonic()
 
       // Another device may ring in a second, so this can't wait for a save or for room.
-      if request is :pass(id) and @tray.stop_ring(id) {
-        @output.send(protocol.line(Notice.hush(id)))
-      }
+      if request is :pass(id) { @hush(id) }
     }
 
     if Clock.monotonic() >= @cutoff() { fail Refusal.silent }
-    @send_notices_and_wait(edit connection)
+    pause = @send_notices()
+    if not (pause.has_more and tasks.yield_now()) { @wait_for_news(edit connection, pause) }
   }
+}
+
+fn Session.hush(edit self, id: MessageId) {
+  var told = @tray.unpack()
+  if not told.stop_ring(id) { return }
+  @tray = told.pack()
+  @output.send(protocol.line(Notice.hush(id)))
 }
 
 // When the device will have gone too long without speaking, or without reading.
@@ -192,7 +199,11 @@ fn Session.respond(edit self, request: DeviceRequest) -> Reply {
   :ok
 }
 
-fn Session.send_notices_and_wait(edit self, edit connection: listener.Connection) {
+// Unless it `has_more`, a device is owed nothing until `next_change` or a new version.
+data Pause { has_more: Bool = false, next_change: MonotonicTime?, version: Int }
+
+// Sends one batch. This never waits, so only one device at a time needs the memory for a batch.
+fn Session.send_notices(edit self) -> Pause {
   // Copies are made from the caller's own inbox, for its latest screen, and for a setting that has
   // just been looked up, which also checks its token.
   claim before Tray.update_copies(_, _, person, setting, screen, _) {
@@ -220,37 +231,47 @@ fn Session.send_notices_and_wait(edit self, edit connection: listener.Connection
   now = Clock.monotonic()
   privacy = database.state().devices.privacy_of(@caller)
   outlook = @link.look(@caller.token_hash, database.state(), now, Clock.now())
-  if @screen is some(screen) and not @output.is_blocked() {
-    before = @tray
+  pause = Pause { next_change: outlook.next_change, version: outlook.version }
+  screen = @screen else return pause
+  if @output.is_blocked() { return pause }
 
-    // A slow link may never have room for the end of a batch, so there the rings go first too.
-    overdue: List<Notice> = if @was_cut_short { @tray.update_rings(outlook.rings, now) } else { [] }
-    copies =
-      @tray.update_copies(database.state().inboxes, @caller.person, privacy, screen, outlook.rings)
-    @send_what_fits(overdue + copies.notices + @tray.update_rings(outlook.rings, now), before)
-    if copies.has_more and tasks.yield_now() { return }
-  }
+  // A slow link may never have room for the end of a batch, so there the rings go first too.
+  var told = @tray.unpack()
+  overdue: List<Notice> = if @was_cut_short { told.update_rings(outlook.rings, now) } else { [] }
+  copies =
+    told.update_copies(database.state().inboxes, @caller.person, privacy, screen, outlook.rings)
+  batch = overdue + copies.notices + told.update_rings(outlook.rings, now)
+  @send_what_fits(batch, told)
+  Pause { ..pause, has_more: copies.has_more }
+}
 
+fn Session.wait_for_news(edit self, edit connection: listener.Connection, pause: Pause) {
   connection.mark_idle()
-  deadline = min(@cutoff(), outlook.next_change else MonotonicTime.distant_future())
+  deadline = min(@cutoff(), pause.next_change else MonotonicTime.distant_future())
   (key, timeout) = (@link.wake_key(), deadline - Clock.monotonic())
   if @output.is_blocked() {
     @output.wait_for_socket_or(() => {
-      _ = key.wait_until(timeout, () => @link.has_news_since(outlook.version))
+      _ = key.wait_until(timeout, () => @link.has_news_since(pause.version))
     })
   } else {
-    _ = connection.wait_for_more_input_or(key, timeout, () => @link.has_news_since(outlook.version))
+    _ = connection.wait_for_more_input_or(key, timeout, () => @link.has_news_since(pause.version))
   }
 }
 
 // A notice that can't be begun at once isn't kept, since it may be false by the time there's room.
-fn Session.send_what_fits(edit self, batch: [Notice], before: Tray) {
+// `told` is the tray as it will be if they all fit.
+fn Session.send_what_fits(edit self, batch: [Notice], take told: Tray) {
   // Nothing overtakes a notice that didn't fit, or a ring could come before its copy.
   claim before Output.offer(_, _) { not Output.offer returned false }
 
-  @was_cut_short = false
-  for notice in batch {
-    @was_cut_short = @was_cut_short or not @output.offer(protocol.line(notice))
-    if @was_cut_short { @tray.take_back(notice, before) }
+  var sent = 0
+  while sent < batch.size and @output.offer(protocol.line(batch[sent])) { sent += 1 }
+
+  @was_cut_short = sent < batch.size
+  if @was_cut_short {
+    before = @tray.unpack()
+    for notice in batch[sent..] { told.take_back(notice, before) }
   }
+
+  if not batch.is_empty() { @tray = told.pack() }
 }

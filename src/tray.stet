@@ -1,6 +1,7 @@
 // What one connection has told its device. Notices aren't queued. They're worked out just before
 // they're sent, by comparing this with the present, so none was made for a screen that has since
 // been locked, or for a message that has since been read.
+import bytes { Bytes }
 import json { Json }
 import ./inboxes { Inboxes }
 import ./names { MessageId, Name, Number }
@@ -31,6 +32,24 @@ spec fn has_ring(notices: [Notice], id: MessageId) -> Bool {
 pub type Tray { shown: Map<MessageId, Detail> = Map(), ringing: Set<MessageId> = Set() }
 
 pub fn Tray.new() -> Tray { Tray {} }
+
+Tray is Bytes  // This puts it in saved/, though no tray is ever written to disk.
+
+// A connection keeps its tray in one block between batches. A tray's own small blocks would lie
+// among a batch's, and keep all of that memory from being given back.
+pub type PackedTray { encoded: List<u8> }
+
+pub fn Tray.pack(self) -> PackedTray {
+  claim bytes.try_decode<Tray>(result.encoded) == self
+
+  var encoded = bytes.encode(self)
+  encoded.shrink_to_fit()
+  PackedTray { encoded }
+}
+
+pub fn PackedTray.unpack(self) -> Tray {
+  bytes.try_decode<Tray>(@encoded) else panic("a tray reads back")
+}
 
 // Returns the notices that bring the device's copies up to date. A message is shown again whenever
 // the detail that the device may have changes, and the new copy replaces the old.

@@ -1,7 +1,6 @@
 // Serves the social network's backend, which may act for any person.
 import codec
 import json
-import server/config
 import server/listener
 import ./live
 import ./names { MessageId }
@@ -26,7 +25,7 @@ fn respond(request: BackendRequest) -> Reply {
     :enroll(Enroll { person, device, privacy }) => {
       // Replacing a token takes no more room, and has to work if the old one has leaked.
       is_new = not database.state().devices.has(person, device)
-      if is_new and not config.has_memory_for_growth() { fail Refusal.unavailable }
+      if is_new and not room.has_memory_for_data() { fail Refusal.unavailable }
 
       token = codec.hex(Random.bytes(16))
       state.save((saved, _) => saved.devices.enroll(person, device, privacy, token))

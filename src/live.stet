@@ -4,12 +4,12 @@
 import serving
 import shared_state { SharedState, Table, Tx, Visitor }
 import tasks
-import server/config
 import ./devices { TokenHash }
 import ./names { MessageId }
 import ./presence { Presence }
 import ./refusal { Refusal }
 import ./ringer { Ringer }
+import ./room
 import ./shards { Shards }
 import ./state { State, database }
 
@@ -179,7 +179,7 @@ pub fn begin_post(name: Str, id: MessageId) -> Arrival? {
 
   // A message that has been read isn't kept, and a retry might come after its read stopped waiting.
   is_awaited = saved.inboxes.early_reads.covers(name, id, Clock.now())
-  if not is_awaited and not config.has_memory_for_growth() { fail Refusal.unavailable }
+  if not is_awaited and not room.has_memory_for_data() { fail Refusal.unavailable }
 
   number = shared_state.change(Live, (people, _) => {
     people.posts_begun += 1

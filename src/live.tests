@@ -2,6 +2,7 @@ import sha256
 import system { FakeDisk, FakeEnv }
 import server/saved_state
 import ./privacy { Message, Screen }
+import ./room { Room, Seats }
 
 const message = MessageId { conversation: "chat", number: 1 }
 
@@ -69,7 +70,7 @@ test "a saved mute ends a call, even if its device's task never gets to say so" 
 
 // ## Lost cleanups
 
-with Fs, Disk, FileInfo, FileControl = FakeDisk.new(), Env = FakeEnv.new()
+with Fs, Disk, FileInfo, FileControl = FakeDisk.new(), Env = FakeEnv.new(), Room = Seats(slots: 100)
 
 fn connect_and_report(device: Str, screen: Screen, on_display: Text? = none) -> Link {
   link = connect("ann", device)

@@ -33,6 +33,9 @@ claim never uses mutes.Mutes.set except [state.State.mute]
 // Likewise, this is the only way for a message to get into a call.
 claim never uses ringer.Ringer.announce except [live.People.update]
 
+// This leaves out what connected devices need, so nothing may go by it alone.
+claim never uses config.has_memory_for_growth except [room.has_memory_for_data]
+
 // Only a device's own request can make its setting less strict.
 claim never uses devices.Devices.set_privacy except [session.Session.respond]
 

@@ -1,6 +1,7 @@
 // These tests run the real main on a simulated network, disk and clock.
 import json
 import random
+import runtime
 import sim
 import tasks
 import server/scenarios { power_loss, set_disk_fault, start, wait, write_bytes }
@@ -1272,6 +1273,31 @@ test "a device's new connection replaces its old one, and starts with no screen"
     post("ann", "chat", 1)
     expect heard("phone again") == ""
     expect ask("phone again", report_request("locked")) == "ok, show chat 1 Bob, ring chat 1"
+  })
+}
+
+test "when memory is short, newcomers are refused, and those who are connected carry on" {
+  with_broker(() => {
+    (phone, _) = phone_and_laptop()
+    tablet = enroll("ann", "tablet")
+    runtime.simulate_memory_shortage(true)
+    (newcomer, replacement, posted) = simulate(
+      only: [],
+      () => tasks.all(
+        () => sign_in_device("tablet", tablet),
+        () => sign_in_device("phone again", phone),
+        () => send("backend", post_request("ann", "chat", 1)),
+      ),
+    )
+
+    expect newcomer == refusal("unavailable") and posted == refusal("unavailable")
+    expect summarize(replacement) == "welcome" and heard("phone") == "error replaced"
+    expect ask("laptop", report_request("locked")) == "ok"
+    expect summarize(sign_in_device("phone once more", phone)) == "welcome"
+    sign_in_backend("other backend")
+
+    runtime.simulate_memory_shortage(false)
+    expect summarize(sign_in_device("tablet again", tablet)) == "welcome"
   })
 }
 

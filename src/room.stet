@@ -1,4 +1,8 @@
-// Decides who the broker has room for. Each device or backend that has signed in holds a seat.
+// Decides what the broker has room for, so that only newcomers go without. Each device or backend
+// that has signed in holds a seat.
+import runtime
+import serving
+import server/config
 import ./refusal { Refusal }
 
 // Devices leave some of the listener's slots for the backend, and some for callers who are still
@@ -6,10 +10,14 @@ import ./refusal { Refusal }
 const backend_slots = 4
 const sign_in_slots = 16
 
+// This is set aside from a device's welcome, since a full inbox may come at any time. It covers its
+// packed tray and a line that it's behind with. Its stack counts as long-lived memory.
+const memory_per_device = 64 << 10
+
 type DeviceKey = (Text, Text)  // The person, and then the device's name.
 
 // This isn't part of Live, whose changes are refused when memory is short. A seat would be lost.
-pub shared port Room = Seats { seat_device, seat_backend, vacate }
+pub shared port Room = Seats { seat_device, seat_backend, vacate, count_devices }
 
 pub type Seats {
   slots: Int,
@@ -24,10 +32,10 @@ pub fn Seats.new(slots: Int) -> Seats { Seats { slots } }
 
 pub unique type Seat { device: DeviceKey?, number: Int } cleanup Room.vacate(device, number)
 
-fn Seats.seat_device(edit self, device: DeviceKey) -> Seat? {
+fn Seats.seat_device(edit self, device: DeviceKey, has_memory: Bool) -> Seat? {
   // A connected device is never refused, and a new one only for want of room.
-  spec has_room = (old @devices).size + max((old @backends).size, 4) + 16 < old @slots
-  claim (result is not none) == ((old @devices).has(device) or has_room)
+  spec leaves_slots = (old @devices).size + max((old @backends).size, 4) + 16 < old @slots
+  claim (result is not none) == ((old @devices).has(device) or (leaves_slots and has_memory))
 
   // Nobody else loses a seat.
   claim identical(@backends, old @backends) and every other: DeviceKey {
@@ -35,7 +43,7 @@ fn Seats.seat_device(edit self, device: DeviceKey) -> Seat? {
   }
 
   has_slot = @devices.size + max(@backends.size, backend_slots) + sign_in_slots < @slots
-  if not @devices.has(device) and not has_slot { return none }
+  if not @devices.has(device) and not (has_slot and has_memory) { return none }
 
   @seats_given += 1
   @devices[device] = @seats_given
@@ -53,9 +61,31 @@ fn Seats.vacate(edit self, device: DeviceKey?, number: Int) {
   if device is some(key) and @devices.get(key) == number { @devices.swap_remove(key) }
 }
 
-// A device that's already connected takes over its own seat.
+fn Seats.count_devices(self) -> Size { @devices.size }
+
+// Whether more than this much of the memory is in use or set aside. Stet begins to stop connections
+// at about 85%.
+fn is_committed_past(percent: Int) -> Bool {
+  limit = runtime.read(:memory_limit) else return false
+  in_use = runtime.read(:memory) else panic("memory is measured if it has a limit")
+  set_aside = Room.count_devices() * memory_per_device
+  in_use > limit / 100 * percent or serving.lasts_past(percent, pages: set_aside / 4096)
+}
+
+// Ask this before saving anything new.
+pub fn has_memory_for_data() -> Bool {
+  config.has_memory_for_growth() and not is_committed_past(78)
+}
+
+// This allows a little more, so that a device can sign in to read what has filled the memory. But
+// its person may need a row in Live, and Stet refuses those once 75% is long-lived.
+fn has_memory_for_device() -> Bool {
+  not serving.lasts_past(74, pages: 0) and not is_committed_past(80)
+}
+
+// A device that's already connected takes over its own seat, and the memory that goes with it.
 pub fn admit_device(person: Str, device: Str) -> Seat {
-  Room.seat_device((person, device)) else fail Refusal.unavailable
+  Room.seat_device((person, device), has_memory_for_device()) else fail Refusal.unavailable
 }
 
 // The backend is never refused. Its seats are counted so that devices leave enough beside them.

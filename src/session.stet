@@ -2,7 +2,6 @@
 import json
 import net
 import tasks
-import server/config
 import server/listener
 import ./devices { Caller, Devices }
 import ./live { Link, max_silence }
@@ -172,7 +171,7 @@ fn Session.respond(edit self, request: DeviceRequest) -> Reply {
       @screen = screen
     }
     :read(id) => {
-      has_memory = config.has_memory_for_growth()
+      has_memory = room.has_memory_for_data()
       state.save((saved, tx) => saved.mark_read(@caller, id, tx.now, has_memory))
       live.wake_devices(@caller.person)
     }
@@ -183,7 +182,7 @@ fn Session.respond(edit self, request: DeviceRequest) -> Reply {
       live.wake_devices(@caller.person)  // The device may have reconnected during the save.
     }
     :mute(Mute { conversation, seconds }) => {
-      has_memory = config.has_memory_for_growth()
+      has_memory = room.has_memory_for_data()
       state.save((saved, tx) => {
         if seconds == 0 { tx.allow_when_full() }
         saved.mute(@caller, conversation, seconds, tx.now, has_memory)

@@ -110,4 +110,4 @@ if __name__ == "__main__":
     for memory, max_files in [("32M", None), ("96M", None), ("1G", 256)]:
         checks += [(check_full_house, memory, max_files, backends) for backends in [0, 1, 4, 30]]
     checks += [(check_welcome_is_kept, seed) for seed in range(6)]
-    run_side_by_side(checks, at_once=4)
+    run_side_by_side(checks, at_once=7)

@@ -3,12 +3,14 @@
 ## Open questions
 These are the answers that the program gives for now.
 
-- **What if a device passes once its call's newest message is five minutes old?** The call is then over, as it would be had the turn run out, so the next message starts a new one. I take it that its age ends it, and not the pass. No other device would have had a turn either way.
-- **Should the broker hold a backlog back, so that a later ring can overtake it?** It doesn't. A copy counts as sent once the network has taken it, and that can be megabytes. So a slow device rings at once if its turn begins as it connects, but a turn that begins later, as after a pass, waits behind what's already on the wire. Limiting that would slow backlogs on fast, distant links.
+- **Should connected devices be able to leave no room for posts?** They can. New devices are let in for a little longer than posts are, so that one can sign in to read what has filled the memory. So once a device has been refused for want of memory, posts are refused too, until messages are read or devices leave.
+- **Should a device with an empty inbox have less memory set aside?** It has as much as any, since its inbox may fill at any time. So at 96M, 364 idle devices cut the largest announcement from about 95,000 people to about 59,000.
 
 ## Settled questions
 The owner has confirmed these answers.
 
+- **What if a device passes once its call's newest message is five minutes old?** The call is then over, as it would be had the turn run out, so the next message starts a new one. Its age ends it, and not the pass. No other device would have had a turn either way.
+- **Should the broker hold a backlog back, so that a later ring can overtake it?** It doesn't. A copy counts as sent once the network has taken it, and that can be megabytes. So a slow device rings at once if its turn begins as it connects, but a turn that begins later, as after a pass, waits behind what's already on the wire. Limiting that would slow backlogs on fast, distant links.
 - **Should new conversations be able to hold the ring on one device?** They can, since a new call has had the fewest turns. If one starts at least every 11 seconds, only the likeliest device sounds, and a call that waits out its five minutes never reaches the next.
 - **Should a ring wait for the copy that it names?** Yes, but not for a whole backlog. That copy goes ahead of any others that the device hasn't been sent.
 - **What if the machine's clock is changed while a read is waiting, or a mute is in force?** Both go by the clock, so setting it back an hour makes them an hour longer, and setting it forward cuts them short.
@@ -40,11 +42,14 @@ The owner has confirmed these answers.
 14. A device that I haven't touched for two minutes silences no conversation by having it on display.
 15. Calls that are over never get a request refused. Their memory is free within two minutes of their end.
 16. However many devices have signed in, there's room for four backend connections, and for a connected device to replace its own.
+17. Running out of room for a newcomer never cuts off those who are connected.
 
 ## Other rules
 - When a person has 500 unread messages, a new one displaces the first in their busiest conversation, or the oldest if several are as busy. That one is cleared as if it had been read. This is the only exception to rule 5.
 - A post is confirmed and ignored if its number is already unread, or is no higher than one that has been cleared in that conversation. So a post can't edit a message.
-- Once the broker's memory is 70% full, a post is refused with `unavailable`, unless it's already unread or a waiting read covers it. So is the enrollment of a new device. Revoking one, or replacing its token, still works.
+- Each connected device has 64 KB set aside. Memory is *full* once saved data and calls take 70% of it, or 78% with what devices use or have set aside. A device that isn't connected can sign in until those reach 74% or 80%.
+- A new device is also refused unless it leaves 16 connections free for signing in, besides the backend's, which count as four at least. If more callers than that are signing in to a full broker at once, some may get `unavailable`.
+- Once memory is full, a post is refused with `unavailable`, unless it's already unread or a waiting read covers it. So is the enrollment of a new device. Revoking one, or replacing its token, still works.
 - Rings take memory too. If they push it past 75%, connections are reset, and devices may be unable to sign in until those rings are over. Once saved data and calls take 78%, no turn begins, and a person's devices are cut off with `unavailable` when one is due.
 - A message is kept for a person who has no devices yet.
 - An early read that replaces a waiting one doesn't begin a new wait, so neither limit refuses it. Once a wait has ended, it doesn't count toward the 100, and the same number can wait again.

@@ -18,7 +18,7 @@ pub const options: listener.Options = listener.Options {
   request_read_timeout: 30s,
   shutdown_timeout: 4s,
   files_per_connection: 0,
-  memory_per_connection: 128 << 10,  // This covers a device with a full inbox.
+  memory_per_connection: 128 << 10,  // This sets the number of slots, which room.stet shares out.
   limits: tasks.Limits { cpu: :per_slice(10s), memory: 8 << 20 },
 }
 

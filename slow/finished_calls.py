@@ -1,5 +1,5 @@
 #!/usr/bin/env python3
-"""Checks that calls give back their memory. They take real time to end, so allow ten minutes."""
+"""Checks that calls give back their memory. They take real time to end, so allow 15 minutes."""
 import contextlib
 import os
 import shutil

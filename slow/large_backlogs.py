@@ -1,5 +1,5 @@
 #!/usr/bin/env python3
-"""Connects 300 devices to inboxes that take most of the memory. Allow two minutes."""
+"""Connects 300 devices to inboxes that take most of the memory. Allow three minutes."""
 import os
 import sys
 import time

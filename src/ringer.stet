@@ -11,7 +11,7 @@ pub type Ringer {
   calls_started: Int = 0,
   // Of the turns at calls that have ended, this one ends last. It outlasts its call, since a
   // handset that wasn't hushed in time may still be ringing.
-  leftover_turn: Turn? = none,
+  leftover_turn: Box<Turn>? = none,  // It's boxed because most people in an announcement have none.
   history: ProofOnly<List<Turn>> = proof_only([]),  // Every turn at a call that has ended.
   // When it last took in a report or a message.
   as_of: ProofOnly<MonotonicTime> = proof_only(MonotonicTime.distant_past()),
@@ -27,7 +27,7 @@ pub type Ringer {
   claim every turn in @history {
     @leftover_turn is some(leftover) and turn.starts <= turn.ends <= leftover.ends
   }
-  claim if @leftover_turn is some(leftover) { @history.has(leftover) }
+  claim if @leftover_turn is some(leftover) { @history.has(leftover.value) }
 
   // Calls are numbered in the order that they started.
   claim every _, call in @calls { call.order <= @calls_started }
@@ -100,7 +100,7 @@ fn Ringer.latest_turn(self) -> Turn? {
   }
 
   var turns = @calls.filter_map((_, call) => call.turns.last())
-  if @leftover_turn is some(turn) { turns.push(turn) }
+  if @leftover_turn is some(turn) { turns.push(turn.value) }
   turns.max_by(turn => turn.ends)
 }
 
@@ -185,7 +185,9 @@ pub fn Ringer.end_call(edit self, conversation: Str) {
   call = @calls.swap_remove(conversation) else return
   @history = proof_only(@history + call.turns)
   turn = call.turns.last() else return
-  if @leftover_turn is not some(leftover) or leftover.ends < turn.ends { @leftover_turn = turn }
+  if @leftover_turn is not some(leftover) or leftover.ends < turn.ends {
+    @leftover_turn = Box.of(turn)
+  }
 }
 
 // Ends the call that a message is in, for good.

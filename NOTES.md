@@ -4,7 +4,7 @@
 These are the answers that the program gives for now.
 
 - **Should connected devices be able to leave no room for posts?** They can. New devices are let in for a little longer than posts are, so that one can sign in to read what has filled the memory. So once a device has been refused for want of memory, posts are refused too, until messages are read or devices leave.
-- **Should a device with an empty inbox have less memory set aside?** It has as much as any, since its inbox may fill at any time. So at 96M, 364 idle devices cut the largest announcement from about 113,000 people to about 68,000.
+- **Should a device with an empty inbox have less memory set aside?** It has as much as any, since its inbox may fill at any time. So at 96M, 364 idle devices cut the largest announcement from about 103,000 people to about 68,000.
 
 ## Settled questions
 The owner has confirmed these answers.

@@ -3,7 +3,7 @@
 import fnv
 import shared_state { Table, Visitor }
 
-const shard_count = 1024
+const shard_count = 2000
 
 // The rows aren't boxed, since small blocks lie among the store's, whose pages are never freed.
 pub type Shards<Row: Copy + Owned> { tables: Table<Int, Table<Text, Row>> = Table() }

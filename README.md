@@ -40,7 +40,7 @@ Only one handset sounds at a time, though it may ring for several calls at once.
 - A turn waits until a second after any other handset's. Unless it was passed, that one counts to its full end, even if it was hushed, or its handset disconnected or lost its token.
 - A turn's device is chosen when it can begin, and never because that one is sounding.
 - Of the turns that are due, the call that has had fewest goes first, and then the one that started first. Others that choose the same device begin with it.
-- **A restart forgets all calls and turns,** so a ring from before it may overlap a new one.
+- **A restart forgets all calls and turns.** Earlier messages are still delivered but never ring again, and a ring from before it may overlap a new one.
 
 ## Muting
 - A `mute` counts for all of a person's devices, and lasts that long by the clock, even across a restart. The conversation needn't have messages yet. Its messages are shown and cleared as usual.
@@ -104,12 +104,16 @@ An id is 1 to 64 printable ASCII characters with no spaces, and a number is from
 
 | For each | Count |
 |-|-|
-| Connected device, whatever is in its inbox | 90 KB |
+| Connected device | 90 KB |
 | Unread message, however many devices its person has | 200 bytes, and 1.25 times the size of its sender and text |
 | Enrolled device, and conversation that a person has ever had | 200 bytes |
 | Call in the busiest six minutes | 1 KB, and 250 bytes for each device that gets a turn |
 
 So 300 devices and 50,000 unread messages of 1,000 bytes call for about 150M. The limit also has to give 256 KB to each connection, and to 20 more that are kept for the backend and for signing in. So 96M has room for 364 devices at most. A low limit on open files can make that fewer.
+
+Every connected device has the same memory set aside, even if its inbox is empty, since that may fill at any time. So at 96M, 364 idle devices cut the largest announcement from about 103,000 people to about 68,000.
+
+**Connected devices may leave no room for posts.** New devices are let in for a little longer than posts are, so that one can sign in to read what has filled the memory. So once a device has been refused for want of memory, posts are refused too, until messages are read or devices leave.
 
 When there's no room, a device gets `unavailable` in place of `welcome`, and so does a post. Those that are connected stay, and get all their copies. The backend can still open four connections, and a connected device can replace its own. Only rings can take the broker so far that it resets connections.
 
@@ -119,7 +123,7 @@ A call's memory is free within two minutes of its end. After calls have filled t
 The numbers are those of the rules in NOTES.md. Each holds with the limits under "What's only tested". The proofs trust Stet's store, and don't cover a request that panics or finds the disk or the memory failing.
 
 1. **One device sounds at a time.** While the broker runs, there's always a second between two handsets' turns, even at different calls or ones that have ended. A `ring` lasts only for the rest of a turn, and goes only to the token that the turn began with.
-2. **No ring for a conversation that's being viewed** on a device that's in use, going by the reports that the broker has taken in. Viewing a conversation, or dismissing one of its call's messages, ends just that call and hushes its ring.
+2. **No ring for a conversation that's being viewed** on a device that's in use, going by the reports that the broker has taken in. Viewing a conversation, or dismissing one of its call's messages, ends just that call and hushes its ring. An idle device silences nothing: two minutes after it was touched, what it has on display keeps no message from its call, and its report ends no call.
 3. **Read stays read.** Any unread message can be read. That removes just it and the earlier ones in its conversation, and nothing brings them back. Devices are told to clear just the copies that are no longer unread. A read that comes before its post isn't lost while it waits, and is refused only for want of room. A post that it covers is read for good, and displaces nothing.
 4. **No text for a locked private screen.** A copy holds just what the table above says, for the device's saved setting and the latest report that the broker has taken in. A `set_privacy` is confirmed only once the store has been given it.
 5. **Every device gets a copy.** A new message is kept and the others stay, except that a full inbox gives up exactly one: the first in a busiest conversation. That's the new one only if a later one in its conversation got there first. Copies go out in batches until the device has every unread message in the right form. A copy that a ring is waiting for goes ahead of the rest.
@@ -128,10 +132,8 @@ The numbers are those of the rules in NOTES.md. Each holds with the limits under
 8. **A wrong number stops hiding messages.** An early read hides no new post once it's five minutes old, and an equal or lower read doesn't extend that. It never marks a conversation as read beyond the highest number posted.
 9. **One turn each at a call.** No device gets two. A message joins its call or starts a new one as "Who rings" says, and joining or leaving changes no turn.
 10. **No ring for a muted conversation.** A message that arrives in a mute goes to its inbox like any other, and never rings. A mute lasts for just its seconds and changes no other that's in force. Only a new one that there's no room for is refused. A list has just the mutes in force, with their seconds rounded up.
-11. **A pass keeps the messages and the call.** It saves nothing, so it reads no message. Ending its turn leaves every call with the same messages. A call whose messages are all five minutes old ends with its last turn, passed or not, and any other goes on.
-12. **A device passes only its own turn.** A pass changes nothing unless that device, under the token that it signed in with, is ringing for that message. Then that turn ends at once, and no other changes.
-13. **Only a device can loosen its own privacy.** Enrolling it again keeps the stricter setting, and no change that gives it a new token makes its setting less strict. A `set_privacy` is carried out only for the device that sent it.
-14. **An idle device silences nothing.** Two minutes after it was touched, what it has on display keeps no message from its call, and its report ends no call.
+11. **A device passes only its own turn, and that keeps the messages and the call.** A pass changes nothing unless that device, under the token that it signed in with, is ringing for that message. Then that turn ends at once, and no other changes. It saves nothing, so it reads no message, and ending the turn leaves every call with the same messages. A call whose messages are all five minutes old ends with its last turn, passed or not, and any other goes on.
+12. **Only a device can loosen its own privacy.** Enrolling it again keeps the stricter setting, and no change that gives it a new token makes its setting less strict. A `set_privacy` is carried out only for the device that sent it.
 
 ## What's only tested
 The rules about calls and turns are proved of the code that decides who rings, and mostly not of the code that feeds it. So it's only tested:
@@ -149,11 +151,11 @@ These are only tested too:
 - Waking a connection, replacing one, dropping a silent one and forgetting its report.
 - Hearing a device that's behind, and making again the notices that didn't fit in its socket.
 - Keeping tokens off the disk, and tokens and texts out of the log.
-- Rules 15 to 17, about memory and connections. It is proved that the code that admits devices leaves room for five more connections, and never refuses a device that it has down as connected.
+- Rules 13 and 14, about memory and connections. It is proved that the code that admits devices leaves room for five more connections, and never refuses a device that it has down as connected.
 
 The tests run the whole broker on a simulated network and disk, with races and failures. They also play random days in a person's life, and compare each device's copies and rings with a model after every step. test/run.py drives the built program with the largest inbox and the most waiting reads, calls, passes and mutes, and until its memory is full. test/room.py fills it with devices and backlogs. The scripts in slow/ take too long for every change, so run them by hand, as in `PROGRAM=tmp/main slow/finished_calls.py`.
 
-The broker can't know what's still on the wire. Copies that it began to send before it took in a lock report may have text, and on a slow link that can be a whole backlog. So a private device should hide any text that comes between its report and the `ok`. A `ring` can't overtake those copies either. Likewise, a `ring` that the network delays by over a second may overlap the next device's until its `hush` arrives. And a device that has disconnected or lost its token can't be hushed, so it rings to the end of its turn.
+The broker can't know what's still on the wire. A copy counts as sent once the network has taken it, and that can be megabytes. Copies that it began to send before it took in a lock report may have text, and on a slow link that can be a whole backlog. So a private device should hide any text that comes between its report and the `ok`. A `ring` can't overtake those copies either, so a turn that begins partway through a backlog waits behind them. Likewise, a `ring` that the network delays by over a second may overlap the next device's until its `hush` arrives. And a device that has disconnected or lost its token can't be hushed, so it rings to the end of its turn.
 
 ## The code
 | In src/ | Job |

@@ -5,128 +5,15 @@ import runtime
 import sim
 import tasks
 import server/scenarios { power_loss, set_disk_fault, start, wait, write_bytes }
+import ./scenes/helpers {
+  Watch, about, add_device, add_person, ask, backend_token, enroll, enroll_request,
+  expect_no_notices, expect_shown_and_rung, heard, household, is_ringing, keep_reporting,
+  list_mutes, mute_request, mutes_reply, now_ms, ok, phone_and_laptop, post, post_request,
+  race_with_post, refusal, report_request, request, restart, revoke, ring_phone, send, set_privacy,
+  sign_in_backend, sign_in_device, summarize, three_devices, use_up_waits, with_broker,
+}
 
 with scenarios
-
-const backend_token = "0123456789abcdef0123456789abcdef"
-const ok = `{"type":"ok"}`
-
-// Runs `scene` against a new broker. The connection named "backend" is signed in.
-fn with_broker(scene: fn()) {
-  tokens = "BACKEND_TOKENS=app:{backend_token}"
-  scenarios.run(main, settings: ["--listen", "127.0.0.1:8090", tokens], () => {
-    sign_in_backend("backend")
-    scene()
-  })
-}
-
-// Sends a line on the named connection, and returns the lines that arrive next.
-fn send(connection: Str, line: Str) -> Text {
-  write_bytes(connection, "{line}\n", 5s).bytes().utf8_lossy().trim_end()
-}
-
-// Writes a line of the protocol, whose other fields are all text.
-fn request(kind: Str, fields: [(Str, Str)]) -> Text {
-  var object = json.object().put("type", kind)
-  for (name, value) in fields { object = object.put(name, value) }
-  object.finish()
-}
-
-fn refusal(reason: Str) -> Text { request("error", [("reason", reason)]) }
-
-fn sign_in_backend(connection: Str) {
-  expect send(connection, request("backend", [("token", backend_token)])) == ok
-}
-
-fn restart() {
-  power_loss()
-  start([])
-  scenarios.close("backend")
-  sign_in_backend("backend")
-}
-
-fn enroll_request(person: Str, device: Str, setting: Str) -> Text {
-  request("enroll", [("person", person), ("device", device), ("privacy", setting)])
-}
-
-// Returns the device's token.
-fn enroll(person: Str, device: Str, setting: Str = "open") -> Text {
-  json.parse(send("backend", enroll_request(person, device, setting))).at("token").text()
-}
-
-fn sign_in_device(connection: Str, token: Str) -> Text {
-  send(connection, request("device", [("token", token)]))
-}
-
-fn set_privacy(device: Str, setting: Str) -> Text {
-  send(device, request("set_privacy", [("privacy", setting)]))
-}
-
-fn revoke(person: Str, device: Str) {
-  expect send("backend", request("revoke", [("person", person), ("device", device)])) == ok
-}
-
-// Writes a line of the protocol that's about one message.
-fn about(kind: Str, conversation: Str, number: Int) -> Text {
-  json.object().put("type", kind).put("conversation", conversation).put("number", number).finish()
-}
-
-fn post_request(person: Str, conversation: Str, number: Int, text: Str = "hello") -> Text {
-  json.object()
-    .put("type", "post")
-    .put("person", person)
-    .put("conversation", conversation)
-    .put("number", number)
-    .put("sender", "Bob")
-    .put("text", text)
-    .finish()
-}
-
-fn post(person: Str, conversation: Str, number: Int, text: Str = "hello") {
-  expect send("backend", post_request(person, conversation, number, text)) == ok
-}
-
-fn report_request(screen: Str, idle_seconds: Int = 0, viewing: Str? = none) -> Text {
-  var report =
-    json.object().put("type", "report").put("screen", screen).put("idle_seconds", idle_seconds)
-  if viewing is some(conversation) { report = report.put("viewing", conversation) }
-  report.finish()
-}
-
-// Shortens each line to a few words, such as "show chat 1 Bob hello", and joins them with commas.
-fn summarize(lines: Str) -> Text {
-  lines.lines()
-    .map(line => {
-      parsed = json.parse(line)
-      var words = parsed.at("type").text()
-      if parsed.at("conversation").opt_text() is some(conversation) {
-        words.add(" {conversation} {parsed.at("number").int()}")
-      }
-
-      for field in ["reason", "sender", "text"] {
-        if parsed.at(field).opt_text() is some(value) { words.add(" {value}") }
-      }
-
-      words
-    })
-    .join(", ")
-}
-
-// Sends a device's request, and summarizes the reply and any notices.
-fn ask(device: Str, line: Str) -> Text { summarize(send(device, line)) }
-
-// Summarizes what a device has been sent since it last looked.
-fn heard(device: Str) -> Text {
-  summarize(write_bytes(device, "", 100ms).bytes().utf8_lossy())
-}
-
-// Enrolls and connects one of Ann's devices, which has no notices waiting. Returns its token.
-fn add_device(device: Str, setting: Str, screen: Str, idle_seconds: Int = 0) -> Text {
-  token = enroll("ann", device, setting)
-  _ = sign_in_device(device, token)
-  expect send(device, report_request(screen, idle_seconds)) == ok
-  token
-}
 
 // ## Enrolling and signing in
 
@@ -300,36 +187,6 @@ test "a device that was away gets what's still unread, even after a power failur
 }
 
 // ## Reads that come before their posts
-
-// Connects Ann's two devices, both locked, and returns their tokens. The phone was touched last.
-fn phone_and_laptop() -> (Text, Text) {
-  (add_device("phone", "open", "locked"), add_device("laptop", "open", "locked", idle_seconds: 60))
-}
-
-// Has both devices report until `time` after `began_ms`. Neither may be sent a notice meanwhile.
-fn keep_reporting(began_ms: Int, time: Duration) {
-  until = began_ms + time.ms()
-  while until - now_ms() > 45_000 {
-    wait(30s)
-    expect send("phone", report_request("locked")) == ok
-    expect send("laptop", report_request("locked", 60)) == ok
-  }
-
-  wait(Duration.from_ms(until - now_ms()))
-}
-
-fn expect_no_notices() { expect heard("phone") == "" and heard("laptop") == "" }
-
-fn expect_shown_and_rung(message: Str) {
-  expect heard("phone") == "show {message} Bob hello, ring {message}"
-  expect heard("laptop") == "show {message} Bob hello"
-}
-
-// Leaves reads waiting in c1 to c100, so that an early read in any other conversation is refused.
-fn use_up_waits(device: Str) {
-  reads = List.filled_by(100, i => about("read", "c{i + 1}", 1))
-  expect send(device, reads.join("\n")) == List.filled(100, ok).join("\n")
-}
 
 test "a message that's read before it's posted never shows or rings, but the next one does" {
   with_broker(() => {
@@ -539,16 +396,6 @@ test "a message's text can't pass for another line" {
 
 // ## Ringing
 
-// Connects Ann's phone and laptop, and posts a message that rings on the phone. Returns its token.
-fn ring_phone() -> Text {
-  _ = add_device("laptop", "open", "unlocked", idle_seconds: 600)
-  token = add_device("phone", "private", "locked", idle_seconds: 30)
-  post("ann", "chat", 1)
-  expect heard("phone") == "show chat 1 Bob, ring chat 1"
-  expect heard("laptop") == "show chat 1 Bob hello"
-  token
-}
-
 test "if nobody responds, the ring moves on, and stops when every device has had it" {
   with_broker(() => {
     _ = ring_phone()
@@ -683,80 +530,6 @@ test "a message rings on a device that connects a few minutes later, but no late
 }
 
 // ## Calls
-
-// Ann's three devices, which are locked, keep reporting and rank in this order.
-const household = ["phone", "laptop", "tablet"]
-
-// Listens to some devices, and keeps a log of when they ring. Times count from its creation.
-type Watch {
-  began_ms: Int,
-  tokens: List<Text> = [],
-  devices: List<Text> = [],
-  reported_ms: Int = 0,
-  rings: List<Text> = [],               // Such as "phone: lunch 1 from 0 to 10".
-  told: Map<Text, List<Text>> = Map(),  // Each device's other lines, such as "show lunch 1 at 0".
-}
-
-// Connects Ann's devices, and returns a watch on them.
-fn Watch.new() -> Watch {
-  tokens = List.filled_by(3, rank => add_device(household[rank], "discreet", "locked", 60 * rank))
-  Watch { began_ms: now_ms(), tokens, devices: household.map(device => "{device}") }
-}
-
-fn Watch.elapsed_ms(self) -> Int { now_ms() - @began_ms }
-
-// Logs what a device has just been sent, at the whole second that's passing.
-fn Watch.note(edit self, device: Str, lines: Str) {
-  second = @elapsed_ms() / 1000
-  for line in lines.lines() {
-    (kind, message) = summarize(line).cut(' ')
-    ring = "{device}: {message else ""} from "
-    match kind {
-      "ok" => {}
-      "ring" => @rings.push("{ring}{second}")
-      "hush" => {
-        edit begun = @rings.last_where(each => each.starts_with(ring)) else panic("no such ring")
-        begun.add(" to {second}")
-      }
-      else => @told.get_or_insert(device, []).push("{summarize(line)} at {second}")
-    }
-  }
-}
-
-fn Watch.send(edit self, device: Str, line: Str) { @note(device, send(device, line)) }
-
-fn Watch.listen(edit self) {
-  for device in copy @devices {
-    @note(device, write_bytes(device, "", 1ms).bytes().utf8_lossy())
-  }
-}
-
-// Listens halfway through each second, and returns as this one begins.
-fn Watch.until(edit self, second: Int) {
-  while @elapsed_ms() < second * 1000 {
-    wait(Duration.from_ms(max(500 - @elapsed_ms() % 1000, 0)))
-    next_ms = (@elapsed_ms() / 1000 + 1) * 1000
-    @listen()
-    if @elapsed_ms() - @reported_ms > 25_000 and next_ms - @elapsed_ms() > 400 {
-      @reported_ms = @elapsed_ms()
-      for rank, device in copy @devices { @send(device, report_request("locked", 60 * rank)) }
-    }
-
-    wait(Duration.from_ms(next_ms - @elapsed_ms()))
-  }
-}
-
-fn Watch.post(edit self, second: Int, conversation: Str, number: Int) {
-  @until(second)
-  post("ann", conversation, number)
-}
-
-// Signs a device in and has it report, so that it ranks after those that are being watched.
-fn Watch.connect(edit self, device: Str, token: Str) {
-  expect summarize(sign_in_device(device, token)) == "welcome"
-  @send(device, report_request("locked", 60 * @devices.size))
-  @devices.push(device)
-}
 
 test "a busy conversation rings once on each device, and afresh a minute after that" {
   sim.set_max_delay(0ms)  // The last post comes exactly a minute after the last turn.
@@ -946,13 +719,6 @@ test "viewing runs out between reports, but a message that arrived in it never r
 
 // ## Passing
 
-fn Watch.pass(edit self, second: Int, device: Str, conversation: Str, number: Int) {
-  @until(second)
-  lines = send(device, about("pass", conversation, number))
-  expect lines.lines().has(ok)
-  @note(device, lines)
-}
-
 test "a pass moves the ring on for a full turn, and every device keeps its copy" {
   with_broker(() => {
     var watch = Watch()
@@ -1089,21 +855,6 @@ test "a device is hushed before the next rings, even if a slow save comes right 
 }
 
 // ## Muting
-
-const list_mutes = `{"type":"list_mutes"}`
-
-fn mute_request(conversation: Str, seconds: Int) -> Text {
-  json.object()
-    .put("type", "mute")
-    .put("conversation", conversation)
-    .put("seconds", seconds)
-    .finish()
-}
-
-fn mutes_reply(mutes: [(Str, Int)]) -> Text {
-  items = mutes.map(((id, seconds)) => "\{\"conversation\":\"{id}\",\"seconds\":{seconds}}")
-  "\{\"type\":\"mutes\",\"mutes\":[{items.join(",")}]}"
-}
 
 test "a mute hushes a call, outlasts a restart, and keeps only its own person's messages quiet" {
   sim.set_max_delay(0ms)  // The last post comes just as the mute runs out.
@@ -1791,17 +1542,6 @@ test "a shutdown ends on time if a device is behind, and doesn't break into its 
 
 // ## Two people
 
-// Connects a private phone and an open laptop, on connections with names such as "ann's phone".
-// Returns the phone's token.
-fn add_person(person: Str) -> Text {
-  token = enroll(person, "phone", "private")
-  _ = sign_in_device("{person}'s phone", token)
-  _ = sign_in_device("{person}'s laptop", enroll(person, "laptop", "open"))
-  expect send("{person}'s phone", report_request("locked", 30)) == ok
-  expect send("{person}'s laptop", report_request("locked", 600)) == ok
-  token
-}
-
 test "nothing that Ann does changes what Anna is sent, though their ids are the same" {
   with_broker(() => {
     (annas_token, anns_token) = (add_person("anna"), add_person("ann"))
@@ -1872,11 +1612,6 @@ test "no token is saved or logged, and no text is logged, even if a request fail
 
 // ## Races and failures
 
-// Connects three devices of Ann's, and returns their names and tokens.
-fn three_devices() -> List<(Text, Text)> {
-  ["phone", "tablet", "laptop"].map(device => (device, add_device(device, "open", "locked")))
-}
-
 test "when backends post one message at once, it's shown once and rings once" {
   with_broker(() => {
     devices = three_devices()
@@ -1914,17 +1649,9 @@ test "when two reads and a repeated post race, the later read wins everywhere" {
   })
 }
 
-// Posts Ann's first message in "chat", numbered 2, while `act` runs. Returns what `act` did.
-fn race_with_post(act: concurrent fn() -> Text) -> Text {
-  simulate(only: [], () => tasks.all(() => post("ann", "chat", 2), act)).1
-}
-
 // Reading number 1 leaves that message unread. After `use_up_waits`, it's refused until the message
 // has been saved, so the reply tells whether `line` is sure to have come after the post.
 fn probe_then(line: Str) -> Text { "{about("read", "chat", 1)}\n{line}" }
-
-// Whether a device that was told this should be ringing now.
-fn is_ringing(told: Str) -> Bool { told.count("ring") > told.count("hush") }
 
 test "when two reads race with the post, the message ends up read everywhere" {
   with_broker(() => {
@@ -2187,8 +1914,6 @@ type World {
   turns: List<Turn> = [],       // Every turn since the broker started, even if its call has ended.
   shut_out: List<Client> = [],  // Handsets that have lost their tokens. Their rings go on.
 }
-
-fn now_ms() -> Int { (Clock.monotonic() - MonotonicTime.distant_past()).ms() }
 
 fn Client.is_connected(self, at: Int) -> Bool { @light is not none and at < @spoke_at + 60_000 }
 

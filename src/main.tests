@@ -6,11 +6,11 @@ import sim
 import tasks
 import server/scenarios { power_loss, set_disk_fault, start, wait, write_bytes }
 import ./scenes/helpers {
-  Watch, about, add_device, add_person, ask, backend_token, enroll, enroll_request,
+  Watch, about, add_device, add_household, ask, backend_token, enroll, enroll_request,
   expect_no_notices, expect_shown_and_rung, heard, household, is_ringing, keep_reporting,
-  list_mutes, mute_request, mutes_reply, now_ms, ok, phone_and_laptop, post, post_request,
-  race_with_post, refusal, report_request, request, restart, revoke, ring_phone, send, set_privacy,
-  sign_in_backend, sign_in_device, summarize, three_devices, use_up_waits, with_broker,
+  list_mutes, mute_request, mutes_reply, now_ms, ok, post, post_request, race_with_post, refusal,
+  report_request, request, restart, revoke, ring_phone, send, set_privacy, sign_in_backend,
+  sign_in_device, summarize, use_up_waits, with_broker,
 }
 
 with scenarios
@@ -155,8 +155,7 @@ test "with no room to wait, a device can read only what was posted to its own pe
 
 test "reading a message anywhere clears it everywhere" {
   with_broker(() => {
-    _ = add_device("phone", "open", "locked")
-    _ = add_device("laptop", "open", "locked", idle_seconds: 60)
+    _ = add_household()
     post("ann", "chat", 1)
     post("bob", "chat", 2)
     expect heard("phone") == "show chat 1 Bob hello, ring chat 1"
@@ -190,7 +189,7 @@ test "a device that was away gets what's still unread, even after a power failur
 
 test "a message that's read before it's posted never shows or rings, but the next one does" {
   with_broker(() => {
-    _ = phone_and_laptop()
+    _ = add_household()
     expect ask("laptop", about("read", "lunch", 3)) == "ok"
     for number in 1..=3 { post("ann", "lunch", number) }
     expect_no_notices()
@@ -203,7 +202,7 @@ test "a message that's read before it's posted never shows or rings, but the nex
 test "a wrong number clears what's unread for good, and hides new posts for just five minutes" {
   sim.set_max_delay(0ms)  // The last post comes exactly five minutes after the read.
   with_broker(() => {
-    _ = phone_and_laptop()
+    _ = add_household()
     post("ann", "lunch", 1)
     expect_shown_and_rung("lunch 1")
     post("ann", "lunch", 2)
@@ -229,7 +228,7 @@ test "a wrong number clears what's unread for good, and hides new posts for just
 
 test "an early read lasts for good once a higher number is posted" {
   with_broker(() => {
-    _ = phone_and_laptop()
+    _ = add_household()
     began = now_ms()
     expect ask("laptop", about("read", "lunch", 7)) == "ok"
     expect ask("phone", about("read", "lunch", 5)) == "ok"
@@ -247,21 +246,20 @@ test "an early read lasts for good once a higher number is posted" {
 
 test "a higher early read waits afresh, across a restart, and only for its own person" {
   with_broker(() => {
-    (phone, laptop) = phone_and_laptop()
+    tokens = add_household()
     began = now_ms()
     expect ask("laptop", about("read", "lunch", 1)) == "ok"
     keep_reporting(began, 4m)
     expect ask("laptop", about("read", "lunch", 2)) == "ok"
 
     restart()
-    for (device, token) in [("phone", phone), ("laptop", laptop)] {
-      scenarios.close(device)
-      _ = sign_in_device(device, token)
+    for rank, token in tokens {
+      scenarios.close(household[rank])
+      _ = sign_in_device(household[rank], token)
     }
 
     keep_reporting(began, 8m)
-    _ = sign_in_device("bob's phone", enroll("bob", "phone", "discreet"))
-    expect send("bob's phone", report_request("locked")) == ok
+    _ = add_household(["discreet"], "bob")
     for (number, told) in [(1, "show lunch 1, ring lunch 1"), (2, "show lunch 2")] {
       for person in ["ann", "bob"] { post(person, "lunch", number) }
       expect_no_notices()
@@ -272,7 +270,7 @@ test "a higher early read waits afresh, across a restart, and only for its own p
 
 test "a person may have reads waiting in 100 conversations" {
   with_broker(() => {
-    _ = phone_and_laptop()
+    _ = add_household()
     use_up_waits("laptop")
     expect ask("laptop", about("read", "c101", 1)) == "error not_posted"
     expect ask("laptop", about("read", "c1", 2)) == "ok"
@@ -484,7 +482,7 @@ test "a device that reconnects in its turn rings for just the rest of it" {
 
 test "a new handset doesn't ring in the turn of the old one that had its name" {
   with_broker(() => {
-    _ = phone_and_laptop()
+    _ = add_household()
     began = now_ms()
     post("ann", "lunch", 1)
     expect_shown_and_rung("lunch 1")
@@ -662,7 +660,7 @@ test "a new handset waits for the old one's turn to end, even at another call" {
 
 test "when posts to different conversations race with reports, only one device sounds" {
   with_broker(() => {
-    _ = phone_and_laptop()
+    _ = add_household()
     sign_in_backend("other backend")
     (laptop, _, _) = simulate(
       only: [],
@@ -875,8 +873,7 @@ test "a mute hushes a call, outlasts a restart, and keeps only its own person's 
     expect send("tablet", list_mutes) == mutes_reply([("lunch", 300)])
 
     watch.until(600)
-    _ = sign_in_device("bob's phone", enroll("bob", "phone", "discreet"))
-    expect send("bob's phone", report_request("locked")) == ok
+    _ = add_household(["discreet"], "bob")
     watch.post(601, "lunch", 2)
     post("bob", "lunch", 2)
     expect heard("bob's phone") == "show lunch 2, ring lunch 2"
@@ -893,7 +890,7 @@ test "a mute hushes a call, outlasts a restart, and keeps only its own person's 
 
 test "unmuting, a refused mute and a mute of another conversation all leave a call alone" {
   with_broker(() => {
-    _ = phone_and_laptop()
+    _ = add_household()
     _ = send("laptop", List.filled_by(100, i => mute_request("c{i}", 600)).join("\n"))
     post("ann", "lunch", 1)
     expect_shown_and_rung("lunch 1")
@@ -920,7 +917,7 @@ test "a mute ends a call even if it has run out by the time that it's saved" {
 
 test "when a mute races with a post, the message is shown and nothing is left ringing" {
   with_broker(() => {
-    _ = phone_and_laptop()
+    _ = add_household()
     reply = race_with_post(() => ask("laptop", mute_request("chat", 600)))
     (phone, laptop) = (heard("phone"), reply + heard("laptop"))
     expect phone.count("show chat 2") == 1 and not is_ringing(phone)
@@ -934,7 +931,7 @@ test "when a mute races with a post, the message is shown and nothing is left ri
 
 test "a post and an unmute that are saved together take effect in order" {
   with_broker(() => {
-    _ = phone_and_laptop()
+    _ = add_household()
     expect send("laptop", mute_request("chat", 600)) == ok
     posting = ("backend", post_request("ann", "chat", 1))
     unmuting = ("laptop", mute_request("chat", 0))
@@ -954,7 +951,7 @@ test "a post and an unmute that are saved together take effect in order" {
 
 test "a person may have 100 mutes in force" {
   with_broker(() => {
-    _ = phone_and_laptop()
+    _ = add_household()
     requests = List.filled_by(101, i => mute_request("c{i + 1}", 60))
       + [("c101", 0), ("c1", 120), ("c2", 0), ("c101", 60)].map(
         ((id, seconds)) => mute_request(id, seconds)
@@ -990,7 +987,7 @@ test "a mute takes a whole number of seconds up to a year, and a list takes noth
 
 test "when two devices race for the last mute, just one gets it" {
   with_broker(() => {
-    _ = phone_and_laptop()
+    _ = add_household()
     _ = send("phone", List.filled_by(99, i => mute_request("c{i}", 600)).join("\n"))
     replies = simulate(only: [], () => {
       tasks.map(["phone", "laptop"], device => ask(device, mute_request(device, 600)))
@@ -1029,7 +1026,7 @@ test "a device's new connection replaces its old one, and starts with no screen"
 
 test "when memory is short, newcomers are refused, and those who are connected carry on" {
   with_broker(() => {
-    (phone, _) = phone_and_laptop()
+    phone = add_household()[0]
     tablet = enroll("ann", "tablet")
     runtime.simulate_memory_shortage(true)
     (newcomer, replacement, posted) = simulate(
@@ -1544,14 +1541,15 @@ test "a shutdown ends on time if a device is behind, and doesn't break into its 
 
 test "nothing that Ann does changes what Anna is sent, though their ids are the same" {
   with_broker(() => {
-    (annas_token, anns_token) = (add_person("anna"), add_person("ann"))
+    annas_token = add_household(["private", "open"], "anna")[0]
+    anns_token = add_household(["private", "open"])[0]
     use_up_waits("anna's phone")
     post("anna", "chat", 1)
     for number in 1..=2 { post("ann", "chat", number, "secret") }
     expect heard("anna's phone") == "show chat 1 Bob, ring chat 1"
     expect heard("anna's laptop") == "show chat 1 Bob hello"
-    expect heard("ann's phone") == "show chat 1 Bob, ring chat 1, show chat 2 Bob"
-    expect heard("ann's laptop") == "show chat 1 Bob secret, show chat 2 Bob secret"
+    expect heard("phone") == "show chat 1 Bob, ring chat 1, show chat 2 Bob"
+    expect heard("laptop") == "show chat 1 Bob secret, show chat 2 Bob secret"
 
     hush = "hush chat 1"
     match each(
@@ -1567,16 +1565,16 @@ test "nothing that Ann does changes what Anna is sent, though their ids are the 
       "enroll",
     ) {
       "view" => {
-        expect ask("ann's laptop", report_request("unlocked", viewing: "chat")) == "ok"
-        expect heard("ann's phone") == hush
+        expect ask("laptop", report_request("unlocked", viewing: "chat")) == "ok"
+        expect heard("phone") == hush
       }
-      "read" => expect ask("ann's phone", about("read", "chat", each(2, 3)))
+      "read" => expect ask("phone", about("read", "chat", each(2, 3)))
         == "ok, clear chat 1, clear chat 2, {hush}"
-      "dismiss" => expect ask("ann's phone", about("dismiss", "chat", 1)) == "ok, hush chat 1"
-      "pass" => expect ask("ann's phone", about("pass", "chat", 1)) == "ok, {hush}"
-      "mute" => expect ask("ann's phone", mute_request("chat", 600)) == "ok, {hush}"
-      "set" => expect set_privacy("ann's phone", "open").count("secret") == 2
-      "reconnect" => expect summarize(sign_in_device("ann's phone again", anns_token)) == "welcome"
+      "dismiss" => expect ask("phone", about("dismiss", "chat", 1)) == "ok, hush chat 1"
+      "pass" => expect ask("phone", about("pass", "chat", 1)) == "ok, {hush}"
+      "mute" => expect ask("phone", mute_request("chat", 600)) == "ok, {hush}"
+      "set" => expect set_privacy("phone", "open").count("secret") == 2
+      "reconnect" => expect summarize(sign_in_device("phone again", anns_token)) == "welcome"
       "revoke" => revoke("ann", "phone")
       "enroll" => _ = enroll("ann", "phone", "open")
       else => {}
@@ -1614,7 +1612,7 @@ test "no token is saved or logged, and no text is logged, even if a request fail
 
 test "when backends post one message at once, it's shown once and rings once" {
   with_broker(() => {
-    devices = three_devices()
+    _ = add_household(["open"; 3])
     for i in 0..3 { sign_in_backend("backend-{i}") }
     replies = simulate(only: [], () => {
       tasks.map_index(3, i => send("backend-{i}", post_request("ann", "chat", 1)))
@@ -1622,27 +1620,26 @@ test "when backends post one message at once, it's shown once and rings once" {
 
     expect replies.all(reply => reply == ok)
     shown = "show chat 1 Bob hello"
-    expect devices.map(((device, _)) => heard(device)).sorted()
-      == [shown, shown, "{shown}, ring chat 1"]
+    expect household.map(device => heard(device)).sorted() == [shown, shown, "{shown}, ring chat 1"]
   })
 }
 
 test "when two reads and a repeated post race, the later read wins everywhere" {
   with_broker(() => {
-    devices = three_devices()
+    _ = add_household(["open"; 3])
     for number in 1..=3 { post("ann", "chat", number) }
-    for (device, _) in devices { _ = heard(device) }
+    for device in household { _ = heard(device) }
 
-    (phone, tablet, _) = simulate(
+    (laptop, tablet, _) = simulate(
       only: [],
       () => tasks.all(
-        () => ask("phone", about("read", "chat", 2)),
+        () => ask("laptop", about("read", "chat", 2)),
         () => ask("tablet", about("read", "chat", 1)),
         () => post("ann", "chat", 2),
       ),
     )
 
-    for told in [phone + heard("phone"), tablet + heard("tablet"), heard("laptop")] {
+    for told in [heard("phone"), laptop + heard("laptop"), tablet + heard("tablet")] {
       expect told.count("clear chat 1") == 1 and told.count("clear chat 2") == 1
       expect not told.contains("show") and not told.contains("chat 3")
     }
@@ -1655,18 +1652,18 @@ fn probe_then(line: Str) -> Text { "{about("read", "chat", 1)}\n{line}" }
 
 test "when two reads race with the post, the message ends up read everywhere" {
   with_broker(() => {
-    _ = three_devices()
+    _ = add_household(["open"; 3])
     number = each(2, 3)
-    (phone, tablet, _) = simulate(
+    (laptop, tablet, _) = simulate(
       only: [],
       () => tasks.all(
-        () => ask("phone", about("read", "chat", number)),
+        () => ask("laptop", about("read", "chat", number)),
         () => ask("tablet", about("read", "chat", 1)),
         () => post("ann", "chat", 2),
       ),
     )
 
-    for told in [phone + heard("phone"), tablet + heard("tablet"), heard("laptop")] {
+    for told in [heard("phone"), laptop + heard("laptop"), tablet + heard("tablet")] {
       expect told.count("show") == told.count("clear") and not is_ringing(told)
       expect not told.contains("error")
     }
@@ -1674,14 +1671,13 @@ test "when two reads race with the post, the message ends up read everywhere" {
     scenarios.move_clock(1h)
     for late in 1..=2 { post("ann", "chat", late) }
     wait(30s)
-    for device in ["phone", "tablet", "laptop"] { expect heard(device) == "" }
+    for device in household { expect heard(device) == "" }
   })
 }
 
 test "a dismissal that comes just after its message is saved ends the ring" {
   with_broker(() => {
-    _ = add_device("phone", "open", "locked")
-    _ = add_device("laptop", "open", "locked", idle_seconds: 60)
+    _ = add_household()
     use_up_waits("laptop")
     reply = race_with_post(() => ask("laptop", probe_then(about("dismiss", "chat", 2))))
     phone = heard("phone")
@@ -1712,7 +1708,7 @@ test "a message that's saved just before its conversation is closed never rings"
 // This needs no probe, so it's shorter than the two above, and is run in more orders.
 test "a response that's queued just behind a post counts, whichever task runs first" {
   with_broker(() => {
-    _ = phone_and_laptop()
+    _ = add_household()
     (viewing, response) =
       each(("work", about("dismiss", "chat", 2)), ("chat", report_request("locked")))
     expect send("laptop", report_request("unlocked", 60, viewing)) == ok
@@ -1751,8 +1747,7 @@ test "when opening a conversation races with a post, nothing is left ringing" {
 
 test "when a reconnection races with a post, each device has one turn, and they don't overlap" {
   with_broker(() => {
-    token = add_device("phone", "private", "locked")
-    _ = add_device("laptop", "private", "locked", idle_seconds: 60)
+    token = add_household(["private", "private"])[0]
     if each(true, false) { scenarios.close("phone") }
     greeting = "{request("device", [("token", token)])}\n{report_request("locked")}"
     reply = race_with_post(() => ask("phone again", greeting))

@@ -158,51 +158,47 @@ pub fn use_up_waits(device: Str) {
   expect send(device, reads.join("\n")) == List.filled(100, ok).join("\n")
 }
 
-// Enrolls and connects one of Ann's devices, which has no notices waiting. Returns its token.
-pub fn add_device(device: Str, setting: Str, screen: Str, idle_seconds: Int = 0) -> Text {
-  token = enroll("ann", device, setting)
-  _ = sign_in_device(device, token)
-  expect send(device, report_request(screen, idle_seconds)) == ok
+// Enrolls and connects a device that has no notices waiting, and returns its token. Ann's
+// connections have her devices' names, and anyone else's have names such as "bob's phone".
+pub fn add_device(
+  device: Str,
+  setting: Str,
+  screen: Str,
+  idle_seconds: Int = 0,
+  person: Str = "ann",
+) -> Text {
+  connection: Text = if person == "ann" { device } else { "{person}'s {device}" }
+  token = enroll(person, device, setting)
+  _ = sign_in_device(connection, token)
+  expect send(connection, report_request(screen, idle_seconds)) == ok
   token
 }
 
 // ## Households
 
-// Ann's three devices, which are locked, keep reporting and rank in this order.
 pub const household = ["phone", "laptop", "tablet"]
 
-// Connects Ann's two devices, both locked, and returns their tokens. The phone was touched last.
-pub fn phone_and_laptop() -> (Text, Text) {
-  (add_device("phone", "open", "locked"), add_device("laptop", "open", "locked", idle_seconds: 60))
+// Connects one device of the household for each setting, and returns their tokens. They're locked,
+// and each has been idle a minute longer than the one before, so they ring in that order.
+pub fn add_household(settings: [Str] = ["open", "open"], person: Str = "ann") -> List<Text> {
+  List.filled_by(
+    settings.size,
+    rank => add_device(household[rank], settings[rank], "locked", 60 * rank, person),
+  )
 }
 
-// Connects three devices of Ann's, and returns their names and tokens.
-pub fn three_devices() -> List<(Text, Text)> {
-  ["phone", "tablet", "laptop"].map(device => (device, add_device(device, "open", "locked")))
-}
-
-// Connects a private phone and an open laptop, on connections with names such as "ann's phone".
+// Posts a message that rings on Ann's private phone, ahead of her laptop, which was left unlocked.
 // Returns the phone's token.
-pub fn add_person(person: Str) -> Text {
-  token = enroll(person, "phone", "private")
-  _ = sign_in_device("{person}'s phone", token)
-  _ = sign_in_device("{person}'s laptop", enroll(person, "laptop", "open"))
-  expect send("{person}'s phone", report_request("locked", 30)) == ok
-  expect send("{person}'s laptop", report_request("locked", 600)) == ok
-  token
-}
-
-// Connects Ann's phone and laptop, and posts a message that rings on the phone. Returns its token.
 pub fn ring_phone() -> Text {
-  _ = add_device("laptop", "open", "unlocked", idle_seconds: 600)
-  token = add_device("phone", "private", "locked", idle_seconds: 30)
+  tokens = add_household(["private", "open"])
+  expect send("laptop", report_request("unlocked", idle_seconds: 600)) == ok
   post("ann", "chat", 1)
   expect heard("phone") == "show chat 1 Bob, ring chat 1"
   expect heard("laptop") == "show chat 1 Bob hello"
-  token
+  tokens[0]
 }
 
-// Has both devices report until `time` after `began_ms`. Neither may be sent a notice meanwhile.
+// Has Ann's phone and laptop report until `time` after `began_ms`. Neither may be sent a notice.
 pub fn keep_reporting(began_ms: Int, time: Duration) {
   until = began_ms + time.ms()
   while until - now_ms() > 45_000 {
@@ -233,9 +229,9 @@ pub data Watch {
   told: Map<Text, List<Text>> = Map(),  // Each device's other lines, such as "show lunch 1 at 0".
 }
 
-// Connects Ann's devices, and returns a watch on them.
+// Connects all of Ann's household, and returns a watch on it.
 pub fn Watch.new() -> Watch {
-  tokens = List.filled_by(3, rank => add_device(household[rank], "discreet", "locked", 60 * rank))
+  tokens = add_household(["discreet"; 3])
   Watch { began_ms: now_ms(), tokens, devices: household.map(device => "{device}") }
 }
 

@@ -56,6 +56,8 @@ type World {
   shut_out: List<Client> = [],  // Handsets that have lost their tokens. Their rings go on.
 }
 
+// ## Listening to the devices
+
 fn Client.is_connected(self, at: Int) -> Bool { @light is not none and at < @spoke_at + 60_000 }
 
 fn Client.is_in_use(self, at: Int) -> Bool { @light == :unlocked and at - @touched_at < 120_000 }
@@ -127,6 +129,8 @@ fn World.listen_and_check(edit self) {
 
   expect @count_sounding() <= 1
 }
+
+// ## Who should ring
 
 fn Round.is_stale(self, at: Int) -> Bool { @arrivals.all((_, arrived) => at >= arrived + 300_000) }
 
@@ -222,6 +226,8 @@ fn World.check_who_rings(self) {
     expect Set.of(client.rings_until.keys()) == Set.of(expected)
   }
 }
+
+// ## What Ann and the backend do
 
 // A device that isn't connected signs in first, unless it has been revoked.
 fn World.report(edit self, gadget: Gadget, light: Light, idle_seconds: Int, viewing: Topic?) {
@@ -330,6 +336,69 @@ fn World.pass_a_turn(edit self, edit rng: random.Rng, other: Gadget) {
   @pass(if rng.below(4) == 0 { other } else { turn.gadget }, Note { topic, number: turn.number })
 }
 
+fn World.dismiss(edit self, gadget: Gadget, note: Note) {
+  @tell(gadget, about("dismiss", note.topic.name, note.number))
+  if @rounds.get(note.topic) is some(round) and round.arrivals.has(note.number) {
+    @end_call(note.topic)
+  }
+
+  @must_not_ring.add(note)
+}
+
+fn World.mute(edit self, gadget: Gadget, topic: Topic, seconds: Int) {
+  @tell(gadget, mute_request(topic.name, seconds))
+  @muted_until[topic] = @date() + seconds * 1000
+  if seconds > 0 { @end_call(topic) }
+}
+
+fn World.enroll(edit self, gadget: Gadget, setting: Setting) {
+  edit client = @clients[Int(gadget)]
+  if client.token is none or client.setting is :open or setting is :discreet {
+    client.setting = setting
+  }
+
+  @change_token(gadget, enroll("ann", gadget.name, setting.name))
+}
+
+fn World.restart(edit self) {
+  for gadget in Gadget.all { @disconnect(gadget) }
+  restart()
+  @must_not_ring.add_all(@posted)
+
+  // A ring from before a restart may overlap a new one.
+  @turns.clear()
+  for edit client in @clients { client.rings_until.clear() }
+  for edit client in @shut_out { client.rings_until.clear() }
+}
+
+// ## Playing a day
+
+// Each kind of step is drawn in proportion to its weight.
+table Step           | weight: Size {
+  post_new           | 10
+  report             | 10
+  read_recent        | 3
+  dismiss            | 2
+  post_again         | 2
+  set_privacy        | 3
+  replace_connection | 2
+  revoke             | 1
+  enroll             | 2
+  disconnect         | 2
+  restart            | 1
+  read_ahead         | 3
+  move_clock         | 2
+  mute               | 3
+  pass_a_turn        | 8
+  pass_recent        | 2
+  rest               | 2
+}
+
+fn draw_step(edit rng: random.Rng) -> Step {
+  tickets = Step.all.flat_map(step => List.filled(step.weight, step))
+  tickets[rng.below(tickets.size)]
+}
+
 fn World.take_step(edit self, edit rng: random.Rng) {
   (gadget, topic) = (Gadget.all[rng.below(3)], Topic.all[rng.below(3)])
   (setting, light) = (Setting.all[rng.below(3)], Light.all[rng.below(3)])
@@ -338,68 +407,42 @@ fn World.take_step(edit self, edit rng: random.Rng) {
   recent = copy rng.choice(@posted.keys().last_items(6))
   date = @date()
   @waiting.retain((_, early) => date - early.date < 300_000)
-  match rng.below(58) {
-    0..=9 => @post(Note { topic, number: 1 + @posted.size + rng.below(8) })
-    10..=19 => @report(gadget, light, rng.below(200), viewing)
-    20..=22 => if is_connected and recent is some(note) { @read(gadget, note) }
-    23 | 24 => if is_connected and recent is some(note) {
-      @tell(gadget, about("dismiss", note.topic.name, note.number))
-      if @rounds.get(note.topic) is some(round) and round.arrivals.has(note.number) {
-        @end_call(note.topic)
-      }
-
-      @must_not_ring.add(note)
-    }
-    25 | 26 => if recent is some(note) { @post(note) }
-    27..=29 => if is_connected {
+  match draw_step(edit rng) {
+    :post_new => @post(Note { topic, number: 1 + @posted.size + rng.below(8) })
+    :report => @report(gadget, light, rng.below(200), viewing)
+    :read_recent => if is_connected and recent is some(note) { @read(gadget, note) }
+    :dismiss => if is_connected and recent is some(note) { @dismiss(gadget, note) }
+    :post_again => if recent is some(note) { @post(note) }
+    :set_privacy => if is_connected {
       @clients[Int(gadget)].setting = setting
       @tell(gadget, request("set_privacy", [("privacy", setting.name)]))
     }
-    30 | 31 => if @abandon(gadget) is some(replaced) {
+    :replace_connection => if @abandon(gadget) is some(replaced) {
       @report(gadget, light, rng.below(200), viewing)
       expect last_words(replaced) == ["error replaced"]
     }
-    32 => {
+    :revoke => {
       revoke("ann", gadget.name)
       @change_token(gadget, none)
     }
-    33 | 34 => {
-      edit client = @clients[Int(gadget)]
-      if client.token is none or client.setting is :open or setting is :discreet {
-        client.setting = setting
-      }
-
-      @change_token(gadget, enroll("ann", gadget.name, setting.name))
+    :enroll => {
+      @enroll(gadget, setting)
       if rng.below(2) == 0 { @report(gadget, light, rng.below(200), viewing) }
     }
-    35 | 36 => @disconnect(gadget)
-    37 => {
-      for each_gadget in Gadget.all { @disconnect(each_gadget) }
-      restart()
-      @must_not_ring.add_all(@posted)
-
-      // A ring from before a restart may overlap a new one.
-      @turns.clear()
-      for edit client in @clients { client.rings_until.clear() }
-      for edit client in @shut_out { client.rings_until.clear() }
-    }
-    38..=40 => if is_connected {
+    :disconnect => @disconnect(gadget)
+    :restart => @restart()
+    :read_ahead => if is_connected {
       @read(gadget, Note { topic, number: 1 + @posted.size + rng.below(12) })
     }
-    41 | 42 => {
+    :move_clock => {
       jump_ms = 60_000 * (1 + rng.below(5))
       scenarios.move_clock(Duration.from_ms(jump_ms))
       @clock_ahead += jump_ms
     }
-    43..=45 => if is_connected {
-      seconds = [0, 0, 1, 20, 600][rng.below(5)]
-      @tell(gadget, mute_request(topic.name, seconds))
-      @muted_until[topic] = date + seconds * 1000
-      if seconds > 0 { @end_call(topic) }
-    }
-    46..=53 => @pass_a_turn(edit rng, gadget)
-    54 | 55 => if recent is some(note) { @pass(gadget, note) }
-    else => {}
+    :mute => if is_connected { @mute(gadget, topic, [0, 0, 1, 20, 600][rng.below(5)]) }
+    :pass_a_turn => @pass_a_turn(edit rng, gadget)
+    :pass_recent => if recent is some(note) { @pass(gadget, note) }
+    :rest => {}
   }
 }
 

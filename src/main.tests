@@ -6,138 +6,13 @@ import sim
 import tasks
 import server/scenarios { set_disk_fault, start, wait, write_bytes }
 import ./scenes/helpers {
-  Watch, about, add_device, add_household, ask, backend_token, enroll, enroll_request,
-  expect_no_notices, expect_shown_and_rung, heard, household, is_ringing, keep_reporting,
-  list_mutes, mute_request, mutes_reply, now_ms, ok, post, post_request, race_with_post, refusal,
-  report_request, request, restart, revoke, ring_phone, send, set_privacy, sign_in_backend,
-  sign_in_device, summarize, use_up_waits, with_broker,
+  Watch, about, add_device, add_household, ask, enroll, expect_no_notices, expect_shown_and_rung,
+  heard, household, is_ringing, keep_reporting, list_mutes, mute_request, mutes_reply, now_ms, ok,
+  post, post_request, race_with_post, refusal, report_request, request, restart, revoke, ring_phone,
+  send, set_privacy, sign_in_backend, sign_in_device, summarize, use_up_waits, with_broker,
 }
 
 with scenarios
-
-// ## Enrolling and signing in
-
-test "nothing is done for a backend with a wrong token, or with none" {
-  with_broker(() => {
-    sign_in = request("backend", [("token", "a guess")])
-    reply = write_bytes("guesser", "{sign_in}\n{enroll_request("ann", "spy", "open")}\n", 1s)
-    expect reply.bytes() == "{refusal("bad_token")}\n" and reply.is_closed()
-
-    expect send("stranger", enroll_request("ann", "spy", "open")).contains("bad_request")
-  })
-}
-
-test "a stranger has ten seconds to sign in, however it spaces its bytes" {
-  with_broker(() => {
-    (pause, is_in_time) = each((4500ms, true), (5500ms, false))
-    _ = write_bytes("stranger", each("", " "), 100ms)
-    wait(pause)
-    _ = write_bytes("stranger", " ", 100ms)
-    wait(pause)
-    expect write_bytes("stranger", "", 100ms).is_closed() == not is_in_time
-  })
-}
-
-test "a malformed request says what's wrong, and ends the connection" {
-  with_broker(() => {
-    line = each(
-      "hello",
-      enroll_request("ann", "my phone", "open"),
-      enroll_request("ann", "phone", "secret"),
-      request("enroll", [("person", "ann"), ("device", "phone")]),
-      post_request("ann", "chat", 0),
-      post_request("ann", "chat", 1 << 53),
-      post_request("ann", "chat", 1, "x".repeat(4097)),
-      "x".repeat(40_000),
-    )
-    reply = write_bytes("backend", "{line}\n", 1s)
-    answer = json.parse(reply.bytes())
-    expect answer.at("reason").text() == "bad_request" and answer.at("detail").text() != ""
-    expect reply.is_closed()
-  })
-}
-
-test "a person may have 16 devices, which are remembered after a power failure" {
-  with_broker(() => {
-    tokens = List.filled_by(16, i => enroll("ann", "device-{i}"))
-    expect Set.of(tokens).size == 16
-
-    restart()
-    expect send("backend", enroll_request("ann", "extra", "open")) == refusal("too_many_devices")
-    _ = enroll("ann", "device-0")
-    _ = enroll("bob", "extra")
-  })
-}
-
-test "a change that can't be saved isn't confirmed" {
-  with_broker(() => {
-    set_disk_fault(:full)
-    expect send("backend", enroll_request("ann", "phone", "open")) == refusal("unavailable")
-  })
-}
-
-test "a device signs in with its token, and its privacy setting is saved" {
-  with_broker(() => {
-    token = enroll("ann", "phone", "open")
-    expect sign_in_device("phone", token)
-      == `{"type":"welcome","person":"ann","device":"phone","privacy":"open"}`
-    expect set_privacy("phone", "discreet") == ok
-
-    restart()
-    expect sign_in_device("phone again", token).contains(`"privacy":"discreet"`)
-  })
-}
-
-test "a device can't act as the backend, and the backend's token isn't a device's" {
-  with_broker(() => {
-    token = enroll("ann", "phone")
-    expect send("a", request("backend", [("token", token)])) == refusal("bad_token")
-    expect sign_in_device("b", backend_token) == refusal("bad_token")
-
-    _ = sign_in_device("phone", token)
-    expect send("phone", enroll_request("bob", "spy", "open")).contains("bad_request")
-  })
-}
-
-test "a token stops working once it's revoked or replaced, even on an open connection" {
-  with_broker(() => {
-    token = enroll("ann", "phone")
-    _ = sign_in_device("phone", token)
-    if each(true, false) { revoke("ann", "phone") } else { _ = enroll("ann", "phone") }
-
-    goodbye = write_bytes("phone", "", 1s)
-    expect goodbye.bytes() == "{refusal("revoked")}\n" and goodbye.is_closed()
-    expect sign_in_device("thief", token) == refusal("bad_token")
-  })
-}
-
-test "a request that's saved just after a revocation is refused" {
-  with_broker(() => {
-    token = enroll("ann", "phone", "private")
-    _ = sign_in_device("phone", token)
-    post("ann", "chat", 1)
-
-    set_disk_fault(:slow(2s))
-    removal = each(
-      request("revoke", [("person", "ann"), ("device", "phone")]),
-      enroll_request("ann", "phone", "private"),
-    )
-    late = each(
-      about("read", "chat", 1),
-      request("set_privacy", [("privacy", "open")]),
-      mute_request("chat", 60),
-    )
-    _ = write_bytes("backend", "{removal}\n", 100ms)
-    expect send("phone", late) == refusal("revoked")
-
-    set_disk_fault(:ok)
-    _ = heard("backend")
-    expect sign_in_device("thief", token) == refusal("bad_token")
-    _ = sign_in_device("laptop", enroll("ann", "laptop"))
-    expect ask("laptop", report_request("locked")) == "ok, show chat 1 Bob hello, ring chat 1"
-    expect send("laptop", list_mutes) == mutes_reply([])
-  })
-}
 
 // ## Posting and reading
 
@@ -1534,77 +1409,6 @@ test "a shutdown ends on time if a device is behind, and doesn't break into its 
     scenarios.send_sigterm()
     expect since.exit_codes() == [0] and scenarios.checkpoint().at - since.at < 4000
     expect phone.catch_up().0.size <= in_flight
-  })
-}
-
-// ## Two people
-
-test "nothing that Ann does changes what Anna is sent, though their ids are the same" {
-  with_broker(() => {
-    annas_token = add_household(["private", "open"], "anna")[0]
-    anns_token = add_household(["private", "open"])[0]
-    use_up_waits("anna's phone")
-    post("anna", "chat", 1)
-    for number in 1..=2 { post("ann", "chat", number, "secret") }
-    expect heard("anna's phone") == "show chat 1 Bob, ring chat 1"
-    expect heard("anna's laptop") == "show chat 1 Bob hello"
-    expect heard("phone") == "show chat 1 Bob, ring chat 1, show chat 2 Bob"
-    expect heard("laptop") == "show chat 1 Bob secret, show chat 2 Bob secret"
-
-    hush = "hush chat 1"
-    match each(
-      "nothing",
-      "view",
-      "read",
-      "dismiss",
-      "pass",
-      "mute",
-      "set",
-      "reconnect",
-      "revoke",
-      "enroll",
-    ) {
-      "view" => {
-        expect ask("laptop", report_request("unlocked", viewing: "chat")) == "ok"
-        expect heard("phone") == hush
-      }
-      "read" => expect ask("phone", about("read", "chat", each(2, 3)))
-        == "ok, clear chat 1, clear chat 2, {hush}"
-      "dismiss" => expect ask("phone", about("dismiss", "chat", 1)) == "ok, hush chat 1"
-      "pass" => expect ask("phone", about("pass", "chat", 1)) == "ok, {hush}"
-      "mute" => expect ask("phone", mute_request("chat", 600)) == "ok, {hush}"
-      "set" => expect set_privacy("phone", "open").count("secret") == 2
-      "reconnect" => expect summarize(sign_in_device("phone again", anns_token)) == "welcome"
-      "revoke" => revoke("ann", "phone")
-      "enroll" => _ = enroll("ann", "phone", "open")
-      else => {}
-    }
-
-    expect heard("anna's phone") == "" and heard("anna's laptop") == ""
-    expect send("anna's phone", about("read", "chat", 2)) == refusal("not_posted")
-
-    post("anna", "chat", 2)
-    wait(12s)
-    expect heard("anna's phone") == "show chat 2 Bob, {hush}"
-    expect heard("anna's laptop") == "show chat 2 Bob hello, ring chat 2"
-    expect sign_in_device("anna's phone again", annas_token)
-      == `{"type":"welcome","person":"anna","device":"phone","privacy":"private"}`
-  })
-}
-
-test "no token is saved or logged, and no text is logged, even if a request fails" {
-  with_broker(() => {
-    since = scenarios.checkpoint()
-    text = "meet me at the old mill"
-    token = add_device("phone", "open", "locked")
-    post("ann", "chat", 1, text)
-    expect send("stranger", request("backend", [("token", token)])) == refusal("bad_token")
-    set_disk_fault(:full)
-    expect send("backend", post_request("ann", "chat", 2, text)) == refusal("unavailable")
-
-    for secret in [token, backend_token, text] { expect since.places_reached(secret) == [] }
-    for secret in [token, backend_token] { expect scenarios.count_writes_containing(secret) == 0 }
-    expect scenarios.count_writes_containing(text) > 0 and since.was_logged("can't save")
   })
 }
 

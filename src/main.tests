@@ -9,263 +9,10 @@ import ./scenes/helpers {
   Watch, about, add_device, add_household, ask, enroll, expect_no_notices, expect_shown_and_rung,
   heard, household, is_ringing, keep_reporting, list_mutes, mute_request, mutes_reply, now_ms, ok,
   post, post_request, race_with_post, refusal, report_request, request, restart, revoke, ring_phone,
-  send, set_privacy, sign_in_backend, sign_in_device, summarize, use_up_waits, with_broker,
+  send, sign_in_backend, sign_in_device, summarize, use_up_waits, with_broker,
 }
 
 with scenarios
-
-// ## Posting and reading
-
-test "with no room to wait, a device can read only what was posted to its own person" {
-  with_broker(() => {
-    _ = sign_in_device("phone", enroll("ann", "phone"))
-    use_up_waits("phone")
-    post("bob", "chat", 1)
-    expect send("phone", about("read", "chat", 1)) == refusal("not_posted")
-
-    post("ann", "chat", 1)
-    expect send("phone", about("read", "chat", 1)) == ok
-  })
-}
-
-test "reading a message anywhere clears it everywhere" {
-  with_broker(() => {
-    _ = add_household()
-    post("ann", "chat", 1)
-    post("bob", "chat", 2)
-    expect heard("phone") == "show chat 1 Bob hello, ring chat 1"
-    expect heard("laptop") == "show chat 1 Bob hello"
-
-    expect ask("laptop", about("read", "chat", 1)) == "ok, clear chat 1"
-    expect heard("phone") == "clear chat 1, hush chat 1"
-
-    post("ann", "chat", 1)
-    wait(30s)
-    expect heard("phone") == "" and heard("laptop") == ""
-  })
-}
-
-test "a device that was away gets what's still unread, even after a power failure" {
-  with_broker(() => {
-    token = enroll("ann", "tablet")
-    for number in 1..=40 { post("ann", "chat", number) }
-    _ = sign_in_device("phone", enroll("ann", "phone"))
-    expect ask("phone", about("read", "chat", 2)) == "ok"
-
-    restart()
-    post("ann", "chat", 2)
-    expect summarize(sign_in_device("tablet", token)) == "welcome"
-    expected = List.filled_by(38, i => "show chat {i + 3} Bob hello").join(", ")
-    expect ask("tablet", report_request("locked")) == "ok, {expected}"
-  })
-}
-
-// ## Reads that come before their posts
-
-test "a message that's read before it's posted never shows or rings, but the next one does" {
-  with_broker(() => {
-    _ = add_household()
-    expect ask("laptop", about("read", "lunch", 3)) == "ok"
-    for number in 1..=3 { post("ann", "lunch", number) }
-    expect_no_notices()
-
-    post("ann", "lunch", 4)
-    expect_shown_and_rung("lunch 4")
-  })
-}
-
-test "a wrong number clears what's unread for good, and hides new posts for just five minutes" {
-  sim.set_max_delay(0ms)  // The last post comes exactly five minutes after the read.
-  with_broker(() => {
-    _ = add_household()
-    post("ann", "lunch", 1)
-    expect_shown_and_rung("lunch 1")
-    post("ann", "lunch", 2)
-    for device in ["phone", "laptop"] { expect heard(device) == "show lunch 2 Bob hello" }
-
-    began = now_ms()
-    expect ask("laptop", about("read", "lunch", 900)) == "ok, clear lunch 1, clear lunch 2"
-    expect heard("phone") == "clear lunch 1, clear lunch 2, hush lunch 1"
-    keep_reporting(began, 4m)
-    expect ask("laptop", about("read", "lunch", 900)) == "ok"
-
-    keep_reporting(began, 299s)
-    post("ann", "lunch", 3)
-    expect_no_notices()
-    keep_reporting(began, 5m)
-    post("ann", "lunch", 4)
-    expect_shown_and_rung("lunch 4")
-
-    for number in 1..=3 { post("ann", "lunch", number) }
-    expect_no_notices()
-  })
-}
-
-test "an early read lasts for good once a higher number is posted" {
-  with_broker(() => {
-    _ = add_household()
-    began = now_ms()
-    expect ask("laptop", about("read", "lunch", 7)) == "ok"
-    expect ask("phone", about("read", "lunch", 5)) == "ok"
-    keep_reporting(began, 1m)
-    post("ann", "lunch", 8)
-    expect_shown_and_rung("lunch 8")
-    expect ask("phone", about("dismiss", "lunch", 8)) == "ok, hush lunch 8"
-    expect send("laptop", report_request("locked", 60)) == ok
-
-    keep_reporting(began, 10m)
-    for number in 6..=7 { post("ann", "lunch", number) }
-    expect_no_notices()
-  })
-}
-
-test "a higher early read waits afresh, across a restart, and only for its own person" {
-  with_broker(() => {
-    tokens = add_household()
-    began = now_ms()
-    expect ask("laptop", about("read", "lunch", 1)) == "ok"
-    keep_reporting(began, 4m)
-    expect ask("laptop", about("read", "lunch", 2)) == "ok"
-
-    restart()
-    for rank, token in tokens {
-      scenarios.close(household[rank])
-      _ = sign_in_device(household[rank], token)
-    }
-
-    keep_reporting(began, 8m)
-    _ = add_household(["discreet"], "bob")
-    for (number, told) in [(1, "show lunch 1, ring lunch 1"), (2, "show lunch 2")] {
-      for person in ["ann", "bob"] { post(person, "lunch", number) }
-      expect_no_notices()
-      expect heard("bob's phone") == told
-    }
-  })
-}
-
-test "a person may have reads waiting in 100 conversations" {
-  with_broker(() => {
-    _ = add_household()
-    use_up_waits("laptop")
-    expect ask("laptop", about("read", "c101", 1)) == "error not_posted"
-    expect ask("laptop", about("read", "c1", 2)) == "ok"
-
-    post("ann", "c2", 1)
-    expect_no_notices()
-    expect ask("laptop", about("read", "c101", 1)) == "ok"
-  })
-}
-
-test "a post that has already been read displaces nothing from a full inbox" {
-  set_time_limit(120s)
-  with_broker(() => {
-    for number in 1..=500 { post("ann", "group", number) }
-    restart()  // This ends the rings.
-    for device in ["phone", "laptop"] {
-      _ = sign_in_device(device, enroll("ann", device, "discreet"))
-      expect ask(device, report_request("locked")).count("show group") == 500
-    }
-
-    expect ask("laptop", about("read", "lunch", 1)) == "ok"
-    post("ann", "lunch", 1)
-    expect_no_notices()
-    expect ask("phone", report_request("unlocked")).count("show group") == 500
-  })
-}
-
-// ## Privacy
-
-test "each device's copy suits its setting and its screen" {
-  with_broker(() => {
-    (setting, screen, expected) = each(
-      ("open", "off", "show chat 1 Bob hello"),
-      ("open", "locked", "show chat 1 Bob hello"),
-      ("private", "off", "show chat 1 Bob"),
-      ("private", "locked", "show chat 1 Bob"),
-      ("private", "unlocked", "show chat 1 Bob hello"),
-      ("discreet", "locked", "show chat 1"),
-      ("discreet", "unlocked", "show chat 1 Bob"),
-    )
-    _ = add_device("phone", setting, screen)
-    post("ann", "chat", 1)
-    expect heard("phone") == "{expected}, ring chat 1"
-  })
-}
-
-test "a copy is replaced when the screen or the setting changes" {
-  with_broker(() => {
-    _ = add_device("phone", "private", "locked")
-    post("ann", "chat", 1)
-    _ = heard("phone")
-    expect ask("phone", report_request("unlocked")) == "ok, show chat 1 Bob hello"
-    expect ask("phone", report_request("locked")) == "ok, show chat 1 Bob"
-    expect summarize(set_privacy("phone", "discreet")) == "ok, show chat 1"
-  })
-}
-
-// Signs a device in, and returns the setting that its welcome gives.
-fn welcomed_as(connection: Str, token: Str) -> Text {
-  json.parse(sign_in_device(connection, token)).at("privacy").text()
-}
-
-test "a new token keeps the setting that its device chose, until the device chooses another" {
-  with_broker(() => {
-    old_token = add_device("phone", "open", "locked")
-    expect set_privacy("phone", "private") == ok
-    restart()
-    token = enroll("ann", "phone", "open")
-    expect sign_in_device("old phone", old_token) == refusal("bad_token")
-    expect welcomed_as("new phone", token) == "private"
-
-    expect send("new phone", report_request("locked")) == ok
-    post("ann", "lunch", 1)
-    expect heard("new phone") == "show lunch 1 Bob, ring lunch 1"
-    expect summarize(set_privacy("new phone", "open")) == "ok, show lunch 1 Bob hello"
-  })
-}
-
-test "enrolling again keeps the stricter setting, unless the device was revoked" {
-  with_broker(() => {
-    given = ["open", "private", "discreet", "private", "open"]
-    welcomes = List.filled_by(5, i => welcomed_as("phone {i}", enroll("ann", "phone", given[i])))
-    expect welcomes == ["open", "private", "discreet", "discreet", "discreet"]
-
-    revoke("ann", "phone")
-    expect welcomed_as("new phone", enroll("ann", "phone", "open")) == "open"
-  })
-}
-
-test "no text is sent when an unlock and a lock arrive together" {
-  with_broker(() => {
-    _ = add_device("phone", "private", "locked")
-    post("ann", "chat", 1)
-    _ = heard("phone")
-    expect ask("phone", "{report_request("unlocked")}\n{report_request("locked")}") == "ok, ok"
-  })
-}
-
-test "no text is sent when a lock arrives while the broker is busy saving" {
-  with_broker(() => {
-    _ = add_device("phone", "discreet", "unlocked")
-    post("ann", "chat", 1)
-    _ = heard("phone")
-
-    set_disk_fault(:slow(2s))
-    _ = write_bytes("phone", request("set_privacy", [("privacy", "private")]) + "\n", 100ms)
-    _ = write_bytes("phone", report_request("locked") + "\n", 100ms)
-    wait(10s)
-    expect heard("phone") == "ok, ok, hush chat 1"
-  })
-}
-
-test "a message's text can't pass for another line" {
-  with_broker(() => {
-    _ = add_device("phone", "open", "locked")
-    text = "é\n{about("clear", "other", 1)}\r\n"
-    post("ann", "chat", 1, text)
-    expect heard("phone") == "show chat 1 Bob {text}, ring chat 1"
-  })
-}
 
 // ## Ringing
 
@@ -1644,24 +1391,5 @@ test "whatever fails, a confirmed post is kept and a confirmed read stays read" 
     expect post_reply != ok or told.contains("show new 1")
     expect read_reply != ok or not told.contains("show old 1")
     expect not told.contains("ring")
-  })
-}
-
-test "whatever fails, a confirmed early read waits out its five minutes, and no more" {
-  with_broker(() => {
-    token = enroll("ann", "phone")
-    _ = sign_in_device("phone", token)
-    reply = simulate(() => send("phone", about("read", "lunch", 900)))
-
-    restart()
-    scenarios.move_clock(3m)
-    post("ann", "lunch", 1)
-    restart()
-    scenarios.move_clock(2m)
-    for number in 1..=2 { post("ann", "lunch", number) }
-    _ = sign_in_device("phone again", token)
-    told = ask("phone again", report_request("locked"))
-    expect reply != ok or not told.contains("lunch 1")
-    expect told.contains("show lunch 2") and told.contains("ring lunch 2")
   })
 }

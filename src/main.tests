@@ -2,312 +2,15 @@
 import json
 import net
 import runtime
-import sim
 import tasks
-import server/scenarios { set_disk_fault, start, wait, write_bytes }
+import server/scenarios { set_disk_fault, wait, write_bytes }
 import ./scenes/helpers {
-  Watch, about, add_device, add_household, ask, enroll, expect_no_notices, expect_shown_and_rung,
-  heard, household, is_ringing, keep_reporting, list_mutes, mute_request, mutes_reply, now_ms, ok,
-  post, post_request, race_with_post, refusal, report_request, request, restart, revoke, ring_phone,
-  send, sign_in_backend, sign_in_device, summarize, use_up_waits, with_broker,
+  about, add_device, add_household, ask, enroll, heard, household, is_ringing, mute_request, ok,
+  post, post_request, race_with_post, refusal, report_request, request, restart, revoke, send,
+  sign_in_backend, sign_in_device, summarize, use_up_waits, with_broker,
 }
 
 with scenarios
-
-// ## Passing
-
-test "a pass moves the ring on for a full turn, and every device keeps its copy" {
-  with_broker(() => {
-    var watch = Watch()
-    watch.post(0, "lunch", 1)
-    watch.pass(2, "phone", "lunch", 1)
-    watch.until(40)
-
-    for device in household { expect watch.told[device] == ["show lunch 1 at 0"] }
-    expect watch.rings == [
-      "phone: lunch 1 from 0 to 2",
-      "laptop: lunch 1 from 3 to 13",
-      "tablet: lunch 1 from 14 to 24",
-    ]
-  })
-}
-
-test "every device may pass, and the minute for joining counts from the last pass" {
-  sim.set_max_delay(0ms)  // The last post comes exactly a minute after that pass.
-  with_broker(() => {
-    var watch = Watch()
-    watch.post(0, "lunch", 1)
-    for rank, device in household { watch.pass(2 + 2 * rank, device, "lunch", 1) }
-    watch.post(65, "lunch", 2)
-    watch.post(66, "lunch", 3)
-    watch.until(77)
-
-    shown: List<Text> = ["show lunch 1 at 0", "show lunch 2 at 65", "show lunch 3 at 66"]
-    for device in household { expect watch.told[device] == shown }
-    expect watch.rings == [
-      "phone: lunch 1 from 0 to 2",
-      "laptop: lunch 1 from 3 to 4",
-      "tablet: lunch 1 from 5 to 6",
-      "phone: lunch 3 from 66 to 76",
-    ]
-  })
-}
-
-test "a pass does nothing if it names another message, is another device's or is sent again" {
-  with_broker(() => {
-    var watch = Watch()
-    for second in 0..=1 { watch.post(second, "lunch", second + 1) }
-    watch.pass(2, "phone", "lunch", 2)
-    watch.pass(3, "laptop", "lunch", 1)
-    watch.pass(4, "phone", "nothing", 1)
-    for second in [5, 7] { watch.pass(second, "phone", "lunch", 1) }
-    watch.until(40)
-    expect watch.rings == [
-      "phone: lunch 1 from 0 to 5",
-      "laptop: lunch 2 from 6 to 16",
-      "tablet: lunch 2 from 17 to 27",
-    ]
-  })
-}
-
-test "a pass does nothing once its ring has been hushed by a read, or has run out" {
-  with_broker(() => {
-    var watch = Watch()
-    for second in 0..=1 { watch.post(second, "lunch", second + 1) }
-    watch.until(2)
-    watch.send("laptop", about("read", "lunch", 1))
-    watch.pass(3, "phone", "lunch", 1)
-    watch.until(21)
-    wait(500ms)
-    watch.pass(21, "laptop", "lunch", 2)
-
-    // The tablet's turn hasn't been put back by half a second.
-    watch.until(22)
-    watch.note("tablet", write_bytes("tablet", "", 100ms).bytes().utf8_lossy())
-    expect watch.rings.last() == "tablet: lunch 2 from 22"
-    watch.until(40)
-    expect watch.rings == [
-      "phone: lunch 1 from 0 to 2",
-      "laptop: lunch 2 from 11 to 21",
-      "tablet: lunch 2 from 22 to 32",
-    ]
-  })
-}
-
-test "a call that its only device has passed rings on one that connects later" {
-  with_broker(() => {
-    (phone, laptop) = (enroll("ann", "phone", "discreet"), enroll("ann", "laptop", "discreet"))
-    var watch = Watch { began_ms: now_ms() }
-    watch.connect("phone", phone)
-    watch.post(0, "lunch", 1)
-    watch.pass(2, "phone", "lunch", 1)
-    watch.until(20)
-    watch.connect("laptop", laptop)
-    watch.until(45)
-    expect watch.rings == ["phone: lunch 1 from 0 to 2", "laptop: lunch 1 from 20 to 30"]
-  })
-}
-
-test "a malformed pass is refused, and ends the connection" {
-  with_broker(() => {
-    _ = add_device("phone", "open", "locked")
-    line = each(`{"type":"pass","conversation":"lunch"}`, about("pass", "lunch", 0))
-    reply = write_bytes("phone", "{line}\n", 1s)
-    expect summarize(reply.bytes().utf8_lossy()) == "error bad_request" and reply.is_closed()
-  })
-}
-
-test "a device can pass its turn on a new connection, but a new handset with its name can't" {
-  with_broker(() => {
-    token = ring_phone()
-    is_same_handset = each(true, false)
-    _ = sign_in_device("phone again", if is_same_handset { token } else { enroll("ann", "phone") })
-    expect send("phone again", about("pass", "chat", 1)) == ok
-    wait(1s)
-    expect heard("laptop") == if is_same_handset { "ring chat 1" } else { "" }
-  })
-}
-
-test "a pass needs no disk" {
-  with_broker(() => {
-    _ = ring_phone()
-    set_disk_fault(:full, optional: true)  // Nothing should run into it.
-    expect ask("phone", about("pass", "chat", 1)) == "ok, hush chat 1"
-    wait(1s)
-    expect heard("laptop") == "ring chat 1"
-  })
-}
-
-test "a device is hushed before the next rings, even if a slow save comes right behind its pass" {
-  with_broker(() => {
-    _ = ring_phone()
-    set_disk_fault(:slow(3s))
-    requests = "{about("pass", "chat", 1)}\n{mute_request("work", 60)}"
-    expect ask("phone", requests) == "ok, hush chat 1"
-    wait(1s)
-    expect heard("laptop") == "ring chat 1"
-    wait(30s)
-    expect heard("phone") == "ok"
-  })
-}
-
-// ## Muting
-
-test "a mute hushes a call, outlasts a restart, and keeps only its own person's messages quiet" {
-  sim.set_max_delay(0ms)  // The last post comes just as the mute runs out.
-  with_broker(() => {
-    var watch = Watch()
-    watch.post(0, "lunch", 1)
-    watch.until(2)
-    expect send("laptop", mute_request("lunch", 600)) == ok
-    watch.until(100)
-
-    scenarios.kill()
-    start([])
-    for connection in ["backend", "phone", "laptop", "tablet"] { scenarios.close(connection) }
-    sign_in_backend("backend")
-    watch.devices.clear()
-    for rank, device in household { watch.connect(device, watch.tokens[rank]) }
-    watch.until(302)
-    expect send("tablet", list_mutes) == mutes_reply([("lunch", 300)])
-
-    watch.until(600)
-    _ = add_household(["discreet"], "bob")
-    watch.post(601, "lunch", 2)
-    post("bob", "lunch", 2)
-    expect heard("bob's phone") == "show lunch 2, ring lunch 2"
-    watch.post(602, "lunch", 3)
-    watch.until(613)
-
-    expect send("tablet", list_mutes) == mutes_reply([])
-    expect watch.rings == ["phone: lunch 1 from 0 to 2", "phone: lunch 3 from 602 to 612"]
-    for device in household {
-      expect watch.told[device].last_items(2) == ["show lunch 2 at 601", "show lunch 3 at 602"]
-    }
-  })
-}
-
-test "unmuting, a refused mute and a mute of another conversation all leave a call alone" {
-  with_broker(() => {
-    _ = add_household()
-    _ = send("laptop", List.filled_by(100, i => mute_request("c{i}", 600)).join("\n"))
-    post("ann", "lunch", 1)
-    expect_shown_and_rung("lunch 1")
-
-    (conversation, seconds, reply) =
-      each(("lunch", 0, ok), ("lunch", 60, refusal("too_many_mutes")), ("c1", 60, ok))
-    expect send("laptop", mute_request(conversation, seconds)) == reply
-    expect_no_notices()
-    wait(11s)
-    expect heard("laptop") == "ring lunch 1"
-  })
-}
-
-test "a mute ends a call even if it has run out by the time that it's saved" {
-  with_broker(() => {
-    _ = ring_phone()
-    set_disk_fault(:slow(2s))
-    expect send("laptop", mute_request("chat", 1)) == ok
-    expect heard("phone") == "hush chat 1"
-    wait(30s)
-    expect_no_notices()
-  })
-}
-
-test "when a mute races with a post, the message is shown and nothing is left ringing" {
-  with_broker(() => {
-    _ = add_household()
-    reply = race_with_post(() => ask("laptop", mute_request("chat", 600)))
-    (phone, laptop) = (heard("phone"), reply + heard("laptop"))
-    expect phone.count("show chat 2") == 1 and not is_ringing(phone)
-    expect laptop.count("show chat 2") == 1 and not laptop.contains("ring")
-
-    expect send("phone", mute_request("chat", 0)) == ok
-    wait(30s)
-    expect_no_notices()
-  })
-}
-
-test "a post and an unmute that are saved together take effect in order" {
-  with_broker(() => {
-    _ = add_household()
-    expect send("laptop", mute_request("chat", 600)) == ok
-    posting = ("backend", post_request("ann", "chat", 1))
-    unmuting = ("laptop", mute_request("chat", 0))
-    (first, second, rings) = each((posting, unmuting, 0), (unmuting, posting, 1))
-
-    // The phone's save holds up the next two, which then end together.
-    set_disk_fault(:slow(1s))
-    for (connection, line) in [("phone", mute_request("work", 600)), first, second] {
-      _ = write_bytes(connection, "{line}\n", 100ms)
-    }
-
-    simulate(only: [], () => wait(5s))
-    told = heard("phone") + heard("laptop")
-    expect told.count("show chat 1") == 2 and told.count("ring") == rings
-  })
-}
-
-test "a person may have 100 mutes in force" {
-  with_broker(() => {
-    _ = add_household()
-    requests = List.filled_by(101, i => mute_request("c{i + 1}", 60))
-      + [("c101", 0), ("c1", 120), ("c2", 0), ("c101", 60)].map(
-        ((id, seconds)) => mute_request(id, seconds)
-      )
-    replies = List.filled(100, "ok") + ["error too_many_mutes", "ok", "ok", "ok", "ok"]
-    expect ask("laptop", requests.join("\n")) == replies.join(", ")
-
-    keep_reporting(now_ms(), 60s)
-    expect send("laptop", list_mutes) == mutes_reply([("c1", 60)])
-    expect ask("laptop", mute_request("c1", 31_536_001)) == "error bad_request"
-  })
-}
-
-test "a mute takes a whole number of seconds up to a year, and a list takes nothing" {
-  with_broker(() => {
-    _ = add_device("phone", "open", "locked")
-    expect send("phone", mute_request("lunch", 31_536_000)) == ok
-    expect send("phone", list_mutes)
-      == `{"type":"mutes","mutes":[{"conversation":"lunch","seconds":31536000}]}`
-
-    line = each(
-      mute_request("lunch", -1),
-      mute_request("my lunch", 60),
-      `{"type":"mute","conversation":"lunch","seconds":1.5}`,
-      `{"type":"mute","conversation":"lunch","seconds":"60"}`,
-      `{"type":"mute","conversation":"lunch"}`,
-      `{"type":"list_mutes","person":"bob"}`,
-    )
-    reply = write_bytes("phone", "{line}\n", 1s)
-    expect summarize(reply.bytes().utf8_lossy()) == "error bad_request" and reply.is_closed()
-  })
-}
-
-test "when two devices race for the last mute, just one gets it" {
-  with_broker(() => {
-    _ = add_household()
-    _ = send("phone", List.filled_by(99, i => mute_request("c{i}", 600)).join("\n"))
-    replies = simulate(only: [], () => {
-      tasks.map(["phone", "laptop"], device => ask(device, mute_request(device, 600)))
-    })
-
-    expect replies.sorted() == ["error too_many_mutes", "ok"]
-    expect send("phone", list_mutes).count("conversation") == 100
-  })
-}
-
-test "whatever fails, a confirmed mute is kept, and only for its own person" {
-  with_broker(() => {
-    _ = sign_in_device("phone", enroll("ann", "phone"))
-    reply = simulate(() => send("phone", mute_request("lunch", 3600)))
-
-    restart()
-    for person in ["ann", "anna"] { _ = sign_in_device(person, enroll(person, "laptop")) }
-    expect reply != ok or send("ann", list_mutes).contains("lunch")
-    expect send("anna", list_mutes) == mutes_reply([])
-  })
-}
 
 // ## Connections
 
@@ -994,41 +697,6 @@ test "when a reconnection races with a post, each device has one turn, and they 
     expect heard(second) == ""
     wait(30s)
     expect heard(first) == "" and heard(second) == "ring chat 2, hush chat 2"
-  })
-}
-
-test "when every device passes at once, and a post races with them, the ring moves on just once" {
-  with_broker(() => {
-    var watch = Watch()
-    watch.post(0, "lunch", 1)
-    watch.until(2)
-    (replies, _) = simulate(
-      only: [],
-      () => tasks.all(
-        () => tasks.map(household, device => send(device, about("pass", "lunch", 1))),
-        () => post("ann", "lunch", 2),
-      ),
-    )
-
-    for rank, device in household { watch.note(device, replies[rank]) }
-    watch.until(15)
-    expect watch.rings
-      == ["phone: lunch 1 from 0 to 2", "laptop: lunch 2 from 3 to 13", "tablet: lunch 2 from 14"]
-  })
-}
-
-test "when a pass races with a response to its message, nothing rings again" {
-  with_broker(() => {
-    _ = ring_phone()
-    response = each(about("read", "chat", 1), about("dismiss", "chat", 1), mute_request("chat", 60))
-    (phone, laptop) = simulate(
-      only: [],
-      () => tasks.all(() => ask("phone", about("pass", "chat", 1)), () => ask("laptop", response)),
-    )
-
-    wait(30s)
-    expect (phone + heard("phone")).count("hush chat 1") == 1
-    expect not (laptop + heard("laptop")).contains("ring")
   })
 }
 

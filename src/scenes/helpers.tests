@@ -48,13 +48,19 @@ pub fn enroll_request(person: Str, device: Str, setting: Str) -> Text {
   request("enroll", [("person", person), ("device", device), ("privacy", setting)])
 }
 
-pub fn post_request(person: Str, conversation: Str, number: Int, text: Str = "hello") -> Text {
+pub fn post_request(
+  person: Str,
+  conversation: Str,
+  number: Int,
+  text: Str = "hello",
+  sender: Str = "Bob",
+) -> Text {
   json.object()
     .put("type", "post")
     .put("person", person)
     .put("conversation", conversation)
     .put("number", number)
-    .put("sender", "Bob")
+    .put("sender", sender)
     .put("text", text)
     .finish()
 }

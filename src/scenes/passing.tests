@@ -3,8 +3,8 @@ import sim
 import tasks
 import server/scenarios { set_disk_fault, wait, write_bytes }
 import ./helpers {
-  Watch, about, add_device, ask, enroll, heard, household, mute_request, now_ms, ok, post,
-  ring_phone, send, sign_in_device, summarize, with_broker,
+  Watch, about, add_device, add_household, ask, enroll, heard, household, mute_request, now_ms, ok,
+  post, ring_phone, send, sign_in_device, summarize, with_broker,
 }
 
 with scenarios
@@ -84,6 +84,18 @@ test "a pass does nothing once its ring has been hushed by a read, or has run ou
       "laptop: lunch 2 from 11 to 21",
       "tablet: lunch 2 from 22 to 32",
     ]
+  })
+}
+
+test "a dismissal and a pass that come before their message do nothing" {
+  with_broker(() => {
+    _ = add_household()
+    for kind in ["dismiss", "pass"] { expect send("phone", about(kind, "lunch", 1)) == ok }
+
+    var watch = Watch { began_ms: now_ms(), devices: ["phone", "laptop"] }
+    watch.post(0, "lunch", 1)
+    watch.until(30)
+    expect watch.rings == ["phone: lunch 1 from 0 to 10", "laptop: lunch 1 from 11 to 21"]
   })
 }
 

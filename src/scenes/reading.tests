@@ -1,10 +1,11 @@
 // Posting messages, and reading them.
+import json
 import sim
-import server/scenarios { wait }
+import server/scenarios { start, wait, write_bytes }
 import ./helpers {
-  about, add_household, ask, enroll, expect_no_notices, expect_shown_and_rung, heard, household,
-  keep_reporting, now_ms, ok, post, refusal, report_request, restart, send, sign_in_device,
-  summarize, use_up_waits, with_broker,
+  about, add_device, add_household, ask, enroll, expect_no_notices, expect_shown_and_rung, heard,
+  household, keep_reporting, now_ms, ok, post, post_request, refusal, report_request, restart, send,
+  sign_in_device, summarize, use_up_waits, with_broker,
 }
 
 with scenarios
@@ -50,6 +51,33 @@ test "a device that was away gets what's still unread, even after a power failur
     expect summarize(sign_in_device("tablet", token)) == "welcome"
     expected = List.filled_by(38, i => "show chat {i + 3} Bob hello").join(", ")
     expect ask("tablet", report_request("locked")) == "ok, {expected}"
+  })
+}
+
+test "a repeated post changes no copy, and nothing rings after a restart" {
+  with_broker(() => {
+    token = add_device("phone", "private", "locked")
+    began = now_ms()
+    post("ann", "lunch", 1, "Noon?")
+    locked = write_bytes("phone", "", 100ms).bytes().utf8_lossy()
+    expect summarize(locked) == "show lunch 1 Bob, ring lunch 1"
+
+    wait(Duration.from_ms(began + 2000 - now_ms()))
+    expect send("backend", post_request("ann", "lunch", 1, "One?", sender: "Eve")) == ok
+    unlocked = send("phone", report_request("unlocked"))
+
+    scenarios.kill()
+    start([])
+    _ = sign_in_device("phone again", token)
+    restarted = send("phone again", report_request("unlocked"))
+    for lines in [unlocked, restarted] {
+      expect summarize(lines) == "ok, show lunch 1 Bob Noon?"
+      expect json.parse(lines.lines()[1]).at("posted_at").text()
+        == json.parse(locked.lines()[0]).at("posted_at").text()
+    }
+
+    wait(30s)
+    expect heard("phone again") == ""
   })
 }
 

@@ -4,7 +4,7 @@ import server/scenarios { set_disk_fault, wait, write_bytes }
 import ./helpers {
   about, ask, backend_token, enroll, enroll_request, heard, list_mutes, mute_request, mutes_reply,
   ok, post, post_request, refusal, report_request, request, restart, revoke, send, set_privacy,
-  sign_in_device, with_broker,
+  sign_in_device, summarize, with_broker,
 }
 
 with scenarios
@@ -49,6 +49,33 @@ test "a malformed request says what's wrong, and ends the connection" {
   })
 }
 
+test "an id may have 1 to 64 characters, and a sender 256 bytes" {
+  with_broker(() => {
+    (longest_id, longest_sender) = ("c".repeat(64), "é".repeat(128))
+    expect send("backend", post_request("ann", longest_id, 1, sender: longest_sender)) == ok
+
+    line = each(
+      post_request("ann", longest_id + "c", 1),
+      post_request("ann", "", 1),
+      post_request("ann", "chat", 1, sender: longest_sender + "x"),
+    )
+    reply = write_bytes("backend", "{line}\n", 1s)
+    expect summarize(reply.bytes().utf8_lossy()) == "error bad_request" and reply.is_closed()
+  })
+}
+
+test "a device's line may have 32,768 bytes, besides its LF or CR LF" {
+  with_broker(() => {
+    _ = sign_in_device("phone", enroll("ann", "phone"))
+    for extra in ["", "\r"] {
+      expect send("phone", list_mutes.pad_end(32_768) + extra) == mutes_reply([])
+    }
+
+    reply = write_bytes("phone", list_mutes.pad_end(32_769) + "\n", 1s)
+    expect summarize(reply.bytes().utf8_lossy()) == "error bad_request" and reply.is_closed()
+  })
+}
+
 test "a person may have 16 devices, which are remembered after a power failure" {
   with_broker(() => {
     tokens = List.filled_by(16, i => enroll("ann", "device-{i}"))
@@ -58,6 +85,18 @@ test "a person may have 16 devices, which are remembered after a power failure" 
     expect send("backend", enroll_request("ann", "extra", "open")) == refusal("too_many_devices")
     _ = enroll("ann", "device-0")
     _ = enroll("bob", "extra")
+  })
+}
+
+test "only revoking a device that's enrolled makes room for another" {
+  with_broker(() => {
+    for i in 1..=16 { _ = enroll("ann", "d{i}") }
+    revoke("ann", "d17")
+    expect send("backend", enroll_request("ann", "d17", "open")) == refusal("too_many_devices")
+
+    revoke("ann", "d1")
+    _ = enroll("ann", "d17")
+    expect send("backend", enroll_request("ann", "d1", "open")) == refusal("too_many_devices")
   })
 }
 

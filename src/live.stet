@@ -62,13 +62,16 @@ fn Person.wake_devices(edit self, edit tx: Tx, name: Str) {
 
 // This can't be left to a connection's cleanup, which is stopped if memory is short.
 fn Person.forget_silent_devices(edit self, now: MonotonicTime) {
+  claim every id: MessageId { @ringer.has(id) == (old @ringer).has(id) }
+
   for device, connection in @connections {
     if connection.is_silent(now) { @ringer.forget_device(device) }
   }
 }
 
-// The store says what has been read or muted, so neither can be missed here.
-fn Person.catch_up(edit self, saved: State, name: Str, date: Moment) {
+// Drops what no longer counts: silent devices' reports, muted calls and messages that have been
+// read. The store says what has been read or muted, so neither can be missed here.
+fn Person.catch_up(edit self, saved: State, name: Str, now: MonotonicTime, date: Moment) {
   // Just the messages that are unread and unmuted stay in their calls.
   claim every id: MessageId {
     @ringer.has(id)
@@ -76,6 +79,8 @@ fn Person.catch_up(edit self, saved: State, name: Str, date: Moment) {
         and saved.inboxes.is_unread(name, id)
         and not saved.mutes.is_muted(name, id.conversation, date))
   }
+
+  @forget_silent_devices(now)
 
   muted = saved.mutes.muted(name, date)
   for done, conversation in muted {
@@ -97,45 +102,43 @@ fn Person.catch_up(edit self, saved: State, name: Str, date: Moment) {
   }
 }
 
-// Edits a person's row, and wakes their devices. A device can respond to a saved message before the
-// task that posted it runs again, so whichever of them gets here first announces it.
-fn People.update(edit self, edit tx: Tx, saved: State, name: Str, make_edit: fn(edit Person)) {
-  // A message that arrived in a mute never gets into a call.
-  claim before Ringer.announce(_, id, _) {
-    saved.inboxes.unread_message(name, id) is some(message) and not message.arrived_muted
-  }
-
+// Brings a person's row up to date, making one if there's none, and returns it. Their devices are
+// woken when this change is committed. A device can respond to a saved message before the task that
+// posted it runs again, so whichever of them gets here first announces it.
+fn People.refresh_row(edit self, edit tx: Tx, saved: State, name: Str) -> edit Person {
   edit person = @rows.get_or_insert(name, Person {})
-  person.forget_silent_devices(Clock.monotonic())
 
   // This comes first, so that a new message doesn't join a call that has been read to its end.
   date = Clock.now()
-  person.catch_up(saved, name, date)
+  person.catch_up(saved, name, Clock.monotonic(), date)
   if edit @arriving.get_to_edit(name) is some(posts) {
-    for _, id in posts {
-      if saved.may_ring(name, id, date) { person.ringer.announce(id, Clock.monotonic()) }
-    }
-
-    posts.retain((_, id) => not saved.inboxes.is_unread(name, id))
+    person.announce_saved(edit posts, saved, name, date)
   }
 
-  make_edit(edit person)
   person.wake_devices(edit tx, name)
+  person
 }
 
-fn update(name: Str, make_edit: pure fn(edit Person) uses nothing) {
+// Edits a person's row once it's up to date, and wakes their devices.
+fn edit_person(name: Str, make_edit: pure fn(edit Person) uses nothing) {
   saved = database.state()
-  shared_state.change(Live, (people, tx) => people.update(edit tx, saved, name, make_edit))
+  shared_state.change(
+    Live,
+    (people, tx) => make_edit(edit people.refresh_row(edit tx, saved, name)),
+  )
 }
 
-// Call this after saving a change that a person's devices may need to hear about.
-pub fn wake_devices(name: Str) {
-  update(name, _ => {})
+// Call this after saving a change that a person's devices may need to hear about. It makes them a
+// row if they have none, announces any of their posts that have been saved, and wakes their
+// devices.
+pub fn refresh_person(name: Str) {
+  saved = database.state()
+  shared_state.change(Live, (people, tx) => { _ = people.refresh_row(edit tx, saved, name) })
 }
 
 // Call this after revoking or replacing a device's token. Its own task may be waiting to save, and
 // its last report mustn't decide who rings meanwhile.
 pub fn forget_device(name: Str, device: Str) {
   if shared_state.read(Live, people => people.rows.get(name) is none) { return }
-  update(name, person => person.ringer.forget_device(device))
+  edit_person(name, person => person.ringer.forget_device(device))
 }

@@ -31,7 +31,7 @@ claim never uses tray.Tray.update_copies except [session.Session.send_notices]
 claim never uses mutes.Mutes.set except [state.State.mute]
 
 // Likewise, this is the only way for a message to get into a call.
-claim never uses ringer.Ringer.announce except [live.People.update]
+claim never uses ringer.Ringer.announce except [live.Person.announce_saved]
 
 // This leaves out what connected devices need, so nothing may go by it alone.
 claim never uses config.has_memory_for_growth except [room.has_memory_for_data]

@@ -173,13 +173,13 @@ fn Session.respond(edit self, request: DeviceRequest) -> Reply {
     :read(id) => {
       has_memory = room.has_memory_for_data()
       state.save((saved, tx) => saved.mark_read(@caller, id, tx.now, has_memory))
-      live.wake_devices(@caller.person)
+      live.refresh_person(@caller.person)
     }
     :dismiss(id) => @link.dismiss(id)
     :pass(id) => @link.pass(@caller.token_hash, id)
     :set_privacy(SetPrivacy { privacy }) => {
       state.save((saved, _) => saved.devices.set_privacy(@caller, privacy))
-      live.wake_devices(@caller.person)  // The device may have reconnected during the save.
+      live.refresh_person(@caller.person)  // The device may have reconnected during the save.
     }
     :mute(Mute { conversation, seconds }) => {
       has_memory = room.has_memory_for_data()
@@ -215,7 +215,7 @@ fn Session.send_notices(edit self) -> Pause {
 
   // Rings are made from the turns that it has just looked up for its own token.
   claim before Tray.update_rings(_, rings, at) {
-    last Link.look(_, token_hash, _, looked_at, _) returned seen
+    last Link.begin_due_turns(_, token_hash, _, looked_at, _) returned seen
       and token_hash == (old @caller).token_hash
       and identical(seen.rings, rings)
       and looked_at == at
@@ -223,13 +223,13 @@ fn Session.send_notices(edit self) -> Pause {
 
   // Those turns also decide which copies go first.
   claim before Tray.update_copies(_, _, _, _, _, rings) {
-    last Link.look(_, _, _, _, _) returned seen and identical(seen.rings, rings)
+    last Link.begin_due_turns(_, _, _, _, _) returned seen and identical(seen.rings, rings)
   }
 
   // Nothing waits between here and the send, so the notices are true as they leave.
   now = Clock.monotonic()
   privacy = database.state().devices.privacy_of(@caller)
-  outlook = @link.look(@caller.token_hash, database.state(), now, Clock.now())
+  outlook = @link.begin_due_turns(@caller.token_hash, database.state(), now, Clock.now())
   pause = Pause { next_change: outlook.next_change, version: outlook.version }
   screen = @screen else return pause
   if @output.is_blocked() { return pause }

@@ -25,12 +25,33 @@ pub fn begin_post(name: Str, id: MessageId) -> Arrival? {
 
 fn end_post(name: Str, number: Int) {
   saved = database.state()
-  shared_state.change(Live, (people, tx) => people.end_post(edit tx, saved, name, number))
+  shared_state.change(Live, (people, tx) => people.settle_post(edit tx, saved, name, number))
 }
 
-fn People.end_post(edit self, edit tx: Tx, saved: State, name: Str, number: Int) {
-  @update(edit tx, saved, name, _ => {})
+// Announces a post's message if it was saved, and forgets the post either way.
+fn People.settle_post(edit self, edit tx: Tx, saved: State, name: Str, number: Int) {
+  _ = @refresh_row(edit tx, saved, name)
   edit posts = @arriving.get_to_edit(name) else return
   posts.swap_remove(number)
   if posts.is_empty() { @arriving.remove(name) }
+}
+
+// Takes out the posts whose messages are now in the inbox, and announces those that may ring.
+fn Person.announce_saved(
+  edit self,
+  edit posts: Map<Int, MessageId>,
+  saved: State,
+  name: Str,
+  date: Moment,
+) {
+  // A message that arrived in a mute never gets into a call.
+  claim before Ringer.announce(_, id, _) {
+    saved.inboxes.unread_message(name, id) is some(message) and not message.arrived_muted
+  }
+
+  for _, id in posts {
+    if saved.may_ring(name, id, date) { @ringer.announce(id, Clock.monotonic()) }
+  }
+
+  posts.retain((_, id) => not saved.inboxes.is_unread(name, id))
 }

@@ -3,30 +3,29 @@ import ../privacy { Message }
 test "a message is announced once, when it's saved, and ahead of the next edit" {
   var people = People {}, tx = Tx.for_test(), saved = State {}
   people.arriving.put("ann", Map.of_pairs([(1, message), (2, message)]))
-  people.update(edit tx, saved, "ann", _ => {})
+  _ = people.refresh_row(edit tx, saved, "ann")
   expect people.rows.get("ann")?.ringer.messages() == some([])
 
   expect saved.inboxes.post("ann", message, Message("Bob", "hello", Moment.epoch()))
-  people.update(edit tx, saved, "ann", ann => {
-    expect ann.ringer.messages() == [message]
-    ann.ringer.dismiss(message)
-  })
+  edit ann = people.refresh_row(edit tx, saved, "ann")
+  expect ann.ringer.messages() == [message]
+  ann.ringer.dismiss(message)
 
-  people.update(edit tx, saved, "ann", _ => {})
+  _ = people.refresh_row(edit tx, saved, "ann")
   expect people.rows.get("ann")?.ringer.messages() == some([])
 }
 
 test "a post that isn't saved is forgotten, and doesn't stop another of that message" {
   var people = People {}, tx = Tx.for_test(), saved = State {}
   people.arriving.put("ann", Map.of_pairs([(1, message), (2, message)]))
-  people.end_post(edit tx, saved, "ann", 1)
+  people.settle_post(edit tx, saved, "ann", 1)
 
   is_second_saved = each(true, false)
   if is_second_saved {
     expect saved.inboxes.post("ann", message, Message("Bob", "hello", Moment.epoch()))
   }
 
-  people.end_post(edit tx, saved, "ann", 2)
+  people.settle_post(edit tx, saved, "ann", 2)
   expect people.rows.get("ann")?.ringer.has(message) == is_second_saved
   expect people.arriving.is_empty()
 }
@@ -44,7 +43,7 @@ test "a message that's saved in a mute never rings, even if that ends before it'
   saved.post("ann", message, "Bob", "hello", Clock.now() - 2s)
   if is_unmuted { saved.mute_chat(0) }
 
-  people.end_post(edit tx, saved, "ann", 1)
+  people.settle_post(edit tx, saved, "ann", 1)
   expect people.rows.get("ann")?.ringer.messages() == some([])
     and saved.inboxes.is_unread("ann", message)
 }
@@ -53,11 +52,9 @@ test "a saved mute ends a call, even if its device's task never gets to say so" 
   var people = People {}, tx = Tx.for_test(), saved = State {}
   people.arriving.put("ann", Map.of_pairs([(1, message)]))
   saved.post("ann", message, "Bob", "hello", Clock.now())
-  if each(false, true) {
-    people.update(edit tx, saved, "ann", _ => {})
-  }
+  if each(false, true) { _ = people.refresh_row(edit tx, saved, "ann") }
 
   saved.mute_chat(600)
-  people.end_post(edit tx, saved, "ann", 1)
+  people.settle_post(edit tx, saved, "ann", 1)
   expect people.rows.get("ann")?.ringer.messages() == some([])
 }

@@ -14,7 +14,7 @@ pub fn connect(name: Str, device: Str) -> Link {
   })
 
   connection = Connection { number, last_heard: Clock.monotonic() }
-  update(name, person => {
+  edit_person(name, person => {
     person.connections[device] = connection
     person.ringer.forget_device(device)
   })
@@ -23,7 +23,7 @@ pub fn connect(name: Str, device: Str) -> Link {
 }
 
 fn disconnect(name: Str, device: Str, number: Int) {
-  update(name, person => {
+  edit_person(name, person => {
     if person.connections.get(device)?.number == number {
       person.connections.swap_remove(device)
       person.ringer.forget_device(device)
@@ -47,11 +47,13 @@ pub fn Link.check_in(self) {
 
 pub fn Link.report(self, latest: Presence) {
   now = Clock.monotonic()
-  update(@person, person => person.ringer.report(@device, latest, now))
+  edit_person(@person, person => person.ringer.report(@device, latest, now))
 }
 
 // Ends the call that a message is in, and leaves its messages unread.
-pub fn Link.dismiss(self, id: MessageId) { update(@person, person => person.ringer.dismiss(id)) }
+pub fn Link.dismiss(self, id: MessageId) {
+  edit_person(@person, person => person.ringer.dismiss(id))
+}
 
 // Ends this device's turn, if it's ringing for that message.
 pub fn Link.pass(self, token_hash: TokenHash, id: MessageId) {
@@ -60,20 +62,24 @@ pub fn Link.pass(self, token_hash: TokenHash, id: MessageId) {
   }
 
   now = Clock.monotonic()
-  update(@person, person => person.ringer.pass(@device, token_hash, id, now))
+  edit_person(@person, person => person.ringer.pass(@device, token_hash, id, now))
 }
 
 // Call this after saving a mute. It ends the conversation's call even if the mute is already over.
 pub fn Link.end_call(self, conversation: Str) {
-  update(@person, person => person.ringer.end_call(conversation))
+  edit_person(@person, person => person.ringer.end_call(conversation))
 }
 
 // What a device should be ringing for, which holds until `next_change` or a new version.
 pub data Outlook { rings: Map<MessageId, MonotonicTime>, next_change: MonotonicTime?, version: Int }
 
-// No timer moves a ring. Each connected device looks again at `next_change`, and the first to do so
-// moves it for them all, so one that's waiting to save holds up no other.
-pub fn Link.look(
+// Begins any turns that are due on this person's devices, wakes them if there was one, and returns
+// this device's outlook. Fails if the connection has been replaced, or there's no memory for a
+// turn.
+//
+// No timer moves a ring. Each connected device calls this again at `next_change`, and the first to
+// do so moves it for them all, so one that's waiting to save holds up no other.
+pub fn Link.begin_due_turns(
   self,
   token_hash: TokenHash,
   saved: State,
@@ -92,8 +98,7 @@ pub fn Link.look(
   shared_state.change(Live, (people, tx) => {
     people.check_current(self)
     edit person = people.rows.at_to_edit(@person)
-    person.forget_silent_devices(now)
-    person.catch_up(saved, @person, date)
+    person.catch_up(saved, @person, now, date)
     if person.ringer.advance(now) {
       if is_memory_full { fail Refusal.unavailable }
       person.wake_devices(edit tx, @person)

@@ -18,7 +18,8 @@ fn connect_and_report(device: Str, screen: Screen, on_display: Text? = none) -> 
 fn vanish(take link: Link) { link.cancel_cleanup() }
 
 fn Link.is_ringing(self) -> Bool {
-  @look(sha256.sha256(@device), database.state(), Clock.monotonic(), Clock.now()).rings.has(message)
+  @begin_due_turns(sha256.sha256(@device), database.state(), Clock.monotonic(), Clock.now()).rings
+    .has(message)
 }
 
 test "a viewer that has vanished keeps the others quiet for just its minute" {

@@ -8,9 +8,9 @@ test "a person is forgotten once no device is connected and nothing can ring" {
   with saved_state.Store = database.open_in("data"), Live = new() {
     now = Clock.monotonic()
     phone = Connection { number: 1, last_heard: now + 5m }
-    update("connected", person => person.connections["phone"] = phone)
-    update("wanted", person => person.ringer.announce(message, now))
-    update("gone", _ => {})
+    edit_person("connected", person => person.connections["phone"] = phone)
+    edit_person("wanted", person => person.ringer.announce(message, now))
+    refresh_person("gone")
 
     names: List<Text> = ["connected", "wanted", "gone"]
     expect left_after(4m, names) == ["connected", "wanted"]
@@ -21,8 +21,11 @@ test "a person is forgotten once no device is connected and nothing can ring" {
 test "tidying keeps the rows that share a shard with those that go" {
   with saved_state.Store = database.open_in("data"), Live = new() {
     (names, now) = (List.filled_by(3000, i => "p{i}"), Clock.monotonic())
-    for name in names[..1500] { update(name, person => person.ringer.announce(message, now)) }
-    for name in names[1500..] { wake_devices(name) }
+    for name in names[..1500] {
+      edit_person(name, person => person.ringer.announce(message, now))
+    }
+
+    for name in names[1500..] { refresh_person(name) }
     expect left_after(4m, names) == names[..1500]
   }
 }

@@ -6,7 +6,6 @@
 // sweep away what's no longer needed.
 part live/arrivals, live/link, live/sweep
 
-import serving
 import shared_state { SharedState, Table, Tx, Visitor }
 import tasks
 import ./devices { TokenHash }
@@ -20,10 +19,6 @@ import ./state { State, database }
 
 // A device's last report can't be trusted for ever.
 pub const max_silence = 60s
-
-// No turn begins once saved data and calls take this much of the memory. From 80%, Stet refuses any
-// change that removes no row, so a person's old calls couldn't be dropped while another went on.
-const max_percent_for_turns = 78
 
 const has_news = tasks.Notify.new()
 

@@ -33,8 +33,8 @@ claim never uses mutes.Mutes.set except [state.State.mute]
 // Likewise, this is the only way for a message to get into a call.
 claim never uses ringer.Ringer.announce except [live.Person.announce_saved]
 
-// This leaves out what connected devices need, so nothing may go by it alone.
-claim never uses config.has_memory_for_growth except [room.has_memory_for_data]
+// This leaves out what connected devices need, so the broker goes by room.stet's levels instead.
+claim never uses config.has_memory_for_growth
 
 // Only a device's own request can make its setting less strict.
 claim never uses devices.Devices.set_privacy except [session.Session.respond]

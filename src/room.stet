@@ -2,17 +2,62 @@
 // that has signed in holds a seat.
 import runtime
 import serving
-import server/config
 import ./refusal { Refusal }
 
-// Devices leave some of the listener's slots for the backend, and some for callers who are still
-// signing in, since one of those may be replacing its own connection.
-const backend_slots = 4
-const sign_in_slots = 16
+// ## Memory
+// Each level is a percentage of the memory limit, by one of two measures. Lasting memory is mostly
+// saved data and calls. Committed memory also counts what devices use or have set aside.
+
+// New data stops first: posts, enrollments, mutes and early reads.
+const max_lasting_for_data = 70
+const max_committed_for_data = 78
+
+// New devices stop a little later, so that one can sign in to read what has filled the memory. They
+// can't go on much longer, since Stet refuses a person a row in Live once 75% is lasting, and
+// begins to stop connections at about 85% in all.
+const max_lasting_for_devices = 74
+const max_committed_for_devices = 80
+
+// New turns stop last, since they're for devices that are already connected. Once 80% is lasting,
+// Stet refuses any change that removes no row, so a person's old calls couldn't be dropped while
+// another went on.
+const max_lasting_for_turns = 78
 
 // This is set aside from a device's welcome, since a full inbox may come at any time. It covers its
-// packed tray and a line that it's behind with. Its stack counts as long-lived memory.
+// packed tray and a line that it's behind with. Its stack counts as lasting memory.
 const memory_per_device = 64 << 10
+
+const page_size = 4096  // `serving.lasts_past` counts in these.
+
+// Ask this before saving anything new.
+pub fn has_memory_for_data() -> Bool {
+  not is_lasting_past(max_lasting_for_data) and not is_committed_past(max_committed_for_data)
+}
+
+fn has_memory_for_device() -> Bool {
+  not is_lasting_past(max_lasting_for_devices) and not is_committed_past(max_committed_for_devices)
+}
+
+pub fn has_memory_for_turn() -> Bool { not is_lasting_past(max_lasting_for_turns) }
+
+fn is_lasting_past(percent: Int) -> Bool { serving.lasts_past(percent, pages: 0) }
+
+fn is_committed_past(percent: Int) -> Bool {
+  limit = runtime.read(:memory_limit) else return false
+  in_use = runtime.read(:memory) else panic("memory is measured if it has a limit")
+  set_aside = Room.count_devices() * memory_per_device
+  in_use > limit / 100 * percent or serving.lasts_past(percent, pages: set_aside / page_size)
+}
+
+// ## Seats
+
+// Each connection takes one of the listener's slots, and each slot needs this much of the limit.
+pub const memory_per_slot = 256 << 10
+
+// Devices leave some of the slots for the backend, and some for callers who are still signing in,
+// since one of those may be replacing its own connection.
+const backend_slots = 4
+const sign_in_slots = 16
 
 type DeviceKey = (Text, Text)  // The person, and then the device's name.
 
@@ -62,26 +107,6 @@ fn Seats.vacate(edit self, device: DeviceKey?, number: Int) {
 }
 
 fn Seats.count_devices(self) -> Size { @devices.size }
-
-// Whether more than this much of the memory is in use or set aside. Stet begins to stop connections
-// at about 85%.
-fn is_committed_past(percent: Int) -> Bool {
-  limit = runtime.read(:memory_limit) else return false
-  in_use = runtime.read(:memory) else panic("memory is measured if it has a limit")
-  set_aside = Room.count_devices() * memory_per_device
-  in_use > limit / 100 * percent or serving.lasts_past(percent, pages: set_aside / 4096)
-}
-
-// Ask this before saving anything new.
-pub fn has_memory_for_data() -> Bool {
-  config.has_memory_for_growth() and not is_committed_past(78)
-}
-
-// This allows a little more, so that a device can sign in to read what has filled the memory. But
-// its person may need a row in Live, and Stet refuses those once 75% is long-lived.
-fn has_memory_for_device() -> Bool {
-  not serving.lasts_past(74, pages: 0) and not is_committed_past(80)
-}
 
 // A device that's already connected takes over its own seat, and the memory that goes with it.
 pub fn admit_device(person: Str, device: Str) -> Seat {

@@ -8,6 +8,7 @@ import server/listener
 import ./backend
 import ./protocol { Reply, SignIn }
 import ./refusal { Refusal }
+import ./room
 import ./session
 import ./state { database }
 
@@ -18,7 +19,8 @@ pub const options: listener.Options = listener.Options {
   request_read_timeout: 30s,
   shutdown_timeout: 4s,
   files_per_connection: 0,
-  memory_per_connection: 128 << 10,  // This sets the number of slots, which room.stet shares out.
+  // The listener fits its slots into half of the memory limit, so it's told half of a slot's share.
+  memory_per_connection: room.memory_per_slot / 2,
   limits: tasks.Limits { cpu: :per_slice(10s), memory: 8 << 20 },
 }
 

@@ -94,13 +94,13 @@ pub fn Link.begin_due_turns(
     }
   }
 
-  is_memory_full = serving.lasts_past(max_percent_for_turns, pages: 0)
+  has_memory = room.has_memory_for_turn()
   shared_state.change(Live, (people, tx) => {
     people.check_current(self)
     edit person = people.rows.at_to_edit(@person)
     person.catch_up(saved, @person, now, date)
     if person.ringer.advance(now) {
-      if is_memory_full { fail Refusal.unavailable }
+      if not has_memory { fail Refusal.unavailable }
       person.wake_devices(edit tx, @person)
     }
 

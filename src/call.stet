@@ -19,11 +19,11 @@ pub fn Turn.new(device: Str, token_hash: TokenHash, now: MonotonicTime) -> Turn 
   Turn { device, token_hash, starts: now, ends: now + ring_time }
 }
 
-pub fn Turn.is_for(self, device: Str, token_hash: TokenHash) -> Bool {
+fn Turn.is_for(self, device: Str, token_hash: TokenHash) -> Bool {
   @device == device and @token_hash == token_hash
 }
 
-pub fn Turn.is_under_way(self, now: MonotonicTime) -> Bool { @starts <= now < @ends }
+fn Turn.is_under_way(self, now: MonotonicTime) -> Bool { @starts <= now < @ends }
 
 // Whether `next` may begin, if this was the latest turn at any call.
 pub fn Turn.makes_way_for(self, next: Turn) -> Bool {
@@ -146,6 +146,30 @@ pub fn Call.offer_turn(edit self, turn: Turn, devices: Map<Text, Presence>) {
   @named = @messages.keys().max()
 }
 
+// The number that a handset is ringing for at this call, if any, and when that turn ends.
+pub fn Call.ring_on(
+  self,
+  device: Str,
+  token_hash: TokenHash,
+  now: MonotonicTime,
+) -> (Number, MonotonicTime)? {
+  claim if @turns.last() is some(turn)
+      and turn.device == device
+      and turn.token_hash == token_hash
+      and turn.starts <= now < turn.ends
+      and @named is some(number)
+      and @messages.has(number) {
+    result == (number, turn.ends)
+  } else {
+    result is none
+  }
+
+  turn = try @turns.last()
+  if not (turn.is_for(device, token_hash) and turn.is_under_way(now)) { return none }
+  number = try @named
+  if @messages.has(number) { (number, turn.ends) } else { none }
+}
+
 // Ends the latest turn now, if that handset is ringing for that message.
 pub fn Call.pass(
   edit self,
@@ -166,11 +190,6 @@ pub fn Call.pass(
     @turns == old @turns
   }
 
-  if @named == number
-      and @messages.has(number)
-      and edit @turns.last() is some(turn)
-      and turn.is_for(device, token_hash)
-      and turn.is_under_way(now) {
-    turn.ends = now
-  }
+  (ringing_for, _) = @ring_on(device, token_hash, now) else return
+  if ringing_for == number { @turns[@turns.size - 1].ends = now }
 }

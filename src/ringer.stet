@@ -450,13 +450,8 @@ pub fn Ringer.rings_on(
 
   var rings = Map<MessageId, MonotonicTime>()
   for conversation, call in @calls {
-    if call.turns.last() is some(turn)
-        and turn.is_for(device, token_hash)
-        and turn.is_under_way(now)
-        and call.named is some(number)
-        and call.messages.has(number) {
-      rings[MessageId { conversation, number }] = turn.ends
-    }
+    (number, ends) = call.ring_on(device, token_hash, now) else continue
+    rings[MessageId { conversation, number }] = ends
   }
 
   rings

@@ -17,12 +17,16 @@ fn Ringer.touch(
   @report(device, Presence { token_hash, screen, last_active: at(time), on_display }, at(time))
 }
 
-// Advances to a time, and returns the names of the devices that are ringing.
-fn Ringer.ringing_at(edit self, time: Duration) -> Text {
+// Advances to a time, and describes every ring, as in "phone chat 1".
+fn Ringer.rings_at(edit self, time: Duration) -> Text {
   _ = @advance(at(time))
   device_names
-    .filter(device => @rings_on(device, sha256.sha256(device), at(time)).has(message))
-    .join(" ")
+    .flat_map(device => {
+      @rings_on(device, sha256.sha256(device), at(time))
+        .map((id, _) => "{device} {id.conversation} {id.number}")
+    })
+    .sorted()
+    .join(", ")
 }
 
 // The phone was touched last, and the tablet before it.
@@ -37,61 +41,61 @@ fn three_devices() -> Ringer {
 fn phone_ringing() -> Ringer {
   var ringer = three_devices()
   ringer.announce(message, at(0s))
-  expect ringer.ringing_at(0s) == "phone"
+  expect ringer.rings_at(0s) == "phone chat 1"
   ringer
 }
 
 test "the ring visits each device once, with a pause between them" {
   var ringer = phone_ringing()
-  for (time, ringing, next_change) in [
-    (9999ms, "phone", 10s),
+  for (time, rings, next_change) in [
+    (9999ms, "phone chat 1", 10s),
     (10s, "", 11s),
-    (11s, "tablet", 21s),
-    (22s, "laptop", 32s),
+    (11s, "tablet chat 1", 21s),
+    (22s, "laptop chat 1", 32s),
   ] {
-    expect ringer.ringing_at(time) == ringing
+    expect ringer.rings_at(time) == rings
     expect ringer.next_change(at(time)) == at(next_change)
   }
 
-  expect ringer.ringing_at(33s) == "" and ringer.next_change(at(33s)) is none
+  expect ringer.rings_at(33s) == "" and ringer.next_change(at(33s)) is none
 }
 
 test "the next device is chosen by the latest reports, but never cuts a turn short" {
   var ringer = phone_ringing()
   ringer.touch("laptop", 1s, :unlocked)
-  expect ringer.ringing_at(1s) == "phone"
-  expect ringer.ringing_at(11s) == "laptop"
+  expect ringer.rings_at(1s) == "phone chat 1"
+  expect ringer.rings_at(11s) == "laptop chat 1"
 }
 
 test "a device that disconnects keeps its turn to the end, and misses one that hasn't begun" {
   var ringer = phone_ringing()
   for device in ["phone", "tablet"] { ringer.forget_device(device) }
-  expect ringer.ringing_at(9s) == "phone"
-  expect ringer.ringing_at(11s) == "laptop"
+  expect ringer.rings_at(9s) == "phone chat 1"
+  expect ringer.rings_at(11s) == "laptop chat 1"
 }
 
 test "a message that arrives while its conversation is viewed never rings" {
   var ringer = three_devices()
   ringer.touch("laptop", -90s, :unlocked, "chat")
   ringer.announce(message, at(0s))
-  expect ringer.ringing_at(0s) == ""
+  expect ringer.rings_at(0s) == ""
 
   ringer.touch("laptop", 1s, :unlocked)
-  expect ringer.ringing_at(1s) == ""
+  expect ringer.rings_at(1s) == ""
 }
 
 test "opening the conversation stops the ring, but not behind a lock screen" {
   var ringer = phone_ringing()
   ringer.touch("laptop", 1s, each(Screen.off, :locked), "chat")
   ringer.touch("tablet", 1s, :unlocked, "another")
-  expect ringer.ringing_at(1s) == "phone"
+  expect ringer.rings_at(1s) == "phone chat 1"
 
   ringer.touch("laptop", 2s, :unlocked, "chat")
-  expect ringer.ringing_at(2s) == "" and ringer.ringing_at(11s) == ""
+  expect ringer.rings_at(2s) == "" and ringer.rings_at(11s) == ""
 }
 
 test "a conversation on display silences a message or ends a call only for two minutes" {
-  (idle, ringing) = each((2m - 1us, ""), (2m, "phone"), (8h, "phone"))
+  (idle, rings) = each((2m - 1us, ""), (2m, "phone chat 1"), (8h, "phone chat 1"))
   var ringer = three_devices()
   has_call = each(false, true)
   if has_call { ringer.announce(message, at(0s)) }
@@ -100,36 +104,24 @@ test "a conversation on display silences a message or ends a call only for two m
   laptop = Presence { token_hash, screen: :unlocked, last_active: at(-idle), on_display: "chat" }
   ringer.report("laptop", laptop, at(if has_call { 0s } else { -30s }))
   if not has_call { ringer.announce(message, at(0s)) }
-  expect ringer.ringing_at(0s) == ringing
+  expect ringer.rings_at(0s) == rings
 }
 
 test "a device that connects late rings only within five minutes of the message" {
-  (connects, ringing) = each((299s, "phone"), (300s, ""))
+  (connects, rings) = each((299s, "phone chat 1"), (300s, ""))
   var ringer = Ringer()
   ringer.announce(message, at(0s))
-  expect ringer.ringing_at(0s) == ""
+  expect ringer.rings_at(0s) == ""
 
   ringer.touch("phone", 0s)
-  expect ringer.ringing_at(connects) == ringing
-  expect ringer.ringing_at(connects + 9s) == ringing
-  expect ringer.ringing_at(connects + 11s) == "" and ringer.messages() == []
+  expect ringer.rings_at(connects) == rings
+  expect ringer.rings_at(connects + 9s) == rings
+  expect ringer.rings_at(connects + 11s) == "" and ringer.messages() == []
 }
 
 // ## Calls
 
 fn chat(number: Number) -> MessageId { MessageId { conversation: "chat", number } }
-
-// Advances to a time, and describes every ring, as in "phone chat 1".
-fn Ringer.rings_at(edit self, time: Duration) -> Text {
-  _ = @advance(at(time))
-  device_names
-    .flat_map(device => {
-      @rings_on(device, sha256.sha256(device), at(time))
-        .map((id, _) => "{device} {id.conversation} {id.number}")
-    })
-    .sorted()
-    .join(", ")
-}
 
 test "a turn names the highest number that was there when it began, whatever came last" {
   var ringer = phone_ringing()

@@ -1,4 +1,6 @@
 // The enrolled devices. Only a hash of each one's token is saved.
+part proofs/devices
+
 import sha256
 import server/store
 import ./names { Name }
@@ -129,33 +131,4 @@ pub fn Devices.set_privacy(edit self, caller: Caller, privacy: Privacy) {
 
   @check_enrolled(caller)
   @rows.put((caller.person, caller.device), Device { token_hash: caller.token_hash, privacy })
-}
-
-// ## Proofs about a token's life
-// Nothing calls these.
-
-// Once a device has been revoked or given a different token, its old one can't sign in as it, and a
-// connection that's already open is refused.
-pub fn old_token_stops_working(
-  edit devices: Devices,
-  person: Name,
-  device: Name,
-  token: Str,
-  replacement: Text?,
-  privacy: Privacy,
-) -> Bool {
-  claim succeeds and result
-
-  caller = devices.sign_in(token) else return true
-  if caller.person != person or caller.device != device { return true }
-
-  if replacement is some(new_token) {
-    if sha256.sha256(new_token) == sha256.sha256(token) { return true }
-    devices.enroll(person, device, privacy, new_token)
-  } else {
-    devices.revoke(person, device)
-  }
-
-  devices.check_enrolled(caller) catch :revoked { return devices.sign_in(token) is none }
-  false
 }

@@ -62,8 +62,6 @@ pub spec fn Inboxes.is_valid(self) -> Bool {
   }
 }
 
-pub proof fn new_inboxes_are_valid() { claim Inboxes().is_valid() }
-
 fn Inboxes.marks_of(self, person: Str, conversation: Str) -> Marks {
   @marks.get((person, conversation)) else Marks {}
 }

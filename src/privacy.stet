@@ -1,4 +1,6 @@
 // What a device may be told about a message.
+part proofs/privacy
+
 import json { Json }
 import server/store
 import ./names { MessageId, Name, Number }
@@ -85,30 +87,4 @@ pub fn Message.copy_for(self, id: MessageId, privacy: Privacy, screen: Screen) -
     sender: if detail is :nothing { none } else { @sender },
     text: if detail is :sender_and_text { @text } else { none },
   }
-}
-
-// A device needs a new copy only when the detail that it's allowed changes.
-pub proof fn copy_depends_on_detail(
-  message: Message,
-  id: MessageId,
-  first: (Privacy, Screen),
-  second: (Privacy, Screen),
-) {
-  require allowed_detail(first.0, first.1) == allowed_detail(second.0, second.1)
-
-  claim message.copy_for(id, first.0, first.1) == message.copy_for(id, second.0, second.1)
-}
-
-// A locked private screen learns nothing about the text from any field, not even its length.
-pub proof fn locked_copy_ignores_text(
-  first: Message,
-  second: Message,
-  id: MessageId,
-  privacy: Privacy,
-  screen: Screen,
-) {
-  require first.sender == second.sender and first.posted_at == second.posted_at
-  require privacy is not :open and screen is not :unlocked
-
-  claim first.copy_for(id, privacy, screen) == second.copy_for(id, privacy, screen)
 }

@@ -1,6 +1,8 @@
 // Proofs about inboxes. The broker never runs this code.
 part of inboxes
 
+pub proof fn new_inboxes_are_valid() { claim Inboxes().is_valid() }
+
 // In a list that's in order, each conversation is one run, which begins with its lowest number.
 proof fn runs_are_conversations(ids: [MessageId]) {
   require is_in_order(ids)
@@ -36,7 +38,7 @@ proof fn runs_are_conversations(ids: [MessageId]) {
 }
 
 // A device reads any number at all, and then a message is posted that's later than any before it.
-// It's hidden exactly if the device read that far less than five minutes ago. Nothing calls this.
+// It's hidden exactly if the device read that far less than five minutes ago.
 pub fn wrong_number_hides_no_future(
   edit inboxes: Inboxes,
   person: Str,

@@ -3,14 +3,13 @@ part proofs/devices
 
 import sha256
 import server/store
-import ./names { Name }
+import ./names { DeviceKey, Name }
 import ./privacy { Privacy }
 import ./refusal { Refusal }
 
 const max_devices_per_person = 16
 
 pub type TokenHash = [u8; 32]
-type DeviceKey = (Text, Text)  // The person, and then the device's name.
 
 data Device { token_hash: TokenHash, privacy: Privacy }
 data DeviceIndexes { token_hash: store.Index<TokenHash> }

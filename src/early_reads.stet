@@ -1,13 +1,11 @@
 // Reads of numbers that haven't been posted yet. Each waits only a while for its post, so that one
 // wrong number can't hide a conversation's future.
 import server/store
-import ./names { MessageId }
+import ./names { ConversationKey, MessageId }
 import ./refusal { Refusal }
 
 const wait_time = 5m
 const max_waiting_per_person = 100
-
-type ConversationKey = (Text, Text)  // The person and the conversation.
 
 pub data EarlyRead { number: Int, read_at: Moment }
 

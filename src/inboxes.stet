@@ -5,14 +5,13 @@ part proofs/inboxes
 
 import server/store
 import ./early_reads { EarlyRead, EarlyReads }
-import ./names { MessageId }
+import ./names { ConversationKey, MessageId }
 import ./privacy { Message }
 import ./refusal { Refusal }
 
 const max_unread_per_person = 500
 
-type ConversationKey = (Text, Text)  // The person and the conversation.
-type MessageKey = (Text, Text, Int)  // The same, and then the message's number.
+type MessageKey = (Text, Text, Int)  // The person, the conversation and the message's number.
 
 data Marks { latest_posted: Int = 0, cleared_through: Int = 0 }
 

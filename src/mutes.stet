@@ -1,12 +1,10 @@
 // The conversations that each person has muted, and until when.
 import json { Json }
 import server/store
-import ./names { Name }
+import ./names { ConversationKey, Name }
 import ./refusal { Refusal }
 
 const max_mutes_per_person = 100
-
-type ConversationKey = (Text, Text)  // The person and the conversation.
 
 pub type MuteSeconds = Int where 0 <= it <= 31_536_000
 

@@ -13,4 +13,7 @@ pub data MessageId { conversation: Name, number: Number }
 
 pub MessageId is Json
 
+pub type DeviceKey = (Text, Text)        // The person, and then the device's name.
+pub type ConversationKey = (Text, Text)  // The person and the conversation.
+
 fn is_name(text: Str) -> Bool { 1 <= text.size <= 64 and text.bytes.all(c => c is '!'..='~') }

@@ -2,6 +2,7 @@
 // that has signed in holds a seat.
 import runtime
 import serving
+import ./names { DeviceKey }
 import ./refusal { Refusal }
 
 // ## Memory
@@ -58,8 +59,6 @@ pub const memory_per_slot = 256 << 10
 // since one of those may be replacing its own connection.
 const backend_slots = 4
 const sign_in_slots = 16
-
-type DeviceKey = (Text, Text)  // The person, and then the device's name.
 
 // This isn't part of Live, whose changes are refused when memory is short. A seat would be lost.
 pub shared port Room = Seats { seat_device, seat_backend, vacate, count_devices }

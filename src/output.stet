@@ -34,7 +34,7 @@ pub fn Output.offer(edit self, line: [u8]) -> Bool {
   if not @unsent.is_empty() { return false }
   @send(line)
   if @unsent.size < line.size { return true }
-  @unsent = []
+  @unsent = []  // This frees the line's memory, which `clear` would keep while the device is stuck.
   false
 }
 

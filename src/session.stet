@@ -63,8 +63,10 @@ fn Session.run(edit self, edit connection: listener.Connection) {
     }
 
     if Clock.monotonic() >= @cutoff() { fail Refusal.silent }
-    pause = @send_notices()
-    if not (pause.has_more and tasks.yield_now()) { @wait_for_news(edit connection, pause) }
+    next_batch = @send_notices()
+    if not (next_batch.has_more and tasks.yield_now()) {
+      @wait_for_news(edit connection, next_batch)
+    }
   }
 }
 
@@ -198,11 +200,12 @@ fn Session.respond(edit self, request: DeviceRequest) -> Reply {
   :ok
 }
 
-// Unless it `has_more`, a device is owed nothing until `next_change` or a new version.
-data Pause { has_more: Bool = false, next_change: MonotonicTime?, version: Int }
+// When a device's next batch is due: at once if this one `has_more`, and otherwise at `next_change`
+// or a new version.
+data NextBatch { has_more: Bool = false, next_change: MonotonicTime?, version: Int }
 
 // Sends one batch. This never waits, so only one device at a time needs the memory for a batch.
-fn Session.send_notices(edit self) -> Pause {
+fn Session.send_notices(edit self) -> NextBatch {
   // Copies are made from the caller's own inbox, for its latest screen, and for a setting that has
   // just been looked up, which also checks its token.
   claim before Tray.update_copies(_, _, person, setting, screen, _) {
@@ -230,9 +233,9 @@ fn Session.send_notices(edit self) -> Pause {
   now = Clock.monotonic()
   privacy = database.state().devices.privacy_of(@caller)
   outlook = @link.begin_due_turns(@caller.token_hash, database.state(), now, Clock.now())
-  pause = Pause { next_change: outlook.next_change, version: outlook.version }
-  screen = @screen else return pause
-  if @output.is_blocked() { return pause }
+  next_batch = NextBatch { next_change: outlook.next_change, version: outlook.version }
+  screen = @screen else return next_batch
+  if @output.is_blocked() { return next_batch }
 
   // A slow link may never have room for the end of a batch, so there the rings go first too.
   var told = @tray.unpack()
@@ -241,19 +244,23 @@ fn Session.send_notices(edit self) -> Pause {
     told.update_copies(database.state().inboxes, @caller.person, privacy, screen, outlook.rings)
   batch = overdue + copies.notices + told.update_rings(outlook.rings, now)
   @send_what_fits(batch, told)
-  Pause { ..pause, has_more: copies.has_more }
+  NextBatch { ..next_batch, has_more: copies.has_more }
 }
 
-fn Session.wait_for_news(edit self, edit connection: listener.Connection, pause: Pause) {
+fn Session.wait_for_news(edit self, edit connection: listener.Connection, next_batch: NextBatch) {
   connection.mark_idle()
-  deadline = min(@cutoff(), pause.next_change else MonotonicTime.distant_future())
+  deadline = min(@cutoff(), next_batch.next_change else MonotonicTime.distant_future())
   (key, timeout) = (@link.wake_key(), deadline - Clock.monotonic())
   if @output.is_blocked() {
     @output.wait_for_socket_or(() => {
-      _ = key.wait_until(timeout, () => @link.has_news_since(pause.version))
+      _ = key.wait_until(timeout, () => @link.has_news_since(next_batch.version))
     })
   } else {
-    _ = connection.wait_for_more_input_or(key, timeout, () => @link.has_news_since(pause.version))
+    _ = connection.wait_for_more_input_or(
+      key,
+      timeout,
+      () => @link.has_news_since(next_batch.version),
+    )
   }
 }
 

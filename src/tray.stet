@@ -68,12 +68,8 @@ pub fn Tray.update_copies(
     }
   }
 
-  // Only this person's unread messages are shown.
-  claim every notice in result.notices {
-    if notice is :show(shown) { inboxes.unread_message(person, shown.id()) is not none }
-  }
-
-  // Each copy is the one for this setting and screen, and nothing else is sent but clears.
+  // Each copy is of one of this person's unread messages, and is the one for this setting and
+  // screen. Nothing else is sent but clears.
   claim every notice in result.notices {
     notice is :clear(_)
       or (notice is :show(shown)

@@ -7,8 +7,7 @@ import sys
 import time
 
 sys.path.append(os.path.join(os.path.dirname(__file__), "../test"))
-from driver import BACKEND_TOKEN, OK, Client
-from driver import post_until_refused, run_side_by_side, small_broker
+from driver import OK, Broker, run_side_by_side
 
 
 def announcement(prefix, people):
@@ -16,51 +15,51 @@ def announcement(prefix, people):
 
 
 def check_second_announcement(data):
-    with small_broker(data):
-        assert post_until_refused(announcement("p", 60_000)) == 60_000
+    with Broker(data, "96M") as broker:
+        assert broker.post_until_refused(announcement("p", 60_000)) == 60_000
         time.sleep(8 * 60)
-        assert post_until_refused(announcement("q", 60_000)) == 60_000
+        assert broker.post_until_refused(announcement("q", 60_000)) == 60_000
 
 
 def check_announcement_that_fills_memory(data):
-    with small_broker(data):
-        post_until_refused(announcement("p", 130_000))
+    with Broker(data, "96M") as broker:
+        broker.post_until_refused(announcement("p", 130_000))
         time.sleep(8 * 60)
 
-        phone = Client("device", Client("backend", BACKEND_TOKEN).enroll("ann", "phone"))
+        phone = broker.sign_in(broker.connect_backend().enroll("ann", "phone"))
         assert phone.greeting["type"] == "welcome"
         assert phone.ask("mute", conversation="lunch", seconds=60) == OK
         assert phone.ask("read", conversation="lunch", number=1) == OK
-        assert post_until_refused(announcement("q", 10_000)) == 10_000
+        assert broker.post_until_refused(announcement("q", 10_000)) == 10_000
 
 
 # Each of these makes a great many calls, and returns the people who go on getting messages.
 
 
-def longest_names():
-    assert post_until_refused(announcement("p" * 58, 130_000)) < 130_000
+def longest_names(broker):
+    assert broker.post_until_refused(announcement("p" * 58, 130_000)) < 130_000
     return []
 
 
-def many_calls_each():
+def many_calls_each(broker):
     people = [f"p{i}" for i in range(2000)]
     calls = [(person, f"{i:064}", 1) for person in people for i in range(100)]
-    return people[: post_until_refused(calls[:110_000]) // 100]
+    return people[: broker.post_until_refused(calls[:110_000]) // 100]
 
 
-def rings_past_the_limit():
+def rings_past_the_limit(broker):
     """Has so many devices take turns that some of them are refused or cut off."""
-    backend = Client("backend", BACKEND_TOKEN)
+    backend = broker.connect_backend()
     people = [f"p{i}" for i in range(80)]
     tokens = [backend.enroll(person, f"{i:064}") for i in range(16) for person in people]
-    post_until_refused([(person, f"c{i}", 1) for person in people for i in range(490)])
+    broker.post_until_refused([(person, f"c{i}", 1) for person in people for i in range(490)])
 
     for first in range(0, len(tokens), 320):
-        post_until_refused([(person, "late", first + 1) for person in people])
+        broker.post_until_refused([(person, "late", first + 1) for person in people])
         devices = []
         for token in tokens[first : first + 320]:
             with contextlib.suppress(OSError, ValueError):  # Rings may reset a connection.
-                devices.append(Client("device", token))
+                devices.append(broker.sign_in(token))
                 devices[-1].send("report", screen="locked", idle_seconds=0)
         time.sleep(45)
         for device in devices:
@@ -68,23 +67,23 @@ def rings_past_the_limit():
     return people
 
 
-def room_left():
-    return post_until_refused(announcement("r", 30_000), "x" * 4096)
+def room_left(broker):
+    return broker.post_until_refused(announcement("r", 30_000), "x" * 4096)
 
 
 def check_nothing_is_left(data, make_calls):
     """Two minutes after calls end, there's nearly as much room as a restart would make."""
-    with small_broker(data):
-        people = make_calls()
+    with Broker(data, "96M") as broker:
+        people = make_calls(broker)
         for minute in range(1, 8):
-            post_until_refused([(person, "group", minute) for person in people])
+            broker.post_until_refused([(person, "group", minute) for person in people])
             time.sleep(60)
 
         shutil.copytree(data, f"{data}-copy")
-        room = room_left()
+        room = room_left(broker)
 
-    with small_broker(f"{data}-copy"):
-        room_after_restart = room_left()
+    with Broker(f"{data}-copy", "96M") as broker:
+        room_after_restart = room_left(broker)
 
     # Small gaps among the saved rows are no use to these long texts, so allow 15% of the memory.
     print(f"{make_calls.__name__}: room for {room} posts, and {room_after_restart} after a restart")

@@ -1,4 +1,4 @@
-"""What the scripts need to drive the built broker, whose path is in PROGRAM."""
+"""What the scripts share. They drive the built broker, whose path is in PROGRAM."""
 import contextlib
 import json
 import os
@@ -13,12 +13,87 @@ from concurrent.futures import ProcessPoolExecutor
 BACKEND_TOKEN = os.urandom(16).hex()
 OK = {"type": "ok"}
 UNAVAILABLE = {"type": "error", "reason": "unavailable"}
+NOT_POSTED = {"type": "error", "reason": "not_posted"}
+TOO_MANY_MUTES = {"type": "error", "reason": "too_many_mutes"}
 
-port = None  # Clients connect to the broker that was started last.
+
+class Broker:
+    """Runs the broker on a data folder, and kills it at the end of the `with` block."""
+
+    def __init__(self, data, memory=None, max_files=None):
+        def limit_files():
+            resource.setrlimit(resource.RLIMIT_NOFILE, (max_files, max_files))
+
+        settings = {"BACKEND_TOKENS": f"app:{BACKEND_TOKEN}"}
+        if memory:
+            settings["STET_MEMORY"] = memory
+        self.process = subprocess.Popen(
+            [os.environ["PROGRAM"], "--listen", "127.0.0.1:0", "--data", data],
+            env={**os.environ, **settings},
+            stdout=subprocess.PIPE,
+            preexec_fn=limit_files if max_files else None,
+        )
+        line = self.process.stdout.readline()
+        assert line.startswith(b"listening on")
+        self.port = int(line.split(b":")[-1])
+
+    def __enter__(self):
+        return self
+
+    def __exit__(self, *_):
+        self.process.kill()
+        self.process.wait()
+
+    def connect_backend(self):
+        backend = Client(self.port, "backend", BACKEND_TOKEN)
+        assert backend.greeting == OK, backend.greeting
+        return backend
+
+    def sign_in(self, token):
+        """Returns a device that hasn't reported, and may have been refused."""
+        return Client(self.port, "device", token)
+
+    def connect_device(self, token, screen="locked", idle_seconds=0):
+        device = self.sign_in(token)
+        assert device.ask("report", screen=screen, idle_seconds=idle_seconds) == OK
+        return device
+
+    def enroll_all(self, people, devices_each=1):
+        """Enrolls d0, d1 and so on for each of p0, p1 and so on, and returns their tokens."""
+        with contextlib.closing(self.connect_backend()) as backend:
+            return [
+                backend.enroll(f"p{i}", f"d{j}") for i in range(people) for j in range(devices_each)
+            ]
+
+    def sign_in_all(self, tokens):
+        """Returns the devices that were welcomed, by their tokens. The rest must be told why."""
+        devices = {token: self.sign_in(token) for token in tokens}
+        welcomed = {token: each for token, each in devices.items() if each.greeting != UNAVAILABLE}
+        assert all(each.greeting["type"] == "welcome" for each in welcomed.values())
+        return welcomed
+
+    def ask_until_refused(self, kind, requests):
+        """Has a backend send each request's fields, and returns how many there was room for."""
+        accepted = 0
+        with contextlib.closing(self.connect_backend()) as backend:
+            for fields in requests:
+                if (reply := backend.ask(kind, **fields)) == UNAVAILABLE:
+                    break
+                assert reply["type"] == "enrolled" if kind == "enroll" else reply == OK, reply
+                accepted += 1
+        return accepted
+
+    def post_until_refused(self, messages, text="hi"):
+        """Posts each (person, conversation, number), and returns how many there was room for."""
+        posts = (
+            dict(person=person, conversation=conversation, number=number, sender="Bob", text=text)
+            for person, conversation, number in messages
+        )
+        return self.ask_until_refused("post", posts)
 
 
 class Client:
-    def __init__(self, role, token):
+    def __init__(self, port, role, token):
         self.socket = socket.create_connection(("127.0.0.1", port), timeout=60)
         self.lines = self.socket.makefile("rb")
         self.send(role, token=token)
@@ -51,12 +126,6 @@ class Client:
         assert self.ask("post", person=person, **fields) == OK
 
 
-def connect_device(token, screen="locked", idle_seconds=0):
-    device = Client("device", token)
-    assert device.ask("report", screen=screen, idle_seconds=idle_seconds) == OK
-    return device
-
-
 class PromptDevice:
     """Has a device that was welcomed read all that it's sent, and report every 30 seconds."""
 
@@ -83,46 +152,6 @@ class PromptDevice:
         while len(self.copies) < count and not self.is_cut_off and time.monotonic() < deadline:
             time.sleep(0.05)
         assert (len(self.copies), self.is_cut_off) == (count, False), f"{len(self.copies)} copies"
-
-
-def start_broker(data="data", max_files=None, **settings):
-    global port
-
-    def limit_files():
-        resource.setrlimit(resource.RLIMIT_NOFILE, (max_files, max_files))
-
-    broker = subprocess.Popen(
-        [os.environ["PROGRAM"], "--listen", "127.0.0.1:0", "--data", data],
-        env={**os.environ, "BACKEND_TOKENS": f"app:{BACKEND_TOKEN}", **settings},
-        stdout=subprocess.PIPE,
-        preexec_fn=limit_files if max_files else None,
-    )
-    line = broker.stdout.readline()
-    assert line.startswith(b"listening on")
-    port = int(line.split(b":")[-1])
-    return broker
-
-
-@contextlib.contextmanager
-def small_broker(data, memory="96M", max_files=None):
-    broker = start_broker(data, max_files, STET_MEMORY=memory)
-    try:
-        yield
-    finally:
-        broker.kill()
-        broker.wait()
-
-
-def post_until_refused(messages, text="hi"):
-    """Posts each (person, conversation, number), and returns how many there was room for."""
-    with contextlib.closing(Client("backend", BACKEND_TOKEN)) as backend:
-        assert backend.greeting == OK
-        for posted, (person, conversation, number) in enumerate(messages):
-            fields = dict(conversation=conversation, number=number, sender="Bob", text=text)
-            if (reply := backend.ask("post", person=person, **fields)) != OK:
-                assert reply == UNAVAILABLE, reply
-                return posted
-    return len(messages)
 
 
 def run_in_own_folder(check, *arguments):

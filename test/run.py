@@ -4,15 +4,30 @@ import json
 import time
 from concurrent.futures import ThreadPoolExecutor
 
-from driver import BACKEND_TOKEN, OK, UNAVAILABLE, Client, connect_device, start_broker
+from driver import NOT_POSTED, OK, TOO_MANY_MUTES, UNAVAILABLE, Broker, run_side_by_side
 
-NOT_POSTED = {"type": "error", "reason": "not_posted"}
-TOO_MANY_MUTES = {"type": "error", "reason": "too_many_mutes"}
+HIGHEST_NUMBER = 2**53 - 1
+LONGEST_SENDER, LONGEST_TEXT = "\x01" * 256, "\x01" * 4096  # JSON takes six bytes for each.
 
 
-def check_ring_moves(backend):
-    phone = connect_device(backend.enroll("ann", "phone", "private"), idle_seconds=5)
-    laptop = connect_device(backend.enroll("ann", "laptop"), idle_seconds=2**32 - 1)
+def overfill_inbox(backend, person):
+    """Posts 20 more of the longest messages than an inbox holds."""
+    for i in range(520):
+        backend.post(person, f"{i:064}", HIGHEST_NUMBER, LONGEST_SENDER, LONGEST_TEXT)
+
+
+def receive_full_inbox(broker, token):
+    """Connects a device, and checks that it gets what's left of those."""
+    device = broker.connect_device(token)
+    copies = [device.next_of("show") for _ in range(500)]
+    assert [int(copy["conversation"]) for copy in copies] == list(range(20, 520))
+    assert all((copy["sender"], copy["text"]) == (LONGEST_SENDER, LONGEST_TEXT) for copy in copies)
+    return device
+
+
+def check_ring_moves(broker, backend):
+    phone = broker.connect_device(backend.enroll("ann", "phone", "private"), idle_seconds=5)
+    laptop = broker.connect_device(backend.enroll("ann", "laptop"), idle_seconds=2**32 - 1)
     posted = time.monotonic()
     backend.post("ann", "chat", 1)
     assert "text" not in phone.next_of("show")
@@ -26,32 +41,23 @@ def check_ring_moves(backend):
     assert phone.next()["type"] == "clear"
 
 
-def check_largest_inbox(backend):
-    """Overfills an inbox with the longest messages, and sends it to the most devices."""
-    person, sender, text, number = "p" * 64, "\x01" * 256, "\x01" * 4096, 2**53 - 1
-    for i in range(520):
-        backend.post(person, f"{i:064}", number, sender, text)
-
-    def receive_backlog(token):
-        device = connect_device(token)
-        copies = [device.next_of("show") for _ in range(500)]
-        assert [int(copy["conversation"]) for copy in copies] == list(range(20, 520))
-        assert all((copy["sender"], copy["text"]) == (sender, text) for copy in copies)
-        return device
-
+def check_largest_inbox(broker, backend):
+    """Sends the largest inbox to the most devices."""
+    person = "p" * 64
+    overfill_inbox(backend, person)
     tokens = [backend.enroll(person, f"{i:064}") for i in range(16)]
     with ThreadPoolExecutor(16) as pool:
-        devices = list(pool.map(receive_backlog, tokens))
+        devices = list(pool.map(lambda token: receive_full_inbox(broker, token), tokens))
 
-    devices[0].send("read", conversation=f"{519:064}", number=number)
+    devices[0].send("read", conversation=f"{519:064}", number=HIGHEST_NUMBER)
     for device in devices:
         assert int(device.next_of("clear")["conversation"]) == 519
 
 
-def check_most_waiting_reads(backend):
+def check_most_waiting_reads(broker, backend):
     """The most devices race for a person's 100 waits, with the longest ids and highest number."""
-    person, number = "w" * 64, 2**53 - 1
-    devices = [connect_device(backend.enroll(person, f"{i:064}")) for i in range(16)]
+    person, number = "w" * 64, HIGHEST_NUMBER
+    devices = [broker.connect_device(backend.enroll(person, f"{i:064}")) for i in range(16)]
     conversations = [f"{i:064}" for i in range(160)]
 
     def read_ten(i):
@@ -63,17 +69,17 @@ def check_most_waiting_reads(backend):
     assert (replies.count(OK), replies.count(NOT_POSTED)) == (100, 60)
 
     for conversation, reply in zip(conversations, replies):
-        backend.post(person, conversation, number, "\x01" * 256, "\x01" * 4096)
+        backend.post(person, conversation, number, LONGEST_SENDER, LONGEST_TEXT)
         if reply == NOT_POSTED:
             assert devices[0].next_of("show")["conversation"] == conversation
     backend.post(person, "last", 1)
     assert devices[0].next_of("show")["conversation"] == "last"
 
 
-def check_most_mutes(backend):
+def check_most_mutes(broker, backend):
     """The most devices race for a person's 100 mutes, with the longest ids and the longest time."""
     person, year = "m" * 64, 31_536_000
-    devices = [connect_device(backend.enroll(person, f"{i:064}")) for i in range(16)]
+    devices = [broker.connect_device(backend.enroll(person, f"{i:064}")) for i in range(16)]
     conversations = ['"' * 61 + f"{i:03}" for i in range(160)]
 
     def mute_ten(i):
@@ -97,13 +103,13 @@ def check_most_mutes(backend):
         assert device.ask("list_mutes")["type"] == "mutes"  # No ring came before it.
 
 
-def check_most_calls(backend):
+def check_most_calls(broker, backend):
     """A full inbox of calls rings on one of the most devices, and then all moves to the next."""
     person = "c" * 64
     tokens = [backend.enroll(person, f"{i:064}") for i in range(16)]
     for i in range(500):
         backend.post(person, f"{i:064}", 1)
-    devices = [connect_device(token, idle_seconds=60 * i) for i, token in enumerate(tokens)]
+    devices = [broker.connect_device(token, idle_seconds=60 * i) for i, token in enumerate(tokens)]
     for device in devices[:2]:
         assert len({device.next_of("ring")["conversation"] for _ in range(500)}) == 500
 
@@ -112,14 +118,14 @@ def check_most_calls(backend):
         assert device.ask("list_mutes")["type"] == "mutes"  # No ring came before it.
 
 
-def check_most_passes(backend):
+def check_most_passes(broker, backend):
     """Two of the most devices pass a full inbox of calls, with the longest ids and number."""
-    person, number = "n" * 64, 2**53 - 1
+    person, number = "n" * 64, HIGHEST_NUMBER
     tokens = [backend.enroll(person, f"{i:064}") for i in range(16)]
     conversations = [f"{i:064}" for i in range(500)]
     for conversation in conversations:
         backend.post(person, conversation, number)
-    devices = [connect_device(token, idle_seconds=60 * i) for i, token in enumerate(tokens)]
+    devices = [broker.connect_device(token, idle_seconds=60 * i) for i, token in enumerate(tokens)]
 
     for device in devices[:2]:
         rings = [device.next_of("ring") for _ in conversations]
@@ -130,12 +136,12 @@ def check_most_passes(backend):
     assert devices[2].next_of("ring")["number"] == number
 
 
-def check_slow_link(backend):
+def check_slow_link(broker, backend):
     """A device that reads 100 KB a second rings without waiting for a full inbox."""
     for number in range(1, 501):
         backend.post("sam", "chat", number, text="x" * 4096)
     began = time.monotonic()
-    phone = connect_device(backend.enroll("sam", "phone"))
+    phone = broker.connect_device(backend.enroll("sam", "phone"))
     lines = []
     while not lines or lines[-1]["type"] != "ring":
         lines.append(phone.next())
@@ -146,13 +152,13 @@ def check_slow_link(backend):
     assert [phone.next_of("show")["number"] for _ in range(499)] == list(range(1, 500))
 
 
-def check_many_people(backend):
+def check_many_people(broker, backend):
     people = [f"person-{i}" for i in range(200)]
-    phones = [connect_device(backend.enroll(person, "phone"), "unlocked") for person in people]
-    tablets = [connect_device(backend.enroll(person, "tablet")) for person in people]
+    phones = [broker.connect_device(backend.enroll(each, "phone"), "unlocked") for each in people]
+    tablets = [broker.connect_device(backend.enroll(each, "tablet")) for each in people]
 
     def post_own_name(person):
-        Client("backend", BACKEND_TOKEN).post(person, "chat", 1, text=person)
+        broker.connect_backend().post(person, "chat", 1, text=person)
 
     with ThreadPoolExecutor(16) as pool:
         list(pool.map(post_own_name, people))
@@ -162,134 +168,43 @@ def check_many_people(backend):
         assert phone.next()["type"] == "ring"
 
 
-def check_abandoned_connections(backend):
-    """One device connects more times than the broker has room for, and never reads its backlog."""
-    for number in range(1, 501):
-        backend.post("eve", "chat", number, text="\x01" * 4096)
-    token = backend.enroll("eve", "phone")
-    # With no call, the order of the copies doesn't depend on whether its turn is over.
-    assert Client("device", token).ask("dismiss", conversation="chat", number=1) == OK
-    abandoned = [connect_device(token) for _ in range(500)]
+def check_kill_and_stop(data):
+    """After a kill, what was read stays read and the rest is delivered. A stop says goodbye."""
+    with Broker(data) as broker:
+        backend = broker.connect_backend()
+        overfill_inbox(backend, "bob")
+        backend.post("ann", "chat", 1)
+        phone = broker.sign_in(backend.enroll("ann", "phone"))
+        assert phone.ask("read", conversation="chat", number=1) == OK
+        anns_token, bobs_token = backend.enroll("ann", "tablet"), backend.enroll("bob", "tablet")
+        backend.post("ann", "chat", 2)
 
-    phone = connect_device(backend.enroll("bob", "phone"))
-    backend.post("bob", "chat", 1)
-    assert phone.next()["text"] == "hello"
-    assert [abandoned[-1].next_of("show")["number"] for _ in range(500)] == list(range(1, 501))
+    with Broker(data) as broker:
+        broker.connect_backend().post("ann", "chat", 1)
+        tablet = broker.connect_device(anns_token)
+        assert tablet.next()["number"] == 2
+        receive_full_inbox(broker, bobs_token)
 
-
-def ask_for_many_people(kind, **fields):
-    """Repeats a request for different people until it's refused, and returns the last reply."""
-    backend = Client("backend", BACKEND_TOKEN)
-    for i in range(20_000):
-        reply = backend.ask(kind, person=f"{kind}-{i:056}", **fields)
-        if reply["type"] == "error":
-            break
-    return reply
+        broker.process.terminate()
+        assert tablet.next() == UNAVAILABLE
+        assert broker.process.wait(timeout=30) == 0
 
 
-def check_full_memory(token):
-    """Nothing that the backend asks can use up the room that a device needs to sign in and read."""
-    message = dict(conversation="chat", number=1, sender="Bob", text="x" * 4096)
-    assert ask_for_many_people("post", **message) == UNAVAILABLE
-    assert ask_for_many_people("enroll", device="d" * 64, privacy="open") == UNAVAILABLE
-    assert ask_for_many_people("revoke", device="phone") == OK
-
-    # A token that has leaked can still be replaced.
-    Client("backend", BACKEND_TOKEN).enroll("zoe", "tablet")
-
-    phone = connect_device(token)
-    assert phone.next()["text"] == "hello"
-    phone.send("read", conversation="chat", number=1)
-    assert phone.next_of("clear")["number"] == 1
+def on_new_broker(data, check):
+    with Broker(data) as broker:
+        check(broker, broker.connect_backend())
 
 
-def read_early(backend):
-    phone = connect_device(backend.enroll("ida", "phone"))
-    assert phone.ask("read", conversation="lunch", number=1) == OK
-    return phone
-
-
-def check_waiting_read_at_full_memory(phone):
-    """No wait can begin, but one that has begun can be raised, and can be met by its posts."""
-    # Memory stops right at its limit, and freeing anything takes it back under. So top it up.
-    for i in range(10):
-        assert ask_for_many_people("enroll", device=f"{i:064}", privacy="open") == UNAVAILABLE
-        if (reply := phone.ask("read", conversation=f"work-{i}", number=1)) != OK:
-            break
-    assert reply == NOT_POSTED
-
-    assert phone.ask("read", conversation="lunch", number=2**40) == OK
-    backend = Client("backend", BACKEND_TOKEN)
-    for number in [1, 2**40]:
-        backend.post("ida", "lunch", number)
-    assert phone.ask("report", screen="locked", idle_seconds=0) == OK
-
-
-def mute_lunch(backend):
-    phone = connect_device(backend.enroll("max", "phone"))
-    assert phone.ask("mute", conversation="lunch", seconds=600) == OK
-    return phone
-
-
-def check_mutes_at_full_memory(phone):
-    """No mute can be added, but one that's in force can be replaced or ended."""
-    for i in range(10):
-        assert ask_for_many_people("enroll", device=f"{i:063}", privacy="open") == UNAVAILABLE
-        if (reply := phone.ask("mute", conversation=f"work-{i}", seconds=600)) != OK:
-            break
-    assert reply == TOO_MANY_MUTES
-
-    for conversation, seconds in [("lunch", 3600), ("family", 0), ("lunch", 0)]:
-        assert phone.ask("mute", conversation=conversation, seconds=seconds) == OK
-    assert len(phone.ask("list_mutes")["mutes"]) == i
-
-
-broker = start_broker()
-try:
-    backend = Client("backend", BACKEND_TOKEN)
+if __name__ == "__main__":
     checks = [
-        check_ring_moves,
-        check_largest_inbox,
-        check_most_waiting_reads,
-        check_most_mutes,
-        check_most_calls,
-        check_most_passes,
-        check_slow_link,
-        check_many_people,
+        (on_new_broker, check_ring_moves),
+        (on_new_broker, check_largest_inbox),
+        (on_new_broker, check_most_waiting_reads),
+        (on_new_broker, check_most_mutes),
+        (on_new_broker, check_most_calls),
+        (on_new_broker, check_most_passes),
+        (on_new_broker, check_slow_link),
+        (on_new_broker, check_many_people),
+        (check_kill_and_stop,),
     ]
-    for check in checks:
-        began = time.monotonic()
-        check(backend)
-        print(f"{check.__name__}: {time.monotonic() - began:.1f} s")
-
-    # After a kill, the message that was read stays read, and the one that wasn't is delivered.
-    token = backend.enroll("ann", "tablet")
-    backend.post("ann", "chat", 2)
-    broker.kill()
-    broker.wait()
-    broker = start_broker()
-    Client("backend", BACKEND_TOKEN).post("ann", "chat", 1)
-    tablet = connect_device(token)
-    assert tablet.next()["number"] == 2
-
-    broker.terminate()
-    assert tablet.next() == {"type": "error", "reason": "unavailable"}
-    assert broker.wait(timeout=30) == 0
-
-    # After the restart, the broker has only what it saved about Zoe, so she needs room to sign in.
-    broker = start_broker("small")
-    backend = Client("backend", BACKEND_TOKEN)
-    token = backend.enroll("zoe", "phone")
-    backend.enroll("zoe", "tablet")
-    backend.post("zoe", "chat", 1)
-    broker.kill()
-    broker.wait()
-    broker = start_broker("small", STET_MEMORY="96M")
-    check_abandoned_connections(Client("backend", BACKEND_TOKEN))
-    early_reader = read_early(Client("backend", BACKEND_TOKEN))
-    muter = mute_lunch(Client("backend", BACKEND_TOKEN))
-    check_full_memory(token)
-    check_waiting_read_at_full_memory(early_reader)
-    check_mutes_at_full_memory(muter)
-finally:
-    broker.kill()
+    run_side_by_side(checks, at_once=1)  # Several have to keep up with real turns.

@@ -49,6 +49,9 @@ class Broker:
         assert backend.greeting == OK, backend.greeting
         return backend
 
+    def connect_backends(self, count):
+        return [self.connect_backend() for _ in range(count)]
+
     def sign_in(self, token):
         """Returns a device that hasn't reported, and may have been refused."""
         return Client(self.port, "device", token)
@@ -152,6 +155,11 @@ class PromptDevice:
         while len(self.copies) < count and not self.is_cut_off and time.monotonic() < deadline:
             time.sleep(0.05)
         assert (len(self.copies), self.is_cut_off) == (count, False), f"{len(self.copies)} copies"
+
+
+def lower_priority():
+    """Gives way to run.py, which runs at the same time and has to keep up with real turns."""
+    os.nice(10)
 
 
 def run_in_own_folder(check, *arguments):

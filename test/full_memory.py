@@ -1,6 +1,6 @@
 #!/usr/bin/env python3
 """Fills the built broker's memory with data, and checks what still works."""
-from driver import NOT_POSTED, OK, TOO_MANY_MUTES, Broker, run_side_by_side
+from driver import NOT_POSTED, OK, TOO_MANY_MUTES, Broker, lower_priority, run_side_by_side
 
 MEMORY = "96M"
 CROWD = [f"{i:063}" for i in range(20_000)]  # There isn't room for something for each of them.
@@ -101,5 +101,6 @@ def check_mutes(data):
 
 
 if __name__ == "__main__":
+    lower_priority()
     checks = [check_abandoned_connections, check_signing_in, check_waiting_reads, check_mutes]
     run_side_by_side([(check,) for check in checks], at_once=1)

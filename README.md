@@ -1,28 +1,59 @@
 # Ring One Device First
 
-A notification broker for a social network. It copies each message to all of a person's devices, in the form that each one's privacy setting allows, and tells just the likeliest one to ring. If nobody responds, or that device passes, the ring moves to the next. Reading the message anywhere clears it everywhere. A busy conversation rings as one, only one device sounds at a time, and a conversation can be muted.
+This is a notification broker for a social network. It's for people who have a phone, a tablet and a laptop, and don't want all three to chime for one message.
+
+The network's backend enrolls each person's devices, and posts their messages to the broker. The devices connect over TCP, and report how recently they were touched and what's on their screens. The broker copies each message to all of a person's devices, in the form that each one's privacy setting allows, and tells just the likeliest one to ring. If nobody responds, or that device passes, the ring moves to the next. Reading the message anywhere clears it everywhere.
 
 ## Try it
+You need Stet and Python 3. Run these in the project's folder:
+
     stet build
+    python3 demo.py
+
+The demo starts a broker of its own, plays the backend and two devices for about 12 seconds, and then stops it. It prints each line that's sent (`>`) or received (`<`), leaving out tokens and dates. A ring's `for_ms` may be a little less than it is here.
+
+    # The backend enrolls Ann's devices, and each signs in and reports its screen.
+    backend > {"type":"backend","token":"..."}
+    backend < {"type":"ok"}
+    backend > {"type":"enroll","person":"ann","device":"phone","privacy":"private"}
+    backend < {"type":"enrolled","token":"..."}
+    phone   > {"type":"device","token":"..."}
+    phone   < {"type":"welcome","person":"ann","device":"phone","privacy":"private"}
+    phone   > {"type":"report","screen":"locked","idle_seconds":20}
+    phone   < {"type":"ok"}
+    backend > {"type":"enroll","person":"ann","device":"laptop","privacy":"open"}
+    backend < {"type":"enrolled","token":"..."}
+    laptop  > {"type":"device","token":"..."}
+    laptop  < {"type":"welcome","person":"ann","device":"laptop","privacy":"open"}
+    laptop  > {"type":"report","screen":"locked","idle_seconds":300}
+    laptop  < {"type":"ok"}
+
+    # Both get a copy. The phone was touched last, so it rings, but it gets no text.
+    backend > {"type":"post","person":"ann","conversation":"lunch","number":1,"sender":"Bob","text":"Noon?"}
+    backend < {"type":"ok"}
+    laptop  < {"type":"show","conversation":"lunch","number":1,"posted_at":"...","sender":"Bob","text":"Noon?"}
+    phone   < {"type":"show","conversation":"lunch","number":1,"posted_at":"...","sender":"Bob"}
+    phone   < {"type":"ring","conversation":"lunch","number":1,"for_ms":10000}
+
+    # Nobody responds for ten seconds, so the ring moves on.
+    phone   < {"type":"hush","conversation":"lunch","number":1}
+    laptop  < {"type":"ring","conversation":"lunch","number":1,"for_ms":10000}
+
+    # Ann reads it on the laptop, which clears it everywhere.
+    laptop  > {"type":"read","conversation":"lunch","number":1}
+    laptop  < {"type":"ok"}
+    laptop  < {"type":"clear","conversation":"lunch","number":1}
+    laptop  < {"type":"hush","conversation":"lunch","number":1}
+    phone   < {"type":"clear","conversation":"lunch","number":1}
+
+## Run it
+This serves the backend and the devices on port 7070 until you stop it, and saves its data in the folder data/:
+
     BACKEND_TOKENS=app:demo-token-change-me tmp/main --listen 127.0.0.1:7070 --data data
 
-In a second terminal, play the network's backend with `nc 127.0.0.1 7070`. Each `enroll` is answered with a token for that device.
+`BACKEND_TOKENS` holds one or more `name:token` pairs, separated by commas, and the backend signs in with just the token. It then enrolls each device, and passes it the token that it gets back. **The broker closes a connection without a word if it hasn't signed in within ten seconds,** so have the first line ready if you connect by hand.
 
-    {"type":"backend","token":"demo-token-change-me"}
-    {"type":"enroll","person":"ann","device":"phone","privacy":"private"}
-    {"type":"enroll","person":"ann","device":"laptop","privacy":"open"}
-    {"type":"post","person":"ann","conversation":"lunch","number":1,"sender":"Bob","text":"Noon?"}
-
-Then play each device in a terminal of its own, with its token:
-
-    {"type":"device","token":"TOKEN"}
-    {"type":"report","screen":"locked","idle_seconds":20}
-
-The first to connect rings, and 11 seconds later the ring moves to the other. The phone's copy has no text until it reports `unlocked`. Send this from either, and both are told to clear it:
-
-    {"type":"read","conversation":"lunch","number":1}
-
-The broker doesn't encrypt its connections, so outside one machine, put it behind a TLS proxy and use a random token. `BACKEND_TOKENS` may hold several, separated by commas.
+The broker doesn't encrypt its connections, so outside one machine, put it behind a TLS proxy and use a random token. It exits with 2 for a bad or missing setting, 3 if another broker is using the data, 4 if the data is damaged, and 1 for any other failure.
 
 ## Who rings
 A message that would ring starts a *call* for its conversation, or joins the one that's there. One that arrives while its conversation is muted or viewed never rings.

@@ -103,4 +103,4 @@ def check_mutes(data):
 if __name__ == "__main__":
     lower_priority()
     checks = [check_abandoned_connections, check_signing_in, check_waiting_reads, check_mutes]
-    run_side_by_side([(check,) for check in checks], at_once=1)
+    run_side_by_side([(check,) for check in checks], at_once=2)

@@ -56,7 +56,7 @@ This serves the backend and the devices on port 7070 until you stop it, and save
 The broker doesn't encrypt its connections, so outside one machine, put it behind a TLS proxy and use a random token. It exits with 2 for a bad or missing setting, 3 if another broker is using the data, 4 if the data is damaged, and 1 for any other failure.
 
 ## Who rings
-A message that would ring starts a *call* for its conversation, or joins the one that's there. One that arrives while its conversation is muted or viewed never rings.
+A busy conversation rings as one. A message that would ring starts a *call* for its conversation, or joins the one that's there. One that arrives while its conversation is muted or viewed never rings.
 - A device is *in use* while it's unlocked and was touched less than two minutes ago. **The conversation on its display is viewed only for that long,** which runs out between reports too. An idle device's `viewing` silences no message and ends no call.
 - A device that's in use comes first. Next is the one that was touched most recently. In a tie, unlocked comes before locked, and locked before off.
 - Each connected device gets one turn of 10 seconds at a call, with a second between turns. A turn's `ring` and `hush` name the highest number that was in the call when it began.
@@ -97,7 +97,7 @@ A `read` is early if its number is higher than any that has been posted in that 
 Each is stricter than the one above. Every copy has the conversation's id, so don't use ids that reveal anything.
 
 ## The protocol
-Each line is a JSON object with a `type`. The first signs in, within 10 seconds. Every request gets one reply, in order, which is `ok` unless it's given below.
+Each line is a JSON object with a `type`. The first has to sign in, within ten seconds of connecting. Every request gets one reply, in order, which is `ok` unless it's given below.
 
 | The backend sends | With | Meaning |
 |-|-|-|
@@ -148,44 +148,47 @@ Every connected device has the same memory set aside, even if its inbox is empty
 
 When there's no room, a device gets `unavailable` in place of `welcome`, and so does a post. Those that are connected stay, and get all their copies. The backend can still open four connections, and a connected device can replace its own. Only rings can take the broker so far that it resets connections.
 
+These sizes are for `stet build` and `stet release`. A development build, such as `stet run` makes, needs more, and in as little as 32M it may cut off devices that it has welcomed.
+
 A call's memory is free within two minutes of its end. After calls have filled the broker, up to 15% of its memory can be left in gaps that suit new calls but not long texts.
 
 ## What's proved
-The numbers are those of the rules in NOTES.md. Each holds with the limits under "What's only tested". The proofs trust Stet's store, and don't cover a request that panics or finds the disk or the memory failing.
+`stet prove` proves these for every input, and they're numbered as the rules in NOTES.md are. Each holds with the limits under "What's only tested" and "What the network can still do". The proofs trust Stet's store, and don't cover a request that panics or finds the disk or the memory failing.
 
 1. **One device sounds at a time.** While the broker runs, there's always a second between two handsets' turns, even at different calls or ones that have ended. A `ring` lasts only for the rest of a turn, and goes only to the token that the turn began with.
-2. **No ring for a conversation that's being viewed** on a device that's in use, going by the reports that the broker has taken in. Viewing a conversation, or dismissing one of its call's messages, ends just that call and hushes its ring. An idle device silences nothing: two minutes after it was touched, what it has on display keeps no message from its call, and its report ends no call.
-3. **Read stays read.** Any unread message can be read. That removes just it and the earlier ones in its conversation, and nothing brings them back. Devices are told to clear just the copies that are no longer unread. A read that comes before its post isn't lost while it waits, and is refused only for want of room. A post that it covers is read for good, and displaces nothing.
-4. **No text for a locked private screen.** A copy holds just what the table above says, for the device's saved setting and the latest report that the broker has taken in. A `set_privacy` is confirmed only once the store has been given it.
+2. **Nothing rings for a conversation that's being viewed** on a device that's in use, going by the reports that the broker has taken in. Viewing a conversation, or dismissing one of its call's messages, ends just that call and hushes its ring. An idle device silences nothing: two minutes after it was touched, what it has on display keeps no message from its call, and its report ends no call.
+3. **A message that's been read stays read.** Any unread message can be read. That removes just it and the earlier ones in its conversation, and nothing brings them back. Devices are told to clear just the copies that are no longer unread. A read that comes before its post isn't lost while it waits, and is refused only for want of room. A post that it covers is read for good, and displaces nothing.
+4. **A locked private screen gets no text.** A copy holds just what the table above says, for the device's saved setting and the latest report that the broker has taken in. A `set_privacy` is confirmed only once the store has been given it.
 5. **Every device gets a copy.** A new message is kept and the others stay, except that a full inbox gives up exactly one: the first in a busiest conversation. That's the new one only if a later one in its conversation got there first. Copies go out in batches until the device has every unread message in the right form. A copy that a ring is waiting for goes ahead of the rest.
 6. **The likeliest rings first, and then the next.** Devices rank, and calls take their turns, as "Who rings" says. A turn that's due goes to the likeliest device that hasn't had one, unless another handset is in the way. It names the call's highest number, and the device is told to ring once it has that copy. The broker's next check is set for no later than the end of a turn, or of the second after it. Two things are only tested: working out from `idle_seconds` when a device was last touched, and that no device is skipped as if it had had its turn.
-7. **Only your own devices.** A token signs in only as the device that it's enrolled for. Once it's revoked or replaced, it can't sign in, and a connection that's still open can do nothing more and gets no new copies. A device sees and reads only its own person's messages. Other people's posts and reads don't change those, though they can fill the memory that everyone shares. Enrolling, revoking or setting one device changes no other's token or setting.
+7. **Only a person's own devices get their messages.** A token signs in only as the device that it's enrolled for. Once it's revoked or replaced, it can't sign in, and a connection that's still open can do nothing more and gets no new copies. A device sees and reads only its own person's messages. Other people's posts and reads don't change those, though they can fill the memory that everyone shares. Enrolling, revoking or setting one device changes no other's token or setting.
 8. **A wrong number stops hiding messages.** An early read hides no new post once it's five minutes old, and an equal or lower read doesn't extend that. It never marks a conversation as read beyond the highest number posted.
-9. **One turn each at a call.** No device gets two. A message joins its call or starts a new one as "Who rings" says, and joining or leaving changes no turn.
-10. **No ring for a muted conversation.** A message that arrives in a mute goes to its inbox like any other, and never rings. A mute lasts for just its seconds and changes no other that's in force. Only a new one that there's no room for is refused. A list has just the mutes in force, with their seconds rounded up.
+9. **No device gets two turns at a call.** A message joins its call or starts a new one as "Who rings" says, and joining or leaving changes no turn.
+10. **Nothing rings for a muted conversation.** A message that arrives in a mute goes to its inbox like any other, and never rings. A mute lasts for just its seconds and changes no other that's in force. Only a new one that there's no room for is refused. A list has just the mutes in force, with their seconds rounded up.
 11. **A device passes only its own turn, and that keeps the messages and the call.** A pass changes nothing unless that device, under the token that it signed in with, is ringing for that message. Then that turn ends at once, and no other changes. It saves nothing, so it reads no message, and ending the turn leaves every call with the same messages. A call whose messages are all five minutes old ends with its last turn, passed or not, and any other goes on.
 12. **Only a device can loosen its own privacy.** Enrolling it again keeps the stricter setting, and no change that gives it a new token makes its setting less strict. A `set_privacy` is carried out only for the device that sent it.
 
 ## What's only tested
-The rules about calls and turns are proved of the code that decides who rings, and mostly not of the code that feeds it. So it's only tested:
-- That each new message is handed to that code, just once. The proofs alone would allow a broker that never rang.
-- That it's given the right person's reports, dismissals, passes, reads and latest mutes, and the right time, even when they race with a post.
-- That a pass does nothing else to it, such as ending the call.
-- That it's run when a turn is due, its turns reach the right device, and they're remembered until they're over.
+The rules about calls and turns are proved of the code that decides who rings, and mostly not of the code that feeds it. The proofs alone would allow a broker that never rang. So only tests show these things:
+- Each new message is handed to that code, just once.
+- It's given the right person's reports, dismissals, passes, reads and latest mutes, and the right time, even when they race with a post.
+- A pass does nothing else to it, such as ending the call.
+- It's run when a turn is due, its turns reach the right device, and they're remembered until they're over.
 
-These are only tested too:
-- Parsing requests, and writing replies and notices. It is proved that no notice in a batch overtakes one that didn't fit in the socket.
-- The backend's sign-in, and passing its requests to the store.
-- Surviving a crash, measuring memory and counting a person's waiting reads.
-- Taking in a waiting report before sending copies, and sending a pass's `hush` straight after its `ok`.
-- The order of the rest of a backlog and of a list of mutes, and which conversation gives up a message when several are as busy.
-- Waking a connection, replacing one, dropping a silent one and forgetting its report.
-- Hearing a device that's behind, and making again the notices that didn't fit in its socket.
-- Keeping tokens off the disk, and tokens and texts out of the log.
-- Rules 13 and 14, about memory and connections. It is proved that the code that admits devices leaves room for five more connections, and never refuses a device that it has down as connected.
+The rest of the broker has these parts that are only tested:
+- Requests are parsed, and replies and notices are written, as the protocol says. It is proved that no notice in a batch overtakes one that didn't fit in the socket.
+- The backend has to sign in, and its requests are passed to the store.
+- What was confirmed survives a crash, and a person's waiting reads are counted correctly.
+- A waiting report is taken in before copies are sent, and a pass's `hush` is sent straight after its `ok`.
+- The rest of a backlog and a list of mutes come in order, and the oldest message is given up when several conversations are as busy.
+- A connection is woken when there's news, and can be replaced. A silent one is dropped, and its report is forgotten.
+- A device that's behind is still heard, and the notices that didn't fit in its socket are made again.
+- Tokens stay off the disk, and tokens and texts stay out of the log.
+- Memory is measured and shared out as rules 13 and 14 in NOTES.md say. It is proved that the code that admits devices leaves room for five more connections, and never refuses a device that it has down as connected.
 
-The tests run the whole broker on a simulated network and disk, with races and failures. They also play random days in a person's life, and compare each device's copies and rings with a model after every step. test/run.py drives the built program with the largest inbox and the most waiting reads, calls, passes and mutes, and until its memory is full. test/room.py fills it with devices and backlogs. The scripts in slow/ take too long for every change, so run them by hand, as in `PROGRAM=tmp/main slow/finished_calls.py`.
+`stet test` runs the whole broker on a simulated network and disk, with races and failures. It also plays random days in a person's life, and compares each device's copies and rings with a model after every step. `stet test --scripts` adds the scripts in test/, which drive the built program over real sockets. The scripts in slow/ take too long for every change, so run them by hand, as in `PROGRAM=tmp/main slow/finished_calls.py`.
 
+## What the network can still do
 The broker can't know what's still on the wire. A copy counts as sent once the network has taken it, and that can be megabytes. Copies that it began to send before it took in a lock report may have text, and on a slow link that can be a whole backlog. So a private device should hide any text that comes between its report and the `ok`. A `ring` can't overtake those copies either, so a turn that begins partway through a backlog waits behind them. Likewise, a `ring` that the network delays by over a second may overlap the next device's until its `hush` arrives. And a device that has disconnected or lost its token can't be hushed, so it rings to the end of its turn.
 
 ## The code
@@ -194,7 +197,22 @@ The broker can't know what's still on the wire. A copy counts as sent once the n
 | main, talk, protocol, refusal, names | Starting up, signing in and the lines of the protocol |
 | backend, session | One connection from the backend, or from a device |
 | state, devices, inboxes, early_reads, mutes | What's saved on disk |
-| room | Whether there's room for another device, or for more data |
-| live, shards, ringer, call, presence | Who is connected, and who rings |
+| room | The levels of memory, and whether there's room for more data, another device or another turn |
+| live, shards | Each person's row while the broker runs |
+| live/arrivals, live/link, live/sweep | Announcing posts, linking a device to its person's row, and dropping what's over |
+| ringer, call, presence | Who rings |
 | tray, privacy, output | What each device is told, and writing it without waiting |
-| proofs/inboxes | The longer proofs about inboxes |
+| proofs/ | The proofs that stand apart from the running code, by module |
+
+A module's own tests are beside it, in a .tests file. The others are here:
+
+| Where | What's tested |
+|-|-|
+| src/main.tests | Starting and stopping |
+| src/scenes/ | The whole broker, with a file for each subject. helpers.tests has what they share, and random_days.tests has the model |
+| test/run.py | The largest inbox, the most waiting reads, calls, passes and mutes, and a kill |
+| test/full_memory.py, test/room.py, test/backlogs.py | Memory that's filled with data, with devices and with their backlogs |
+| test/readme.py | The example above |
+| slow/ | Memory coming back after calls end, and 300 devices with full inboxes |
+
+The scripts share test/driver.py, and each of their checks starts a broker of its own.
